@@ -1,0 +1,58 @@
+// What the family writes down about one letter. Everything else is worked out from these.
+import json { Json }
+import ./calendar { Day }
+
+// Outward letters go from home to the prison, and homeward ones come back.
+pub type Direction = outward | homeward
+
+pub fn Direction.opposite(self) -> Direction {
+  if self == :outward { :homeward } else { :outward }
+}
+
+// What the family has been told about a letter's arrival, apart from the replies that mention it.
+pub type Arrival =
+  | unknown
+  | dated(Day)      // It arrived on this day.
+  | confirmed(Day)  // It had arrived by this day, but nobody knows just when.
+  | given_up        // The family has stopped looking for it.
+
+// A question is settled once it has been dealt with in person, or no longer matters.
+pub data Question { key number: Int, text: Text, is_settled: Bool = false }
+
+pub data QuestionId { letter: Int, number: Int }
+
+// Marks a letter as the card for an occasion, in the year in which that falls on `day`.
+pub data CardFor { occasion: Int, day: Int }
+
+pub data Letter {
+  key id: Int,
+  direction: Direction,
+  written: Day,
+  arrival: Arrival = :unknown,
+  about: Text = "",
+  questions: List<Question> = [],
+  mentions: List<Int> = [],
+  answers: List<QuestionId> = [],
+  card_for: CardFor? = none,
+} where is_in_order(written, arrival)
+
+pub Letter is Json
+
+fn is_in_order(written: Day, arrival: Arrival) -> Bool {
+  match arrival {
+    :dated(day) | :confirmed(day) => written <= day
+    :unknown | :given_up => true
+  }
+}
+
+// Whether this letter shows that its writer had read `other`. Mentioning your own letter shows
+// nothing about whether it arrived.
+pub fn Letter.acknowledges(self, other: Letter) -> Bool {
+  @direction != other.direction
+    and (@mentions.has(other.id) or @answers.any(answer => answer.letter == other.id))
+}
+
+// Whether the family only knows of this letter because a later one spoke of it.
+pub fn Letter.is_awaited(self) -> Bool {
+  @direction == :homeward and @arrival is :unknown | :given_up
+}

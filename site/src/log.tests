@@ -1,0 +1,58 @@
+import json
+import ./helpers { ours, question, theirs }
+
+// Letter 1 asks two questions, and letter 2 answers them both.
+fn asked_and_answered() -> Log {
+  var log = Log("Danny")
+  _ = log.add(ours(0, 100, asks: ["Boots?", "Books?"]))
+  _ = log.add(theirs(0, 110, mentions: [1], answers: [question(1, 1), question(1, 2)]))
+  log
+}
+
+test "deleting a letter removes what refers to it, and its id isn't used again" {
+  var log = asked_and_answered()
+  log.remove(1)
+  expect log.letters == [theirs(2, 110)]
+  log.remove(2)
+  expect log.add(ours(0, 120)) == 3
+  expect log.remove(2) fails NoSuchLetter {}
+}
+
+test "taking a question out of a letter drops only the answer to that one" {
+  var log = asked_and_answered()
+  log.revise(ours(1, 100, asks: ["Boots?"]))
+  expect log.letters[1] == theirs(2, 110, mentions: [1], answers: [question(1, 1)])
+}
+
+test "a letter can be given up on, confirmed and looked for again" {
+  var log = asked_and_answered()
+  log.give_up(1)
+  expect log.letters[0].arrival == :given_up
+  log.confirm(1, 130)
+  log.give_up(1)
+  expect log.letters[0].arrival == :confirmed(130)
+  log.look_again(1)
+  expect log == asked_and_answered()
+}
+
+test "none of those loses a known arrival date" {
+  var log = Log("Danny")
+  id = log.add(ours(0, 100, arrival: :dated(108)))
+  log.confirm(id, 130)
+  log.give_up(id)
+  log.look_again(id)
+  expect log.letters[0].arrival == :dated(108)
+}
+
+test "settling a question leaves the others open" {
+  var log = asked_and_answered()
+  log.set_settled(question(1, 2), true)
+  expect log.letters[0].questions.map(asked => asked.is_settled) == [false, true]
+}
+
+test "a saved log reads back, unless it's been damaged" {
+  saved = json.encode(asked_and_answered())
+  expect json.try_decode<Log>(saved) == asked_and_answered()
+  expect json.try_decode<Log>(saved.replace(`"id":2`, `"id":1`)) is none
+  expect json.try_decode<Log>(saved.replace(`"unknown"`, `{"dated":5}`)) is none
+}
