@@ -1,0 +1,94 @@
+// Learns how long the mail takes, one direction at a time.
+import ./calendar { Day }
+import ./letter { Direction, Letter }
+import ./receipt { first_acknowledged }
+
+// Mailrooms change, so only the latest letters count.
+pub const letters_remembered = 12
+
+// With fewer arrival dates than this, the estimate is rough, and errs on the slow side.
+pub const dates_needed = 3
+
+const guessed_usual = 7
+const guessed_slow = 14
+
+// How long one letter took. Unless that's exact, it took this long at most.
+pub data Timing { written: Day, days: Size, is_exact: Bool }
+
+pub type Basis = guess | rough | learned
+
+// Half of the letters take no more than `usual` days, and nine in ten no more than `slow`.
+pub data Delay { usual: Size, slow: Size, basis: Basis, timings: List<Timing> } where usual <= slow
+
+pub data Delays { outward: Delay, homeward: Delay }
+
+pub fn Delays.of(self, direction: Direction) -> read Delay {
+  if direction == :outward { @outward } else { @homeward }
+}
+
+pub fn learn(letters: [Letter]) -> Delays {
+  Delays {
+    outward: estimate(timings_of(letters, :outward)),
+    homeward: estimate(timings_of(letters, :homeward)),
+  }
+}
+
+fn timings_of(letters: [Letter], direction: Direction) -> List<Timing?> {
+  letters.map(letter => timing_of(letters, letter, direction))
+}
+
+// Being told at a visit that a letter came says too little about when, so that isn't a timing.
+fn timing_of(letters: [Letter], letter: Letter, direction: Direction) -> Timing? {
+  if letter.direction != direction { return none }
+  written = letter.written
+  if letter.arrival is :dated(day) {
+    return Timing { written, days: day - written, is_exact: true }
+  }
+
+  acknowledged = try first_acknowledged(letters, letter)
+  Timing { written, days: try Size.of(acknowledged - written), is_exact: false }
+}
+
+fn estimate(found: [Timing?]) -> Delay {
+  timings = found.filter_map(timing => timing)
+  if timings.is_empty() {
+    return Delay { usual: guessed_usual, slow: guessed_slow, basis: :guess, timings: [] }
+  }
+
+  recent = timings.sorted_by(timing => timing.written)[max(0, timings.size - letters_remembered)..]
+  exact = recent.filter(timing => timing.is_exact)
+  if exact.size >= dates_needed { return summarize(exact, :learned) }
+
+  rough = summarize(recent, :rough)
+  Delay { ..rough, slow: max(rough.slow, guessed_slow) }
+}
+
+fn summarize(timings: [Timing], basis: Basis) -> Delay {
+  require not timings.is_empty()
+
+  days = timings.map(timing => timing.days).sorted()
+  Delay { usual: days[days.size / 2], slow: days[days.size - 1 - days.size / 10], basis, timings }
+}
+
+// The two directions are estimated separately. However quick or slow the letters going the other
+// way were, and whether or not they arrived at all, this direction's estimate stays the same.
+pub proof fn directions_are_separate(letters: [Letter], retimed: [Letter], direction: Direction) {
+  require retimed.size == letters.size
+  require every i in 0..letters.size {
+    identical(retimed[i], Letter { ..letters[i], arrival: retimed[i].arrival })
+      and (letters[i].direction != direction or retimed[i].arrival == letters[i].arrival)
+  }
+
+  claim learn(retimed).of(direction) == learn(letters).of(direction)
+
+  // A reply's own arrival plays no part in timing the letter that it acknowledges.
+  prove every i in 0..letters.size {
+    first_acknowledged(retimed, retimed[i]) == first_acknowledged(letters, letters[i])
+  }
+
+  prove every i in 0..letters.size {
+    timing_of(retimed, retimed[i], direction) == timing_of(letters, letters[i], direction)
+  }
+
+  prove identical(timings_of(retimed, direction), timings_of(letters, direction))
+}
