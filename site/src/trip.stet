@@ -1,0 +1,96 @@
+// Where each letter has got to, and which ones may have gone missing.
+import ./calendar { Day }
+import ./delay { Delays }
+import ./letter { Letter }
+import ./receipt { had_by }
+
+// How long to allow someone to sit down and write back.
+const days_to_reply = 7
+
+// Why a letter may be missing.
+pub type Doubt =
+  | overdue                  // It should have come home by now.
+  | passed_over(reply: Day)  // A reply that was written well after it was due doesn't mention it.
+  | no_word                  // There's been time for a reply to come back, and none has.
+
+pub type Status =
+  | arrived(Day)
+  | had_by(Day)
+  | in_the_mail
+  | awaiting_word  // It's probably there, but it's too soon to have heard.
+  | missing(Doubt)
+  | given_up
+
+// `landing` is the day on which the letter arrived, or else the best guess at it.
+pub data Trip { letter: Letter, status: Status, landing: Int }
+
+pub fn Trip.is_received(self) -> Bool { @status is :arrived(_) | :had_by(_) }
+
+pub fn Trip.may_be_lost(self) -> Bool { @status is :missing(_) | :given_up }
+
+// The brief's word, spelled out apart from the code that it judges: someone has said that the
+// letter arrived, or a letter going the other way mentions it or answers one of its questions.
+pub spec fn is_acknowledged(letters: [Letter], letter: Letter) -> Bool {
+  letter.arrival is :dated(_) | :confirmed(_) or any reply in letters {
+    reply.direction != letter.direction
+      and (reply.mentions.has(letter.id)
+        or any answer in reply.answers { answer.letter == letter.id })
+  }
+}
+
+pub fn follow(letters: [Letter], letter: Letter, delays: Delays, today: Day) -> Trip {
+  claim identical(result.letter, letter)
+  claim result.is_received() == is_acknowledged(letters, letter)
+
+  // Nobody is made to worry about a letter that's no later than a slow one would be.
+  claim if result.status is :missing(_) {
+    today > letter.written + delays.of(letter.direction).slow
+  }
+
+  // Nor does a letter drop out of sight: if nothing is ever heard of it, it's listed in the end.
+  spec round_trip = delays.outward.slow + days_to_reply + delays.homeward.slow
+  claim if not is_acknowledged(letters, letter) and letter.arrival is :unknown {
+    today <= letter.written + round_trip or result.status is :missing(_)
+  }
+
+  status = status_of(letters, letter, delays, today)
+  usual = letter.written + delays.of(letter.direction).usual
+  landing: Int = match status {
+    :arrived(day) => day
+    :had_by(day) => min(day, usual)
+    :in_the_mail => max(usual, today)
+    else => usual
+  }
+
+  Trip { letter, status, landing }
+}
+
+fn status_of(letters: [Letter], letter: Letter, delays: Delays, today: Day) -> Status {
+  if letter.arrival is :dated(day) { return :arrived(day) }
+  if had_by(letters, letter) is some(day) { return :had_by(day) }
+  if letter.arrival is :given_up { return :given_up }
+
+  // The family sees its own mailbox, but hears of the prison's only from a reply.
+  due = letter.written + delays.of(letter.direction).slow
+  if letter.direction == :homeward {
+    return if today > due { :missing(:overdue) } else { :in_the_mail }
+  }
+
+  if today < letter.written + delays.outward.usual { return :in_the_mail }
+  if today <= due { return :awaiting_word }
+  if latest_news(letters) is some(day) and day > due { return :missing(:passed_over(day)) }
+  if today > due + days_to_reply + delays.homeward.slow { return :missing(:no_word) }
+  :awaiting_word
+}
+
+// The day on which the latest letter that the family has read was written.
+fn latest_news(letters: [Letter]) -> Day? {
+  var latest: Day? = none
+  for letter in letters {
+    if letter.direction == :homeward and not letter.is_awaited() {
+      latest = max(letter.written, latest else letter.written)
+    }
+  }
+
+  latest
+}

@@ -1,0 +1,52 @@
+import ./delay { Delay }
+import ./helpers { ours, question, theirs }
+
+const delays = Delays {
+  outward: Delay { usual: 10, slow: 15, basis: :learned, timings: [] },
+  homeward: Delay { usual: 4, slow: 6, basis: :learned, timings: [] },
+}
+
+fn first(letters: [Letter], today: Day) -> Trip { follow(letters, letters[0], delays, today) }
+
+test "with no word, our letter is missing only once a reply has had time to come back" {
+  letters = [ours(1, 100)]
+  expect first(letters, 109).status == :in_the_mail
+  expect first(letters, 110).status == :awaiting_word
+  expect first(letters, 128).status == :awaiting_word
+  expect first(letters, 129).status == :missing(:no_word)
+}
+
+test "a reply that says nothing of it counts only if it was written after the letter was due" {
+  expect first([ours(1, 100), theirs(2, 115, arrival: :dated(119))], 120).status == :awaiting_word
+  expect first([ours(1, 100), theirs(2, 116, arrival: :dated(119))], 120).status
+    == :missing(:passed_over(116))
+}
+
+test "a reply that hasn't been read passes over nothing" {
+  expect first([ours(1, 100), theirs(2, 116)], 120).status == :awaiting_word
+}
+
+test "their letter is overdue by the homeward delay" {
+  expect first([theirs(1, 100)], 106).status == :in_the_mail
+  expect first([theirs(1, 100)], 107).status == :missing(:overdue)
+}
+
+test "a mention or an answer acknowledges a letter, even one that was given up on" {
+  lost = ours(1, 100, arrival: :given_up, asks: ["Boots?"])
+  expect first([lost], 500).status == :given_up
+  expect first([lost, theirs(2, 130, mentions: [1])], 500).status == :had_by(130)
+  expect first([lost, theirs(2, 130, answers: [question(1, 1)])], 500).status == :had_by(130)
+}
+
+test "mentioning our own letter doesn't" {
+  expect first([ours(1, 100), ours(2, 130, mentions: [1])], 500).status == :missing(:no_word)
+}
+
+test "a letter is guessed to land after the usual delay, unless it's known to have been sooner" {
+  expect first([ours(1, 100)], 101).landing == 110
+  expect first([ours(1, 100, arrival: :dated(120))], 130).landing == 120
+  expect first([ours(1, 100, arrival: :confirmed(125))], 130).landing == 110
+  expect first([ours(1, 100, arrival: :confirmed(125)), theirs(2, 106, mentions: [1])], 130).landing
+    == 106
+  expect first([theirs(1, 100)], 106).landing == 106
+}
