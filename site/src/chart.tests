@@ -1,0 +1,49 @@
+import test_tabs { BrowserTab, css, open_tab, wait }
+
+with test_tabs
+
+// In a page test, today is Monday, March 1, 2027. It's drawn at x = 880, and a day is 11 wide.
+fn numbers(tab: BrowserTab, selector: Str, names: [Str]) -> List<Int> {
+  names.map(name => {
+    text = tab.attribute(css(selector), name) else panic("{selector} has no {name}")
+    text.to_float()?.round().to_int() else panic("{name} isn't a number")
+  })
+}
+
+fn line_of(tab: BrowserTab, title: Str, part: Str = ".path") -> List<Int> {
+  numbers(tab, "[aria-label^='{title}.'] {part}", ["x1", "y1", "x2", "y2"])
+}
+
+test "a letter runs from its writer's timeline to its reader's, between its two dates" {
+  tab = open_tab("/")
+  expect tab.count(css(".flight")) == 12
+  expect line_of(tab, "Your letter of Jan 31") == [561, 252, 660, 72]
+  expect line_of(tab, "Danny’s letter of Feb 11") == [682, 72, 726, 252]
+  expect tab.attribute(css(".tick", text: "Feb 22"), "x") == "803"
+}
+
+test "only a letter with an arrival date has a solid line" {
+  tab = open_tab("/")
+  expect tab.count(css(".flight.guessed")) == 3
+  expect line_of(tab, "Your letter of Feb 17") == [748, 252, 858, 72]
+}
+
+test "a letter in the mail has got as far as today, and a missing one stops short" {
+  tab = open_tab("/")
+  expect line_of(tab, "Your letter of Feb 27") == [858, 252, 880, 216]
+  expect line_of(tab, "Your letter of Feb 27", part: ".ahead") == [880, 216, 968, 72]
+  expect line_of(tab, "Your letter of Jan 16") == [396, 252, 464, 140]
+  expect tab.count(css(".flight .lost")) == 1
+}
+
+test "a ring marks where two letters crossed" {
+  tab = open_tab("/")
+  expect tab.count(css(".frame .crossing")) == 2
+  expect numbers(tab, ".frame .crossing:last-of-type", ["cx", "cy"]) == [807, 156]
+}
+
+test "the drawing moves on overnight" {
+  tab = open_tab("/")
+  wait(24h)
+  expect line_of(tab, "Your letter of Feb 27")[3] == 198
+}

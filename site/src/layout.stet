@@ -1,0 +1,73 @@
+// Where things go in the drawing, in pixels. Time runs from left to right, with the prison's
+// timeline above and home's below.
+import ./calendar { Day, to_date }
+import ./crossing { Crossing }
+import ./letter { Direction }
+import ./trip { Trip }
+
+pub const day_width = 11
+pub const height = 340
+pub const prison_y = 72
+pub const home_y = 252
+
+const days_ahead = 28
+const least_days_back = 80
+
+pub data Point { x: F64, y: F64 }
+pub data Line { from: Point, to: Point }
+
+// The first and last days that are drawn.
+pub data Span { first: Int, last: Int }
+
+pub fn Span.new(trips: [Trip], today: Day) -> Span {
+  var span = Span { first: today - least_days_back, last: today + days_ahead }
+  for trip in trips {
+    // The first letter needs room for the timelines' names on its left.
+    span.first = min(span.first, trip.letter.written - 8)
+    span.last = max(span.last, trip.landing + 4)
+  }
+
+  span
+}
+
+pub fn Span.x(self, day: Int) -> Int { (day - @first) * day_width }
+
+pub fn Span.width(self) -> Int { @x(@last) }
+
+pub fn Span.mondays(self) -> List<Int> {
+  var days = List<Int>()
+  for day in to_date(@first + 7).monday().day_number()..@last by 7 { days.push(day) }
+  days
+}
+
+// The line of a letter that leaves on one day and lands on another.
+pub fn Span.line(self, direction: Direction, leaves: Int, lands: Int) -> Line {
+  (from_y, to_y) = if direction == :outward { (home_y, prison_y) } else { (prison_y, home_y) }
+  Line {
+    from: Point { x: F64(@x(leaves)), y: F64(from_y) },
+    to: Point { x: F64(@x(lands)), y: F64(to_y) },
+  }
+}
+
+pub fn Span.line_of(self, trip: Trip) -> Line {
+  @line(trip.letter.direction, trip.letter.written, trip.landing)
+}
+
+pub fn Line.at(self, share: F64) -> Point {
+  Point { x: @from.x + (@to.x - @from.x) * share, y: @from.y + (@to.y - @from.y) * share }
+}
+
+// How far along its line a letter has got. One that may be lost is left short of the far side.
+pub fn share_traveled(trip: Trip, today: Day) -> F64 {
+  if trip.may_be_lost() { return 0.62 }
+  if trip.status is not :in_the_mail { return 1.0 }
+  written = trip.letter.written
+  (F64(today - written) / F64(max(1, trip.landing - written))).clamp(0.0, 0.9)
+}
+
+// Each of the two letters left before the other landed, so both gaps are more than zero.
+pub fn Span.meeting_point(self, crossing: Crossing) -> Point {
+  gap_at_home = crossing.homeward.landing - crossing.outward.letter.written
+  gap_at_prison = crossing.outward.landing - crossing.homeward.letter.written
+  @line_of(crossing.outward).at(F64(gap_at_home) / F64(gap_at_home + gap_at_prison))
+}
