@@ -25,7 +25,7 @@ body::before {
     var(--outward) 0 18px, var(--sheet) 18px 30px, var(--homeward) 30px 48px, var(--sheet) 48px 60px);
 }
 
-.page { max-width: 1228px; margin-inline: auto; padding: 1.5rem 1.5rem 3rem; }
+.page { overflow-wrap: anywhere; max-width: 1228px; margin-inline: auto; padding: 1.5rem 1.5rem 3rem; }
 .page > main { display: grid; grid-template-columns: minmax(0, 1fr); gap: 1.25rem; }
 
 .masthead { display: flex; flex-wrap: wrap; align-items: center; justify-content: space-between; gap: 1rem; margin-bottom: 1.25rem; }
@@ -39,6 +39,18 @@ body::before {
   box-shadow: 0 1px 2px rgb(60 40 10 / 6%);
 }
 .sheet.exchange { padding: 0; overflow: hidden; }
+
+.panel { display: grid; grid-template-columns: minmax(0, 1fr); align-content: start; gap: 0.9rem; outline: none; }
+.panel h2 { display: flex; align-items: center; gap: 0.5rem; font-size: 1.25rem; }
+.panel h2 svg { color: var(--muted-foreground); }
+
+.entries { display: grid; gap: 1rem; margin: 0; padding: 0; list-style: none; }
+.entries:empty { display: none; }
+.entries > li { display: grid; gap: 0.2rem; margin: 0; padding-left: 0.8rem; border-left: 3px solid var(--ink, var(--rule)); }
+.entries h3 { font: 600 1rem var(--font-sans); }
+.entries .row { margin-top: 0.3rem; }
+.quote { font: italic 1.05rem/1.35 var(--font-heading); }
+.why { font-size: 0.88rem; color: var(--muted-foreground); }
 
 @media (max-width: 40rem) {
   .page { padding: 1rem 0.75rem 2rem; }

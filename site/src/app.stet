@@ -1,4 +1,7 @@
+import widgets/toasts
 import ./chart { Chart }
+import ./delay_panel { DelayPanel }
+import ./missing_panel { MissingPanel }
 import ./state
 
 view Page() {
@@ -10,7 +13,12 @@ view Page() {
       </hgroup>
     </header>
     <main>
-      <section class="sheet exchange" aria-label="The exchange"><Chart/></section>
+      <section class="sheet exchange" aria-label="The exchange">
+        <Chart/>
+        <DelayPanel/>
+      </section>
+      <MissingPanel/>
     </main>
+    <toasts.ToastList/>
   </div>
 }

@@ -1,9 +1,35 @@
-// The log that's on show, and what has been worked out from it.
+// The log that's on show, what has been worked out from it, and the changes that the views make.
+import widgets/toasts
 import ./clock
 import ./example { example_log }
+import ./log { Log, NoSuchLetter }
 import ./report { Report, in_written_order }
 
 var example = example_log(clock.today)
 
 pub live log = @example
 pub live report = Report(in_written_order(@log.letters), clock.today)
+
+// Makes a change, says that it's been made, and offers to take it back.
+fn change(done: Str, make_change: pure fn(edit Log) fails NoSuchLetter) {
+  before = copy @log
+  make_change(edit @example) catch _ {
+    return toasts.show("That letter has been deleted.", kind: :warning)
+  }
+
+  offer_undo(done, before)
+}
+
+// Only the latest change can be undone, so a new one takes the last one's offer away.
+action offer_undo(done: Text, before: Log) {
+  restart if running
+
+  if await toasts.show_with_button(done, "Undo") { @example = before }
+}
+
+pub fn confirm(id: Int) {
+  today = clock.today
+  change("Noted that it got there.", it => it.confirm(id, today))
+}
+
+pub fn give_up(id: Int) { change("Given up as lost.", it => it.give_up(id)) }

@@ -4,7 +4,7 @@ import ./calendar { to_date }
 import ./clock
 import ./letter { Direction, Letter }
 import ./state
-import ./trip { Trip }
+import ./trip { Doubt, Trip }
 
 // The year is left out while it's this one.
 pub fn date(day: Int) -> Text {
@@ -32,5 +32,15 @@ pub fn progress(trip: Trip) -> Text {
     :awaiting_word => "Probably there, but no word yet"
     :missing(_) => "May have gone missing"
     :given_up => "Given up as lost"
+  }
+}
+
+pub fn doubt(letter: Letter, reason: Doubt) -> Text {
+  age = days(clock.today - letter.written)
+  match reason {
+    :overdue => "It was written {age} ago, and even a slow letter should have come by now."
+    :passed_over(day) =>
+      "{state.log.name} wrote on {date(day)}, after it was due, and hasn’t mentioned it."
+    :no_word => "There’s been no word of it in {age}, which is time enough for a reply."
   }
 }

@@ -1,0 +1,25 @@
+// The letters that may have gone missing.
+import icons { Icon }
+import ./state
+import ./words
+
+pub view MissingPanel() {
+  <section id="missing" class="sheet panel" tabindex="-1">
+    <h2><Icon name={icons.mail_search}/>"May have gone missing"</h2>
+    if state.report.missing.is_empty() { <p class="muted">"Nothing seems to be missing."</p> }
+    <ul class="entries">
+      for trip in state.report.missing key trip.letter.id {
+        letter = trip.letter
+        <li class={letter.direction.name}>
+          <h3>{words.title(letter)}</h3>
+          if not letter.about.is_empty() { <p class="quote">{letter.about}</p> }
+          if trip.status is :missing(doubt) { <p class="why">{words.doubt(letter, doubt)}</p> }
+          <div class="row">
+            <button class="small" on.click={state.confirm(letter.id)}>"It got there"</button>
+            <button class="small ghost" on.click={state.give_up(letter.id)}>"Stop looking"</button>
+          </div>
+        </li>
+      }
+    </ul>
+  </section>
+}
