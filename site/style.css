@@ -1,4 +1,5 @@
 @import "stet/look";
+@import "./marks.css";
 
 @palette { color: #27549b; gray: warm }
 
@@ -38,7 +39,7 @@ body::before {
   background: var(--sheet);
   box-shadow: 0 1px 2px rgb(60 40 10 / 6%);
 }
-.sheet.exchange { padding: 0; overflow: hidden; }
+.sheet.exchange { padding: 0; overflow: hidden; outline: none; }
 
 .panel { display: grid; grid-template-columns: minmax(0, 1fr); align-content: start; gap: 0.9rem; outline: none; }
 .panel h2 { display: flex; align-items: center; gap: 0.5rem; font-size: 1.25rem; }

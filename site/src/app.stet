@@ -1,7 +1,11 @@
 import widgets/toasts
+import widgets/tooltips
 import ./chart { Chart }
 import ./delay_panel { DelayPanel }
+import ./details { Details }
+import ./legend { Legend }
 import ./missing_panel { MissingPanel }
+import ./selection
 import ./state
 
 view Page() {
@@ -13,12 +17,15 @@ view Page() {
       </hgroup>
     </header>
     <main>
-      <section class="sheet exchange" aria-label="The exchange">
+      <section id="exchange" class="sheet exchange" aria-label="The exchange" tabindex="-1">
         <Chart/>
+        <Legend/>
+        if selection.trip is some(trip) { <Details trip={trip}/> }
         <DelayPanel/>
       </section>
       <MissingPanel/>
     </main>
     <toasts.ToastList/>
+    <tooltips.Tooltips/>
   </div>
 }

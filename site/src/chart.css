@@ -1,7 +1,7 @@
 .chart { position: relative; }
 .frame { overflow-x: auto; scrollbar-width: thin; }
 svg { display: block; max-width: none; }
-text { text-anchor: middle; font-size: 12px; fill: var(--muted-foreground); }
+.tick, .flag { font-size: 12px; fill: var(--muted-foreground); }
 
 .lane-name {
   position: absolute;
@@ -26,15 +26,10 @@ text { text-anchor: middle; font-size: 12px; fill: var(--muted-foreground); }
 .today { stroke: var(--foreground); stroke-width: 1; }
 .flag { font-weight: 600; fill: var(--foreground); }
 
-.flight line { stroke: var(--ink); stroke-width: 2.5; stroke-linecap: round; }
-.flight.guessed .path { stroke-dasharray: 7 6; }
-.flight .ahead { stroke-dasharray: 0.1 7; opacity: 0.6; }
-.landed, .moving { fill: var(--ink); }
-.moving { stroke: var(--ink); stroke-width: 8; stroke-opacity: 0.22; }
-.unheard { fill: var(--sheet); stroke: var(--ink); stroke-width: 2; }
-.envelope rect { fill: var(--ink); stroke: var(--sheet); stroke-width: 1.5; }
-.envelope path { fill: none; stroke: var(--sheet); stroke-width: 1.3; stroke-linejoin: round; }
-.lost circle, .gone circle { fill: var(--sheet); stroke: var(--ink); stroke-width: 2; }
-.lost text, .gone text { font-size: 14px; font-weight: 700; fill: var(--ink); }
-.gone { --ink: var(--muted-foreground); }
-.crossing { fill: var(--sheet); stroke: var(--foreground); stroke-width: 1.5; pointer-events: none; }
+.flight { cursor: pointer; outline: none; transition: opacity 150ms; }
+.faded { opacity: 0.18; }
+.target { stroke: var(--ink); stroke-width: 16; stroke-linecap: round; stroke-opacity: 0; }
+.flight:hover .target, .flight[aria-pressed="true"] .target { stroke-opacity: 0.12; }
+.flight:focus-visible { opacity: 1; }
+.flight:focus-visible .target { stroke-opacity: 0.35; }
+.mention { fill: none; stroke: var(--foreground); stroke-width: 1.5; opacity: 0.7; }

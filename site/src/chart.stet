@@ -2,7 +2,8 @@
 import locale
 import ./calendar { to_date }
 import ./clock
-import ./layout { Point, Span, home_y, prison_y, share_traveled }
+import ./layout { Point, Span, home_y, outside, prison_y, share_traveled }
+import ./selection
 import ./state
 import ./trip { Trip }
 import ./words
@@ -18,18 +19,28 @@ fn scroll_to_day(day: Int, percent: Int) {
 }
 
 pub view Chart() {
+  live chosen_day = selection.trip?.letter.written
+
   task start_at_today { scroll_to_day(clock.today, 74) }
+
+  task follow_choice {
+    restart on @chosen_day
+
+    if @chosen_day is some(day) { scroll_to_day(day, 40) }
+  }
 
   <div class="chart">
     <span class="lane-name prison">{state.log.name}</span>
     <span class="lane-name home">"Home"</span>
     <div id="timelines" class="frame" tabindex="0" role="group" aria-label="Timelines">
-      <svg width={@span.width()} height={layout.height}>
+      <svg class="marks" width={@span.width()} height={layout.height}>
         <Calendar/>
+        if selection.trip is some(chosen) { <Mentions chosen={chosen}/> }
         for trip in state.report.trips key trip.letter.id { <Flight trip={trip}/> }
         for i, crossing in state.report.crossings key i {
           point = @span.meeting_point(crossing)
-          <circle class="crossing" cx={point.x} cy={point.y} r="5"/>
+          is_faded = is_faded_out(crossing.outward) or is_faded_out(crossing.homeward)
+          <circle class="crossing" class.faded={is_faded} cx={point.x} cy={point.y} r="5"/>
         }
       </svg>
     </div>
@@ -60,17 +71,49 @@ fn tick_label(day: Int) -> Text {
   locale.date(date, if date.month % 3 == 1 and date.day <= 7 { :medium } else { :month_and_day })
 }
 
+fn is_faded_out(trip: Trip) -> Bool {
+  selection.trip is not none and not selection.related_ids.has(trip.letter.id)
+}
+
+view Mentions(chosen: Trip) {
+  for other in state.report.trips key other.letter.id {
+    if chosen.letter.acknowledges(other.letter) {
+      <path class="mention" d={@span.mention_arc(other, chosen)}/>
+    }
+    if other.letter.acknowledges(chosen.letter) {
+      <path class="mention" d={@span.mention_arc(chosen, other)}/>
+    }
+  }
+}
+
 view Flight(trip: Trip) {
+  live id = trip.letter.id
+  live open_questions = state.report.open_questions_in(@id)
   live line = @span.line_of(trip)
   live reached = @line.at(share_traveled(trip, clock.today))
 
   <g
     class="flight {trip.letter.direction.name}"
-    class.guessed={trip.status is not :arrived(_)}
-    role="img"
+    class.faded={is_faded_out(trip)}
+    role="button"
+    tabindex="0"
     aria-label="{words.title(trip.letter)}. {words.progress(trip)}."
+    aria-pressed={selection.is_chosen(@id)}
+    data-tip={words.summary(trip.letter)}
+    on.click={selection.toggle(@id)}
+    on.keydown.enter={selection.toggle(@id)}
+    on.keydown.space.prevent={selection.toggle(@id)}
+    on.keydown.escape={selection.clear()}
   >
-    <line class="path" x1={@line.from.x} y1={@line.from.y} x2={@reached.x} y2={@reached.y}/>
+    <line class="target" x1={@line.from.x} y1={@line.from.y} x2={@reached.x} y2={@reached.y}/>
+    <line
+      class="path"
+      class.guessed={trip.status is not :arrived(_)}
+      x1={@line.from.x}
+      y1={@line.from.y}
+      x2={@reached.x}
+      y2={@reached.y}
+    />
     match trip.status {
       :arrived(_) | :had_by(_) => <circle class="landed" cx={@reached.x} cy={@reached.y} r="4.5"/>
       :awaiting_word => <circle class="unheard" cx={@reached.x} cy={@reached.y} r="4.5"/>
@@ -82,6 +125,9 @@ view Flight(trip: Trip) {
       :given_up => <Seal at={@reached} class="gone">"×"</Seal>
     }
     <Envelope at={@line.from}/>
+    if @open_questions > 0 {
+      <Seal at={outside(@line.from, 20.0)} radius={8} class="asks">"{@open_questions}"</Seal>
+    }
   </g>
 }
 
@@ -92,9 +138,9 @@ view Envelope(at: Point) {
   </g>
 }
 
-view Seal(at: Point, children: view(), ...g) {
+view Seal(at: Point, radius: Int = 11, children: view(), ...g) {
   <g transform="translate({at.x} {at.y})" ...>
-    <circle r="11"/>
-    <text y="4.5">children()</text>
+    <circle r={radius}/>
+    <text y="4.2">children()</text>
   </g>
 }

@@ -24,7 +24,7 @@ test "a letter runs from its writer's timeline to its reader's, between its two 
 
 test "only a letter with an arrival date has a solid line" {
   tab = open_tab("/")
-  expect tab.count(css(".flight.guessed")) == 3
+  expect tab.count(css(".flight .guessed")) == 3
   expect line_of(tab, "Your letter of Feb 17") == [748, 252, 858, 72]
 }
 

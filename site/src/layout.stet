@@ -71,3 +71,15 @@ pub fn Span.meeting_point(self, crossing: Crossing) -> Point {
   gap_at_prison = crossing.outward.landing - crossing.homeward.letter.written
   @line_of(crossing.outward).at(F64(gap_at_home) / F64(gap_at_home + gap_at_prison))
 }
+
+// A point beside a timeline, on the side away from the lines.
+pub fn outside(point: Point, distance: F64) -> Point {
+  Point { ..point, y: point.y + (if point.y == F64(prison_y) { -distance } else { distance }) }
+}
+
+// An arc along the reader's timeline, from where a letter landed to the reply that mentions it.
+pub fn Span.mention_arc(self, mentioned: Trip, reply: Trip) -> Text {
+  (from, to) = (@line_of(mentioned).to, @line_of(reply).from)
+  bend = outside(Line { from, to }.at(0.5), 34.0)
+  "M{from.x} {from.y} Q{bend.x} {bend.y} {to.x} {to.y}"
+}

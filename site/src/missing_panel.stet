@@ -1,5 +1,6 @@
 // The letters that may have gone missing.
 import icons { Icon }
+import ./selection
 import ./state
 import ./words
 
@@ -11,7 +12,9 @@ pub view MissingPanel() {
       for trip in state.report.missing key trip.letter.id {
         letter = trip.letter
         <li class={letter.direction.name}>
-          <h3>{words.title(letter)}</h3>
+          <h3>
+            <button class="link" on.click={selection.show(letter.id)}>{words.title(letter)}</button>
+          </h3>
           if not letter.about.is_empty() { <p class="quote">{letter.about}</p> }
           if trip.status is :missing(doubt) { <p class="why">{words.doubt(letter, doubt)}</p> }
           <div class="row">

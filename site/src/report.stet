@@ -50,3 +50,11 @@ pub fn Report.new(letters: [Letter], today: Day) -> Report {
 }
 
 pub fn Report.trip(self, id: Int) -> read Trip? { @trips.first_where(trip => trip.letter.id == id) }
+
+pub fn Report.crossings_of(self, id: Int) -> List<Crossing> {
+  @crossings.filter(crossing => crossing.involves(id))
+}
+
+pub fn Report.open_questions_in(self, id: Int) -> Int {
+  @threads.count(thread => thread.id.letter == id and thread.is_open())
+}

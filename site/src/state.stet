@@ -2,6 +2,7 @@
 import widgets/toasts
 import ./clock
 import ./example { example_log }
+import ./letter { QuestionId }
 import ./log { Log, NoSuchLetter }
 import ./report { Report, in_written_order }
 
@@ -33,3 +34,12 @@ pub fn confirm(id: Int) {
 }
 
 pub fn give_up(id: Int) { change("Given up as lost.", it => it.give_up(id)) }
+
+pub fn look_again(id: Int) { change("Watching for word of it.", it => it.look_again(id)) }
+
+pub fn remove(id: Int) { change("Letter deleted.", it => it.remove(id)) }
+
+pub fn set_settled(id: QuestionId, is_settled: Bool) {
+  done = if is_settled { "Question settled." } else { "Question reopened." }
+  change(done, it => it.set_settled(id, is_settled))
+}

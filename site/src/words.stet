@@ -4,6 +4,7 @@ import ./calendar { to_date }
 import ./clock
 import ./letter { Direction, Letter }
 import ./state
+import ./thread { Thread }
 import ./trip { Doubt, Trip }
 
 // The year is left out while it's this one.
@@ -24,6 +25,15 @@ pub fn title(letter: Letter) -> Text {
   "{owner} letter of {date(letter.written)}"
 }
 
+// The same, for the middle of a sentence.
+pub fn name(letter: Letter) -> Text {
+  if letter.direction == :outward { "your letter of {date(letter.written)}" } else { title(letter) }
+}
+
+pub fn summary(letter: Letter) -> Text {
+  if letter.about.is_empty() { title(letter) } else { "{title(letter)}: {letter.about}" }
+}
+
 pub fn progress(trip: Trip) -> Text {
   match trip.status {
     :arrived(day) => "Arrived {date(day)}, after {days(day - trip.letter.written)}"
@@ -42,5 +52,20 @@ pub fn doubt(letter: Letter, reason: Doubt) -> Text {
     :passed_over(day) =>
       "{state.log.name} wrote on {date(day)}, after it was due, and hasn’t mentioned it."
     :no_word => "There’s been no word of it in {age}, which is time enough for a reply."
+  }
+}
+
+pub fn standing(thread: Thread) -> Text {
+  match thread.standing {
+    :answered(reply) => "The answer is in {name(reply)}."
+    :settled => "You’ve dealt with it."
+    :overlooked(reply) => "{title(reply)} was written with this in hand, and doesn’t answer it."
+    :undelivered => "The letter that asks this may never have arrived."
+    :crossed(crossing) => {
+      how_sure = if crossing.is_certain { "was" } else { "was probably" }
+      "{title(crossing.other_than(thread.id.letter))} {how_sure} written before this arrived."
+    }
+    :waiting if thread.asked_in.direction == :outward => "No answer has come yet."
+    :waiting => "You haven’t answered yet."
   }
 }

@@ -1,0 +1,104 @@
+// All that's known of the chosen letter.
+import icons { Icon }
+import ./letter { Letter }
+import ./selection
+import ./state
+import ./thread { Thread }
+import ./trip { Trip }
+import ./words
+
+pub view Details(trip: Trip) {
+  live letter = trip.letter
+  live threads = state.report.threads.filter(thread => thread.id.letter == @letter.id)
+
+  <article
+    id="details"
+    class={@letter.direction.name}
+    tabindex="-1"
+    on.keydown.escape={selection.clear()}
+  >
+    <div class="part">
+      <h2>{words.title(@letter)}</h2>
+      if not @letter.about.is_empty() { <p class="quote">{@letter.about}</p> }
+      <p class="progress">"{words.progress(trip)}."</p>
+      if trip.status is :missing(doubt) { <p class="why">{words.doubt(@letter, doubt)}</p> }
+      <Actions trip={trip}/>
+    </div>
+    <div class="part">
+      <h3>"Questions"</h3>
+      if @threads.is_empty() { <p class="why">"It doesn’t ask any."</p> }
+      for thread in @threads { <QuestionRow thread={thread}/> }
+    </div>
+    <Connections letter={@letter}/>
+    <button class="icon ghost close" aria-label="Close the letter" on.click={selection.clear()}>
+      <Icon name={icons.x}/>
+    </button>
+  </article>
+}
+
+view Actions(trip: Trip) {
+  live id = trip.letter.id
+
+  <div class="row">
+    if not trip.is_received() {
+      <button class="small" on.click={state.confirm(@id)}>"It got there"</button>
+    }
+    if trip.letter.arrival is :confirmed(_) {
+      <button class="small" on.click={state.look_again(@id)}>"Not sure it got there"</button>
+    } else if trip.status is :given_up {
+      <button class="small" on.click={state.look_again(@id)}>"Keep looking"</button>
+    }
+    <button class="small ghost" on.click={state.remove(@id)}>"Delete"</button>
+  </div>
+}
+
+view QuestionRow(thread: Thread) {
+  <div class="question">
+    <p class="quote">{thread.text}</p>
+    <p class="why"><StandingBadge thread={thread}/>" {words.standing(thread)}"</p>
+    if thread.standing is :settled {
+      <button class="link" on.click={state.set_settled(thread.id, false)}>"Reopen"</button>
+    }
+  </div>
+}
+
+pub view StandingBadge(thread: Thread) {
+  match thread.standing {
+    :answered(_) => <span class="badge success">"Answered"</span>
+    :settled => <span class="badge success">"Settled"</span>
+    :overlooked(_) => <span class="badge warning">"Overlooked"</span>
+    :undelivered => <span class="badge danger">"May be lost"</span>
+    :crossed(_) => <span class="badge primary">"Crossed"</span>
+    :waiting => <span class="badge">"Waiting"</span>
+  }
+}
+
+view Connections(letter: Letter) {
+  live links = links_of(letter)
+
+  <div class="part">
+    <h3>"Other letters"</h3>
+    if @links.is_empty() { <p class="why">"None is tied to this one."</p> }
+    for i, link in @links key i {
+      <p class="connection">
+        "{link.0} "
+        <button class="link" on.click={selection.show(link.1.id)}>{words.name(link.1)}</button>
+      </p>
+    }
+  </div>
+}
+
+fn links_of(letter: Letter) -> List<(Text, Letter)> {
+  var links = List<(Text, Letter)>()
+  for trip in state.report.trips {
+    if letter.mentions.has(trip.letter.id) { links.push(("Mentions", trip.letter)) }
+    if trip.letter.mentions.has(letter.id) { links.push(("Mentioned in", trip.letter)) }
+  }
+
+  for crossing in state.report.crossings_of(letter.id) {
+    verb = if crossing.is_certain { "Crossed" } else { "Probably crossed" }
+    links.push((verb, crossing.other_than(letter.id)))
+  }
+
+  links
+}
