@@ -32,6 +32,21 @@ body::before {
 .masthead { display: flex; flex-wrap: wrap; align-items: center; justify-content: space-between; gap: 1rem; margin-bottom: 1.25rem; }
 .masthead h1 { font-size: clamp(1.6rem, 4vw, 2.3rem); letter-spacing: -0.01em; }
 
+:where(.sheet, .welcome, dialog) :where(p, h2, h3) { margin: 0; }
+h2 { font-family: var(--font-heading); }
+
+.welcome {
+  display: flex;
+  flex-wrap: wrap;
+  align-items: center;
+  justify-content: space-between;
+  gap: 0.6rem 1.5rem;
+  padding: 0.6rem 0.6rem 0.6rem 1.25rem;
+  border: 1px dashed var(--muted-foreground);
+  border-radius: 10px;
+}
+.welcome p { flex: 1 1 20rem; }
+
 .sheet {
   padding: 1.25rem;
   border: 1px solid var(--rule);

@@ -1,12 +1,15 @@
+import widgets/dialog
 import widgets/toasts
 import widgets/tooltips
 import ./chart { Chart }
 import ./delay_panel { DelayPanel }
 import ./details { Details }
 import ./legend { Legend }
+import ./log_menu { LogMenu }
 import ./missing_panel { MissingPanel }
 import ./selection
 import ./state
+import ./welcome { Notices }
 
 view Page() {
   <div class="page">
@@ -15,8 +18,10 @@ view Page() {
         <h1>"Letters Between Visits"</h1>
         <p>"Between home and {state.log.name}"</p>
       </hgroup>
+      <div class="row"><LogMenu/></div>
     </header>
     <main>
+      <Notices/>
       <section id="exchange" class="sheet exchange" aria-label="The exchange" tabindex="-1">
         <Chart/>
         <Legend/>
@@ -25,6 +30,7 @@ view Page() {
       </section>
       <MissingPanel/>
     </main>
+    <dialog.ConfirmDialog/>
     <toasts.ToastList/>
     <tooltips.Tooltips/>
   </div>

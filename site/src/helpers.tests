@@ -1,4 +1,5 @@
-// Short ways to write letters in tests.
+// Short ways to write letters, and to use the page, in tests.
+import test_tabs { BrowserTab, open_tab }
 import ./calendar { Day }
 import ./letter { Arrival, Letter, Question, QuestionId }
 
@@ -29,3 +30,12 @@ pub fn theirs(
 }
 
 pub fn question(letter: Int, number: Int) -> QuestionId { QuestionId { letter, number } }
+
+// Opens the page on a new, empty log. Today is Monday, March 1, 2027.
+pub fn start_own_log() -> BrowserTab {
+  tab = open_tab("/")
+  tab.click("Start your own log")
+  tab.type("Their first name", "Rosa")
+  tab.click("Save")
+  tab
+}

@@ -3,7 +3,7 @@ import json { Json }
 import ./calendar { Day }
 import ./letter { Arrival, Letter, QuestionId }
 
-pub type Log { pub name: Text, pub readonly letters: List<Letter> = [], next_id: Int = 1 }
+pub type Log { pub name: Text, pub readonly letters: List<Letter>, next_id: Int }
   // Mentions refer to letters by id. Ids only go up, so none is shared or used a second time.
   claim every letter in @letters { letter.id < @next_id }
   claim every i in 1..@letters.size { @letters[i - 1].id < @letters[i].id }
@@ -13,7 +13,7 @@ pub Log is Json
 // Another tab may have deleted the letter that a change is about.
 pub data NoSuchLetter {}
 
-pub fn Log.new(name: Str) -> Log { Log { name } }
+pub fn Log.new(name: Str) -> Log { Log { name, letters: [], next_id: 1 } }
 
 pub fn Log.letter(self, id: Int) -> read Letter? { @letters.first_where(letter => letter.id == id) }
 

@@ -1,4 +1,5 @@
 // The log that's on show, what has been worked out from it, and the changes that the views make.
+import storage
 import widgets/toasts
 import ./clock
 import ./example { example_log }
@@ -6,26 +7,61 @@ import ./letter { QuestionId }
 import ./log { Log, NoSuchLetter }
 import ./report { Report, in_written_order }
 
+// The area :unsent outlasts a crash of the browser.
+live store = storage.slot("log", Log(""), area: :unsent, shows_notice: false)
+
+// This is shown until the family starts a log of its own. It can be changed, but isn't saved.
 var example = example_log(clock.today)
 
-pub live log = @example
+pub live is_example = @store.found is none
+pub live is_unreadable = @store.is_unreadable
+pub live has_save_failed = @store.has_failed
+pub live log = @store.found else @example
 pub live report = Report(in_written_order(@log.letters), clock.today)
 
-// Makes a change, says that it's been made, and offers to take it back.
+// Makes a change to the newest saved log, says that it's been made, and offers to take it back.
 fn change(done: Str, make_change: pure fn(edit Log) fails NoSuchLetter) {
-  before = copy @log
-  make_change(edit @example) catch _ {
+  (before, after) = apply(it => {
+    earlier = copy it
+    make_change(edit it)
+    (earlier, copy it)
+  }) catch _ {
     return toasts.show("That letter has been deleted.", kind: :warning)
   }
 
-  offer_undo(done, before)
+  offer_undo(done, before, after)
+}
+
+fn apply<R: Owned, E>(make_change: pure fn(edit Log) -> R fails E) -> R fails E {
+  if @is_example { make_change(edit @example) } else { @store.change(it => make_change(edit it)) }
 }
 
 // Only the latest change can be undone, so a new one takes the last one's offer away.
-action offer_undo(done: Text, before: Log) {
+action offer_undo(done: Text, before: Log, after: Log) {
   restart if running
 
-  if await toasts.show_with_button(done, "Undo") { @example = before }
+  if not await toasts.show_with_button(done, "Undo") { return }
+  is_undone = apply(it => {
+    if it != after { return false }
+    it = before
+    true
+  })
+
+  if not is_undone {
+    toasts.show("The log has changed in another tab since then.", kind: :warning)
+  }
+}
+
+// Puts another log in place of whatever is saved.
+pub fn replace_log(next: Log) {
+  offer_undo.stop()
+  @store.set(next)
+}
+
+// If another tab has started the family's log meanwhile, this only renames it.
+pub fn set_name(name: Str) {
+  offer_undo.stop()
+  @store.change(it => it.name = name)
 }
 
 pub fn confirm(id: Int) {

@@ -1,0 +1,95 @@
+import test_tabs { BrowserTab, css, open_tab }
+import ./helpers { start_own_log }
+
+with test_tabs
+
+fn pick(tab: BrowserTab, item: Str) {
+  tab.click("More")
+  tab.click(item)
+}
+
+fn drop_backup(tab: BrowserTab, contents: [u8]) {
+  tab.add_file("backup.json", "application/json", contents)
+  pick(tab, "Open a backup")
+  tab.drop_files("Choose a file", ["backup.json"])
+}
+
+// Opens the example's letters as the family's own, by way of a backup.
+fn adopt_example() -> BrowserTab {
+  tab = open_tab("/")
+  pick(tab, "Save a backup")
+  drop_backup(tab, tab.downloads()[0].body)
+  tab
+}
+
+test "changes to the example aren't saved" {
+  tab = open_tab("/")
+  tab.click("Stop looking")
+  tab.reload()
+  expect tab.is_visible("Stop looking") and tab.is_visible("This is an example family.")
+}
+
+test "a log of one's own starts empty, and is there after a reload" {
+  tab = start_own_log()
+  tab.reload()
+  expect tab.count(css(".flight")) == 0 and not tab.is_visible("This is an example family.")
+  expect tab.texts(css(".delay h2")) == ["Home to Rosa", "Rosa to home"]
+  expect tab.texts(css(".basis")) == [
+    "A first guess. Ask Rosa to note the day each letter comes.",
+    "A first guess, until a letter comes.",
+  ]
+}
+
+test "renaming keeps the letters, and a blank name is refused" {
+  tab = adopt_example()
+  pick(tab, "Change the name")
+  tab.type("Their first name", "  ")
+  expect tab.is_disabled("Save")
+  tab.type("Their first name", "Dan")
+  tab.click("Save")
+  expect tab.is_visible("Between home and Dan") and tab.count(css(".flight")) == 12
+}
+
+test "erasing and replacing both ask first" {
+  tab = adopt_example()
+  pick(tab, "Erase the log")
+  tab.click("Cancel")
+  expect tab.count(css(".flight")) == 12
+  pick(tab, "Erase the log")
+  tab.click("Erase")
+  drop_backup(tab, tab.downloads()[0].body)
+  expect tab.is_visible("It has 12 letters, and replaces the 0 letters here.")
+  expect tab.count(css(".flight")) == 0
+  tab.click("Replace")
+  expect tab.count(css(".flight")) == 12
+}
+
+test "a file that isn't a backup changes nothing" {
+  tab = adopt_example()
+  drop_backup(tab, `{"name":"some-package"}`)
+  expect tab.is_visible("That isn’t a backup from this page, so nothing has changed.")
+  expect tab.count(css(".flight")) == 12
+}
+
+test "Undo doesn't erase what another tab has done since" {
+  first = adopt_example()
+  second = open_tab("/")
+  first.click("Stop looking")
+  second.press_in(css("g[aria-label^='Your letter of Feb 27.']"), "enter")
+  second.click("Delete")
+  first.click("Undo")
+  expect first.is_visible("The log has changed in another tab since then.")
+  expect first.count(css(".flight")) == 11 and second.count(css(".flight .gone")) == 1
+}
+
+test "the page says when it can't save, or can't read what was saved" {
+  tab = adopt_example()
+  tab.set_storage_full(true)
+  tab.click("Stop looking")
+  expect tab.has_text(css(".alert"), "couldn’t save")
+  tab.set_storage_full(false)
+  other = open_tab("/", browser: "other")
+  other.store(:unsent, "log", "not a log")
+  other.reload()
+  expect other.has_text(css(".alert"), "can’t be read")
+}
