@@ -1,0 +1,182 @@
+// A letter as it's being filled in, and the checks that it has to pass to go in the log.
+import time { Date }
+import unicode
+import ./calendar { Day, from_date, to_date }
+import ./letter { Arrival, CardFor, Direction, Letter, Question, QuestionId }
+import ./log { Log }
+
+// A reply often says which day a letter came, and that's how the outward delay is learned.
+pub data Mention { key id: Int, arrived: Date? = none }
+
+pub data Draft {
+  id: Int? = none,
+  direction: Direction,
+  written: Date? = none,
+  arrived: Date? = none,
+  undated: Arrival = :unknown,  // What's recorded if `arrived` is left blank.
+  about: Text = "",
+  questions: List<Question> = [],
+  next_number: Int = 1,
+  mentions: List<Mention> = [],
+  answers: List<QuestionId> = [],
+  told_of: Date? = none,  // The date of an earlier letter of theirs that this one speaks of.
+  card_for: CardFor? = none,
+}
+
+pub type Problem =
+  | no_written_date
+  | unlikely_year
+  | in_the_future
+  | arrives_before_written
+  | told_of_later_letter
+  | read_too_soon(reply: Letter, mentioned: Letter)
+
+pub fn Draft.new(direction: Direction, today: Day) -> Draft {
+  var draft = match direction {
+    :outward => Draft { direction, written: to_date(today) }
+    :homeward => Draft { direction, arrived: to_date(today), undated: :confirmed(today) }
+  }
+
+  draft.add_question()
+  draft
+}
+
+pub fn Draft.of(letter: Letter, today: Day) -> Draft {
+  var draft = Draft {
+    id: letter.id,
+    direction: letter.direction,
+    written: to_date(letter.written),
+    undated: letter.arrival,
+    about: letter.about,
+    questions: letter.questions,
+    next_number: (letter.questions.map(question => question.number).max() else 0) + 1,
+    mentions: letter.mentions.map(id => Mention { id }),
+    answers: letter.answers,
+    card_for: letter.card_for,
+  }
+
+  if letter.arrival is :dated(day) {
+    draft.arrived = to_date(day)
+    draft.undated = Draft(letter.direction, today).undated
+  }
+
+  if draft.questions.is_empty() { draft.add_question() }
+  draft
+}
+
+// A number is never given out twice, or a new question would inherit a removed one's answers.
+pub fn Draft.add_question(edit self) {
+  @questions.push(Question { number: @next_number, text: "" })
+  @next_number += 1
+}
+
+pub fn Draft.set_mentions(edit self, ids: [Int]) {
+  @mentions = ids.map(id => @mentions.first_where(it => it.id == id) else Mention { id })
+  @answers.retain(answer => ids.has(answer.letter))
+}
+
+// To answer a question is to mention the letter that asked it.
+pub fn Draft.set_answered(edit self, question: QuestionId, is_answered: Bool) {
+  @answers.retain(answer => answer != question)
+  if not is_answered { return }
+  @answers.push(question)
+  if not @mentions.any(it => it.id == question.letter) {
+    @mentions.push(Mention { id: question.letter })
+  }
+}
+
+// The letter that this draft stands for. A new one may be a letter that's been awaited.
+pub fn Draft.replaces(self, log: Log) -> Int? {
+  if @id is not none or @direction == :outward { return @id }
+  log.letters.first_where(it => it.is_awaited() and to_date(it.written) == @written)?.id
+}
+
+// Puts the letter in the log, along with what it says of other letters. Returns its id.
+pub fn Draft.save(self, edit log: Log, today: Day) -> Int {
+  claim if fails { identical(log, old log) }
+
+  var next = copy log
+  var letter = @to_letter(today)
+  if @told_of is some(date) {
+    earlier = note_earlier_letter(edit next, past_day(date, today), letter)
+    if not letter.mentions.has(earlier) { letter.mentions.push(earlier) }
+  }
+
+  if @replaces(log) is some(id) { next.revise(Letter { ..letter, id }) }
+  id = @replaces(log) else next.add(letter)
+
+  var changed = List.filled(1, id)
+  for mention in @mentions {
+    note_arrival(edit next, mention.id, past_day(mention.arrived else continue, today))
+    changed.push(mention.id)
+  }
+
+  check_order(next.letters, changed)
+  log = next
+  id
+}
+
+fn Draft.to_letter(self, today: Day) -> Letter {
+  written = past_day(@written else fail Problem.no_written_date, today)
+  arrival: Arrival = match (@arrived, @undated) {
+    (some(date), _) => arrival_on(past_day(date, today), written)
+    (none, :confirmed(day)) => :confirmed(max(day, written))
+    (none, :given_up) => :given_up
+    (none, _) => :unknown
+  }
+
+  questions = @questions.map(it => Question { ..it, text: unicode.trim(it.text) })
+  Letter {
+    id: 0,
+    direction: @direction,
+    written,
+    arrival,
+    about: unicode.trim(@about),
+    questions: questions.filter(it => not it.text.is_empty()),
+    mentions: @mentions.map(it => it.id),
+    answers: @answers,
+    card_for: @card_for,
+  }
+}
+
+fn past_day(date: Date, today: Day) -> Day {
+  if date > to_date(today) { fail Problem.in_the_future }
+  from_date(date) else fail Problem.unlikely_year
+}
+
+fn arrival_on(day: Day, written: Day) -> Arrival {
+  if day < written { fail Problem.arrives_before_written }
+  :dated(day)
+}
+
+// Returns the id of their letter of that day, and adds it as awaited if the log doesn't have it.
+fn note_earlier_letter(edit log: Log, written: Day, later: Letter) -> Int {
+  if written >= later.written { fail Problem.told_of_later_letter }
+  known = log.letters.first_where(it => it.direction == :homeward and it.written == written)?.id
+  known else log.add(Letter { id: 0, direction: :homeward, written })
+}
+
+fn note_arrival(edit log: Log, id: Int, day: Day) {
+  letter = copy (log.letter(id) else return)
+  log.revise(Letter { ..letter, arrival: arrival_on(day, letter.written) })
+}
+
+// Refuses a mention of a letter that its writer couldn't yet have seen, since some date is wrong.
+fn check_order(letters: [Letter], changed: [Int]) {
+  for letter in letters {
+    if not changed.has(letter.id) { continue }
+    for other in letters {
+      if mentions_too_soon(letter, other) { fail Problem.read_too_soon(letter, other) }
+      if mentions_too_soon(other, letter) { fail Problem.read_too_soon(other, letter) }
+    }
+  }
+}
+
+fn mentions_too_soon(reply: Letter, mentioned: Letter) -> Bool {
+  if not reply.mentions.has(mentioned.id) { return false }
+  if reply.acknowledges(mentioned) and mentioned.arrival is :dated(day) {
+    return reply.written < day
+  }
+
+  reply.written < mentioned.written
+}

@@ -1,0 +1,91 @@
+import ./helpers { ours, question, theirs }
+
+const today = 200
+
+fn log_of(letters: [Letter]) -> Log {
+  var log = Log("Rosa")
+  for letter in letters { _ = log.add(letter) }
+  log
+}
+
+fn received(written: Day) -> Draft {
+  Draft { ..Draft(:homeward, today), written: to_date(written) }
+}
+
+fn saved(draft: Draft, letters: [Letter] = []) -> List<Letter> {
+  var log = log_of(letters)
+  _ = draft.save(edit log, today)
+  log.letters
+}
+
+test "a received letter is in hand, even if its arrival date is left blank" {
+  expect saved(received(190)) == [theirs(1, 190, arrival: :dated(200))]
+  expect saved(Draft { ..received(190), arrived: none })[0].arrival == :confirmed(200)
+}
+
+test "dates that can't be right are refused" {
+  expect saved(Draft(:homeward, today)) fails Problem.no_written_date
+  expect saved(received(201)) fails Problem.in_the_future
+  expect saved(Draft { ..received(190), arrived: to_date(201) }) fails Problem.in_the_future
+  expect saved(Draft { ..received(190), written: Date.of(27, 1, 1) }) fails Problem.unlikely_year
+  expect saved(Draft {
+    ..received(190),
+    arrived: to_date(189),
+  }) fails Problem.arrives_before_written
+
+  expect saved(Draft { ..received(190), told_of: to_date(190) }) fails Problem.told_of_later_letter
+}
+
+test "a reply can give the day on which our letter came, if that's possible" {
+  telling = Draft { ..received(190), mentions: [Mention { id: 1, arrived: to_date(190) }] }
+  expect saved(telling, letters: [ours(1, 180)])[0].arrival == :dated(190)
+  expect saved(telling, letters: [ours(1, 191)]) fails Problem.arrives_before_written
+  expect saved(Draft { ..telling, written: to_date(189) }, letters: [
+    ours(1, 180),
+  ]) fails Problem.read_too_soon(_, _)
+}
+
+test "a letter can't be moved to after the reply that mentions it" {
+  letters = [ours(1, 180), theirs(2, 190, mentions: [1])]
+  expect saved(
+    Draft { ..Draft.of(letters[0], today), written: to_date(191) },
+    letters: letters,
+  ) fails Problem.read_too_soon(_, _)
+}
+
+test "a letter that's spoken of is awaited once, and filled in when it comes" {
+  first = saved(Draft { ..received(190), told_of: to_date(180) })
+  expect first == [theirs(1, 180), theirs(2, 190, arrival: :dated(200), mentions: [1])]
+  expect saved(Draft { ..received(195), told_of: to_date(180) }, letters: first).size == 3
+  expect saved(received(180), letters: first) == [theirs(1, 180, arrival: :dated(200)), first[1]]
+}
+
+test "an answer brings its mention, and goes with it" {
+  var draft = received(190)
+  draft.set_answered(question(1, 1), true)
+  draft.set_answered(question(1, 2), true)
+  expect draft.mentions == [Mention { id: 1 }]
+  draft.set_mentions([])
+  expect draft.answers.is_empty()
+}
+
+test "a question put in place of an answered one isn't answered" {
+  letters = [
+    ours(1, 180, asks: ["Boots?"]),
+    theirs(2, 190, mentions: [1], answers: [question(1, 1)]),
+  ]
+  var draft = Draft.of(letters[0], today)
+  draft.questions.clear()
+  draft.add_question()
+  draft.questions[0].text = " Books? "
+  after = saved(draft, letters: letters)
+  expect after[0].questions == [Question { number: 2, text: "Books?" }]
+  expect after[1] == theirs(2, 190, mentions: [1])
+}
+
+test "a letter that's opened and saved is unchanged" {
+  for arrival in [Arrival.unknown, :dated(185), :confirmed(195), :given_up] {
+    letters = [theirs(1, 180, arrival: arrival, asks: ["Boots?"]), ours(2, 150)]
+    expect saved(Draft.of(letters[0], today), letters: letters) == letters
+  }
+}
