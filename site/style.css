@@ -1,5 +1,6 @@
 @import "stet/look";
 @import "./marks.css";
+@import "./letter_form.css";
 
 @palette { color: #27549b; gray: warm }
 
@@ -31,6 +32,8 @@ body::before {
 
 .masthead { display: flex; flex-wrap: wrap; align-items: center; justify-content: space-between; gap: 1rem; margin-bottom: 1.25rem; }
 .masthead h1 { font-size: clamp(1.6rem, 4vw, 2.3rem); letter-spacing: -0.01em; }
+button.log { border-color: transparent; background: var(--ink); color: var(--sheet); }
+button.log:hover { background: color-mix(in srgb, var(--ink) 85%, var(--foreground)); }
 
 :where(.sheet, .welcome, dialog) :where(p, h2, h3) { margin: 0; }
 h2 { font-family: var(--font-heading); }

@@ -1,9 +1,13 @@
+import icons { Icon }
 import widgets/dialog
 import widgets/toasts
 import widgets/tooltips
 import ./chart { Chart }
+import ./clock
 import ./delay_panel { DelayPanel }
 import ./details { Details }
+import ./draft { Draft }
+import ./editor
 import ./legend { Legend }
 import ./log_menu { LogMenu }
 import ./missing_panel { MissingPanel }
@@ -18,7 +22,15 @@ view Page() {
         <h1>"Letters Between Visits"</h1>
         <p>"Between home and {state.log.name}"</p>
       </hgroup>
-      <div class="row"><LogMenu/></div>
+      <div class="row">
+        <button class="log outward" on.click={editor.open(Draft(:outward, clock.today))}>
+          <Icon name={icons.send}/>"We sent a letter"
+        </button>
+        <button class="log homeward" on.click={editor.open(Draft(:homeward, clock.today))}>
+          <Icon name={icons.mail_open}/>"A letter came"
+        </button>
+        <LogMenu/>
+      </div>
     </header>
     <main>
       <Notices/>
@@ -30,6 +42,7 @@ view Page() {
       </section>
       <MissingPanel/>
     </main>
+    <editor.Editor/>
     <dialog.ConfirmDialog/>
     <toasts.ToastList/>
     <tooltips.Tooltips/>

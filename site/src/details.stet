@@ -1,5 +1,8 @@
 // All that's known of the chosen letter.
 import icons { Icon }
+import ./clock
+import ./draft { Draft }
+import ./editor
 import ./letter { Letter }
 import ./selection
 import ./state
@@ -40,16 +43,24 @@ view Actions(trip: Trip) {
   live id = trip.letter.id
 
   <div class="row">
-    if not trip.is_received() {
-      <button class="small" on.click={state.confirm(@id)}>"It got there"</button>
-    }
-    if trip.letter.arrival is :confirmed(_) {
+    if not trip.is_received() { <ArrivedButton letter={trip.letter}/> }
+    if trip.letter.direction == :outward and trip.letter.arrival is :confirmed(_) {
       <button class="small" on.click={state.look_again(@id)}>"Not sure it got there"</button>
     } else if trip.status is :given_up {
       <button class="small" on.click={state.look_again(@id)}>"Keep looking"</button>
     }
+    <button class="small" on.click={editor.open(Draft.of(trip.letter, clock.today))}>"Edit"</button>
     <button class="small ghost" on.click={state.remove(@id)}>"Delete"</button>
   </div>
+}
+
+// One of theirs has to be read before it can count as a reply, so it goes by way of the form.
+pub view ArrivedButton(letter: Letter) {
+  if letter.direction == :outward {
+    <button class="small" on.click={state.confirm(letter.id)}>"It got there"</button>
+  } else {
+    <button class="small" on.click={editor.receive(letter)}>"It has come"</button>
+  }
 }
 
 view QuestionRow(thread: Thread) {

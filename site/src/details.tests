@@ -1,8 +1,7 @@
-import test_tabs { BrowserTab, css, open_tab }
+import test_tabs { css, open_tab }
+import ./helpers { choose }
 
 with test_tabs
-
-fn choose(tab: BrowserTab, title: Str) { tab.press_in(css("g[aria-label^='{title}.']"), "enter") }
 
 test "a chosen letter shows its questions and its ties, and the rest fade" {
   tab = open_tab("/")

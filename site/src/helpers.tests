@@ -1,5 +1,5 @@
 // Short ways to write letters, and to use the page, in tests.
-import test_tabs { BrowserTab, open_tab }
+import test_tabs { BrowserTab, css, open_tab }
 import ./calendar { Day }
 import ./letter { Arrival, Letter, Question, QuestionId }
 
@@ -38,4 +38,22 @@ pub fn start_own_log() -> BrowserTab {
   tab.type("Their first name", "Rosa")
   tab.click("Save")
   tab
+}
+
+pub fn choose(tab: BrowserTab, title: Str) {
+  tab.press_in(css("g[aria-label^='{title}.']"), "enter")
+}
+
+pub fn send(tab: BrowserTab, written: Str, asks: Str = "") {
+  tab.click("We sent a letter")
+  tab.type("Written on", written)
+  tab.type("Question 1", asks)
+  tab.click("Save letter")
+}
+
+// Leaves the form open, for the test to add to.
+pub fn begin_reply(tab: BrowserTab, written: Str, arrived: Str) {
+  tab.click("A letter came")
+  tab.type("Written on", written)
+  tab.type("Arrived on (if you know)", arrived)
 }

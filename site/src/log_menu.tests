@@ -11,7 +11,7 @@ fn pick(tab: BrowserTab, item: Str) {
 fn drop_backup(tab: BrowserTab, contents: [u8]) {
   tab.add_file("backup.json", "application/json", contents)
   pick(tab, "Open a backup")
-  tab.drop_files("Choose a file", ["backup.json"])
+  tab.type("Choose a file", "backup.json")
 }
 
 // Opens the example's letters as the family's own, by way of a backup.

@@ -1,5 +1,6 @@
 // The letters that may have gone missing.
 import icons { Icon }
+import ./details { ArrivedButton }
 import ./selection
 import ./state
 import ./words
@@ -18,7 +19,7 @@ pub view MissingPanel() {
           if not letter.about.is_empty() { <p class="quote">{letter.about}</p> }
           if trip.status is :missing(doubt) { <p class="why">{words.doubt(letter, doubt)}</p> }
           <div class="row">
-            <button class="small" on.click={state.confirm(letter.id)}>"It got there"</button>
+            <ArrivedButton letter={letter}/>
             <button class="small ghost" on.click={state.give_up(letter.id)}>"Stop looking"</button>
           </div>
         </li>

@@ -2,6 +2,7 @@
 import storage
 import widgets/toasts
 import ./clock
+import ./draft { Draft }
 import ./example { example_log }
 import ./letter { QuestionId }
 import ./log { Log, NoSuchLetter }
@@ -20,16 +21,23 @@ pub live log = @store.found else @example
 pub live report = Report(in_written_order(@log.letters), clock.today)
 
 // Makes a change to the newest saved log, says that it's been made, and offers to take it back.
-fn change(done: Str, make_change: pure fn(edit Log) fails NoSuchLetter) {
-  (before, after) = apply(it => {
+fn change<R: Owned, E>(done: Str, make_change: pure fn(edit Log) -> R fails E) -> R fails E {
+  (outcome, before, after) = apply(it => {
     earlier = copy it
-    make_change(edit it)
-    (earlier, copy it)
-  }) catch _ {
-    return toasts.show("That letter has been deleted.", kind: :warning)
-  }
+    made = make_change(edit it)
+    (made, earlier, copy it)
+  })
 
   offer_undo(done, before, after)
+  outcome
+}
+
+fn change_letter(done: Str, make_change: pure fn(edit Log) fails NoSuchLetter) {
+  change(done, make_change) catch _ { say_deleted() }
+}
+
+fn say_deleted() {
+  toasts.show("That letter has been deleted in another tab.", kind: :warning)
 }
 
 fn apply<R: Owned, E>(make_change: pure fn(edit Log) -> R fails E) -> R fails E {
@@ -64,18 +72,29 @@ pub fn set_name(name: Str) {
   @store.change(it => it.name = name)
 }
 
-pub fn confirm(id: Int) {
+// Returns the letter's id, or none if it's gone.
+pub fn save_draft(draft: Draft) -> Int? {
   today = clock.today
-  change("Noted that it got there.", it => it.confirm(id, today))
+  change("Letter saved.", it => draft.save(edit it, today)) catch NoSuchLetter(_) {
+    say_deleted()
+    return none
+  }
 }
 
-pub fn give_up(id: Int) { change("Given up as lost.", it => it.give_up(id)) }
+pub fn confirm(id: Int) {
+  today = clock.today
+  change_letter("Noted that it got there.", it => it.confirm(id, today))
+}
 
-pub fn look_again(id: Int) { change("Watching for word of it.", it => it.look_again(id)) }
+pub fn give_up(id: Int) { change_letter("Given up as lost.", it => it.give_up(id)) }
 
-pub fn remove(id: Int) { change("Letter deleted.", it => it.remove(id)) }
+pub fn look_again(id: Int) {
+  change_letter("Watching for word of it.", it => it.look_again(id))
+}
+
+pub fn remove(id: Int) { change_letter("Letter deleted.", it => it.remove(id)) }
 
 pub fn set_settled(id: QuestionId, is_settled: Bool) {
   done = if is_settled { "Question settled." } else { "Question reopened." }
-  change(done, it => it.set_settled(id, is_settled))
+  change_letter(done, it => it.set_settled(id, is_settled))
 }

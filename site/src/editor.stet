@@ -1,0 +1,161 @@
+// The form for logging a letter, or correcting one.
+import icons { Icon }
+import widgets/dialog
+import ./calendar { to_date }
+import ./clock
+import ./draft { Draft, Problem }
+import ./letter { Letter }
+import ./mention_fields { AnswerFields, MentionFields }
+import ./selection
+import ./state
+import ./words
+
+var opened: Draft? = none
+
+pub fn open(draft: Draft) { @opened = draft }
+
+// Opens an awaited letter, to fill in what it says now that it has come.
+pub fn receive(letter: Letter) {
+  fresh = Draft(:homeward, clock.today)
+  open(Draft { ..Draft.of(letter, clock.today), arrived: fresh.arrived, undated: fresh.undated })
+}
+
+// A draft refers to letters by id, so one from the example mustn't reach the family's own log.
+task close_with_example {
+  restart on state.is_example
+
+  @opened = none
+}
+
+pub view Editor() {
+  if @opened is some(initial) {
+    <LetterForm initial={initial} on.close={@opened = none}/>
+  }
+}
+
+view LetterForm(initial: Draft, on.close) {
+  var draft = copy initial
+  var problem: Text? = none
+
+  fn save() {
+    id = state.save_draft(@draft) catch refusal {
+      @problem = explain(refusal)
+      return
+    }
+
+    on.close()
+    if id is some(saved) { selection.show(saved) }
+  }
+
+  action leave() {
+    skip if running
+
+    if @draft == initial
+        or await dialog.confirm(
+          "Discard what you’ve entered?",
+          accept: "Discard",
+          decline: "Keep writing",
+        ) {
+      await on.close()
+    }
+  }
+
+  <dialog.AlertDialog
+    class="letter-form {initial.direction.name}"
+    role="dialog"
+    aria-label={heading(initial)}
+    on.close={leave()}
+  >
+    <form novalidate on.submit={save()}>
+      <h2>{heading(initial)}</h2>
+      <DateFields draft={edit @draft}/>
+      <label>
+        "What it’s about"
+        <input maxlength="120" placeholder="A few words to know it by" value={edit @draft.about}/>
+      </label>
+      <QuestionFields draft={edit @draft}/>
+      <MentionFields draft={edit @draft}/>
+      <AnswerFields draft={edit @draft}/>
+      if state.is_example {
+        <p class="why">"This goes in the example, and won’t be saved."</p>
+      }
+      <footer>
+        if @problem is some(message) { <p class="alert danger" role="alert">{message}</p> }
+        <button type="button" on.click={leave()}>"Cancel"</button>
+        <button class="primary">"Save letter"</button>
+      </footer>
+    </form>
+  </dialog.AlertDialog>
+}
+
+fn heading(draft: Draft) -> Text {
+  "A letter {if draft.direction == :outward { "to" } else { "from" }} {state.log.name}"
+}
+
+view DateFields(edit draft: Draft) {
+  live today = "{to_date(clock.today)}"
+
+  <div class="pair">
+    <label>
+      "Written on"
+      <input type="date" autofocus max={@today} value={edit @draft.written}/>
+    </label>
+    <label>
+      "Arrived on (if you know)"
+      <input type="date" max={@today} value={edit @draft.arrived}/>
+    </label>
+  </div>
+  if @draft.id is none and @draft.replaces(state.log) is not none {
+    <p class="alert success">"This is a letter that you’ve been waiting for."</p>
+  }
+}
+
+view QuestionFields(edit draft: Draft) {
+  fn add() {
+    number = @draft.next_number
+    @draft.add_question()
+    Window.focus("question-{number}")
+  }
+
+  <fieldset class="questions" tabindex="-1">
+    <legend>"Questions it asks"</legend>
+    for i, question in @draft.questions {
+      <div class="question">
+        <input
+          id="question-{question.number}"
+          aria-label="Question {i + 1}"
+          maxlength="200"
+          value={edit @draft.questions[i].text}
+        />
+        <button
+          type="button"
+          class="icon ghost"
+          aria-label="Remove question {i + 1}"
+          on.click={@draft.questions.retain(it => it.number != question.number)}
+        >
+          <Icon name={icons.x}/>
+        </button>
+      </div>
+    }
+    <button type="button" class="link" on.click={add()}>"Add a question"</button>
+  </fieldset>
+}
+
+fn explain(problem: Problem) -> Text {
+  match problem {
+    :no_written_date => "Enter the day it was written. If it has no date, use the postmark."
+    :unlikely_year => "One of the dates is before 1970. Check its year."
+    :in_the_future => "One of the dates is in the future."
+    :arrives_before_written => "A letter can’t arrive before it was written."
+    :told_of_later_letter => "The earlier letter has to be dated before this one."
+    :read_too_soon(reply, mentioned) => {
+      reason = if mentioned.written <= reply.written and mentioned.arrival is :dated(day) {
+        "didn’t arrive until {words.date(day)}"
+      } else {
+        "hadn’t been written yet"
+      }
+
+      "{words.title(reply)} can’t mention {words.name(mentioned)}, which {reason}."
+    }
+  }
+}

@@ -1,0 +1,130 @@
+import test_tabs { BrowserTab, css, open_tab, role }
+import ./helpers { begin_reply, choose, send, start_own_log }
+
+with test_tabs
+
+fn mention(tab: BrowserTab, search: Str, title: Str) {
+  tab.type("Letters it mentions", search)
+  tab.click(role(:option, title))
+}
+
+fn standing_in(tab: BrowserTab, title: Str) -> List<Text> {
+  choose(tab, title)
+  tab.texts(css("#details .badge"))
+}
+
+test "a question is crossed, then overlooked, then answered, as the replies come" {
+  tab = start_own_log()
+  send(tab, "2027-02-10", asks: "Do you need boots?")
+  begin_reply(tab, "2027-02-12", "2027-02-15")
+  tab.click("Save letter")
+  expect standing_in(tab, "Your letter of Feb 10") == ["Crossed"]
+
+  begin_reply(tab, "2027-02-21", "2027-02-24")
+  mention(tab, "feb 10", "Your letter of Feb 10")
+  tab.type("If it says when your letter of Feb 10 arrived", "2027-02-19")
+  tab.click("Save letter")
+  expect standing_in(tab, "Your letter of Feb 10") == ["Overlooked"]
+  expect tab.texts(css(".figure strong")) == ["9 days", "3 days"]
+
+  begin_reply(tab, "2027-02-25", "2027-03-01")
+  tab.click("Do you need boots?")
+  tab.click("Save letter")
+  tab.reload()
+  expect standing_in(tab, "Your letter of Feb 10") == ["Answered"]
+}
+
+test "a letter that's spoken of is missing until it comes" {
+  tab = start_own_log()
+  begin_reply(tab, "2027-02-20", "2027-02-24")
+  tab.type("If it speaks of an earlier letter from Rosa, that one’s date", "2027-02-01")
+  tab.click("Save letter")
+  expect tab.texts(css("#missing h3")) == ["Rosa’s letter of Feb 1"]
+
+  tab.click("It has come")
+  tab.click("Save letter")
+  expect tab.texts(css("#details .progress")) == ["Arrived Mar 1, after 28 days."]
+  expect tab.is_visible("Nothing seems to be missing.")
+
+  tab.click("Undo")
+  begin_reply(tab, "2027-02-01", "2027-02-28")
+  expect tab.is_visible("This is a letter that you’ve been waiting for.")
+  tab.click("Save letter")
+  expect tab.count(css(".flight")) == 2 and tab.is_visible("Nothing seems to be missing.")
+}
+
+test "a refused letter stays in the form, with the reason" {
+  tab = open_tab("/")
+  tab.click("A letter came")
+  mention(tab, "proud", "Your letter of Jan 31: So proud of you")
+  tab.click("Save letter")
+  expect tab.has_text(css("form .alert"), "Enter the day it was written.")
+  tab.type("Written on", "2027-02-05")
+  tab.click("Save letter")
+  expect tab.texts(css("form .alert")) == [
+    "Danny’s letter of Feb 5 can’t mention your letter of Jan 31, which didn’t arrive until Feb 9.",
+  ]
+  expect tab.count(css(".flight")) == 12
+  tab.type("Written on", "2027-02-09")
+  tab.click("Save letter")
+  expect tab.count(css(".flight")) == 13
+}
+
+test "only questions that the writer could have had are offered" {
+  tab = open_tab("/")
+  begin_reply(tab, "2027-02-16", "2027-02-20")
+  expect tab.texts(css(".answers label")) == [
+    "How many photos can you keep? Asked Jan 16",
+    "Did you get to see the dentist? Asked Jan 31",
+  ]
+}
+
+test "leaving a half-filled form asks first, and the next one starts afresh" {
+  tab = start_own_log()
+  tab.click("We sent a letter")
+  tab.type("What it’s about", "The garden")
+  tab.press("escape")
+  tab.click("Keep writing")
+  expect tab.value("What it’s about") == "The garden"
+  tab.click("Cancel")
+  tab.click("Discard")
+  tab.click("We sent a letter")
+  expect tab.value("What it’s about") == "" and tab.value("Written on") == "2027-03-01"
+  tab.click("Cancel")
+  expect not tab.is_visible("Save letter") and tab.count(css(".flight")) == 0
+}
+
+test "a letter's questions can be changed afterward" {
+  tab = start_own_log()
+  send(tab, "2027-02-27", asks: "Boots?")
+  tab.click("Edit")
+  tab.click("Add a question")
+  expect tab.is_focused("Question 2")
+  tab.type("Question 2", "Books?")
+  tab.click("Remove question 1")
+  tab.click("Save letter")
+  expect tab.texts(css("#details .question .quote")) == ["Books?"]
+  expect tab.count(css(".flight")) == 1
+}
+
+test "two tabs can log letters at once" {
+  first = start_own_log()
+  second = open_tab("/")
+  begin_reply(first, "2027-02-20", "2027-02-24")
+  send(second, "2027-02-26")
+  first.click("Save letter")
+  expect first.count(css(".flight")) == 2 and second.count(css(".flight")) == 2
+}
+
+test "a letter that another tab has deleted isn't saved over something else" {
+  first = start_own_log()
+  send(first, "2027-02-26")
+  first.click("Edit")
+  second = open_tab("/")
+  choose(second, "Your letter of Feb 26")
+  second.click("Delete")
+  send(second, "2027-02-10")
+  first.click("Save letter")
+  expect first.is_visible("That letter has been deleted in another tab.")
+  expect second.texts(css("#details h2")) == ["Your letter of Feb 10"]
+}

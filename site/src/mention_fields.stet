@@ -1,0 +1,96 @@
+// The parts of the letter form that tie it to other letters.
+import text_search
+import widgets/combobox { MultiSelect, Option }
+import ./calendar { to_date }
+import ./draft { Draft }
+import ./letter { Letter }
+import ./state
+import ./thread { Thread }
+import ./words
+
+const most_offered = 30
+
+pub view MentionFields(edit draft: Draft) {
+  var search = ""
+  live chosen = @draft.mentions.filter_map(it => option_for(try state.log.letter(it.id)))
+  live offered = matching(@draft, @search)
+
+  <div class="mentions">
+    <label for="mentions">"Letters it mentions"</label>
+    <MultiSelect
+      id="mentions"
+      placeholder="Choose, or search"
+      chosen={@chosen}
+      options={@offered}
+      no_options="There’s no such letter that its writer could have had."
+      on.search={@search = value}
+      on.change={@draft.set_mentions(value.filter_map(option => option.value.to_int()))}
+    />
+  </div>
+  if @draft.direction == :homeward {
+    for i, mention in @draft.mentions {
+      letter = state.log.letter(mention.id) else continue
+      if letter.direction == :outward and letter.arrival is not :dated(_) {
+        <label class="aside">
+          "If it says when {words.name(letter)} arrived"
+          <input type="date" value={edit @draft.mentions[i].arrived}/>
+        </label>
+      }
+    }
+    <label class="aside">
+      "If it speaks of an earlier letter from {state.log.name}, that one’s date"
+      <input type="date" value={edit @draft.told_of}/>
+    </label>
+  }
+}
+
+pub view AnswerFields(edit draft: Draft) {
+  live threads = state.report.threads.filter(thread => {
+    @draft.answers.has(thread.id) or can_answer(@draft, thread)
+  })
+
+  if not @threads.is_empty() {
+    <fieldset class="answers">
+      <legend>"Questions it answers"</legend>
+      for thread in @threads {
+        <label>
+          <input
+            type="checkbox"
+            aria-label={thread.text}
+            checked={@draft.answers.has(thread.id)}
+            on.change={@draft.set_answered(thread.id, checked)}
+          />
+          <span>{thread.text} <small>" Asked {words.date(thread.asked_in.written)}"</small></span>
+        </label>
+      }
+    </fieldset>
+  }
+}
+
+fn option_for(letter: Letter) -> Option {
+  Option { value: "{letter.id}", label: words.summary(letter) }
+}
+
+// The newest come first.
+fn matching(draft: Draft, search: Str) -> List<Option> {
+  var options = List<Option>()
+  for trip in reverse state.report.trips {
+    if options.size == most_offered { break }
+    if not can_mention(draft, trip.letter) { continue }
+    option = option_for(trip.letter)
+    if text_search.contains(option.label, search) { options.push(option) }
+  }
+
+  options
+}
+
+fn can_mention(draft: Draft, letter: Letter) -> Bool {
+  is_later = draft.written is some(date) and to_date(letter.written) > date
+  letter.direction != draft.direction and not letter.is_awaited() and not is_later
+}
+
+// A closed question is offered only if its letter is mentioned, since an answer may be repeated.
+fn can_answer(draft: Draft, thread: Thread) -> Bool {
+  can_mention(draft, thread.asked_in)
+    and (thread.is_open() or draft.mentions.any(it => it.id == thread.id.letter))
+}
