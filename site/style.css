@@ -12,6 +12,7 @@
   --rule: light-dark(#e7dfcf, #3a352e);
   --outward: light-dark(#27549b, #8fb5f2);
   --homeward: light-dark(#b0432c, #f09a82);
+  --together: light-dark(#2f7350, #7fcba1);
 }
 
 .outward { --ink: var(--outward); }
@@ -62,16 +63,43 @@ h2 { font-family: var(--font-heading); }
 .panel { display: grid; grid-template-columns: minmax(0, 1fr); align-content: start; gap: 0.9rem; outline: none; }
 .panel h2 { display: flex; align-items: center; gap: 0.5rem; font-size: 1.25rem; }
 .panel h2 svg { color: var(--muted-foreground); }
+.panel > header { display: flex; align-items: center; justify-content: space-between; gap: 0.5rem; }
+.panel .group { margin-top: 0.4rem; font: 600 0.78rem var(--font-sans); letter-spacing: 0.06em; text-transform: uppercase; color: var(--muted-foreground); }
+
+.panels { display: grid; grid-template-columns: minmax(0, 3fr) minmax(0, 2fr); gap: 1.25rem; }
+.panels .side { display: grid; grid-template: auto 1fr / minmax(0, 1fr); gap: inherit; }
+
+.when { display: flex; flex-wrap: wrap; align-items: baseline; gap: 0.2rem 0.6rem; }
+.when strong { color: var(--together); }
+.inline-form { display: flex; flex-flow: row wrap; align-items: end; gap: 0.5rem; }
+.inline-form p { flex-basis: 100%; }
 
 .entries { display: grid; gap: 1rem; margin: 0; padding: 0; list-style: none; }
 .entries:empty { display: none; }
 .entries > li { display: grid; gap: 0.2rem; margin: 0; padding-left: 0.8rem; border-left: 3px solid var(--ink, var(--rule)); }
+.entries > .topic { grid-template-columns: minmax(0, 1fr) auto; align-items: start; gap: 1rem; }
+.topic .why { margin-top: 0.2rem; }
 .entries h3 { font: 600 1rem var(--font-sans); }
 .entries .row { margin-top: 0.3rem; }
 .quote { font: italic 1.05rem/1.35 var(--font-heading); }
 .why { font-size: 0.88rem; color: var(--muted-foreground); }
 
+@media (max-width: 52rem) {
+  .panels { grid-template-columns: minmax(0, 1fr); }
+}
+
 @media (max-width: 40rem) {
   .page { padding: 1rem 0.75rem 2rem; }
   .sheet { padding: 1rem; }
+}
+
+/* Phones aren't allowed in a visiting room, so what's printed is the list for the visit. */
+@media print {
+  html, body { background: none; }
+  body::before, .masthead .row, .page > main > :not(.panels), .panels .side, .inline-form,
+  #visit button.small, .when button { display: none; }
+  .panels { display: block; }
+  .sheet { padding: 0; border: 0; background: none; box-shadow: none; }
+  #visit button.link { color: inherit; text-decoration: none; }
+  .entries > li { padding-bottom: 2rem; break-inside: avoid; }
 }

@@ -13,6 +13,7 @@ import ./log_menu { LogMenu }
 import ./missing_panel { MissingPanel }
 import ./selection
 import ./state
+import ./visit_panel { VisitPanel }
 import ./welcome { Notices }
 
 view Page() {
@@ -40,7 +41,10 @@ view Page() {
         if selection.trip is some(trip) { <Details trip={trip}/> }
         <DelayPanel/>
       </section>
-      <MissingPanel/>
+      <div class="panels">
+        <VisitPanel/>
+        <div class="side"><MissingPanel/></div>
+      </div>
     </main>
     <editor.Editor/>
     <dialog.ConfirmDialog/>

@@ -25,6 +25,9 @@ svg { display: block; max-width: none; }
 .lane { stroke: var(--foreground); stroke-width: 1.5; opacity: 0.55; }
 .today { stroke: var(--foreground); stroke-width: 1; }
 .flag { font-weight: 600; fill: var(--foreground); }
+.visit rect { fill: var(--together); opacity: 0.28; }
+.visit line { stroke: var(--together); opacity: 0.5; }
+.visit .flag { fill: var(--together); }
 
 .flight { cursor: pointer; outline: none; transition: opacity 150ms; }
 .faded { opacity: 0.18; }

@@ -60,8 +60,17 @@ view Calendar() {
     for y in [prison_y, home_y] {
       <line class="lane" x1="0" y1={y} x2={@span.width()} y2={y}/>
     }
+    for i, day in state.log.visits key i { <Visit day={day}/> }
     <line class="today" x1={@now} y1="28" x2={@now} y2={layout.height - 34}/>
     <text class="flag" x={@now} y="20">"Today"</text>
+  </g>
+}
+
+view Visit(day: Int) {
+  <g class="visit" transform="translate({@span.x(day)} 0)">
+    <rect x="-5" y={prison_y - 5} width="10" height={home_y - prison_y + 10} rx="5"/>
+    <text class="flag" y={prison_y - 32}>"Visit"</text>
+    <line y1={prison_y - 27} y2={prison_y - 5}/>
   </g>
 }
 

@@ -94,6 +94,8 @@ const samples: List<Sample> = [
 pub fn example_log(today: Day) -> Log {
   var log = Log("Danny")
   for sample in samples { _ = log.add(sample.letter(today)) }
+  log.plan_visit(today - 57, today - 57)
+  log.plan_visit(today + 6, today)
   log
 }
 

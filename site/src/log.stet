@@ -3,7 +3,12 @@ import json { Json }
 import ./calendar { Day }
 import ./letter { Arrival, Letter, QuestionId }
 
-pub type Log { pub name: Text, pub readonly letters: List<Letter>, next_id: Int }
+pub type Log {
+  pub name: Text,
+  pub readonly letters: List<Letter>,
+  pub readonly visits: List<Day> = [],
+  next_id: Int,
+}
   // Mentions refer to letters by id. Ids only go up, so none is shared or used a second time.
   claim every letter in @letters { letter.id < @next_id }
   claim every i in 1..@letters.size { @letters[i - 1].id < @letters[i].id }
@@ -74,4 +79,10 @@ pub fn Log.set_settled(edit self, id: QuestionId, is_settled: Bool) {
   for edit question in letter.questions {
     if question.number == id.number { question.is_settled = is_settled }
   }
+}
+
+// Sets the next visit in place of any that was planned. Past ones are kept, for the drawing.
+pub fn Log.plan_visit(edit self, day: Day?, today: Day) {
+  @visits.retain(visit => visit < today)
+  @visits.push(day else return)
 }

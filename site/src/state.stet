@@ -1,6 +1,8 @@
 // The log that's on show, what has been worked out from it, and the changes that the views make.
 import storage
 import widgets/toasts
+import ./agenda
+import ./calendar { Day }
 import ./clock
 import ./draft { Draft }
 import ./example { example_log }
@@ -19,6 +21,7 @@ pub live is_unreadable = @store.is_unreadable
 pub live has_save_failed = @store.has_failed
 pub live log = @store.found else @example
 pub live report = Report(in_written_order(@log.letters), clock.today)
+pub live next_visit = agenda.next_visit(@log.visits, clock.today)
 
 // Makes a change to the newest saved log, says that it's been made, and offers to take it back.
 fn change<R: Owned, E>(done: Str, make_change: pure fn(edit Log) -> R fails E) -> R fails E {
@@ -97,4 +100,12 @@ pub fn remove(id: Int) { change_letter("Letter deleted.", it => it.remove(id)) }
 pub fn set_settled(id: QuestionId, is_settled: Bool) {
   done = if is_settled { "Question settled." } else { "Question reopened." }
   change_letter(done, it => it.set_settled(id, is_settled))
+}
+
+pub fn plan_visit(day: Day?) {
+  today = clock.today
+  change(
+    if day is none { "Visit called off." } else { "Visit planned." },
+    it => it.plan_visit(day, today),
+  )
 }

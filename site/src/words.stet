@@ -15,6 +15,14 @@ pub fn date(day: Int) -> Text {
 
 pub fn days(count: Int) -> Text { count.with_noun("day", "days") }
 
+pub fn from_now(day: Int) -> Text {
+  match day - clock.today {
+    0 => "today"
+    1 => "tomorrow"
+    count => "in {days(count)}"
+  }
+}
+
 pub fn route(direction: Direction) -> Text {
   if direction == :outward { "Home to {state.log.name}" } else { "{state.log.name} to home" }
 }

@@ -1,0 +1,38 @@
+import ./helpers { ours, question, theirs }
+import ./letter { Letter }
+
+// Today is day 120, and an outward letter is guessed to take 7 days.
+fn agenda_for(letters: [Letter], visit: Day?) -> Agenda { Agenda(Report(letters, 120), visit) }
+
+fn asked() -> Letter { theirs(1, 80, arrival: :dated(84), asks: ["How's Mom?"]) }
+
+fn answering(id: Int, written: Day) -> Letter { ours(id, written, answers: [question(1, 1)]) }
+
+test "the next visit is the first that isn't past" {
+  expect next_visit([140, 100, 125], 120) == 125
+  expect next_visit([140, 120], 120) == 120
+  expect next_visit([100], 120) is none
+}
+
+test "overlooked questions come first, then lost ones, then the rest" {
+  letters = [
+    ours(1, 60, asks: ["lost"]),
+    ours(2, 110, asks: ["waiting"]),
+    ours(3, 111, arrival: :dated(113), asks: ["overlooked"]),
+    theirs(4, 118, arrival: :dated(119)),
+  ]
+
+  expect agenda_for(letters, 125).to_ask.map(it => it.text) == ["overlooked", "lost", "waiting"]
+}
+
+test "an answer is brought along only if its letter won't be there before the visit" {
+  letters = [asked(), answering(2, 118)]
+  expect agenda_for(letters, 125).to_answer.size == 1 and agenda_for(letters, 125).to_tell.size == 1
+  expect agenda_for(letters, 126).size() == 0
+  expect agenda_for(letters, none).size() == 0
+}
+
+test "so is one in a missing letter, unless it's been sent again" {
+  expect agenda_for([asked(), answering(2, 84)], 130).to_answer.size == 1
+  expect agenda_for([asked(), answering(2, 84), answering(3, 118)], 130).to_answer.size == 0
+}

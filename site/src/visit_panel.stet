@@ -1,0 +1,162 @@
+// The date of the next visit, and the list to take to it.
+import icons { Icon }
+import locale
+import time { Date }
+import ./agenda { Agenda }
+import ./calendar { from_date, to_date }
+import ./clock
+import ./details { StandingBadge }
+import ./letter { Letter }
+import ./selection
+import ./state
+import ./thread { Thread }
+import ./words
+
+live agenda = Agenda(state.report, state.next_visit)
+
+pub view VisitPanel() {
+  <section id="visit" class="sheet panel" tabindex="-1">
+    <header>
+      <h2><Icon name={icons.messages_square}/>"For the next visit"</h2>
+      <button class="small ghost" disabled={@agenda.size() == 0} on.click={Window.print()}>
+        <Icon name={icons.printer}/>"Print"
+      </button>
+    </header>
+    <VisitDate/>
+    if @agenda.size() == 0 {
+      <p class="muted">"The letters have left nothing hanging."</p>
+    }
+    <Questions id="ask" title="Ask {state.log.name}" threads={@agenda.to_ask}/>
+    <Questions id="answer" title="Answer {state.log.name}" threads={@agenda.to_answer}/>
+    if @agenda.to_check.size + @agenda.to_tell.size > 0 {
+      <h3 class="group">"About the mail"</h3>
+      <ul id="mail" class="entries">
+        for trip in @agenda.to_check key trip.letter.id {
+          is_ours = trip.letter.direction == :outward
+          <Errand
+            letter={trip.letter}
+            lead={if is_ours { "Ask whether " } else { "Ask what was in " }}
+            tail={if is_ours { " came." } else { ", which hasn’t come." }}
+          />
+        }
+        for trip in @agenda.to_tell key trip.letter.id {
+          <Errand
+            letter={trip.letter}
+            lead="Share the news from "
+            tail=", which probably won’t be there yet."
+          />
+        }
+      </ul>
+    }
+  </section>
+}
+
+view VisitDate() {
+  var is_changing = false
+
+  if state.next_visit is some(day) and not @is_changing {
+    <p class="when">
+      <strong>{locale.date(to_date(day), :full)}</strong>
+      <span>{words.from_now(day)}</span>
+      <button class="link" aria-label="Change the visit’s date" on.click={@is_changing = true}>
+        "Change"
+      </button>
+    </p>
+  } else {
+    <VisitForm on.done={@is_changing = false}/>
+  }
+}
+
+view VisitForm(on.done) {
+  var date: Date? = state.next_visit.map(day => to_date(day))
+  var is_refused = false
+
+  fn save() {
+    if @date is some(entered) and from_date(entered) is some(day) and day >= clock.today {
+      state.plan_visit(day)
+      on.done()
+    } else {
+      @is_refused = true
+    }
+  }
+
+  fn call_off() {
+    state.plan_visit(none)
+    (@date, @is_refused) = (none, false)
+    on.done()
+  }
+
+  <form class="inline-form" novalidate on.submit={save()}>
+    <label>
+      "Date of the visit"
+      <input
+        type="date"
+        autofocus={state.next_visit is not none}
+        min="{to_date(clock.today)}"
+        value={edit @date}
+      />
+    </label>
+    <button>"Set the date"</button>
+    if state.next_visit is not none {
+      <button type="button" class="ghost" on.click={call_off()}>"No visit planned"</button>
+    }
+    if @is_refused {
+      <p class="danger" role="alert">"Choose today, or a day to come."</p>
+    }
+  </form>
+}
+
+view Questions(id: HtmlName, title: Str, threads: List<Thread>) {
+  if not threads.is_empty() {
+    <h3 class="group">{title}</h3>
+    <ul id={id} class="entries">
+      for thread in threads {
+        <li class="topic {thread.asked_in.direction.name}">
+          <div>
+            <p class="quote">{thread.text}</p>
+            <p class="why">
+              if thread.is_open() {
+                <StandingBadge thread={thread}/>
+              } else {
+                <span class="badge">"Not there yet"</span>
+              }
+              " Asked "
+              <button
+                class="link"
+                aria-label="Show {words.name(thread.asked_in)}"
+                on.click={selection.show(thread.id.letter)}
+              >
+                {words.date(thread.asked_in.written)}
+              </button>
+              ". {words.standing(thread)}"
+            </p>
+          </div>
+          <button
+            class="small"
+            aria-label="Settled: {thread.text}"
+            on.click={state.set_settled(thread.id, true)}
+          >
+            <Icon name={icons.check}/>"Settled"
+          </button>
+        </li>
+      }
+    </ul>
+  }
+}
+
+view Errand(letter: Letter, lead: Str, tail: Str) {
+  <li class={letter.direction.name}>
+    <p>
+      {lead}
+      <button
+        class="link"
+        aria-label="Show {words.name(letter)}"
+        on.click={selection.show(letter.id)}
+      >
+        {words.name(letter)}
+      </button>
+      {tail}
+    </p>
+    if not letter.about.is_empty() { <p class="why">{letter.about}</p> }
+  </li>
+}

@@ -1,0 +1,65 @@
+import test_tabs { BrowserTab, css, open_tab, wait }
+import ./helpers { choose, start_own_log }
+
+with test_tabs
+
+fn plan(tab: BrowserTab, date: Str) {
+  tab.type("Date of the visit", date)
+  tab.click("Set the date")
+}
+
+test "the list has what the mail has left hanging" {
+  tab = open_tab("/")
+  expect tab.texts(css(".when > :not(button)")) == ["Sunday, March 7, 2027", "in 6 days"]
+  expect tab.attribute(css(".visit:last-of-type"), "transform") == "translate(946 0)"
+  expect tab.texts(css("#ask .quote")) == [
+    "Did you get to see the dentist?",
+    "How many photos can you keep?",
+    "Would Sunday evenings work for calls?",
+  ]
+  expect tab.texts(css("#ask .badge")) == ["Overlooked", "May be lost", "Crossed"]
+  expect tab.texts(css("#answer .quote")) == ["What is Grandma’s new address?"]
+  expect tab.texts(css("#mail p:first-child")) == [
+    "Ask whether your letter of Jan 16 came.",
+    "Share the news from your letter of Feb 27, which probably won’t be there yet.",
+  ]
+}
+
+test "a later visit gives the letter in the mail time to arrive" {
+  tab = open_tab("/")
+  tab.click("Change the visit’s date")
+  plan(tab, "2027-03-10")
+  expect tab.count(css("#answer")) == 0
+  expect tab.texts(css("#mail p:first-child")) == ["Ask whether your letter of Jan 16 came."]
+  expect tab.count(css(".visit")) == 2
+}
+
+test "a settled question leaves the list, and can be reopened from its letter" {
+  tab = open_tab("/")
+  tab.click("Settled: Did you get to see the dentist?")
+  expect tab.texts(css("#ask .badge")) == ["May be lost", "Crossed"]
+  choose(tab, "Your letter of Jan 31")
+  tab.click("Reopen")
+  expect tab.count(css("#ask li")) == 3
+}
+
+test "a visit can't be planned in the past, and can be called off" {
+  tab = start_own_log()
+  expect tab.is_visible("The letters have left nothing hanging.") and tab.is_disabled("Print")
+  plan(tab, "2027-02-28")
+  expect tab.is_visible("Choose today, or a day to come.")
+  plan(tab, "2027-03-02")
+  expect tab.texts(css(".when span")) == ["tomorrow"]
+  tab.click("Change the visit’s date")
+  tab.click("No visit planned")
+  expect tab.value("Date of the visit") == "" and tab.count(css(".visit")) == 0
+}
+
+test "once a visit is over it stays in the drawing, and the page asks for the next" {
+  tab = start_own_log()
+  plan(tab, "2027-03-01")
+  expect tab.texts(css(".when span")) == ["today"]
+  wait(24h)
+  plan(tab, "2027-03-20")
+  expect tab.count(css(".visit")) == 2
+}
