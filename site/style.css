@@ -13,6 +13,7 @@
   --outward: light-dark(#27549b, #8fb5f2);
   --homeward: light-dark(#b0432c, #f09a82);
   --together: light-dark(#2f7350, #7fcba1);
+  --festive: light-dark(#8a4d96, #d7a6e2);
 }
 
 .outward { --ink: var(--outward); }

@@ -2,6 +2,7 @@ import icons { Icon }
 import widgets/dialog
 import widgets/toasts
 import widgets/tooltips
+import ./cards_panel { CardsPanel }
 import ./chart { Chart }
 import ./clock
 import ./delay_panel { DelayPanel }
@@ -43,7 +44,7 @@ view Page() {
       </section>
       <div class="panels">
         <VisitPanel/>
-        <div class="side"><MissingPanel/></div>
+        <div class="side"><MissingPanel/><CardsPanel/></div>
       </div>
     </main>
     <editor.Editor/>

@@ -28,6 +28,8 @@ svg { display: block; max-width: none; }
 .visit rect { fill: var(--together); opacity: 0.28; }
 .visit line { stroke: var(--together); opacity: 0.5; }
 .visit .flag { fill: var(--together); }
+.card-route, .card-route .flag { fill: var(--festive); }
+.card-route line { stroke: var(--festive); stroke-width: 2; stroke-dasharray: 0.1 6; stroke-linecap: round; }
 
 .flight { cursor: pointer; outline: none; transition: opacity 150ms; }
 .faded { opacity: 0.18; }

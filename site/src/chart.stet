@@ -1,6 +1,7 @@
 // The exchange, drawn as slanting lines between two timelines.
 import locale
 import ./calendar { to_date }
+import ./cards { Plan }
 import ./clock
 import ./layout { Point, Span, home_y, outside, prison_y, share_traveled }
 import ./selection
@@ -61,6 +62,7 @@ view Calendar() {
       <line class="lane" x1="0" y1={y} x2={@span.width()} y2={y}/>
     }
     for i, day in state.log.visits key i { <Visit day={day}/> }
+    for plan in state.card_plans key plan.occasion.id { <CardRoute plan={plan}/> }
     <line class="today" x1={@now} y1="28" x2={@now} y2={layout.height - 34}/>
     <text class="flag" x={@now} y="20">"Today"</text>
   </g>
@@ -71,6 +73,23 @@ view Visit(day: Int) {
     <rect x="-5" y={prison_y - 5} width="10" height={home_y - prison_y + 10} rx="5"/>
     <text class="flag" y={prison_y - 32}>"Visit"</text>
     <line y1={prison_y - 27} y2={prison_y - 5}/>
+  </g>
+}
+
+// The way that a card would go, from the last safe day for mailing it to the day itself.
+view CardRoute(plan: Plan) {
+  <g class="card-route">
+    if plan.advice is :mail_by(day) {
+      line = @span.line(:outward, day, plan.day)
+      <line x1={line.from.x} y1={line.from.y} x2={line.to.x} y2={line.to.y}/>
+      <circle cx={line.from.x} cy={home_y} r="3.5"/>
+      <text class="flag" x={line.from.x} y={home_y + 22}>"Mail a card"</text>
+    }
+    <path
+      transform="translate({@span.x(plan.day)} {prison_y})"
+      d="M0 -9 L2.6 -2.6 L9 0 L2.6 2.6 L0 9 L-2.6 2.6 L-9 0 L-2.6 -2.6 Z"
+    />
+    <text class="flag" x={@span.x(plan.day)} y={prison_y - 15}>{plan.occasion.name}</text>
   </g>
 }
 

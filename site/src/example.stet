@@ -1,6 +1,6 @@
 // A made-up family, for a first look at the page. Its dates are counted back from today, so that
 // there's always a letter in the mail, one that's missing, and a pair that have crossed.
-import ./calendar { Day }
+import ./calendar { Day, to_date }
 import ./letter { Direction, Letter, Question, QuestionId }
 import ./log { Log }
 
@@ -96,6 +96,8 @@ pub fn example_log(today: Day) -> Log {
   for sample in samples { _ = log.add(sample.letter(today)) }
   log.plan_visit(today - 57, today - 57)
   log.plan_visit(today + 6, today)
+  birthday = to_date(today + 24)
+  log.add_occasion("Birthday", birthday.month, birthday.day)
   log
 }
 

@@ -1,12 +1,14 @@
 // Everything that's saved, and the changes that can be made to it.
 import json { Json }
 import ./calendar { Day }
-import ./letter { Arrival, Letter, QuestionId }
+import ./cards { DayOfMonth, Month, Occasion }
+import ./letter { Letter, QuestionId }
 
 pub type Log {
   pub name: Text,
   pub readonly letters: List<Letter>,
   pub readonly visits: List<Day> = [],
+  pub readonly occasions: List<Occasion> = [],
   next_id: Int,
 }
   // Mentions refer to letters by id. Ids only go up, so none is shared or used a second time.
@@ -86,3 +88,10 @@ pub fn Log.plan_visit(edit self, day: Day?, today: Day) {
   @visits.retain(visit => visit < today)
   @visits.push(day else return)
 }
+
+pub fn Log.add_occasion(edit self, name: Str, month: Month, day: DayOfMonth) {
+  @occasions.push(Occasion { id: @next_id, name, month, day })
+  @next_id += 1
+}
+
+pub fn Log.remove_occasion(edit self, id: Int) { @occasions.retain(occasion => occasion.id != id) }

@@ -3,6 +3,7 @@ import storage
 import widgets/toasts
 import ./agenda
 import ./calendar { Day }
+import ./cards { DayOfMonth, Month, plan_cards }
 import ./clock
 import ./draft { Draft }
 import ./example { example_log }
@@ -22,6 +23,7 @@ pub live has_save_failed = @store.has_failed
 pub live log = @store.found else @example
 pub live report = Report(in_written_order(@log.letters), clock.today)
 pub live next_visit = agenda.next_visit(@log.visits, clock.today)
+pub live card_plans = plan_cards(@log.occasions, @report, clock.today)
 
 // Makes a change to the newest saved log, says that it's been made, and offers to take it back.
 fn change<R: Owned, E>(done: Str, make_change: pure fn(edit Log) -> R fails E) -> R fails E {
@@ -109,3 +111,9 @@ pub fn plan_visit(day: Day?) {
     it => it.plan_visit(day, today),
   )
 }
+
+pub fn add_occasion(name: Str, month: Month, day: DayOfMonth) {
+  change("{name} added.", it => it.add_occasion(name, month, day))
+}
+
+pub fn remove_occasion(id: Int) { change("Occasion removed.", it => it.remove_occasion(id)) }

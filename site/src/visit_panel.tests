@@ -11,7 +11,7 @@ fn plan(tab: BrowserTab, date: Str) {
 test "the list has what the mail has left hanging" {
   tab = open_tab("/")
   expect tab.texts(css(".when > :not(button)")) == ["Sunday, March 7, 2027", "in 6 days"]
-  expect tab.attribute(css(".visit:last-of-type"), "transform") == "translate(946 0)"
+  expect tab.attribute(css(".visit + .visit"), "transform") == "translate(946 0)"
   expect tab.texts(css("#ask .quote")) == [
     "Did you get to see the dentist?",
     "How many photos can you keep?",

@@ -1,0 +1,50 @@
+import ./calendar { from_date }
+import ./helpers { ours, theirs }
+import ./letter { Letter }
+
+fn day_of(text: Str) -> Day {
+  from_date(Date.parse(text) else panic("that's no date")) else panic("that's out of range")
+}
+
+// Outward letters take 10 days as a rule and 12 at most, and homeward ones are far quicker.
+fn history() -> List<Letter> {
+  outward = [9, 10, 12].map(days => ours(days, 0, arrival: :dated(days)))
+  outward + [1, 2, 3].map(days => theirs(days, 0, arrival: :dated(days)))
+}
+
+fn plan_on(today: Str, month: Month, day: DayOfMonth, letters: [Letter] = []) -> Plan {
+  occasion = Occasion { id: 50, name: "Birthday", month, day }
+  plan_cards([occasion], Report(history() + letters, day_of(today)), day_of(today))[0]
+}
+
+test "the advice changes as a birthday on March 25 draws near" {
+  expect plan_on("2027-03-11", 3, 25).advice == :mail_by(day_of("2027-03-11"))
+  expect plan_on("2027-03-12", 3, 25).advice == :hurry
+  expect plan_on("2027-03-15", 3, 25).advice == :hurry
+  expect plan_on("2027-03-16", 3, 25).advice == :too_late(day_of("2027-03-26"))
+  expect plan_on("2027-03-25", 3, 25).day == day_of("2027-03-25")
+  expect plan_on("2027-03-26", 3, 25).day == day_of("2028-03-25")
+}
+
+test "no mail is collected on a Sunday" {
+  expect plan_on("2027-03-01", 3, 28).advice == :mail_by(day_of("2027-03-13"))
+  expect plan_on("2027-03-14", 3, 24).advice == :too_late(day_of("2027-03-25"))
+}
+
+test "a card for January is mailed the year before" {
+  expect plan_on("2027-12-01", 1, 5).advice == :mail_by(day_of("2027-12-22"))
+}
+
+test "February 29 comes round every year" {
+  expect plan_on("2027-01-01", 2, 29).day == day_of("2027-02-28")
+  expect plan_on("2027-03-01", 2, 29).day == day_of("2028-02-29")
+}
+
+test "a card counts for its own year, and only while it isn't lost" {
+  card = Letter { ..ours(60, day_of("2027-03-01")), card_for: plan_on("2027-03-01", 3, 25).card() }
+  expect plan_on("2027-03-02", 3, 25, letters: [card]).advice is :mailed(_)
+  expect plan_on("2027-03-02", 3, 25, letters: [Letter { ..card, arrival: :given_up }]).advice
+    is :mail_by(_)
+  arrived = Letter { ..card, arrival: :confirmed(day_of("2027-03-20")) }
+  expect plan_on("2027-03-26", 3, 25, letters: [arrived]).advice is :mail_by(_)
+}

@@ -1,0 +1,54 @@
+import test_tabs { BrowserTab, css, open_tab }
+import ./helpers { start_own_log }
+
+with test_tabs
+
+fn add(tab: BrowserTab, name: Str, month: Str, day: Str) {
+  if tab.is_visible("Add a day") { tab.click("Add a day") }
+  tab.type("Occasion", name)
+  tab.type("Month", month)
+  tab.type("Day", day)
+  tab.click("Add")
+}
+
+test "the birthday card's date is given and drawn, until the card is logged" {
+  tab = open_tab("/")
+  expect tab.texts(css(".stamp")) == ["Mar 25"]
+  expect tab.texts(css(".advice p")) == [
+    "Mail it by Thursday, Mar 11",
+    "That’s in 10 days. It allows 12 days for slow mail, and 2 to spare.",
+  ]
+  expect ["x1", "x2"].map(name => tab.attribute(css(".card-route line"), name) else "")
+    == ["990", "1144"]
+
+  tab.click("Log the card for Birthday")
+  tab.click("Save letter")
+  expect tab.texts(css(".advice p")) == ["Mailed Mar 1", "In the mail, due about Mar 11."]
+  expect tab.count(css(".card-route line")) == 0
+}
+
+test "occasions are listed soonest first, each with its own advice" {
+  tab = start_own_log()
+  add(tab, "Birthday", "February", "29")
+  add(tab, "Anniversary", "March", "10")
+  add(tab, "Graduation", "March", "5")
+  expect tab.texts(css(".advice h3")) == ["Graduation", "Anniversary", "Birthday"]
+  expect tab.texts(css(".verdict"))
+    == ["A card is likely to be late", "Mail it today", "Mail it by Saturday, Feb 12, 2028"]
+  expect tab.has_text(css("#cards"), "One mailed today would get there about Mar 8.")
+  expect tab.has_text(css("#cards"), "It allows a guess of 14 days")
+  tab.click("Remove Anniversary")
+  expect tab.texts(css(".advice h3")) == ["Graduation", "Birthday"]
+}
+
+test "an occasion needs a name and a real day" {
+  tab = start_own_log()
+  add(tab, " ", "April", "3")
+  expect tab.is_visible("Say what the occasion is.")
+  for day in ["31", ""] {
+    add(tab, "Birthday", "April", day)
+    expect tab.is_visible("Enter a day that April has.")
+  }
+
+  expect tab.count(css(".occasion")) == 0
+}
