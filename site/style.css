@@ -64,7 +64,7 @@ h2 { font-family: var(--font-heading); }
 .panel { display: grid; grid-template-columns: minmax(0, 1fr); align-content: start; gap: 0.9rem; outline: none; }
 .panel h2 { display: flex; align-items: center; gap: 0.5rem; font-size: 1.25rem; }
 .panel h2 svg { color: var(--muted-foreground); }
-.panel > header { display: flex; align-items: center; justify-content: space-between; gap: 0.5rem; }
+.panel > header { display: flex; flex-wrap: wrap; align-items: center; justify-content: space-between; gap: 0.5rem; }
 .panel .group { margin-top: 0.4rem; font: 600 0.78rem var(--font-sans); letter-spacing: 0.06em; text-transform: uppercase; color: var(--muted-foreground); }
 
 .panels { display: grid; grid-template-columns: minmax(0, 3fr) minmax(0, 2fr); gap: 1.25rem; }
@@ -82,6 +82,7 @@ h2 { font-family: var(--font-heading); }
 .topic .why { margin-top: 0.2rem; }
 .entries h3 { font: 600 1rem var(--font-sans); }
 .entries .row { margin-top: 0.3rem; }
+.sender { font-weight: 600; color: var(--ink); }
 .quote { font: italic 1.05rem/1.35 var(--font-heading); }
 .why { font-size: 0.88rem; color: var(--muted-foreground); }
 

@@ -10,6 +10,7 @@ import ./details { Details }
 import ./draft { Draft }
 import ./editor
 import ./legend { Legend }
+import ./letter_table { LetterTable }
 import ./log_menu { LogMenu }
 import ./missing_panel { MissingPanel }
 import ./selection
@@ -46,6 +47,7 @@ view Page() {
         <VisitPanel/>
         <div class="side"><MissingPanel/><CardsPanel/></div>
       </div>
+      if not state.log.letters.is_empty() { <LetterTable/> }
     </main>
     <editor.Editor/>
     <dialog.ConfirmDialog/>
