@@ -6,7 +6,7 @@
 .letter-form .question { display: grid; grid-template-columns: minmax(0, 1fr) auto; gap: 0.3rem; }
 .letter-form .questions .link { justify-self: start; }
 .letter-form .mentions { display: grid; gap: 0.4rem; }
-.letter-form .answers small { color: var(--muted-foreground); }
+.letter-form .answers small { margin-left: 0.3rem; white-space: nowrap; color: var(--muted-foreground); }
 
 .letter-form .aside {
   display: flex;

@@ -50,15 +50,18 @@ h2 { font-family: var(--font-heading); }
   border: 1px dashed var(--muted-foreground);
   border-radius: 10px;
 }
+.welcome .start { background: var(--foreground); color: var(--sheet); }
 .welcome p { flex: 1 1 20rem; }
 
 .sheet {
+  --background: var(--sheet);
   padding: 1.25rem;
   border: 1px solid var(--rule);
   border-radius: 10px;
   background: var(--sheet);
   box-shadow: 0 1px 2px rgb(60 40 10 / 6%);
 }
+.sheet button.small:not(.ghost) { box-shadow: inset 0 0 0 1px color-mix(in srgb, var(--foreground) 14%, transparent); }
 .sheet.exchange { padding: 0; overflow: hidden; outline: none; }
 
 .panel { display: grid; grid-template-columns: minmax(0, 1fr); align-content: start; gap: 0.9rem; outline: none; }
@@ -73,6 +76,7 @@ h2 { font-family: var(--font-heading); }
 .when { display: flex; flex-wrap: wrap; align-items: baseline; gap: 0.2rem 0.6rem; }
 .when strong { color: var(--together); }
 .inline-form { display: flex; flex-flow: row wrap; align-items: end; gap: 0.5rem; }
+.inline-form > button { align-self: end; }
 .inline-form p { flex-basis: 100%; }
 
 .entries { display: grid; gap: 1rem; margin: 0; padding: 0; list-style: none; }
@@ -80,6 +84,8 @@ h2 { font-family: var(--font-heading); }
 .entries > li { display: grid; gap: 0.2rem; margin: 0; padding-left: 0.8rem; border-left: 3px solid var(--ink, var(--rule)); }
 .entries > .topic { grid-template-columns: minmax(0, 1fr) auto; align-items: start; gap: 1rem; }
 .topic .why { margin-top: 0.2rem; }
+.why .badge { margin-right: 0.2rem; }
+.asked { white-space: nowrap; }
 .entries h3 { font: 600 1rem var(--font-sans); }
 .entries .row { margin-top: 0.3rem; }
 .sender { font-weight: 600; color: var(--ink); }
@@ -93,9 +99,10 @@ h2 { font-family: var(--font-heading); }
 @media (max-width: 40rem) {
   .page { padding: 1rem 0.75rem 2rem; }
   .sheet { padding: 1rem; }
+  .entries > .topic { grid-template-columns: minmax(0, 1fr); justify-items: start; gap: 0.4rem; }
 }
 
-/* Phones aren't allowed in a visiting room, so what's printed is the list for the visit. */
+/* Phones are seldom allowed in a visiting room, so what's printed is the list for the visit. */
 @media print {
   html, body { background: none; }
   body::before, .masthead .row, .page > main > :not(.panels), .panels .side, .inline-form,

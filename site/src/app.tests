@@ -33,3 +33,10 @@ test "a letter that's given up on is still drawn" {
   expect tab.is_visible("Nothing seems to be missing.")
   expect tab.count(css(".flight .gone")) == 1
 }
+
+test "the page fits a phone, with a letter open" {
+  tab = open_tab("/")
+  tab.resize(360, 740)
+  tab.click("Your letter of Jan 16")
+  expect not tab.overflows_horizontally(css("html"))
+}

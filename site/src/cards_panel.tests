@@ -13,8 +13,8 @@ fn add(tab: BrowserTab, name: Str, month: Str, day: Str) {
 
 test "the birthday card's date is given and drawn, until the card is logged" {
   tab = open_tab("/")
-  expect tab.texts(css(".stamp")) == ["Mar 25"]
-  expect tab.texts(css(".advice p")) == [
+  expect tab.texts(css(".stamp")) == ["Mar 25", "Jun 10"]
+  expect tab.texts(css(".advice p"))[..2] == [
     "Mail it by Thursday, Mar 11",
     "That’s in 10 days. It allows 12 days for slow mail, and 2 to spare.",
   ]
@@ -23,7 +23,7 @@ test "the birthday card's date is given and drawn, until the card is logged" {
 
   tab.click("Log the card for Birthday")
   tab.click("Save letter")
-  expect tab.texts(css(".advice p")) == ["Mailed Mar 1", "In the mail, due about Mar 11."]
+  expect tab.texts(css(".advice p"))[..2] == ["Mailed Mar 1", "In the mail, due about Mar 11."]
   expect tab.count(css(".card-route line")) == 0
 }
 

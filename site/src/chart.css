@@ -20,6 +20,20 @@ svg { display: block; max-width: none; }
 .lane-name.prison { top: 72px; background: var(--homeward); }
 .lane-name.home { top: 252px; background: var(--outward); }
 
+.invitation {
+  position: absolute;
+  top: 162px;
+  left: 50%;
+  width: min(25rem, 88%);
+  padding: 0.8rem 1.2rem;
+  translate: -50% -50%;
+  border: 1px solid var(--rule);
+  border-radius: 10px;
+  background: var(--sheet);
+  text-align: center;
+}
+.invitation strong { display: block; font: 600 1.2rem var(--font-heading); }
+
 .future { fill: var(--foreground); opacity: 0.035; }
 .week { stroke: var(--rule); }
 .lane { stroke: var(--foreground); stroke-width: 1.5; opacity: 0.55; }

@@ -11,7 +11,8 @@ import ./words
 
 const widest_frame = 1180
 
-live span = Span(state.report.trips, clock.today)
+live upcoming = state.log.visits.map(day => Int(day)) + state.card_plans.map(plan => plan.day)
+live span = Span(state.report.trips, @upcoming, clock.today)
 
 // Scrolls the drawing until the day is this many percent of the way across.
 fn scroll_to_day(day: Int, percent: Int) {
@@ -33,6 +34,12 @@ pub view Chart() {
   <div class="chart">
     <span class="lane-name prison">{state.log.name}</span>
     <span class="lane-name home">"Home"</span>
+    if state.log.letters.is_empty() {
+      <p class="invitation">
+        <strong>"No letters yet."</strong>
+        " Log the last few that you sent or received, and each will be drawn here as a line between you."
+      </p>
+    }
     <div id="timelines" class="frame" tabindex="0" role="group" aria-label="Timelines">
       <svg class="marks" width={@span.width()} height={layout.height}>
         <Calendar/>
@@ -62,7 +69,9 @@ view Calendar() {
       <line class="lane" x1="0" y1={y} x2={@span.width()} y2={y}/>
     }
     for i, day in state.log.visits key i { <Visit day={day}/> }
-    for plan in state.card_plans key plan.occasion.id { <CardRoute plan={plan}/> }
+    for plan in state.card_plans key plan.occasion.id {
+      if plan.day < @span.last { <CardRoute plan={plan}/> }
+    }
     <line class="today" x1={@now} y1="28" x2={@now} y2={layout.height - 34}/>
     <text class="flag" x={@now} y="20">"Today"</text>
   </g>

@@ -1,4 +1,5 @@
 import test_tabs { BrowserTab, css, open_tab, wait }
+import ./helpers { start_own_log }
 
 with test_tabs
 
@@ -46,4 +47,13 @@ test "the drawing moves on overnight" {
   tab = open_tab("/")
   wait(24h)
   expect line_of(tab, "Your letter of Feb 27")[3] == 198
+}
+
+test "the drawing reaches to a visit that's some way off" {
+  tab = start_own_log()
+  expect tab.is_visible("No letters yet.")
+  tab.type("Date of the visit", "2027-04-30")
+  tab.click("Set the date")
+  expect tab.attribute(css(".visit"), "transform") == "translate(1540 0)"
+  expect numbers(tab, ".frame svg", ["width"]) == [1584]
 }

@@ -1,5 +1,5 @@
 .delays { display: grid; grid-template-columns: 1fr 1fr; border-top: 1px solid var(--rule); }
-.delay { display: grid; grid-template-columns: minmax(0, 1fr) 36%; align-items: center; gap: 1rem; padding: 1rem 1.75rem 1rem 1.25rem; }
+.delay { display: grid; grid-template-columns: minmax(0, 1fr) 36%; align-items: start; gap: 1rem; padding: 1rem 1.75rem 1rem 1.25rem; }
 .delay + .delay { border-left: 1px solid var(--rule); }
 
 h2 { font: 600 0.78rem var(--font-sans); letter-spacing: 0.06em; text-transform: uppercase; color: var(--ink); }

@@ -66,7 +66,7 @@ view LetterForm(initial: Draft, on.close) {
     aria-label={heading(initial)}
     on.close={leave()}
   >
-    <form novalidate on.submit={save()}>
+    <form on.submit={save()}>
       <h2>{heading(initial)}</h2>
       <DateFields draft={edit @draft}/>
       <label>
@@ -74,8 +74,8 @@ view LetterForm(initial: Draft, on.close) {
         <input maxlength="120" placeholder="A few words to know it by" value={edit @draft.about}/>
       </label>
       <QuestionFields draft={edit @draft}/>
-      <MentionFields draft={edit @draft}/>
       <AnswerFields draft={edit @draft}/>
+      <MentionFields draft={edit @draft}/>
       if state.is_example {
         <p class="why">"This goes in the example, and won’t be saved."</p>
       }

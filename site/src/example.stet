@@ -98,6 +98,8 @@ pub fn example_log(today: Day) -> Log {
   log.plan_visit(today + 6, today)
   birthday = to_date(today + 24)
   log.add_occasion("Birthday", birthday.month, birthday.day)
+  anniversary = to_date(today + 101)
+  log.add_occasion("Anniversary", anniversary.month, anniversary.day)
   log
 }
 

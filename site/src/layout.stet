@@ -10,7 +10,8 @@ pub const height = 340
 pub const prison_y = 72
 pub const home_y = 252
 
-const days_ahead = 28
+const least_days_ahead = 28
+const most_days_ahead = 90
 const least_days_back = 80
 
 pub data Point { x: F64, y: F64 }
@@ -19,12 +20,17 @@ pub data Line { from: Point, to: Point }
 // The first and last days that are drawn.
 pub data Span { first: Int, last: Int }
 
-pub fn Span.new(trips: [Trip], today: Day) -> Span {
-  var span = Span { first: today - least_days_back, last: today + days_ahead }
+// It reaches to the visits and occasions in `upcoming`, unless they're far off.
+pub fn Span.new(trips: [Trip], upcoming: [Int], today: Day) -> Span {
+  var span = Span { first: today - least_days_back, last: today + least_days_ahead }
   for trip in trips {
     // The first letter needs room for the timelines' names on its left.
     span.first = min(span.first, trip.letter.written - 8)
     span.last = max(span.last, trip.landing + 4)
+  }
+
+  for day in upcoming {
+    if day <= today + most_days_ahead { span.last = max(span.last, day + 4) }
   }
 
   span

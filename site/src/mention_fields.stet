@@ -60,7 +60,7 @@ pub view AnswerFields(edit draft: Draft) {
             checked={@draft.answers.has(thread.id)}
             on.change={@draft.set_answered(thread.id, checked)}
           />
-          <span>{thread.text} <small>" Asked {words.date(thread.asked_in.written)}"</small></span>
+          <span>"{thread.text} " <small>"Asked {words.date(thread.asked_in.written)}"</small></span>
         </label>
       }
     </fieldset>

@@ -110,53 +110,49 @@ view Questions(id: HtmlName, title: Str, threads: List<Thread>) {
   if not threads.is_empty() {
     <h3 class="group">{title}</h3>
     <ul id={id} class="entries">
-      for thread in threads {
-        <li class="topic {thread.asked_in.direction.name}">
-          <div>
-            <p class="quote">{thread.text}</p>
-            <p class="why">
-              if thread.is_open() {
-                <StandingBadge thread={thread}/>
-              } else {
-                <span class="badge">"Not there yet"</span>
-              }
-              " Asked "
-              <button
-                class="link"
-                aria-label="Show {words.name(thread.asked_in)}"
-                on.click={selection.show(thread.id.letter)}
-              >
-                {words.date(thread.asked_in.written)}
-              </button>
-              ". {words.standing(thread)}"
-            </p>
-          </div>
-          <button
-            class="small"
-            aria-label="Settled: {thread.text}"
-            on.click={state.set_settled(thread.id, true)}
-          >
-            <Icon name={icons.check}/>"Settled"
-          </button>
-        </li>
-      }
+      for thread in threads { <Topic thread={thread}/> }
     </ul>
   }
 }
 
+view Topic(thread: Thread) {
+  <li class="topic {thread.asked_in.direction.name}">
+    <div>
+      <p class="quote">{thread.text}</p>
+      <p class="why">
+        if thread.is_open() {
+          <StandingBadge thread={thread}/>
+        } else {
+          <span class="badge">"Not there yet"</span>
+        }
+        " "
+        <span class="asked">
+          "Asked "
+          <LetterLink letter={thread.asked_in}>{words.date(thread.asked_in.written)}</LetterLink>
+          "."
+        </span>
+        " {words.standing(thread)}"
+      </p>
+    </div>
+    <button
+      class="small"
+      aria-label="Mark settled: {thread.text}"
+      on.click={state.set_settled(thread.id, true)}
+    >
+      "Mark settled"
+    </button>
+  </li>
+}
+
 view Errand(letter: Letter, lead: Str, tail: Str) {
   <li class={letter.direction.name}>
-    <p>
-      {lead}
-      <button
-        class="link"
-        aria-label="Show {words.name(letter)}"
-        on.click={selection.show(letter.id)}
-      >
-        {words.name(letter)}
-      </button>
-      {tail}
-    </p>
+    <p>{lead}<LetterLink letter={letter}>{words.name(letter)}</LetterLink>{tail}</p>
     if not letter.about.is_empty() { <p class="why">{letter.about}</p> }
   </li>
+}
+
+view LetterLink(letter: Letter, children: view()) {
+  <button class="link" aria-label="Show {words.name(letter)}" on.click={selection.show(letter.id)}>
+    children()
+  </button>
 }

@@ -36,7 +36,7 @@ test "a later visit gives the letter in the mail time to arrive" {
 
 test "a settled question leaves the list, and can be reopened from its letter" {
   tab = open_tab("/")
-  tab.click("Settled: Did you get to see the dentist?")
+  tab.click("Mark settled: Did you get to see the dentist?")
   expect tab.texts(css("#ask .badge")) == ["May be lost", "Crossed"]
   choose(tab, "Your letter of Jan 31")
   tab.click("Reopen")

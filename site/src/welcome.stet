@@ -23,7 +23,7 @@ pub view Notices() {
         <strong>"This is an example family."</strong>
         " Try anything you like, since none of it is saved. Your own log stays in this browser, and is sent nowhere."
       </p>
-      <button on.click={@is_naming = true}>"Start your own log"</button>
+      <button class="start" on.click={@is_naming = true}>"Start your own log"</button>
     </aside>
   }
   if @is_naming { <NameDialog on.close={@is_naming = false}/> }
