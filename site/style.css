@@ -62,7 +62,7 @@ h2 { font-family: var(--font-heading); }
   box-shadow: 0 1px 2px rgb(60 40 10 / 6%);
 }
 .sheet button.small:not(.ghost) { box-shadow: inset 0 0 0 1px color-mix(in srgb, var(--foreground) 14%, transparent); }
-.sheet.exchange { padding: 0; overflow: hidden; outline: none; }
+.sheet.exchange { padding: 0; overflow: hidden; }
 
 .panel { display: grid; grid-template-columns: minmax(0, 1fr); align-content: start; gap: 0.9rem; outline: none; }
 .panel h2 { display: flex; align-items: center; gap: 0.5rem; font-size: 1.25rem; }

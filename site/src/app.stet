@@ -37,7 +37,7 @@ view Page() {
     </header>
     <main>
       <Notices/>
-      <section id="exchange" class="sheet exchange" aria-label="The exchange" tabindex="-1">
+      <section class="sheet exchange" aria-label="The exchange">
         <Chart/>
         <Legend/>
         if selection.trip is some(trip) { <Details trip={trip}/> }

@@ -1,5 +1,5 @@
 .chart { position: relative; }
-.frame { overflow-x: auto; scrollbar-width: thin; }
+.frame { overflow-x: auto; scroll-padding-inline: min(8rem, 25%); scrollbar-width: thin; }
 svg { display: block; max-width: none; }
 .tick, .flag { font-size: 12px; fill: var(--muted-foreground); }
 

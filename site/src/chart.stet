@@ -14,21 +14,22 @@ const widest_frame = 1180
 live upcoming = state.log.visits.map(day => Int(day)) + state.card_plans.map(plan => plan.day)
 live span = Span(state.report.trips, @upcoming, clock.today)
 
-// Scrolls the drawing until the day is this many percent of the way across.
-fn scroll_to_day(day: Int, percent: Int) {
-  frame = min(Window.size().0, widest_frame)
-  Window.scroll("timelines", max(0, @span.x(day) - frame * percent / 100), 0)
+// Tab stops at one letter and the arrows reach the rest, since there may be hundreds.
+live tab_stop = if selection.trip is some(chosen) {
+  some(chosen.letter.id)
+} else {
+  state.report.trips.last()?.letter.id
 }
 
 pub view Chart() {
-  live chosen_day = selection.trip?.letter.written
+  // The drawing opens with today three quarters of the way across, and goes back there if its start
+  // moves, as when a backup is opened.
+  task show_today {
+    restart on @span.first
 
-  task start_at_today { scroll_to_day(clock.today, 74) }
-
-  task follow_choice {
-    restart on @chosen_day
-
-    if @chosen_day is some(day) { scroll_to_day(day, 40) }
+    if selection.trip is not none { return }
+    frame = min(Window.size().0, widest_frame)
+    Window.scroll("timelines", max(0, @span.x(clock.today) - frame * 74 / 100), 0)
   }
 
   <div class="chart">
@@ -40,7 +41,7 @@ pub view Chart() {
         " Log the last few that you sent or received, and each will be drawn here as a line between you."
       </p>
     }
-    <div id="timelines" class="frame" tabindex="0" role="group" aria-label="Timelines">
+    <div id="timelines" class="frame" role="group" aria-label="Timelines">
       <svg class="marks" width={@span.width()} height={layout.height}>
         <Calendar/>
         if selection.trip is some(chosen) { <Mentions chosen={chosen}/> }
@@ -132,14 +133,17 @@ view Flight(trip: Trip) {
   <g
     class="flight {trip.letter.direction.name}"
     class.faded={is_faded_out(trip)}
+    id="letter-{@id}"
     role="button"
-    tabindex="0"
+    tabindex={if @tab_stop == @id { 0 } else { -1 }}
     aria-label="{words.title(trip.letter)}. {words.progress(trip)}."
     aria-pressed={selection.is_chosen(@id)}
     data-tip={words.summary(trip.letter)}
     on.click={selection.toggle(@id)}
     on.keydown.enter={selection.toggle(@id)}
     on.keydown.space.prevent={selection.toggle(@id)}
+    on.keydown.left.prevent={selection.step(@id, -1)}
+    on.keydown.right.prevent={selection.step(@id, 1)}
     on.keydown.escape={selection.clear()}
   >
     <line class="target" x1={@line.from.x} y1={@line.from.y} x2={@reached.x} y2={@reached.y}/>

@@ -1,5 +1,5 @@
 import test_tabs { BrowserTab, css, open_tab, wait }
-import ./helpers { start_own_log }
+import ./helpers { send, start_own_log }
 
 with test_tabs
 
@@ -56,4 +56,29 @@ test "the drawing reaches to a visit that's some way off" {
   tab.click("Set the date")
   expect tab.attribute(css(".visit"), "transform") == "translate(1540 0)"
   expect numbers(tab, ".frame svg", ["width"]) == [1584]
+}
+
+test "the arrow keys go through the letters in the order they were written" {
+  tab = open_tab("/")
+  expect tab.count(css(".flight[tabindex='0']")) == 1
+  tab.press_in(css(".flight[tabindex='0']"), "left")
+  expect tab.texts(css("#details h2")) == ["Danny’s letter of Feb 20"]
+  tab.press("right")
+  tab.press("right")
+  expect tab.texts(css("#details h2")) == ["Your letter of Feb 27"]
+}
+
+fn is_in_sight(tab: BrowserTab, selector: Str) -> Bool {
+  box = tab.bounding_box(css(selector))
+  0.0 <= box.x <= 390.0 and 0.0 <= box.y <= 800.0
+}
+
+test "on a phone, the drawing opens at today, and scrolls to a letter that's just been logged" {
+  tab = open_tab("/")
+  tab.resize(390, 800)
+  tab.reload()
+  expect is_in_sight(tab, ".today")
+  send(tab, "2026-06-01")
+  expect is_in_sight(tab, ".flight[aria-pressed='true'] .envelope")
+  expect is_in_sight(tab, "#details h2") and not is_in_sight(tab, ".today")
 }

@@ -14,12 +14,12 @@ pub view Details(trip: Trip) {
   live letter = trip.letter
   live threads = state.report.threads.filter(thread => thread.id.letter == @letter.id)
 
-  <article
-    id="details"
-    class={@letter.direction.name}
-    tabindex="-1"
-    on.keydown.escape={selection.clear()}
-  >
+  fn close() {
+    Window.focus("letter-{@letter.id}")
+    selection.clear()
+  }
+
+  <article id="details" class={@letter.direction.name} tabindex="-1" on.keydown.escape={close()}>
     <div class="part">
       <h2>{words.title(@letter)}</h2>
       if not @letter.about.is_empty() { <p class="quote">{@letter.about}</p> }
@@ -33,7 +33,7 @@ pub view Details(trip: Trip) {
       for thread in @threads { <QuestionRow thread={thread}/> }
     </div>
     <Connections letter={@letter}/>
-    <button class="icon ghost close" aria-label="Close the letter" on.click={selection.clear()}>
+    <button class="icon ghost close" aria-label="Close the letter" on.click={close()}>
       <Icon name={icons.x}/>
     </button>
   </article>

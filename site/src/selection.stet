@@ -18,7 +18,16 @@ pub fn clear() { @chosen_id = none }
 pub fn show(id: Int) {
   @chosen_id = id
   Window.focus("details")
-  Window.scroll_into_view("exchange")
+  Window.scroll_into_view("letter-{id}")
+  Window.scroll_into_view("details")
+}
+
+// Picks the letter that was written before or after this one, if there is one.
+pub fn step(id: Int, offset: Int) {
+  position = state.report.trips.find_where(trip => trip.letter.id == id) else return
+  next = state.report.trips.get(position + offset)?.letter.id else return
+  @chosen_id = next
+  Window.focus("letter-{next}")
 }
 
 // The chosen letter, and those that crossed it, mention it or are mentioned in it.
