@@ -97,6 +97,10 @@ pub fn Draft.save(self, edit log: Log, today: Day) -> Int {
 
   var next = copy log
   var letter = @to_letter(today)
+
+  // A letter that's mentioned may have been deleted or undone while the form was open.
+  letter.mentions.retain(id => log.letter(id) is not none)
+  letter.answers.retain(answer => log.letter(answer.letter) is not none)
   if @told_of is some(date) {
     earlier = note_earlier_letter(edit next, past_day(date, today), letter)
     if not letter.mentions.has(earlier) { letter.mentions.push(earlier) }

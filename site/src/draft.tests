@@ -89,3 +89,9 @@ test "a letter that's opened and saved is unchanged" {
     expect saved(Draft.of(letters[0], today), letters: letters) == letters
   }
 }
+
+test "a mention of a letter that has gone is dropped, so it can't acknowledge a later one" {
+  var draft = received(190)
+  draft.set_answered(question(2, 1), true)
+  expect saved(draft) == [theirs(1, 190, arrival: :dated(200))]
+}
