@@ -1,5 +1,9 @@
 // Tests of the whole page, on the example family. Today is Monday, March 1, 2027.
+import json
 import test_tabs { css, open_tab }
+import ./helpers { ours, question, send, theirs }
+import ./letter { Arrival }
+import ./log { Log }
 
 with test_tabs
 
@@ -39,4 +43,37 @@ test "the page fits a phone, with a letter open" {
   tab.resize(360, 740)
   tab.click("Your letter of Jan 16")
   expect not tab.overflows_horizontally(css("html"))
+}
+
+test "nothing that someone clicks or types breaks the page" {
+  set_time_limit(120s)
+  open_tab("/").run_random_steps(150)
+}
+
+// A letter each way every week, up to today. Ours take 9 days and theirs 4, but our first is lost.
+fn weekly_log(weeks: Int) -> Log {
+  var log = Log("Rosa")
+  for week in 0..weeks {
+    day = 20_878 - (weeks - week) * 7 - 14
+    arrival: Arrival = if week == 0 { :unknown } else { :dated(day + 9) }
+    id = log.add(ours(0, day, arrival: arrival, asks: ["How was week {week}?"]))
+    answers = if week == 0 { [] } else { List.filled(1, question(id, 1)) }
+    mentions = answers.map(answer => answer.letter)
+    _ = log.add(
+      theirs(0, day + 10, arrival: :dated(day + 14), mentions: mentions, answers: answers)
+    )
+  }
+
+  log
+}
+
+test "ten years of weekly letters can be read and added to" {
+  set_time_limit(120s)
+  tab = open_tab("/")
+  tab.store(:unsent, "log", json.encode(weekly_log(520)))
+  tab.reload()
+  send(tab, "2027-03-01")
+  expect tab.count(css(".flight")) == 1041
+  expect tab.texts(css(".figure strong")) == ["9 days", "4 days"]
+  expect tab.texts(css("#ask .quote")) == ["How was week 0?"]
 }
