@@ -27,13 +27,38 @@ pub fn Delays.of(self, direction: Direction) -> read Delay {
 }
 
 pub fn learn(letters: [Letter]) -> Delays {
+  // A learned figure is a time that some letter really took, going that way.
+  claim every direction: Direction {
+    spec delay = result.of(direction)
+    if delay.basis == :learned {
+      some_letter_took(letters, direction, delay.usual)
+        and some_letter_took(letters, direction, delay.slow)
+    }
+  }
+
   Delays {
     outward: estimate(timings_of(letters, :outward)),
     homeward: estimate(timings_of(letters, :homeward)),
   }
 }
 
+spec fn some_letter_took(letters: [Letter], direction: Direction, days: Int) -> Bool {
+  any letter in letters {
+    letter.direction == direction and letter.arrival is :dated(day) and day - letter.written == days
+  }
+}
+
+spec fn has_exact(found: [Timing?], days: Int) -> Bool {
+  any entry in found {
+    entry is some(timing) and timing.is_exact and timing.days == days
+  }
+}
+
 fn timings_of(letters: [Letter], direction: Direction) -> List<Timing?> {
+  claim every days: Int {
+    if has_exact(result, days) { some_letter_took(letters, direction, days) }
+  }
+
   letters.map(letter => timing_of(letters, letter, direction))
 }
 
@@ -50,6 +75,10 @@ fn timing_of(letters: [Letter], letter: Letter, direction: Direction) -> Timing?
 }
 
 fn estimate(found: [Timing?]) -> Delay {
+  claim if result.basis == :learned {
+    has_exact(found, result.usual) and has_exact(found, result.slow)
+  }
+
   timings = found.filter_map(timing => timing)
   if timings.is_empty() {
     return Delay { usual: guessed_usual, slow: guessed_slow, basis: :guess, timings: [] }
@@ -57,6 +86,8 @@ fn estimate(found: [Timing?]) -> Delay {
 
   recent = timings.sorted_by(timing => timing.written)[max(0, timings.size - letters_remembered)..]
   exact = recent.filter(timing => timing.is_exact)
+  prove every timing in exact { timings.has(timing) }
+  prove every timing in exact { has_exact(found, timing.days) }
   if exact.size >= dates_needed { return summarize(exact, :learned) }
 
   rough = summarize(recent, :rough)
@@ -65,6 +96,8 @@ fn estimate(found: [Timing?]) -> Delay {
 
 fn summarize(timings: [Timing], basis: Basis) -> Delay {
   require not timings.is_empty()
+  claim any timing in timings { timing.days == result.usual }
+  claim any timing in timings { timing.days == result.slow }
 
   days = timings.map(timing => timing.days).sorted()
   Delay { usual: days[days.size / 2], slow: days[days.size - 1 - days.size / 10], basis, timings }
