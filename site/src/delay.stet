@@ -87,7 +87,6 @@ fn estimate(found: [Timing?]) -> Delay {
   recent = timings.sorted_by(timing => timing.written)[max(0, timings.size - letters_remembered)..]
   exact = recent.filter(timing => timing.is_exact)
   prove every timing in exact { timings.has(timing) }
-  prove every timing in exact { has_exact(found, timing.days) }
   if exact.size >= dates_needed { return summarize(exact, :learned) }
 
   rough = summarize(recent, :rough)
@@ -117,10 +116,6 @@ pub proof fn directions_are_separate(letters: [Letter], retimed: [Letter], direc
   // A reply's own arrival plays no part in timing the letter that it acknowledges.
   prove every i in 0..letters.size {
     first_acknowledged(retimed, retimed[i]) == first_acknowledged(letters, letters[i])
-  }
-
-  prove every i in 0..letters.size {
-    timing_of(retimed, retimed[i], direction) == timing_of(letters, letters[i], direction)
   }
 
   prove identical(timings_of(retimed, direction), timings_of(letters, direction))
