@@ -28,6 +28,8 @@ test "a crossed reply isn't blamed, and can be followed" {
   choose(tab, "Your letter of Feb 17")
   expect tab.texts(css("#details .question .why"))
     == ["Crossed Danny’s letter of Feb 20 was probably written before this arrived."]
+  expect tab.texts(css(".connection")) == ["Probably crossed Danny’s letter of Feb 20"]
+  expect tab.count(css(".flight:not(.faded)")) == 2
   tab.click(css(".connection button"))
   expect tab.texts(css("#details h2")) == ["Danny’s letter of Feb 20"]
   tab.press("escape")

@@ -40,6 +40,16 @@ test "a letter that's spoken of is missing until it comes" {
   tab.type("If it speaks of an earlier letter from Rosa, that one’s date", "2027-02-01")
   tab.click("Save letter")
   expect tab.texts(css("#missing h3")) == ["Rosa’s letter of Feb 1"]
+  expect tab.texts(css("#missing .why"))
+    == ["It was written 28 days ago, and even a slow letter should have come by now."]
+  expect tab.texts(css("#mail p")) == ["Ask what was in Rosa’s letter of Feb 1, which hasn’t come."]
+
+  // The family can't acknowledge a letter that it hasn't had.
+  tab.click("We sent a letter")
+  tab.type("Letters it mentions", "rosa")
+  expect tab.texts(css("dialog [role=option]")) == ["Rosa’s letter of Feb 20"]
+  tab.press("escape")
+  tab.click("Cancel")
 
   tab.click("It has come")
   tab.click("Save letter")
@@ -127,4 +137,30 @@ test "a letter that another tab has deleted isn't saved over something else" {
   first.click("Save letter")
   expect first.is_visible("That letter has been deleted in another tab.")
   expect second.texts(css("#details h2")) == ["Your letter of Feb 10"]
+}
+
+test "a letter with no word of it is missing, until a reply mentions it" {
+  tab = start_own_log()
+  send(tab, "2027-01-20")
+  expect tab.texts(css("#missing .why"))
+    == ["There’s been no word of it in 40 days, which is time enough for a reply."]
+
+  begin_reply(tab, "2027-02-06", "2027-03-01")
+  mention(tab, "jan", "Your letter of Jan 20")
+  tab.click("Save letter")
+  expect tab.is_visible("Nothing seems to be missing.")
+  expect tab.texts(css(".figure strong")) == ["17 days", "23 days"]
+  expect tab.texts(css(".basis"))[0]
+    == "A cautious estimate from 1 letter, until 3 have arrival dates."
+  expect tab.count(css(".delay.outward .limit")) == 1
+    and tab.count(css(".delay.homeward .limit")) == 0
+}
+
+test "a draft in the example is dropped when another tab starts the family's log" {
+  tab = open_tab("/")
+  choose(tab, "Your letter of Jan 31")
+  tab.click("Edit")
+  expect tab.is_visible("Save letter")
+  _ = start_own_log()
+  expect tab.is_visible("Between home and Rosa") and not tab.is_visible("Save letter")
 }
