@@ -3,6 +3,7 @@
 .letter-form h2 { font-size: 1.4rem; color: var(--ink); }
 .letter-form fieldset { display: grid; gap: 0.4rem; margin: 0; padding: 0; border: 0; outline: none; }
 .letter-form .pair { display: grid; grid-template-columns: repeat(auto-fit, minmax(11rem, 1fr)); gap: 0.75rem; }
+.letter-form .transit { margin-top: -0.75rem; }
 .letter-form .question { display: grid; grid-template-columns: minmax(0, 1fr) auto; gap: 0.3rem; }
 .letter-form .questions .link { justify-self: start; }
 .letter-form .mentions { display: grid; gap: 0.4rem; }

@@ -37,7 +37,7 @@ body::before {
 button.log { border-color: transparent; background: var(--ink); color: var(--sheet); }
 button.log:hover { background: color-mix(in srgb, var(--ink) 85%, var(--foreground)); }
 
-:where(.sheet, .welcome, dialog) :where(p, h2, h3) { margin: 0; }
+:where(.sheet, .welcome, .letter-form) :where(p, h2, h3) { margin: 0; }
 h2 { font-family: var(--font-heading); }
 
 .welcome {

@@ -115,10 +115,10 @@ fn is_faded_out(trip: Trip) -> Bool {
 
 view Mentions(chosen: Trip) {
   for other in state.report.trips key other.letter.id {
-    if chosen.letter.acknowledges(other.letter) {
+    if chosen.letter.acknowledges(other.letter) and other.landing < chosen.letter.written {
       <path class="mention" d={@span.mention_arc(other, chosen)}/>
     }
-    if other.letter.acknowledges(chosen.letter) {
+    if other.letter.acknowledges(chosen.letter) and chosen.landing < other.letter.written {
       <path class="mention" d={@span.mention_arc(chosen, other)}/>
     }
   }

@@ -17,3 +17,7 @@ text { text-anchor: middle; font-size: 11px; fill: var(--muted-foreground); }
   .delays { grid-template-columns: 1fr; }
   .delay + .delay { border-top: 1px solid var(--rule); border-left: 0; }
 }
+
+@media (max-width: 40rem) {
+  .figure strong { display: block; }
+}

@@ -13,6 +13,7 @@ import ./words
 pub view Details(trip: Trip) {
   live letter = trip.letter
   live threads = state.report.threads.filter(thread => thread.id.letter == @letter.id)
+  live answered = state.report.threads.filter(thread => @letter.answers.has(thread.id))
 
   fn close() {
     Window.focus("letter-{@letter.id}")
@@ -28,9 +29,11 @@ pub view Details(trip: Trip) {
       <Actions trip={trip}/>
     </div>
     <div class="part">
-      <h3>"Questions"</h3>
-      if @threads.is_empty() { <p class="why">"It doesn’t ask any."</p> }
+      <h3>"It asks"</h3>
+      if @threads.is_empty() { <p class="why">"No questions."</p> }
       for thread in @threads { <QuestionRow thread={thread}/> }
+      if not @answered.is_empty() { <h3>"It answers"</h3> }
+      for thread in @answered { <p class="quote answered">{thread.text}</p> }
     </div>
     <Connections letter={@letter}/>
     <button class="icon ghost close" aria-label="Close the letter" on.click={close()}>

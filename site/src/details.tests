@@ -44,6 +44,7 @@ test "the drawing counts each letter's open questions" {
 test "deleting the reply that answered a question reopens it" {
   tab = open_tab("/")
   choose(tab, "Danny’s letter of Feb 11")
+  expect tab.texts(css("#details .answered")) == ["Is Uncle Ray on your visitor list?"]
   tab.click("Delete")
   expect not tab.is_visible(css("#details"))
   expect tab.texts(css(".flight .asks")) == ["1", "2", "1"]

@@ -1,5 +1,6 @@
 // The form for logging a letter, or correcting one.
 import icons { Icon }
+import time
 import widgets/dialog
 import ./calendar { to_date }
 import ./clock
@@ -105,6 +106,13 @@ view DateFields(edit draft: Draft) {
       <input type="date" max={@today} value={edit @draft.arrived}/>
     </label>
   </div>
+
+  // The arrival starts out as today, which is easy to leave by mistake when logging an old letter.
+  if @draft.written is some(written) and @draft.arrived is some(arrived) and written <= arrived {
+    <p class="why transit">
+      "That’s {words.days(time.days_between(written, arrived))} in the mail."
+    </p>
+  }
   if @draft.id is none and @draft.replaces(state.log) is not none {
     <p class="alert success">"This is a letter that you’ve been waiting for."</p>
   }

@@ -83,6 +83,7 @@ test "a refused letter stays in the form, with the reason" {
 test "only questions that the writer could have had are offered" {
   tab = open_tab("/")
   begin_reply(tab, "2027-02-16", "2027-02-20")
+  expect tab.texts(css(".transit")) == ["That’s 4 days in the mail."]
   expect tab.texts(css(".answers label")) == [
     "How many photos can you keep? Asked Jan 16",
     "Did you get to see the dentist? Asked Jan 31",
