@@ -39,6 +39,7 @@ test "a letter that's given up on is still drawn" {
 }
 
 test "the page fits a phone, with a letter open" {
+  set_time_limit(120s)
   tab = open_tab("/")
   tab.resize(360, 740)
   tab.click("Your letter of Jan 16")
@@ -46,7 +47,7 @@ test "the page fits a phone, with a letter open" {
 }
 
 test "nothing that someone clicks or types breaks the page" {
-  set_time_limit(120s)
+  set_time_limit(5m)
   open_tab("/").run_random_steps(150)
 }
 

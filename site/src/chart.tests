@@ -74,6 +74,7 @@ fn is_in_sight(tab: BrowserTab, selector: Str) -> Bool {
 }
 
 test "on a phone, the drawing opens at today, and scrolls to a letter that's just been logged" {
+  set_time_limit(120s)
   tab = open_tab("/")
   tab.resize(390, 800)
   tab.reload()
