@@ -52,6 +52,19 @@ pub fn Letter.acknowledges(self, other: Letter) -> Bool {
     and (@mentions.has(other.id) or @answers.any(answer => answer.letter == other.id))
 }
 
+// The same in README.md's words, for claims, so that they don't lean on the code that they judge: a
+// letter going the other way mentions this one, or answers one of its questions.
+pub spec fn speaks_of(reply: Letter, letter: Letter) -> Bool {
+  reply.direction != letter.direction
+    and (reply.mentions.has(letter.id)
+      or any answer in reply.answers { answer.letter == letter.id })
+}
+
+// For claims too. The family knows what a letter says if they wrote it, or if it has come.
+pub spec fn is_read(letter: Letter) -> Bool {
+  letter.direction == :outward or letter.arrival is :dated(_) | :confirmed(_)
+}
+
 // Whether the family only knows of this letter because a later one spoke of it.
 pub fn Letter.is_awaited(self) -> Bool {
   @direction == :homeward and @arrival is :unknown | :given_up

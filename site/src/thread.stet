@@ -1,6 +1,6 @@
 // What has become of each question.
 import ./crossing { Crossing }
-import ./letter { Letter, Question, QuestionId }
+import ./letter { Letter, Question, QuestionId, is_read, speaks_of }
 import ./receipt { had_by }
 import ./trip { Trip }
 
@@ -20,7 +20,7 @@ pub fn Thread.is_open(self) -> Bool { @standing is not :settled | :answered(_) }
 // that it arrived, that's any day from its writing on.
 pub spec fn may_have_arrived_on(letters: [Letter], letter: Letter, day: Int) -> Bool {
   spec is_before_replies = every reply in letters {
-    if reply.acknowledges(letter) { day <= reply.written }
+    if speaks_of(reply, letter) { day <= reply.written }
   }
 
   day >= letter.written and match letter.arrival {
@@ -31,11 +31,68 @@ pub spec fn may_have_arrived_on(letters: [Letter], letter: Letter, day: Int) -> 
 }
 
 // It would be unfair to blame a reply for missing a question, unless the question had arrived by
-// the day of its writing, whichever of the possible days it really came on.
+// then, whichever of the possible days it really came on. On the day itself the mail may have come
+// after the reply was written, so only a mention shows that it hadn't.
 pub spec fn is_fair_to_blame(letters: [Letter], asked_in: Letter, reply: Letter) -> Bool {
   reply.direction != asked_in.direction and reply.written >= asked_in.written and every day: Int {
-    if may_have_arrived_on(letters, asked_in, day) { day <= reply.written }
+    if may_have_arrived_on(letters, asked_in, day) {
+      day < reply.written or (day == reply.written and speaks_of(reply, asked_in))
+    }
   }
+}
+
+// Whether the log shows, in so many words, that the letter had arrived by this day. An arrival date
+// wins over anything else.
+spec fn is_known_by(letters: [Letter], letter: Letter, day: Int) -> Bool {
+  spec is_mentioned = any reply in letters { speaks_of(reply, letter) and reply.written <= day }
+  day >= letter.written and match letter.arrival {
+    :dated(known) => known <= day
+    :confirmed(by) => by <= day or is_mentioned
+    :unknown | :given_up => is_mentioned
+  }
+}
+
+// Whether this is a reply that has been read, and whose writer is known to have had the letter.
+spec fn was_written_with(letters: [Letter], letter: Letter, reply: Letter) -> Bool {
+  reply.direction != letter.direction
+    and is_read(reply)
+    and (is_known_by(letters, letter, reply.written - 1)
+      or (is_known_by(letters, letter, reply.written) and speaks_of(reply, letter)))
+}
+
+spec fn is_answer(reply: Letter, letter: Letter, question: Question) -> Bool {
+  reply.direction != letter.direction and any answer in reply.answers {
+    answer.letter == letter.id and answer.number == question.number
+  }
+}
+
+// Nobody has marked it settled, and no letter going the other way answers it.
+pub spec fn is_unresolved(letters: [Letter], letter: Letter, question: Question) -> Bool {
+  not question.is_settled and every reply in letters { not is_answer(reply, letter, question) }
+}
+
+// Whether a thread is about this question, and tells the truth of it.
+pub spec fn is_true_account(
+  letters: [Letter],
+  letter: Letter,
+  question: Question,
+  thread: Thread,
+) -> Bool {
+  spec is_passed_over = any reply in letters { was_written_with(letters, letter, reply) }
+  thread.id.letter == letter.id
+    and thread.id.number == question.number
+    and thread.text == question.text
+    and identical(thread.asked_in, letter)
+    and match thread.standing {
+      :settled => question.is_settled
+      :answered(reply) =>
+        not question.is_settled and letters.has(reply) and is_answer(reply, letter, question)
+      :overlooked(reply) => is_unresolved(letters, letter, question)
+        and letters.has(reply)
+        and was_written_with(letters, letter, reply)
+      :undelivered | :crossed(_) | :waiting =>
+        is_unresolved(letters, letter, question) and not is_passed_over
+    }
 }
 
 pub fn trace_question(
@@ -44,21 +101,19 @@ pub fn trace_question(
   trip: Trip,
   question: Question,
 ) -> Thread {
-  claim identical(result.asked_in, trip.letter)
+  claim is_true_account(letters, trip.letter, question, result)
+  claim result.is_open() == is_unresolved(letters, trip.letter, question)
   claim if result.standing is :overlooked(reply) { is_fair_to_blame(letters, trip.letter, reply) }
 
-  // Nobody is blamed for a question that has an answer, in whichever letter that came.
-  claim if result.is_open() {
-    every reply in letters { not answers(reply, trip.letter, question) }
-  }
-
-  // A question that really was passed over is pointed out.
-  claim if result.is_open() and trip.letter.arrival is :dated(day) {
-    every reply in letters {
-      if is_read_reply(reply, trip.letter) and reply.written > day {
-        result.standing is :overlooked(_)
-      }
-    }
+  // When nobody is to blame, the excuse that's given is a true one, and is given if there is one.
+  spec is_lost = trip.status is :missing(_) | :given_up
+  claim match result.standing {
+    :undelivered => is_lost
+    :crossed(crossing) =>
+      not is_lost and crossings.has(crossing) and crossing.involves(trip.letter.id)
+    :waiting => not is_lost
+      and every crossing in crossings { not crossing.involves(trip.letter.id) }
+    else => true
   }
 
   Thread {
@@ -86,7 +141,7 @@ fn standing_of(
   :crossed(crossings.last_where(crossing => crossing.involves(letter.id)) else return :waiting)
 }
 
-pub fn answers(reply: Letter, asked_in: Letter, question: Question) -> Bool {
+fn answers(reply: Letter, asked_in: Letter, question: Question) -> Bool {
   reply.direction != asked_in.direction
     and reply.answers.has(QuestionId { letter: asked_in.id, number: question.number })
 }
