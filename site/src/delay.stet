@@ -71,7 +71,7 @@ fn timing_of(letters: [Letter], letter: Letter, direction: Direction) -> Timing?
   }
 
   acknowledged = try first_acknowledged(letters, letter)
-  Timing { written, days: try Size.of(acknowledged - written), is_exact: false }
+  Timing { written, days: acknowledged - written, is_exact: false }
 }
 
 fn estimate(found: [Timing?]) -> Delay {

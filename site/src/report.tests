@@ -57,6 +57,13 @@ test "an arrival date outweighs a mention that's too early to be true" {
   expect outcome([asking(arrival: :dated(110)), reply(105, mentions: [1])]) == "waiting"
 }
 
+test "a mention from before the letter was written blames nobody" {
+  misdated = reply(90, id: 3, mentions: [1])
+  expect outcome([asking(), misdated, reply(101)]) == "waiting"
+  expect outcome([asking(), misdated, reply(101), reply(108, id: 4, mentions: [1])])
+    == "overlooked by 4"
+}
+
 test "a letter that set out before ours, and came after, crossed it" {
   expect outcome([asking(), reply(97)], today: 102) == "crossed by 2"
   expect outcome([asking(), reply(96)], today: 102) == "waiting"

@@ -17,10 +17,10 @@ pub data Thread { key id: QuestionId, text: Text, asked_in: Letter, standing: St
 pub fn Thread.is_open(self) -> Bool { @standing is not :settled | :answered(_) }
 
 // Whether all that the log says allows the letter to have arrived on this day. If nobody has said
-// that it arrived, that's any day from its writing on.
+// that it arrived, that's any day from its writing on. A mention from before then is misdated.
 pub spec fn may_have_arrived_on(letters: [Letter], letter: Letter, day: Int) -> Bool {
   spec is_before_replies = every reply in letters {
-    if speaks_of(reply, letter) { day <= reply.written }
+    if speaks_of(reply, letter) and reply.written >= letter.written { day <= reply.written }
   }
 
   day >= letter.written and match letter.arrival {
@@ -28,6 +28,13 @@ pub spec fn may_have_arrived_on(letters: [Letter], letter: Letter, day: Int) -> 
     :confirmed(by) => day <= by and is_before_replies
     :unknown | :given_up => is_before_replies
   }
+}
+
+// However the log's dates contradict each other, they allow some day, so the rule below always has
+// something to judge by.
+pub proof fn some_day_is_allowed(letters: [Letter], letter: Letter) {
+  spec first = if letter.arrival is :dated(day) { day } else { letter.written }
+  claim may_have_arrived_on(letters, letter, first)
 }
 
 // It would be unfair to blame a reply for missing a question, unless the question had arrived by
@@ -44,8 +51,11 @@ pub spec fn is_fair_to_blame(letters: [Letter], asked_in: Letter, reply: Letter)
 // Whether the log shows, in so many words, that the letter had arrived by this day. An arrival date
 // wins over anything else.
 spec fn is_known_by(letters: [Letter], letter: Letter, day: Int) -> Bool {
-  spec is_mentioned = any reply in letters { speaks_of(reply, letter) and reply.written <= day }
-  day >= letter.written and match letter.arrival {
+  spec is_mentioned = any reply in letters {
+    speaks_of(reply, letter) and letter.written <= reply.written <= day
+  }
+
+  match letter.arrival {
     :dated(known) => known <= day
     :confirmed(by) => by <= day or is_mentioned
     :unknown | :given_up => is_mentioned

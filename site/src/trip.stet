@@ -68,6 +68,9 @@ pub fn follow(letters: [Letter], letter: Letter, delays: Delays, today: Day) -> 
 fn status_of(letters: [Letter], letter: Letter, delays: Delays, today: Day) -> Status {
   if letter.arrival is :dated(day) { return :arrived(day) }
   if had_by(letters, letter) is some(day) { return :had_by(day) }
+
+  // Even a mention that's dated too early to be true keeps a letter from being listed as missing.
+  if letters.any(reply => reply.acknowledges(letter)) { return :had_by(letter.written) }
   if letter.arrival is :given_up { return :given_up }
 
   // The family sees its own mailbox, but hears of the prison's only from a reply.

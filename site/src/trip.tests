@@ -38,6 +38,10 @@ test "a mention or an answer acknowledges a letter, even one that was given up o
   expect first([lost, theirs(2, 130, answers: [question(1, 1)])], 500).status == :had_by(130)
 }
 
+test "so does one that's dated too early to be true" {
+  expect first([ours(1, 100), theirs(2, 90, mentions: [1])], 500).status == :had_by(100)
+}
+
 test "mentioning our own letter doesn't" {
   expect first([ours(1, 100), ours(2, 130, mentions: [1])], 500).status == :missing(:no_word)
 }
