@@ -1,5 +1,5 @@
 // Two letters cross when each is written before the other arrives.
-import ./letter { Letter }
+import ./letter { Letter, is_read, speaks_of }
 import ./trip { Trip }
 
 // `is_certain` is false if the crossing rests on a guessed arrival date.
@@ -14,8 +14,36 @@ pub fn Crossing.other_than(self, id: Int) -> read Letter {
   if @outward.letter.id == id { @homeward.letter } else { @outward.letter }
 }
 
-// A letter that may be lost, or that the family hasn't read, crosses nothing.
+// A letter that may be lost, or that the family hasn't read, crosses nothing. Nor does a letter
+// cross one that it speaks of, whatever the guessed dates say.
+pub spec fn have_crossed(outward: Trip, homeward: Trip) -> Bool {
+  outward.letter.direction == :outward
+    and homeward.letter.direction == :homeward
+    and outward.status is not :missing(_) | :given_up
+    and is_read(homeward.letter)
+    and outward.letter.written < homeward.landing
+    and homeward.letter.written < outward.landing
+    and not (speaks_of(outward.letter, homeward.letter)
+      or speaks_of(homeward.letter, outward.letter))
+}
+
 pub fn find_crossings(trips: [Trip]) -> List<Crossing> {
+  claim every crossing in result {
+    trips.has(crossing.outward)
+      and trips.has(crossing.homeward)
+      and have_crossed(crossing.outward, crossing.homeward)
+  }
+
+  claim every outward in trips {
+    every homeward in trips {
+      if have_crossed(outward, homeward) {
+        any crossing in result {
+          crossing.outward == outward and crossing.homeward == homeward
+        }
+      }
+    }
+  }
+
   var crossings = List<Crossing>()
   for outward in trips {
     if outward.letter.direction != :outward or outward.may_be_lost() { continue }

@@ -1,7 +1,7 @@
 // Where each letter has got to, and which ones may have gone missing.
 import ./calendar { Day }
 import ./delay { Delays }
-import ./letter { Letter }
+import ./letter { Letter, is_read }
 import ./receipt { had_by }
 
 // How long to allow someone to sit down and write back.
@@ -38,9 +38,28 @@ pub spec fn is_acknowledged(letters: [Letter], letter: Letter) -> Bool {
   }
 }
 
+// README.md's rule for the missing list.
+pub spec fn may_be_missing(letters: [Letter], letter: Letter, delays: Delays, today: Int) -> Bool {
+  spec age = today - letter.written
+  spec is_passed_over = any reply in letters {
+    reply.direction == :homeward
+      and is_read(reply)
+      and reply.written - letter.written > delays.outward.slow
+  }
+
+  letter.arrival is :unknown and not is_acknowledged(letters, letter) and match letter.direction {
+    :homeward => age > delays.homeward.slow
+    :outward => (is_passed_over and age > delays.outward.slow)
+      or age > delays.outward.slow + 7 + delays.homeward.slow
+  }
+}
+
 pub fn follow(letters: [Letter], letter: Letter, delays: Delays, today: Day) -> Trip {
   claim identical(result.letter, letter)
   claim result.is_received() == is_acknowledged(letters, letter)
+  claim (result.status is :missing(_)) == may_be_missing(letters, letter, delays, today)
+  claim (result.status is :given_up)
+    == (letter.arrival is :given_up and not is_acknowledged(letters, letter))
 
   // Nobody is made to worry about a letter that's no later than a slow one would be.
   claim if result.status is :missing(_) {
@@ -48,10 +67,14 @@ pub fn follow(letters: [Letter], letter: Letter, delays: Delays, today: Day) -> 
   }
 
   // Nor does a letter drop out of sight: if nothing is ever heard of it, it's listed in the end.
-  spec round_trip = delays.outward.slow + days_to_reply + delays.homeward.slow
+  spec round_trip = delays.outward.slow + 7 + delays.homeward.slow
   claim if not is_acknowledged(letters, letter) and letter.arrival is :unknown {
     today <= letter.written + round_trip or result.status is :missing(_)
   }
+
+  // No line is drawn backward in time, and one that has an arrival date ends on it.
+  claim result.landing >= letter.written
+  claim if letter.arrival is :dated(day) { result.landing == day }
 
   status = status_of(letters, letter, delays, today)
   usual = letter.written + delays.of(letter.direction).usual
@@ -88,6 +111,18 @@ fn status_of(letters: [Letter], letter: Letter, delays: Delays, today: Day) -> S
 
 // The day on which the latest letter that the family has read was written.
 fn latest_news(letters: [Letter]) -> Day? {
+  claim every letter in letters {
+    if letter.direction == :homeward and is_read(letter) {
+      result is some(day) and letter.written <= day
+    }
+  }
+
+  claim if result is some(day) {
+    any letter in letters {
+      letter.direction == :homeward and is_read(letter) and letter.written == day
+    }
+  }
+
   var latest: Day? = none
   for letter in letters {
     if letter.direction == :homeward and not letter.is_awaited() {
