@@ -3,9 +3,9 @@
 import ./calendar { Day }
 import ./crossing { Crossing, find_crossings }
 import ./delay { Delays, learn }
-import ./letter { Letter }
-import ./thread { Thread, is_fair_to_blame, trace_question }
-import ./trip { Trip, follow, is_acknowledged }
+import ./letter { Letter, Question }
+import ./thread { Thread, is_fair_to_blame, is_true_account, trace_question }
+import ./trip { Trip, follow, is_acknowledged, may_be_missing }
 
 // The lists are in the order in which the letters were written.
 pub data Report {
@@ -16,37 +16,100 @@ pub data Report {
   threads: List<Thread>,
 }
 
-pub fn in_written_order(letters: [Letter]) -> List<Letter> {
-  claim is_permutation(result, letters)
-
-  letters.sorted_by(letter => letter.written)
-}
-
-// Given the letters in their written order, a question names the first reply that bears on it.
 pub fn Report.new(letters: [Letter], today: Day) -> Report {
   claim every thread in result.threads {
     if thread.standing is :overlooked(reply) { is_fair_to_blame(letters, thread.asked_in, reply) }
   }
 
   claim every trip in result.missing { not is_acknowledged(letters, trip.letter) }
-  claim every trip in result.trips {
-    if trip.status is :missing(_) { result.missing.has(trip) }
-  }
-
   claim result.delays == learn(letters)
 
-  delays = learn(letters)
-  trips = letters.map(letter => follow(letters, letter, delays, today))
-  missing = trips.filter(trip => trip.status is :missing(_))
-  crossings = find_crossings(trips)
-  var threads = List<Thread>()
-  for trip in trips {
-    for question in trip.letter.questions {
-      threads.push(trace_question(letters, crossings, trip, question))
+  // Each letter is there once, in its place, and is in the missing list just if the rule says so.
+  claim is_permutation(result.trips.map(trip => trip.letter), letters)
+  claim every i in 1..result.trips.size {
+    result.trips[i - 1].letter.written <= result.trips[i].letter.written
+  }
+
+  claim result.missing == result.trips.filter(trip => trip.status is :missing(_))
+  claim every letter in letters {
+    may_be_missing(letters, letter, result.delays, today)
+      == any trip in result.missing { identical(trip.letter, letter) }
+  }
+
+  // Each question has a thread that tells the truth of it, and there are no others.
+  claim every letter in letters {
+    every question in letter.questions {
+      any thread in result.threads { is_true_account(letters, letter, question, thread) }
     }
   }
 
+  claim every thread in result.threads {
+    letters.has(thread.asked_in) and any question in thread.asked_in.questions {
+      is_true_account(letters, thread.asked_in, question, thread)
+    }
+  }
+
+  claim result.threads.size == letters.sum(letter => letter.questions.size)
+  claim result.crossings == find_crossings(result.trips)
+
+  // In this order, a question names the first reply that bears on it.
+  in_order = letters.sorted_by(letter => letter.written)
+  delays = learn(letters)
+  trips = in_order.map(letter => follow(letters, letter, delays, today))
+  missing = trips.filter(trip => trip.status is :missing(_))
+  crossings = find_crossings(trips)
+  threads = trace_questions(in_order, crossings, trips)
+  proof order_is_ignored(in_order, letters)
+  prove identical(trips.map(trip => trip.letter), in_order)
+  prove every letter in letters {
+    any trip in trips { identical(trip.letter, letter) }
+  }
+
+  prove every trip in trips {
+    (trip.status is :missing(_)) == may_be_missing(letters, trip.letter, delays, today)
+  }
+
   Report { delays, trips, missing, crossings, threads }
+}
+
+fn trace_questions(letters: [Letter], crossings: [Crossing], trips: [Trip]) -> List<Thread> {
+  claim every thread in result {
+    if thread.standing is :overlooked(reply) { is_fair_to_blame(letters, thread.asked_in, reply) }
+  }
+
+  claim every trip in trips {
+    every question in trip.letter.questions {
+      any thread in result { is_true_account(letters, trip.letter, question, thread) }
+    }
+  }
+
+  claim every thread in result {
+    any trip in trips { identical(trip.letter, thread.asked_in) }
+  }
+
+  claim every thread in result {
+    any question in thread.asked_in.questions {
+      is_true_account(letters, thread.asked_in, question, thread)
+    }
+  }
+
+  claim result.size == trips.sum(trip => trip.letter.questions.size)
+
+  trips.flat_map(trip => {
+    trip.letter.questions.map(question => trace_question(letters, crossings, trip, question))
+  })
+}
+
+proof fn order_is_ignored(sorted: [Letter], letters: [Letter]) {
+  require is_permutation(sorted, letters)
+  claim every letter: Letter {
+    every question: Question {
+      every thread: Thread {
+        is_true_account(sorted, letter, question, thread)
+          == is_true_account(letters, letter, question, thread)
+      }
+    }
+  }
 }
 
 pub fn Report.trip(self, id: Int) -> read Trip? { @trips.first_where(trip => trip.letter.id == id) }

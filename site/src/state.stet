@@ -9,7 +9,7 @@ import ./draft { Draft }
 import ./example { example_log }
 import ./letter { QuestionId }
 import ./log { Log, NoSuchLetter }
-import ./report { Report, in_written_order }
+import ./report { Report }
 
 // The area :unsent outlasts a crash of the browser.
 live store = storage.slot("log", Log(""), area: :unsent, shows_notice: false)
@@ -21,7 +21,7 @@ pub live is_example = @store.found is none
 pub live is_unreadable = @store.is_unreadable
 pub live has_save_failed = @store.has_failed
 pub live log = @store.found else @example
-pub live report = Report(in_written_order(@log.letters), clock.today)
+pub live report = Report(@log.letters, clock.today)
 pub live next_visit = agenda.next_visit(@log.visits, clock.today)
 pub live card_plans = plan_cards(@log.occasions, @report, clock.today)
 

@@ -88,6 +88,8 @@ pub spec fn is_true_account(
   question: Question,
   thread: Thread,
 ) -> Bool {
+  opaque
+
   spec is_passed_over = any reply in letters { was_written_with(letters, letter, reply) }
   thread.id.letter == letter.id
     and thread.id.number == question.number

@@ -40,6 +40,8 @@ pub spec fn is_acknowledged(letters: [Letter], letter: Letter) -> Bool {
 
 // README.md's rule for the missing list.
 pub spec fn may_be_missing(letters: [Letter], letter: Letter, delays: Delays, today: Int) -> Bool {
+  opaque
+
   spec age = today - letter.written
   spec is_passed_over = any reply in letters {
     reply.direction == :homeward
