@@ -1,7 +1,8 @@
 // What to raise at the next visit.
 import ./calendar { Day }
+import ./letter { Letter, Question }
 import ./report { Report }
-import ./thread { Thread }
+import ./thread { Thread, is_unresolved }
 import ./trip { Trip }
 
 pub data Agenda {
@@ -16,16 +17,36 @@ pub fn Agenda.size(self) -> Int {
   @to_ask.size + @to_answer.size + @to_check.size + @to_tell.size
 }
 
-pub fn next_visit(visits: [Day], today: Day) -> Day? { visits.filter(day => day >= today).min() }
+// The family asks its own questions again, and answers the other side's.
+spec fn Agenda.topics_from(self, letter: Letter) -> [Thread] {
+  if letter.direction == :outward { @to_ask } else { @to_answer }
+}
+
+pub fn next_visit(visits: [Day], today: Day) -> Day? {
+  claim if result is some(next) { next >= today and visits.has(next) }
+  claim every day in visits {
+    if day >= today { result is some(next) and next <= day }
+  }
+
+  visits.filter(day => day >= today).min()
+}
 
 pub fn Agenda.new(report: Report, visit: Day?) -> Agenda {
   // No open question is forgotten, and none that has been settled comes up again.
   claim every thread in report.threads {
-    if thread.is_open() { result.to_ask.has(thread) or result.to_answer.has(thread) }
+    if thread.is_open() { result.topics_from(thread.asked_in).has(thread) }
   }
 
-  claim every thread in result.to_ask { thread.is_open() }
-  claim every thread in result.to_answer { thread.standing is not :settled }
+  claim every thread in result.to_ask {
+    report.threads.has(thread) and thread.asked_in.direction == :outward and thread.is_open()
+  }
+
+  claim every thread in result.to_answer {
+    report.threads.has(thread)
+      and thread.asked_in.direction == :homeward
+      and thread.standing is not :settled
+  }
+
   claim result.to_check == report.missing
 
   to_ask = report.threads.filter(it => it.asked_in.direction == :outward and it.is_open())
@@ -60,4 +81,36 @@ fn is_answer_held_up(report: Report, thread: Thread, visit: Day?) -> Bool {
 // Mail that lands on the day itself may not be handed out until after the visit.
 fn comes_after(trip: Trip, visit: Day?) -> Bool {
   trip.status is :in_the_mail and visit is some(day) and trip.landing >= day
+}
+
+// The same from end to end, with the letters as they were logged at one end and the visit's list at
+// the other.
+pub proof fn no_question_is_forgotten(letters: [Letter], today: Day, visit: Day?) {
+  spec agenda = Agenda(Report(letters, today), visit)
+  claim every letter in letters {
+    every question in letter.questions {
+      if is_unresolved(letters, letter, question) {
+        any thread in agenda.topics_from(letter) { is_about(thread, letter, question) }
+      }
+    }
+  }
+
+  claim every thread in agenda.to_ask {
+    letters.has(thread.asked_in) and any question in thread.asked_in.questions {
+      is_about(thread, thread.asked_in, question)
+        and is_unresolved(letters, thread.asked_in, question)
+    }
+  }
+
+  claim every thread in agenda.to_answer {
+    letters.has(thread.asked_in) and any question in thread.asked_in.questions {
+      is_about(thread, thread.asked_in, question) and not question.is_settled
+    }
+  }
+}
+
+spec fn is_about(thread: Thread, letter: Letter, question: Question) -> Bool {
+  thread.id.letter == letter.id
+    and thread.id.number == question.number
+    and thread.text == question.text
 }
