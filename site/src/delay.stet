@@ -1,6 +1,6 @@
 // Learns how long the mail takes, one direction at a time.
 import ./calendar { Day }
-import ./letter { Direction, Letter }
+import ./letter { Direction, Letter, speaks_of }
 import ./receipt { first_acknowledged }
 
 // Mailrooms change, so only the latest letters count.
@@ -59,12 +59,11 @@ fn timings_of(letters: [Letter], direction: Direction) -> List<Timing?> {
     if has_exact(result, days) { some_letter_took(letters, direction, days) }
   }
 
-  letters.map(letter => timing_of(letters, letter, direction))
+  letters.filter(letter => letter.direction == direction).map(letter => timing_of(letters, letter))
 }
 
 // Being told at a visit that a letter came says too little about when, so that isn't a timing.
-fn timing_of(letters: [Letter], letter: Letter, direction: Direction) -> Timing? {
-  if letter.direction != direction { return none }
+fn timing_of(letters: [Letter], letter: Letter) -> Timing? {
   written = letter.written
   if letter.arrival is :dated(day) {
     return Timing { written, days: day - written, is_exact: true }
@@ -102,9 +101,43 @@ fn summarize(timings: [Timing], basis: Basis) -> Delay {
   Delay { usual: days[days.size / 2], slow: days[days.size - 1 - days.size / 10], basis, timings }
 }
 
-// The two directions are estimated separately. However quick or slow the letters going the other
-// way were, and whether or not they arrived at all, this direction's estimate stays the same.
-pub proof fn directions_are_separate(letters: [Letter], retimed: [Letter], direction: Direction) {
+spec fn going(letters: [Letter], direction: Direction) -> [Letter] {
+  letters.filter(letter => letter.direction == direction)
+}
+
+// Whether `other` has each mention of this letter that `letters` has, from the same day.
+spec fn has_mentions_of(letter: Letter, letters: [Letter], other: [Letter]) -> Bool {
+  every reply in letters {
+    if speaks_of(reply, letter) {
+      any twin in other { speaks_of(twin, letter) and twin.written == reply.written }
+    }
+  }
+}
+
+// The two directions are estimated separately. If two logs have the same letters going one way, and
+// those were mentioned on the same days, nothing else in them makes a difference to that estimate.
+pub proof fn directions_are_separate(letters: [Letter], other: [Letter], direction: Direction) {
+  require identical(going(letters, direction), going(other, direction))
+  require every letter in going(letters, direction) {
+    has_mentions_of(letter, letters, other) and has_mentions_of(letter, other, letters)
+  }
+
+  claim learn(other).of(direction) == learn(letters).of(direction)
+
+  prove every letter in going(letters, direction) {
+    first_acknowledged(other, letter) == first_acknowledged(letters, letter)
+  }
+
+  prove identical(timings_of(other, direction), timings_of(letters, direction))
+}
+
+// So however quick or slow the letters going the other way were, and whether or not they arrived at
+// all, this direction's estimate stays the same.
+pub proof fn other_arrivals_are_ignored(
+  letters: [Letter],
+  retimed: [Letter],
+  direction: Direction,
+) {
   require retimed.size == letters.size
   require every i in 0..letters.size {
     identical(retimed[i], Letter { ..letters[i], arrival: retimed[i].arrival })
@@ -113,10 +146,26 @@ pub proof fn directions_are_separate(letters: [Letter], retimed: [Letter], direc
 
   claim learn(retimed).of(direction) == learn(letters).of(direction)
 
-  // A reply's own arrival plays no part in timing the letter that it acknowledges.
-  prove every i in 0..letters.size {
-    first_acknowledged(retimed, retimed[i]) == first_acknowledged(letters, letters[i])
-  }
+  directions_are_separate(letters, retimed, direction)
+}
 
-  prove identical(timings_of(retimed, direction), timings_of(letters, direction))
+// And letters going the other way that mention nothing can be added, removed, redated or
+// rewritten, anywhere in the log and in any number.
+pub proof fn other_letters_are_ignored(letters: [Letter], other: [Letter], direction: Direction) {
+  require identical(bearing_on(letters, direction), bearing_on(other, direction))
+  claim learn(other).of(direction) == learn(letters).of(direction)
+
+  keeps_direction(letters, direction)
+  keeps_direction(other, direction)
+  directions_are_separate(letters, other, direction)
+}
+
+spec fn bearing_on(letters: [Letter], direction: Direction) -> [Letter] {
+  letters.filter(letter => {
+    letter.direction == direction or letter.mentions.size > 0 or letter.answers.size > 0
+  })
+}
+
+proof fn keeps_direction(letters: [Letter], direction: Direction) {
+  claim identical(going(bearing_on(letters, direction), direction), going(letters, direction))
 }
