@@ -36,6 +36,22 @@ pub fn learn(letters: [Letter]) -> Delays {
     }
   }
 
+  // Whatever their basis, the figures follow from the timings that are shown with them, and each of
+  // those is of a letter going that way.
+  claim every direction: Direction { follows_from_timings(result.of(direction)) }
+  claim every direction: Direction {
+    every timing in result.of(direction).timings {
+      any letter in letters {
+        letter.direction == direction and is_timing_of(letters, letter, timing)
+      }
+    }
+  }
+
+  // The page only guesses while no letter has an arrival date.
+  claim every letter in letters {
+    if letter.arrival is :dated(_) { result.of(letter.direction).basis != :guess }
+  }
+
   Delays {
     outward: estimate(timings_of(letters, :outward)),
     homeward: estimate(timings_of(letters, :homeward)),
@@ -48,6 +64,39 @@ spec fn some_letter_took(letters: [Letter], direction: Direction, days: Int) -> 
   }
 }
 
+// A letter is timed to its arrival, or else to the writing of a reply, and never by a round trip.
+spec fn is_timing_of(letters: [Letter], letter: Letter, timing: Timing) -> Bool {
+  spec end = letter.written + timing.days
+  timing.written == letter.written
+    and if letter.arrival is :dated(day) {
+      timing.is_exact and day == end
+    } else {
+      not timing.is_exact
+        and any reply in letters { speaks_of(reply, letter) and reply.written == end }
+    }
+}
+
+// Whether `days` is the longest of the times, once this many of the slowest have been left out.
+spec fn is_longest_without(timings: [Timing], left_out: Int, days: Int) -> Bool {
+  timings.count(it => it.days > days) <= left_out < timings.count(it => it.days >= days)
+}
+
+// README.md's rule for the two figures. Of two middle times, the median is the slower.
+spec fn follows_from_timings(delay: Delay) -> Bool {
+  spec timings = delay.timings
+  spec stragglers = if timings.size >= 10 { 1 } else { 0 }
+  spec is_median = is_longest_without(timings, (timings.size - 1) / 2, delay.usual)
+  spec is_slow = is_longest_without(timings, stragglers, delay.slow)
+  timings.size <= 12 and match delay.basis {
+    :guess => timings.size == 0 and delay.usual == 7 and delay.slow == 14
+    :rough => timings.count(it => it.is_exact) < 3
+      and is_median
+      and delay.slow >= 14
+      and (is_slow or (delay.slow == 14 and timings.count(it => it.days > 14) <= stragglers))
+    :learned => timings.size >= 3 and timings.all(it => it.is_exact) and is_median and is_slow
+  }
+}
+
 spec fn has_exact(found: [Timing?], days: Int) -> Bool {
   any entry in found {
     entry is some(timing) and timing.is_exact and timing.days == days
@@ -57,6 +106,14 @@ spec fn has_exact(found: [Timing?], days: Int) -> Bool {
 fn timings_of(letters: [Letter], direction: Direction) -> List<Timing?> {
   claim every days: Int {
     if has_exact(result, days) { some_letter_took(letters, direction, days) }
+  }
+
+  claim every entry in result {
+    if entry is some(timing) {
+      any letter in letters {
+        letter.direction == direction and is_timing_of(letters, letter, timing)
+      }
+    }
   }
 
   letters.filter(letter => letter.direction == direction).map(letter => timing_of(letters, letter))
@@ -78,6 +135,9 @@ fn estimate(found: [Timing?]) -> Delay {
     has_exact(found, result.usual) and has_exact(found, result.slow)
   }
 
+  claim follows_from_timings(result)
+  claim every timing in result.timings { found.has(timing) }
+
   timings = found.filter_map(timing => timing)
   if timings.is_empty() {
     return Delay { usual: guessed_usual, slow: guessed_slow, basis: :guess, timings: [] }
@@ -89,6 +149,12 @@ fn estimate(found: [Timing?]) -> Delay {
   if exact.size >= dates_needed { return summarize(exact, :learned) }
 
   rough = summarize(recent, :rough)
+
+  // This step only makes the proof quicker.
+  prove if rough.slow < 14 {
+    recent.count(it => it.days > 14) <= recent.count(it => it.days > rough.slow)
+  }
+
   Delay { ..rough, slow: max(rough.slow, guessed_slow) }
 }
 
@@ -97,8 +163,29 @@ fn summarize(timings: [Timing], basis: Basis) -> Delay {
   claim any timing in timings { timing.days == result.usual }
   claim any timing in timings { timing.days == result.slow }
 
-  days = timings.map(timing => timing.days).sorted()
-  Delay { usual: days[days.size / 2], slow: days[days.size - 1 - days.size / 10], basis, timings }
+  Delay {
+    usual: longest_without(timings, (timings.size - 1) / 2),
+    slow: longest_without(timings, timings.size / 10),
+    basis,
+    timings,
+  }
+}
+
+fn longest_without(timings: [Timing], left_out: Size) -> Size {
+  require left_out < timings.size
+  claim any timing in timings { timing.days == result }
+  claim is_longest_without(timings, left_out, result)
+
+  sorted = timings.sorted_by(timing => timing.days)
+  at = sorted.size - 1 - left_out
+  days = sorted[at].days
+  prove sorted[..at + 1].count(it => it.days > days) == 0
+  prove sorted[at..].count(it => it.days >= days) == left_out + 1
+  prove sorted == sorted[..at + 1] + sorted[at + 1..]
+  prove sorted == sorted[..at] + sorted[at..]
+  prove sorted.count(it => it.days > days) <= left_out
+  prove sorted.count(it => it.days >= days) > left_out
+  days
 }
 
 spec fn going(letters: [Letter], direction: Direction) -> [Letter] {

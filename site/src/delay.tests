@@ -51,3 +51,59 @@ test "among ten letters, one straggler doesn't set the slow figure" {
   expect figures(learn(taking([5, 5, 6, 6, 7, 8, 8, 9, 12, 60])).outward) == (8, 12, :learned)
   expect figures(learn(taking([5, 6, 6, 7, 8, 8, 9, 12, 60])).outward) == (8, 60, :learned)
 }
+
+type Week = Int where 0 <= it <= 40
+data Sent { is_outward: Bool, week: Week, takes: Week, is_dated: Bool, is_mentioned: Bool }
+
+// README.md's rule, worked out slowly from what happened, and with none of the code's helpers.
+fn plain_figures(history: [Sent], is_outward: Bool) -> (Int, Int, Basis) {
+  var timed = List<Sent>()
+  for week in 0..=40 {
+    for sent in history {
+      if sent.week == week
+          and sent.is_outward == is_outward
+          and (sent.is_dated or sent.is_mentioned) {
+        timed.push(sent)
+      }
+    }
+  }
+
+  if timed.is_empty() { return (7, 14, :guess) }
+  while timed.size > 12 { _ = timed.remove(0) }
+  is_learned = timed.count(sent => sent.is_dated) >= 3
+  if is_learned { timed.retain(sent => sent.is_dated) }
+
+  var days = timed.map(sent => if sent.is_dated { sent.takes } else { sent.takes + 1 }).sorted()
+  slow = days[days.size - (if days.size >= 10 { 2 } else { 1 })]
+  while days.size > 2 { days = days[1..days.size - 1] }
+  usual = days[days.size - 1]
+  if is_learned { (usual, slow, :learned) } else { (usual, max(slow, 14), :rough) }
+}
+
+// It takes four lists, so that there are often more letters than are remembered.
+test "the figures agree with a plain reading of the rule" (
+  a: List<Sent>,
+  b: List<Sent>,
+  c: List<Sent>,
+  d: List<Sent>,
+) {
+  history = a + b + c + d
+  var letters = List<Letter>()
+  for id, sent in history {
+    direction: Direction = if sent.is_outward { :outward } else { :homeward }
+    (written, arrived) = (sent.week * 7, sent.week * 7 + sent.takes)
+    letter = Letter { id, direction, written }
+    letters.push(if sent.is_dated { Letter { ..letter, arrival: :dated(arrived) } } else { letter })
+    if sent.is_mentioned {
+      letters.push(Letter {
+        id: -1 - id,
+        direction: direction.opposite(),
+        written: arrived + 1,
+        mentions: [id],
+      })
+    }
+  }
+
+  expect figures(learn(letters).outward) == plain_figures(history, true)
+  expect figures(learn(letters).homeward) == plain_figures(history, false)
+}
