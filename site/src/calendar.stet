@@ -10,7 +10,13 @@ pub fn from_date(date: time.Date) -> Day? { Day.of(date.day_number()) }
 pub fn to_date(day: Int) -> time.Date { time.Date.from_day_number(day) }
 
 // Day 3 was January 4, 1970, which was a Sunday.
-pub fn is_sunday(day: Int) -> Bool { day.floor_mod(7) == 3 }
+pub fn is_sunday(day: Int) -> Bool {
+  claim every date: time.Date {
+    if time.epoch_day(date) == day { result == (time.weekday_of(date) == 7) }
+  }
+
+  day.floor_mod(7) == 3
+}
 
 test "a day and its date agree" (day: Day) {
   expect from_date(to_date(day)) == day

@@ -24,8 +24,59 @@ pub data Plan { occasion: Occasion, day: Int, advice: Advice }
 
 pub fn Plan.card(self) -> CardFor { CardFor { occasion: @occasion.id, day: @day } }
 
-// The soonest comes first.
+// A day that the month lacks, such as February 29, is kept on its last.
+spec fn falls_on(occasion: Occasion, date: Date) -> Bool {
+  date.month == occasion.month
+    and date.day == min(occasion.day, time.month_length(date.year, date.month))
+}
+
+// Whether `day` is the first on which the occasion falls, counting from today.
+spec fn is_next(occasion: Occasion, today: Int, day: Int) -> Bool {
+  opaque
+
+  day >= today and falls_on(occasion, time.date_of_epoch_day(day)) and every date: Date {
+    if falls_on(occasion, date) and time.epoch_day(date) >= today { day <= time.epoch_day(date) }
+  }
+}
+
+spec fn is_card_on_its_way(trip: Trip, card: CardFor) -> Bool {
+  trip.letter.card_for == card and trip.status is not :missing(_) | :given_up
+}
+
+spec fn is_good_advice(report: Report, card: CardFor, today: Int, advice: Advice) -> Bool {
+  spec delay = report.delays.outward
+  spec is_unsent = every trip in report.trips { not is_card_on_its_way(trip, card) }
+
+  // A safe day isn't past, has a collection, and leaves a slow card two days to spare.
+  spec has_no_safe_day = every day in today..=card.day - 2 - delay.slow { is_sunday(day) }
+  spec usual_arrival = today + delay.usual + (if is_sunday(today) { 1 } else { 0 })
+  match advice {
+    :mailed(trip) => report.trips.has(trip) and is_card_on_its_way(trip, card)
+    :mail_by(day) => is_unsent
+      and day >= today
+      and not is_sunday(day)
+      and card.day - 3 <= day + delay.slow <= card.day - 2
+      and every later in day + 1..=card.day - 2 - delay.slow { is_sunday(later) }
+    :hurry => is_unsent and has_no_safe_day and usual_arrival <= card.day
+    :too_late(lands) =>
+      is_unsent and has_no_safe_day and lands == usual_arrival and lands > card.day
+  }
+}
+
 pub fn plan_cards(occasions: [Occasion], report: Report, today: Day) -> List<Plan> {
+  // Each occasion has one plan, and the soonest comes first.
+  claim is_permutation(result.map(plan => plan.occasion), occasions)
+  claim every i in 1..result.size { result[i - 1].day <= result[i].day }
+  claim every plan in result { is_next(plan.occasion, today, plan.day) }
+  claim every plan in result {
+    is_good_advice(
+      report,
+      CardFor { occasion: plan.occasion.id, day: plan.day },
+      today,
+      plan.advice,
+    )
+  }
+
   plans = occasions.map(occasion => {
     day = occasion.next_day(today)
     Plan { occasion, day, advice: advise(report, CardFor { occasion: occasion.id, day }, today) }
@@ -35,6 +86,8 @@ pub fn plan_cards(occasions: [Occasion], report: Report, today: Day) -> List<Pla
 }
 
 fn Occasion.next_day(self, today: Day) -> Int {
+  claim is_next(self, today, result)
+
   year = to_date(today).year
   if @day_in(year) >= today { @day_in(year) } else { @day_in(year + 1) }
 }
@@ -46,17 +99,7 @@ fn Occasion.day_in(self, year: Int) -> Int {
 }
 
 fn advise(report: Report, card: CardFor, today: Day) -> Advice {
-  // The day that's given isn't past, has a collection, and gets even a slow card there in time. Nor
-  // is it more than a day earlier than it has to be.
-  claim if result is :mail_by(day) {
-    spec arrives = day + report.delays.outward.slow
-    day >= today and not is_sunday(day) and card.day - 3 <= arrives <= card.day - 2
-  }
-
-  // While there's a safe day left, the family is told of it.
-  claim if result is :hurry | :too_late(_) {
-    every day in today..=card.day - 2 - report.delays.outward.slow { is_sunday(day) }
-  }
+  claim is_good_advice(report, card, today, result)
 
   sent: read Trip? =
     report.trips.last_where(trip => trip.letter.card_for == card and not trip.may_be_lost())
