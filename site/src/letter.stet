@@ -65,6 +65,8 @@ pub spec fn is_read(letter: Letter) -> Bool {
   letter.direction == :outward or letter.arrival is :dated(_) | :confirmed(_)
 }
 
+pub fn Letter.asks(self, number: Int) -> Bool { @questions.any(it => it.number == number) }
+
 // Whether the family only knows of this letter because a later one spoke of it.
 pub fn Letter.is_awaited(self) -> Bool {
   @direction == :homeward and @arrival is :unknown | :given_up

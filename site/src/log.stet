@@ -2,7 +2,8 @@
 import json { Json }
 import ./calendar { Day }
 import ./cards { DayOfMonth, Month, Occasion }
-import ./letter { Letter, QuestionId }
+import ./letter { Letter, Question, QuestionId }
+import ./trip { is_acknowledged }
 
 pub type Log {
   pub name: Text,
@@ -25,12 +26,42 @@ pub fn Log.new(name: Str) -> Log { Log { name, letters: [], next_id: 1 } }
 pub fn Log.letter(self, id: Int) -> read Letter? { @letters.first_where(letter => letter.id == id) }
 
 fn Log.position_of(self, id: Int) -> Size {
+  claim succeeds == any letter in @letters { letter.id == id }
+  claim if succeeds {
+    result < @letters.size and every i, letter in @letters { (letter.id == id) == (i == result) }
+  }
+
   @letters.find_where(letter => letter.id == id) else fail NoSuchLetter {}
+}
+
+// A change to one letter does no harm to the rest. Each is still there, and if it was acknowledged
+// by anything but that letter, it still is.
+pub spec fn spares_others(before: [Letter], after: [Letter], id: Int) -> Bool {
+  every letter in before {
+    if letter.id != id {
+      any later in after {
+        later.id == letter.id
+          and (is_acknowledged(after, later) or not is_acknowledged(without(before, id), letter))
+      }
+    }
+  }
+}
+
+spec fn without(letters: [Letter], id: Int) -> [Letter] {
+  letters.filter(letter => letter.id != id)
+}
+
+// Whether two logs differ in nothing but their letters.
+spec fn has_same_plans(before: Log, after: Log) -> Bool {
+  after.name == before.name
+    and after.visits == before.visits
+    and after.occasions == before.occasions
 }
 
 // Adds the letter under a new id, which it returns.
 pub fn Log.add(edit self, letter: Letter) -> Int {
   claim @letters == old @letters + [Letter { ..letter, id: result }]
+  claim has_same_plans(old self, self)
 
   id = @next_id
   @next_id += 1
@@ -38,27 +69,127 @@ pub fn Log.add(edit self, letter: Letter) -> Int {
   id
 }
 
+// Whether `after` is `before`, less just its answers to questions that `revised` no longer asks. It
+// was still written with that letter in hand, so a mention stands in for them.
+pub spec fn follows_revision(before: Letter, after: Letter, revised: Letter) -> Bool {
+  spec standing = before.answers.filter(answer => {
+    answer.letter != revised.id or any asked in revised.questions { asked.number == answer.number }
+  })
+
+  spec needs_mention = standing.size < before.answers.size and not before.mentions.has(revised.id)
+  identical(after, Letter { ..before, mentions: after.mentions, answers: after.answers })
+    and after.answers == standing
+    and after.mentions
+      == if needs_mention { before.mentions + [revised.id] } else { before.mentions }
+}
+
 // Replaces the letter that has the same id. Answers to questions that it no longer asks are
 // dropped.
 pub fn Log.revise(edit self, letter: Letter) {
-  @letters[@position_of(letter.id)] = letter
-  for edit other in @letters {
-    other.answers.retain(answer => {
-      answer.letter != letter.id or letter.questions.any(asked => asked.number == answer.number)
-    })
+  claim succeeds == any known in old @letters { known.id == letter.id }
+  claim if fails { identical(self, old self) }
+  claim @letters.size == old @letters.size and has_same_plans(old self, self)
+  claim if succeeds {
+    every i in 0..@letters.size {
+      if (old @letters)[i].id == letter.id {
+        identical(@letters[i], letter)
+      } else {
+        follows_revision((old @letters)[i], @letters[i], letter)
+      }
+    }
+  }
+
+  claim spares_others(old @letters, @letters, letter.id)
+
+  position = @position_of(letter.id)
+  for edit other in @letters { drop_stale_answers(edit other, letter) }
+  @letters[position] = letter
+}
+
+fn drop_stale_answers(edit reply: Letter, revised: Letter) {
+  claim follows_revision(old reply, reply, revised)
+
+  count = reply.answers.size
+  reply.answers.retain(answer => answer.letter != revised.id or revised.asks(answer.number))
+  if reply.answers.size < count and not reply.mentions.has(revised.id) {
+    reply.mentions.push(revised.id)
   }
 }
 
+// Whether `after` is `before`, less just what it said of the letter with this id.
+spec fn forgets(before: Letter, after: Letter, id: Int) -> Bool {
+  identical(after, Letter { ..before, mentions: after.mentions, answers: after.answers })
+    and after.mentions == before.mentions.filter(mentioned => mentioned != id)
+    and after.answers == before.answers.filter(answer => answer.letter != id)
+}
+
 pub fn Log.remove(edit self, id: Int) {
-  _ = @letters.remove(@position_of(id))
-  for edit other in @letters {
-    other.mentions.retain(mentioned => mentioned != id)
-    other.answers.retain(answer => answer.letter != id)
+  claim succeeds == any known in old @letters { known.id == id }
+  claim if fails { identical(self, old self) } else { @letters.size == old @letters.size - 1 }
+  claim has_same_plans(old self, self)
+  claim every letter in @letters { letter.id != id }
+  claim if succeeds {
+    every letter in old @letters {
+      letter.id == id or any later in @letters { forgets(letter, later, id) }
+    }
   }
+
+  claim spares_others(old @letters, @letters, id)
+
+  position = @position_of(id)
+  for edit other in @letters { forget(edit other, id) }
+  spec forgetful = @letters
+  _ = @letters.remove(position)
+  prove every i in 0..forgetful.size { forgets((old @letters)[i], forgetful[i], id) }
+  prove every i in 0..forgetful.size {
+    if i != position {
+      forgets((old @letters)[i], @letters[if i < position { i } else { i - 1 }], id)
+    }
+  }
+
+  proof forgetting_spares_others(old @letters, @letters, id)
+}
+
+proof fn forgetting_spares_others(before: [Letter], after: [Letter], id: Int) {
+  require every letter in before {
+    letter.id == id or any later in after { forgets(letter, later, id) }
+  }
+
+  claim spares_others(before, after, id)
+}
+
+fn forget(edit reply: Letter, id: Int) {
+  claim forgets(old reply, reply, id)
+
+  reply.mentions.retain(mentioned => mentioned != id)
+  reply.answers.retain(answer => answer.letter != id)
+}
+
+// Whether nothing has changed but the arrival of the letter with this id.
+spec fn changes_only_arrival(before: Log, after: Log, id: Int) -> Bool {
+  has_same_plans(before, after)
+    and after.letters.size == before.letters.size
+    and every i in 0..before.letters.size {
+      spec (earlier, later) = (before.letters[i], after.letters[i])
+      identical(later, Letter { ..earlier, arrival: later.arrival })
+        and (earlier.id == id or later.arrival == earlier.arrival)
+    }
 }
 
 // Notes that a letter had arrived by `today`. A known arrival date says more, and so is kept.
 pub fn Log.confirm(edit self, id: Int, today: Day) {
+  claim changes_only_arrival(old self, self, id)
+  claim spares_others(old @letters, @letters, id)
+  claim every i, letter in old @letters {
+    if letter.id == id {
+      succeeds and match letter.arrival {
+        :dated(_) | :confirmed(_) => @letters[i].arrival == letter.arrival
+        :unknown | :given_up =>
+          @letters[i].arrival is :confirmed(day) and day == max(today, letter.written)
+      }
+    }
+  }
+
   edit letter = @letters[@position_of(id)]
   if letter.arrival is :unknown | :given_up {
     letter.arrival = :confirmed(max(today, letter.written))
@@ -66,32 +197,66 @@ pub fn Log.confirm(edit self, id: Int, today: Day) {
 }
 
 pub fn Log.give_up(edit self, id: Int) {
+  claim changes_only_arrival(old self, self, id)
+  claim every i, letter in old @letters {
+    if letter.id == id {
+      @letters[i].arrival == if letter.arrival is :unknown { :given_up } else { letter.arrival }
+    }
+  }
+
   edit letter = @letters[@position_of(id)]
   if letter.arrival is :unknown { letter.arrival = :given_up }
 }
 
 // Takes back `confirm` or `give_up`.
 pub fn Log.look_again(edit self, id: Int) {
+  claim changes_only_arrival(old self, self, id)
+  claim every i, letter in old @letters {
+    if letter.id == id {
+      @letters[i].arrival == if letter.arrival is :dated(_) { letter.arrival } else { :unknown }
+    }
+  }
+
   edit letter = @letters[@position_of(id)]
   if letter.arrival is not :dated(_) { letter.arrival = :unknown }
 }
 
 pub fn Log.set_settled(edit self, id: QuestionId, is_settled: Bool) {
-  edit letter = @letters[@position_of(id.letter)]
-  for edit question in letter.questions {
-    if question.number == id.number { question.is_settled = is_settled }
+  // Only that question's mark changes, so no other is taken off the visit's list.
+  claim @letters.size == old @letters.size and has_same_plans(old self, self)
+  claim every i, letter in old @letters {
+    identical(@letters[i], Letter { ..letter, questions: @letters[i].questions })
+      and @letters[i].questions.size == letter.questions.size
+      and every j, question in letter.questions {
+        spec is_meant = letter.id == id.letter and question.number == id.number
+        @letters[i].questions[j]
+          == if is_meant { Question { ..question, is_settled } } else { question }
+      }
   }
+
+  edit letter = @letters[@position_of(id.letter)]
+  letter.questions = letter.questions.map(question => {
+    if question.number == id.number { Question { ..question, is_settled } } else { question }
+  })
 }
 
 // Sets the next visit in place of any that was planned. Past ones are kept, for the drawing.
 pub fn Log.plan_visit(edit self, day: Day?, today: Day) {
+  claim identical(self, Log { ..old self, visits: @visits })
+
   @visits.retain(visit => visit < today)
   @visits.push(day else return)
 }
 
 pub fn Log.add_occasion(edit self, name: Str, month: Month, day: DayOfMonth) {
+  claim identical(@letters, old @letters)
+
   @occasions.push(Occasion { id: @next_id, name, month, day })
   @next_id += 1
 }
 
-pub fn Log.remove_occasion(edit self, id: Int) { @occasions.retain(occasion => occasion.id != id) }
+pub fn Log.remove_occasion(edit self, id: Int) {
+  claim identical(self, Log { ..old self, occasions: @occasions })
+
+  @occasions.retain(occasion => occasion.id != id)
+}

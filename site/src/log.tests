@@ -24,6 +24,14 @@ test "taking a question out of a letter drops only the answer to that one" {
   expect log.letters[1] == theirs(2, 110, mentions: [1], answers: [question(1, 1)])
 }
 
+test "a reply whose only answer is dropped still acknowledges the letter" {
+  var log = Log("Danny")
+  _ = log.add(ours(0, 100, asks: ["Boots?"]))
+  _ = log.add(theirs(0, 110, answers: [question(1, 1)]))
+  log.revise(ours(1, 100))
+  expect log.letters[1] == theirs(2, 110, mentions: [1])
+}
+
 test "a letter can be given up on, confirmed and looked for again" {
   var log = asked_and_answered()
   log.give_up(1)
