@@ -50,7 +50,7 @@ pub fn Draft.of(letter: Letter, today: Day) -> Draft {
     about: letter.about,
     questions: letter.questions,
     next_number: (letter.questions.map(question => question.number).max() else 0) + 1,
-    mentions: letter.mentions.map(id => Mention { id }),
+    mentions: Set.of(letter.mentions).map(id => Mention { id }),
     answers: letter.answers,
     card_for: letter.card_for,
   }
@@ -107,6 +107,8 @@ pub fn Draft.save(self, edit log: Log, today: Day) -> Int {
   }
 
   if @replaces(log) is some(id) { next.revise(Letter { ..letter, id }) }
+
+  // allow(slow-guard): It checks the numbers of one letter's few questions.
   id = @replaces(log) else next.add(letter)
 
   var changed = List.filled(1, id)

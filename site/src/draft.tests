@@ -90,6 +90,10 @@ test "a letter that's opened and saved is unchanged" {
   }
 }
 
+test "a mention that a backup repeats is in the form once" {
+  expect Draft.of(theirs(3, 190, mentions: [2, 1, 2]), today).mentions.map(it => it.id) == [2, 1]
+}
+
 test "a mention of a letter that has gone is dropped, so it can't acknowledge a later one" {
   var draft = received(190)
   draft.set_answered(question(2, 1), true)

@@ -65,6 +65,17 @@ pub spec fn is_read(letter: Letter) -> Bool {
   letter.direction == :outward or letter.arrival is :dated(_) | :confirmed(_)
 }
 
+// Answers refer to questions by number, so two questions in a letter can't share one.
+pub fn Letter.is_well_numbered(self) -> Bool {
+  claim result == @questions.all_distinct(question => question.number)
+
+  for i, question in @questions {
+    if @questions[..i].any(earlier => earlier.number == question.number) { return false }
+  }
+
+  true
+}
+
 pub fn Letter.asks(self, number: Int) -> Bool { @questions.any(it => it.number == number) }
 
 // Whether the family only knows of this letter because a later one spoke of it.

@@ -15,6 +15,11 @@ pub type Log {
   // Mentions refer to letters by id. Ids only go up, so none is shared or used a second time.
   claim every letter in @letters { letter.id < @next_id }
   claim every i in 1..@letters.size { @letters[i - 1].id < @letters[i].id }
+  // Cards refer to occasions by id, and the same goes for those.
+  claim every occasion in @occasions { occasion.id < @next_id }
+  claim every i in 1..@occasions.size { @occasions[i - 1].id < @occasions[i].id }
+  // Answers refer to questions by number.
+  claim every letter in @letters { letter.is_well_numbered() }
 
 pub Log is Json
 
@@ -60,6 +65,7 @@ spec fn has_same_plans(before: Log, after: Log) -> Bool {
 
 // Adds the letter under a new id, which it returns.
 pub fn Log.add(edit self, letter: Letter) -> Int {
+  require letter.is_well_numbered()
   claim @letters == old @letters + [Letter { ..letter, id: result }]
   claim has_same_plans(old self, self)
 
@@ -86,6 +92,7 @@ pub spec fn follows_revision(before: Letter, after: Letter, revised: Letter) -> 
 // Replaces the letter that has the same id. Answers to questions that it no longer asks are
 // dropped.
 pub fn Log.revise(edit self, letter: Letter) {
+  require letter.is_well_numbered()
   claim succeeds == any known in old @letters { known.id == letter.id }
   claim if fails { identical(self, old self) }
   claim @letters.size == old @letters.size and has_same_plans(old self, self)

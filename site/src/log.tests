@@ -64,3 +64,19 @@ test "a saved log reads back, unless it's been damaged" {
   expect json.try_decode<Log>(saved.replace(`"id":2`, `"id":1`)) is none
   expect json.try_decode<Log>(saved.replace(`"unknown"`, `{"dated":5}`)) is none
 }
+
+test "a backup is refused if two questions in a letter share a number" {
+  saved = json.encode(asked_and_answered())
+  expect json.try_decode<Log>(saved.replace(`"number":2,"text"`, `"number":3,"text"`)) is not none
+  expect json.try_decode<Log>(saved.replace(`"number":2,"text"`, `"number":1,"text"`)) is none
+}
+
+test "or if two occasions share an id, or would when the next is added" {
+  var log = Log("Danny")
+  log.add_occasion("Birthday", 3, 25)
+  log.add_occasion("Anniversary", 6, 10)
+  saved = json.encode(log)
+  expect json.try_decode<Log>(saved) == log
+  expect json.try_decode<Log>(saved.replace(`"id":2`, `"id":1`)) is none
+  expect json.try_decode<Log>(saved.replace(`"id":2`, `"id":3`)) is none
+}

@@ -71,6 +71,14 @@ test "a file that isn't a backup changes nothing" {
   expect tab.count(css(".flight")) == 12
 }
 
+test "nor does a backup in which two questions share a number" {
+  tab = adopt_example()
+  backup = tab.downloads()[0].body
+  drop_backup(tab, backup.replace(`"number":2,"text"`, `"number":1,"text"`))
+  expect tab.is_visible("That isn’t a backup from this page, so nothing has changed.")
+  expect tab.count(css(".flight")) == 12
+}
+
 test "Undo doesn't erase what another tab has done since" {
   first = adopt_example()
   second = open_tab("/")
