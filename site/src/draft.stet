@@ -98,9 +98,12 @@ pub fn Draft.save(self, edit log: Log, today: Day) -> Int {
   var next = copy log
   var letter = @to_letter(today)
 
-  // A letter that's mentioned may have been deleted or undone while the form was open.
+  // A letter or a question may have been deleted or undone while the form was open. What the draft
+  // says of it has to go, or it would be taken for the next to get that id or number.
   letter.mentions.retain(id => log.letter(id) is not none)
-  letter.answers.retain(answer => log.letter(answer.letter) is not none)
+  letter.answers.retain(
+    answer => log.letter(answer.letter) is some(asker) and asker.asks(answer.number)
+  )
   if @told_of is some(date) {
     earlier = note_earlier_letter(edit next, past_day(date, today), letter)
     if not letter.mentions.has(earlier) { letter.mentions.push(earlier) }
@@ -113,6 +116,7 @@ pub fn Draft.save(self, edit log: Log, today: Day) -> Int {
 
   var changed = List.filled(1, id)
   for mention in @mentions {
+    if log.letter(mention.id) is none { continue }
     note_arrival(edit next, mention.id, past_day(mention.arrived else continue, today))
     changed.push(mention.id)
   }

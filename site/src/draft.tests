@@ -99,3 +99,15 @@ test "a mention of a letter that has gone is dropped, so it can't acknowledge a 
   draft.set_answered(question(2, 1), true)
   expect saved(draft) == [theirs(1, 190, arrival: :dated(200))]
 }
+
+test "nor is the day on which it came given to the letter that takes its id" {
+  draft = Draft { ..received(190), mentions: [Mention { id: 1, arrived: to_date(192) }] }
+  expect saved(draft) == [theirs(1, 190, arrival: :dated(200))]
+}
+
+test "an answer to a question that has gone is dropped, so it can't close a later one" {
+  var draft = received(190)
+  draft.set_answered(question(1, 1), true)
+  draft.set_answered(question(1, 2), true)
+  expect saved(draft, letters: [ours(1, 180, asks: ["Boots?"])])[1].answers == [question(1, 1)]
+}
