@@ -130,7 +130,8 @@ fn Draft.to_letter(self, today: Day) -> Letter {
   written = past_day(@written else fail Problem.no_written_date, today)
   arrival: Arrival = match (@arrived, @undated) {
     (some(date), _) => arrival_on(past_day(date, today), written)
-    (none, :confirmed(day)) => :confirmed(max(day, written))
+    // If it's been redated to after that word came, all that's sure is that it's there by now.
+    (none, :confirmed(day)) => :confirmed(if day >= written { day } else { today })
     (none, :given_up) => :given_up
     (none, _) => :unknown
   }

@@ -53,6 +53,15 @@ test "a letter can't be moved to after the reply that mentions it" {
   ) fails Problem.read_too_soon(_, _)
 }
 
+test "redating a letter doesn't say that it arrived on the day it was written" {
+  letters = [ours(1, 90, arrival: :confirmed(100))]
+  draft = Draft.of(letters[0], today)
+  expect saved(Draft { ..draft, written: to_date(100) }, letters: letters)[0].arrival
+    == :confirmed(100)
+  expect saved(Draft { ..draft, written: to_date(105) }, letters: letters)[0].arrival
+    == :confirmed(200)
+}
+
 test "a letter that's spoken of is awaited once, and filled in when it comes" {
   first = saved(Draft { ..received(190), told_of: to_date(180) })
   expect first == [theirs(1, 180), theirs(2, 190, arrival: :dated(200), mentions: [1])]
