@@ -49,7 +49,7 @@ pub fn Draft.of(letter: Letter, today: Day) -> Draft {
     undated: letter.arrival,
     about: letter.about,
     questions: letter.questions,
-    next_number: (letter.questions.map(question => question.number).max() else 0) + 1,
+    next_number: number_after(letter.questions),
     mentions: Set.of(letter.mentions).map(id => Mention { id }),
     answers: letter.answers,
     card_for: letter.card_for,
@@ -109,6 +109,10 @@ pub fn Draft.save(self, edit log: Log, today: Day) -> Int {
     if not letter.mentions.has(earlier) { letter.mentions.push(earlier) }
   }
 
+  if @id is none and @replaces(log) is some(id) and log.letter(id) is some(awaited) {
+    letter = fill_in(awaited, letter)
+  }
+
   if @replaces(log) is some(id) { next.revise(Letter { ..letter, id }) }
 
   // allow(slow-guard): It checks the numbers of one letter's few questions.
@@ -149,6 +153,25 @@ fn Draft.to_letter(self, today: Day) -> Letter {
     card_for: @card_for,
   }
 }
+
+// The form for a new letter doesn't show what had been heard of the awaited one, so that's kept.
+fn fill_in(awaited: Letter, letter: Letter) -> Letter {
+  var questions = copy awaited.questions
+  for asked in letter.questions {
+    if awaited.questions.any(it => it.text == asked.text) { continue }
+    questions.push(Question { ..asked, number: number_after(questions) })
+  }
+
+  Letter {
+    ..letter,
+    about: if letter.about.is_empty() { awaited.about } else { letter.about },
+    questions,
+    mentions: awaited.mentions + letter.mentions.filter(id => not awaited.mentions.has(id)),
+    answers: awaited.answers + letter.answers.filter(answer => not awaited.answers.has(answer)),
+  }
+}
+
+fn number_after(questions: [Question]) -> Int { (questions.map(it => it.number).max() else 0) + 1 }
 
 fn past_day(date: Date, today: Day) -> Day {
   if date > to_date(today) { fail Problem.in_the_future }

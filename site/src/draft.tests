@@ -69,6 +69,21 @@ test "a letter that's spoken of is awaited once, and filled in when it comes" {
   expect saved(received(180), letters: first) == [theirs(1, 180, arrival: :dated(200)), first[1]]
 }
 
+test "what had been heard of an awaited letter is kept when it comes" {
+  heard = theirs(3, 180, mentions: [1], answers: [question(1, 1)], asks: ["Mom?", "Dog?"])
+  letters = [ours(1, 100, asks: ["Boots?"]), ours(2, 110), Letter { ..heard, about: "News" }]
+  var draft = received(180)
+  draft.set_mentions([2, 1])
+  draft.questions[0].text = "Car?"
+  draft.add_question()
+  draft.questions[1].text = "Dog?"
+  whole = theirs(3, 180, arrival: :dated(200), mentions: [1, 2], answers: [question(1, 1)], asks: [
+    "Mom?", "Dog?", "Car?",
+  ])
+
+  expect saved(draft, letters: letters) == letters[..2] + [Letter { ..whole, about: "News" }]
+}
+
 test "an answer brings its mention, and goes with it" {
   var draft = received(190)
   draft.set_answered(question(1, 1), true)
