@@ -9,7 +9,7 @@ import ./log { Log }
 pub data Mention { key id: Int, arrived: Date? = none }
 
 pub data Draft {
-  id: Int? = none,
+  original: Letter? = none,  // The letter that's being corrected, as it was when the form opened.
   direction: Direction,
   written: Date? = none,
   arrived: Date? = none,
@@ -29,6 +29,7 @@ pub type Problem =
   | in_the_future
   | arrives_before_written
   | told_of_later_letter
+  | changed_meanwhile
   | read_too_soon(reply: Letter, mentioned: Letter)
 
 pub fn Draft.new(direction: Direction, today: Day) -> Draft {
@@ -43,7 +44,7 @@ pub fn Draft.new(direction: Direction, today: Day) -> Draft {
 
 pub fn Draft.of(letter: Letter, today: Day) -> Draft {
   var draft = Draft {
-    id: letter.id,
+    original: letter,
     direction: letter.direction,
     written: to_date(letter.written),
     undated: letter.arrival,
@@ -87,13 +88,18 @@ pub fn Draft.set_answered(edit self, question: QuestionId, is_answered: Bool) {
 
 // The letter that this draft stands for. A new one may be a letter that's been awaited.
 pub fn Draft.replaces(self, log: Log) -> Int? {
-  if @id is not none or @direction == :outward { return @id }
+  if @original is not none or @direction == :outward { return @original?.id }
   log.letters.first_where(it => it.is_awaited() and to_date(it.written) == @written)?.id
 }
 
 // Puts the letter in the log, along with what it says of other letters. Returns its id.
 pub fn Draft.save(self, edit log: Log, today: Day) -> Int {
   claim if fails { identical(log, old log) }
+
+  // Saving over another tab's change could erase the word that a letter had arrived.
+  if @original is some(opened) and log.letter(opened.id) is some(current) and current != opened {
+    fail Problem.changed_meanwhile
+  }
 
   var next = copy log
   var letter = @to_letter(today)
@@ -109,7 +115,7 @@ pub fn Draft.save(self, edit log: Log, today: Day) -> Int {
     if not letter.mentions.has(earlier) { letter.mentions.push(earlier) }
   }
 
-  if @id is none and @replaces(log) is some(id) and log.letter(id) is some(awaited) {
+  if @original is none and @replaces(log) is some(id) and log.letter(id) is some(awaited) {
     letter = fill_in(awaited, letter)
   }
 

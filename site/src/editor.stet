@@ -113,7 +113,7 @@ view DateFields(edit draft: Draft) {
       "That’s {words.days(time.days_between(written, arrived))} in the mail."
     </p>
   }
-  if @draft.id is none and @draft.replaces(state.log) is not none {
+  if @draft.original is none and @draft.replaces(state.log) is not none {
     <p class="alert success">"This is a letter that you’ve been waiting for."</p>
   }
 }
@@ -156,6 +156,8 @@ fn explain(problem: Problem) -> Text {
     :in_the_future => "One of the dates is in the future."
     :arrives_before_written => "A letter can’t arrive before it was written."
     :told_of_later_letter => "The earlier letter has to be dated before this one."
+    :changed_meanwhile =>
+      "This letter has been changed since you opened it. Cancel, and open it again."
     :read_too_soon(reply, mentioned) => {
       reason = if mentioned.written <= reply.written and mentioned.arrival is :dated(day) {
         "didn’t arrive until {words.date(day)}"

@@ -140,6 +140,18 @@ test "a letter that another tab has deleted isn't saved over something else" {
   expect second.texts(css("#details h2")) == ["Your letter of Feb 10"]
 }
 
+test "a form that was left open doesn't erase word from another tab that its letter came" {
+  first = start_own_log()
+  send(first, "2027-01-20")
+  first.click("Edit")
+  second = open_tab("/")
+  second.click("It got there")
+  first.type("What it’s about", "The garden")
+  first.click("Save letter")
+  expect first.has_text(css("form .alert"), "This letter has been changed since you opened it.")
+  expect second.is_visible("Nothing seems to be missing.")
+}
+
 test "a letter with no word of it is missing, until a reply mentions it" {
   tab = start_own_log()
   send(tab, "2027-01-20")
