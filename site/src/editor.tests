@@ -140,6 +140,18 @@ test "a letter that another tab has deleted isn't saved over something else" {
   expect second.texts(css("#details h2")) == ["Your letter of Feb 10"]
 }
 
+test "a mention of a letter that's been undone doesn't pass to the next one" {
+  first = start_own_log()
+  send(first, "2027-01-10")
+  second = open_tab("/")
+  begin_reply(second, "2027-02-20", "2027-02-24")
+  mention(second, "jan", "Your letter of Jan 10")
+  first.click("Undo")
+  send(first, "2027-01-12")
+  second.click("Save letter")
+  expect second.texts(css("#missing h3")) == ["Your letter of Jan 12"]
+}
+
 test "a form that was left open doesn't erase word from another tab that its letter came" {
   first = start_own_log()
   send(first, "2027-01-20")

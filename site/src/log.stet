@@ -267,3 +267,11 @@ pub fn Log.remove_occasion(edit self, id: Int) {
 
   @occasions.retain(occasion => occasion.id != id)
 }
+
+// Puts another log in this one's place, as Undo does. Ids go on from where they had got to, since a
+// form that's open in another tab may still hold one that was given out.
+pub fn Log.replace_with(edit self, other: Log) {
+  claim identical(self, Log { ..other, next_id: @next_id }) and @next_id >= old @next_id
+
+  self = Log { ..other, next_id: max(@next_id, other.next_id) }
+}

@@ -18,6 +18,16 @@ test "deleting a letter removes what refers to it, and its id isn't used again" 
   expect log.remove(2) fails NoSuchLetter {}
 }
 
+test "nor is an id used again after the log has been put back, or erased" {
+  var log = asked_and_answered()
+  _ = log.add(ours(0, 120))
+  log.replace_with(asked_and_answered())
+  expect log.letters == asked_and_answered().letters
+  expect log.add(ours(0, 120)) == 4
+  log.replace_with(Log("Danny"))
+  expect log.add(ours(0, 120)) == 5
+}
+
 test "taking a question out of a letter drops only the answer to that one" {
   var log = asked_and_answered()
   log.revise(ours(1, 100, asks: ["Boots?"]))

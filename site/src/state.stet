@@ -56,7 +56,7 @@ action offer_undo(done: Text, before: Log, after: Log) {
   if not await toasts.show_with_button(done, "Undo") { return }
   is_undone = apply(it => {
     if it != after { return false }
-    it = before
+    it.replace_with(before)
     true
   })
 
@@ -68,7 +68,9 @@ action offer_undo(done: Text, before: Log, after: Log) {
 // Puts another log in place of whatever is saved.
 pub fn replace_log(next: Log) {
   offer_undo.stop()
-  @store.set(next)
+  var replaced = copy @store.value
+  replaced.replace_with(next)
+  @store.set(replaced)
 }
 
 // If another tab has started the family's log meanwhile, this only renames it.
