@@ -3,7 +3,8 @@ import time { Date }
 import unicode
 import ./calendar { Day, from_date, to_date }
 import ./letter { Arrival, CardFor, Direction, Letter, Question, QuestionId }
-import ./log { Log }
+import ./log { Log, spares_others }
+import ./trip { is_acknowledged }
 
 // A reply often says which day a letter came, and that's how the outward delay is learned.
 pub data Mention { key id: Int, arrived: Date? = none }
@@ -92,9 +93,46 @@ pub fn Draft.replaces(self, log: Log) -> Int? {
   log.letters.first_where(it => it.is_awaited() and to_date(it.written) == @written)?.id
 }
 
+// Whether `later` is the same letter, and shows all that `letter` did of which letters arrived.
+spec fn shows_as_much(letter: Letter, later: Letter) -> Bool {
+  later.id == letter.id
+    and later.direction == letter.direction
+    and (letter.arrival is :unknown | :given_up or later.arrival is :dated(_) | :confirmed(_))
+    and (every id in letter.mentions { later.mentions.has(id) })
+    and every answer in letter.answers {
+      later.answers.has(answer) or later.mentions.has(answer.letter)
+    }
+}
+
+// Whether that's so of each letter, apart from one that has been corrected.
+spec fn keeps_evidence(before: [Letter], after: [Letter], corrected: Int?) -> Bool {
+  before.size <= after.size and every i, letter in before {
+    after[i].id == letter.id and (corrected == letter.id or shows_as_much(letter, after[i]))
+  }
+}
+
 // Puts the letter in the log, along with what it says of other letters. Returns its id.
 pub fn Draft.save(self, edit log: Log, today: Day) -> Int {
   claim if fails { identical(log, old log) }
+
+  // Correcting a letter spares the others, and logging a new one takes no acknowledgment away.
+  claim if succeeds { spares_others(old log.letters, log.letters, result) }
+  claim if @original is none {
+    every i, letter in old log.letters {
+      if is_acknowledged(old log.letters, letter) {
+        log.letters[i].id == letter.id and is_acknowledged(log.letters, log.letters[i])
+      }
+    }
+  }
+
+  // The letter is in the log, and mentions each one that the form did, unless that has gone.
+  claim if succeeds {
+    any letter in log.letters {
+      letter.id == result and letter.direction == @direction and every mention in @mentions {
+        letter.mentions.has(mention.id) or every known in old log.letters { known.id != mention.id }
+      }
+    }
+  }
 
   // Saving over another tab's change could erase the word that a letter had arrived.
   if @original is some(opened) and log.letter(opened.id) is some(current) and current != opened {
@@ -106,33 +144,66 @@ pub fn Draft.save(self, edit log: Log, today: Day) -> Int {
 
   // A letter or a question may have been deleted or undone while the form was open. What the draft
   // says of it has to go, or it would be taken for the next to get that id or number.
-  letter.mentions.retain(id => log.letter(id) is not none)
-  letter.answers.retain(
-    answer => log.letter(answer.letter) is some(asker) and asker.asks(answer.number)
-  )
+  mentions = @mentions.filter(it => log.letter(it.id) is not none)
+  letter.mentions = mentions.map(it => it.id)
+  letter.answers.retain(answer => {
+    log.letter(answer.letter) is some(asker) and asker.asks(answer.number)
+  })
+
   if @told_of is some(date) {
     earlier = note_earlier_letter(edit next, past_day(date, today), letter)
     if not letter.mentions.has(earlier) { letter.mentions.push(earlier) }
   }
 
-  if @original is none and @replaces(log) is some(id) and log.letter(id) is some(awaited) {
-    letter = fill_in(awaited, letter)
+  id = @put(edit next, letter)
+  changed = [id] + note_arrivals(edit next, mentions, today)
+  check_order(next.letters, changed)
+  prove keeps_evidence(log.letters, next.letters, @original?.id)
+  proof evidence_is_enough(log.letters, next.letters, @original?.id)
+  log = next
+  id
+}
+
+proof fn evidence_is_enough(before: [Letter], after: [Letter], corrected: Int?) {
+  require keeps_evidence(before, after, corrected)
+  claim every id: Int {
+    if corrected is none or corrected == id { spares_others(before, after, id) }
   }
 
-  if @replaces(log) is some(id) { next.revise(Letter { ..letter, id }) }
+  claim if corrected is none {
+    every i, letter in before {
+      if is_acknowledged(before, letter) { is_acknowledged(after, after[i]) }
+    }
+  }
+}
+
+// Puts the letter in place of the one that it corrects or fills in, or else adds it.
+fn Draft.put(self, edit log: Log, letter: Letter) -> Int {
+  proved require letter.direction == @direction
+  claim keeps_evidence(old log.letters, log.letters, @original?.id)
+  claim if succeeds {
+    (@original is none or @original?.id == result) and any saved in log.letters {
+      saved.id == result
+        and saved.direction == letter.direction
+        and every id in letter.mentions { saved.mentions.has(id) }
+    }
+  }
 
   // allow(slow-guard): It checks the numbers of one letter's few questions.
-  id = @replaces(log) else next.add(letter)
-
-  var changed = List.filled(1, id)
-  for mention in @mentions {
-    if log.letter(mention.id) is none { continue }
-    note_arrival(edit next, mention.id, past_day(mention.arrived else continue, today))
-    changed.push(mention.id)
+  id = @replaces(log) else return log.add(letter)
+  whole = if @original is none and log.letter(id) is some(awaited) {
+    fill_in(awaited, letter)
+  } else {
+    letter
   }
 
-  check_order(next.letters, changed)
-  log = next
+  prove if @original is none {
+    every known in log.letters {
+      if known.id == id { shows_as_much(known, Letter { ..whole, id }) }
+    }
+  }
+
+  log.revise(Letter { ..whole, id })
   id
 }
 
@@ -162,6 +233,10 @@ fn Draft.to_letter(self, today: Day) -> Letter {
 
 // The form for a new letter doesn't show what had been heard of the awaited one, so that's kept.
 fn fill_in(awaited: Letter, letter: Letter) -> Letter {
+  claim every id in awaited.mentions { result.mentions.has(id) }
+  claim every id in letter.mentions { result.mentions.has(id) }
+  claim every answer in awaited.answers { result.answers.has(answer) }
+
   var questions = copy awaited.questions
   for asked in letter.questions {
     if awaited.questions.any(it => it.text == asked.text) { continue }
@@ -196,9 +271,21 @@ fn note_earlier_letter(edit log: Log, written: Day, later: Letter) -> Int {
   known else log.add(Letter { id: 0, direction: :homeward, written })
 }
 
-fn note_arrival(edit log: Log, id: Int, day: Day) {
-  letter = copy (log.letter(id) else return)
-  log.revise(Letter { ..letter, arrival: arrival_on(day, letter.written) })
+// Notes the days on which the mentioned letters are said to have come, and returns their ids.
+fn note_arrivals(edit log: Log, mentions: [Mention], today: Day) -> List<Int> {
+  claim keeps_evidence(old log.letters, log.letters, none)
+
+  var ids = List<Int>()
+  for mention in mentions {
+    invariant keeps_evidence(old log.letters, log.letters, none)
+
+    day = past_day(mention.arrived else continue, today)
+    letter = copy (log.letter(mention.id) else continue)
+    log.revise(Letter { ..letter, arrival: arrival_on(day, letter.written) })
+    ids.push(mention.id)
+  }
+
+  ids
 }
 
 // Refuses a mention of a letter that its writer couldn't yet have seen, since some date is wrong.

@@ -28,7 +28,13 @@ pub data NoSuchLetter {}
 
 pub fn Log.new(name: Str) -> Log { Log { name, letters: [], next_id: 1 } }
 
-pub fn Log.letter(self, id: Int) -> read Letter? { @letters.first_where(letter => letter.id == id) }
+pub fn Log.letter(self, id: Int) -> read Letter? {
+  claim every letter in @letters {
+    if letter.id == id { result is some(found) and identical(found, letter) }
+  }
+
+  @letters.first_where(letter => letter.id == id)
+}
 
 fn Log.position_of(self, id: Int) -> Size {
   claim succeeds == any letter in @letters { letter.id == id }
