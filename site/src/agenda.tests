@@ -36,3 +36,14 @@ test "so is one in a missing letter, unless it's been sent again" {
   expect agenda_for([asked(), answering(2, 84)], 130).to_answer.size == 1
   expect agenda_for([asked(), answering(2, 84), answering(3, 118)], 130).to_answer.size == 0
 }
+
+test "a letter of theirs that's still in the mail isn't the family's news to tell" {
+  agenda = agenda_for([theirs(1, 118), ours(2, 118)], 122)
+  expect agenda.to_tell.map(trip => trip.letter.id) == [2]
+}
+
+test "a question that the family overlooked comes before one that it's answered" {
+  later = theirs(3, 100, arrival: :dated(104), asks: ["How's the dog?"])
+  expect agenda_for([asked(), answering(2, 118), later], 125).to_answer.map(it => it.text)
+    == ["How's the dog?", "How's Mom?"]
+}

@@ -1,7 +1,7 @@
 // Tests of the whole page, on the example family. Today is Monday, March 1, 2027.
 import json
-import test_tabs { css, open_tab }
-import ./helpers { ours, question, send, theirs }
+import test_tabs { css, open_tab, wait }
+import ./helpers { ours, question, send, start_own_log, theirs }
 import ./letter { Arrival }
 import ./log { Log }
 
@@ -35,7 +35,17 @@ test "a letter that's given up on is still drawn" {
   tab = open_tab("/")
   tab.click("Stop looking")
   expect tab.is_visible("Nothing seems to be missing.")
+  expect tab.count(css("#missing li")) == 0
   expect tab.count(css(".flight .gone")) == 1
+}
+
+// With the first guess, there's been time for a reply after 14 + 7 + 14 days.
+test "a letter joins the missing list overnight, and not a day early" {
+  tab = start_own_log()
+  send(tab, "2027-01-25")
+  expect tab.count(css("#missing li")) == 0
+  wait(24h)
+  expect tab.texts(css("#missing h3")) == ["Your letter of Jan 25"]
 }
 
 test "the page fits a phone, with a letter open" {

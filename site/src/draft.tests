@@ -45,6 +45,19 @@ test "a reply can give the day on which our letter came, if that's possible" {
   ]) fails Problem.read_too_soon(_, _)
 }
 
+test "nor can that day be after another reply that mentions the letter" {
+  telling = Draft { ..received(190), mentions: [Mention { id: 1, arrived: to_date(188) }] }
+  letters = [ours(1, 180), theirs(2, 185, arrival: :dated(187), mentions: [1])]
+  expect saved(telling, letters: letters) fails Problem.read_too_soon(_, _)
+}
+
+test "clearing a wrong arrival date leaves their letter in hand, and ours unheard of" {
+  letters = [theirs(1, 100, arrival: :dated(105)), ours(2, 100, arrival: :dated(105))]
+  cleared = letters.map(letter => Draft { ..Draft.of(letter, today), arrived: none })
+  expect saved(cleared[0], letters: letters)[0].arrival == :confirmed(200)
+  expect saved(cleared[1], letters: letters)[1].arrival == :unknown
+}
+
 test "a letter can't be moved to after the reply that mentions it" {
   letters = [ours(1, 180), theirs(2, 190, mentions: [1])]
   expect saved(
@@ -93,6 +106,14 @@ test "an answer brings its mention, and goes with it" {
   expect draft.answers.is_empty()
 }
 
+test "taking out one mention keeps the answers to the other letters" {
+  var draft = received(190)
+  draft.set_answered(question(1, 1), true)
+  draft.set_answered(question(2, 1), true)
+  draft.set_mentions([2])
+  expect draft.answers == [question(2, 1)]
+}
+
 test "a question put in place of an answered one isn't answered" {
   letters = [
     ours(1, 180, asks: ["Boots?"]),
@@ -112,6 +133,19 @@ test "a letter that's opened and saved is unchanged" {
     letters = [theirs(1, 180, arrival: arrival, asks: ["Boots?"]), ours(2, 150)]
     expect saved(Draft.of(letters[0], today), letters: letters) == letters
   }
+}
+
+test "so is one with every part filled in" {
+  earlier = [1, 2, 3].map(id => theirs(id, 150 + id, arrival: :dated(160), asks: ["Mom?"]))
+  card = Letter {
+    ..ours(4, 170, arrival: :dated(180), mentions: [3, 1, 2], answers: [question(2, 1)]),
+    about: "Birthday card",
+    questions: [Question { number: 5, text: "Boots?", is_settled: true }],
+    card_for: CardFor { occasion: 9, day: 185 },
+  }
+
+  letters = earlier.list() + [card, theirs(5, 190, mentions: [4], answers: [question(4, 5)])]
+  expect saved(Draft.of(card, today), letters: letters) == letters
 }
 
 test "a mention that a backup repeats is in the form once" {

@@ -152,6 +152,18 @@ test "a mention of a letter that's been undone doesn't pass to the next one" {
   expect second.texts(css("#missing h3")) == ["Your letter of Jan 12"]
 }
 
+test "nor does a mention of one that's been erased with the log" {
+  first = start_own_log()
+  send(first, "2027-01-10")
+  second = open_tab("/")
+  begin_reply(second, "2027-02-20", "2027-02-24")
+  mention(second, "jan", "Your letter of Jan 10")
+  for label in ["More", "Erase the log", "Erase"] { first.click(label) }
+  send(first, "2027-01-12")
+  second.click("Save letter")
+  expect second.texts(css("#missing h3")) == ["Your letter of Jan 12"]
+}
+
 test "a form that was left open doesn't erase word from another tab that its letter came" {
   first = start_own_log()
   send(first, "2027-01-20")
