@@ -177,15 +177,7 @@ fn longest_without(timings: [Timing], left_out: Size) -> Size {
   claim is_longest_without(timings, left_out, result)
 
   sorted = timings.sorted_by(timing => timing.days)
-  at = sorted.size - 1 - left_out
-  days = sorted[at].days
-  prove sorted[..at + 1].count(it => it.days > days) == 0
-  prove sorted[at..].count(it => it.days >= days) == left_out + 1
-  prove sorted == sorted[..at + 1] + sorted[at + 1..]
-  prove sorted == sorted[..at] + sorted[at..]
-  prove sorted.count(it => it.days > days) <= left_out
-  prove sorted.count(it => it.days >= days) > left_out
-  days
+  sorted[sorted.size - 1 - left_out].days
 }
 
 spec fn going(letters: [Letter], direction: Direction) -> [Letter] {
@@ -242,6 +234,7 @@ pub proof fn other_letters_are_ignored(letters: [Letter], other: [Letter], direc
   require identical(bearing_on(letters, direction), bearing_on(other, direction))
   claim learn(other).of(direction) == learn(letters).of(direction)
 
+  // In each log, the letters going this way are all among those that bear on it.
   keeps_direction(letters, direction)
   keeps_direction(other, direction)
   directions_are_separate(letters, other, direction)

@@ -155,6 +155,11 @@ pub fn Draft.save(self, edit log: Log, today: Day) -> Int {
     if not letter.mentions.has(earlier) { letter.mentions.push(earlier) }
   }
 
+  // This step only makes the proof quicker.
+  prove every mention in @mentions {
+    letter.mentions.has(mention.id) or every known in log.letters { known.id != mention.id }
+  }
+
   id = @put(edit next, letter)
   changed = [id] + note_arrivals(edit next, mentions, today)
   check_order(next.letters, changed)

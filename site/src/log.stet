@@ -151,15 +151,7 @@ pub fn Log.remove(edit self, id: Int) {
 
   position = @position_of(id)
   for edit other in @letters { forget(edit other, id) }
-  spec forgetful = @letters
   _ = @letters.remove(position)
-  prove every i in 0..forgetful.size { forgets((old @letters)[i], forgetful[i], id) }
-  prove every i in 0..forgetful.size {
-    if i != position {
-      forgets((old @letters)[i], @letters[if i < position { i } else { i - 1 }], id)
-    }
-  }
-
   proof forgetting_spares_others(old @letters, @letters, id)
 }
 
