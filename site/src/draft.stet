@@ -111,12 +111,35 @@ spec fn keeps_evidence(before: [Letter], after: [Letter], corrected: Int?) -> Bo
   }
 }
 
+// Whether each letter but the one with this id still says all that it did. It may only have lost an
+// answer to a question that this one no longer asks.
+spec fn keeps_what_others_say(before: [Letter], after: [Letter], id: Int) -> Bool {
+  before.size <= after.size and every i, letter in before {
+    letter.id == id
+      or (after[i].written == letter.written
+        and after[i].questions == letter.questions
+        and (every mentioned in letter.mentions { after[i].mentions.has(mentioned) })
+        and every answer in letter.answers {
+          after[i].answers.has(answer) or (answer.letter == id and not is_asked(after, answer))
+        })
+  }
+}
+
+spec fn is_asked(letters: [Letter], question: QuestionId) -> Bool {
+  any letter in letters {
+    letter.id == question.letter
+      and any asked in letter.questions { asked.number == question.number }
+  }
+}
+
 // Puts the letter in the log, along with what it says of other letters. Returns its id.
 pub fn Draft.save(self, edit log: Log, today: Day) -> Int {
   claim if fails { identical(log, old log) }
 
   // Correcting a letter spares the others, and logging a new one takes no acknowledgment away.
   claim if succeeds { spares_others(old log.letters, log.letters, result) }
+  claim if succeeds { keeps_what_others_say(old log.letters, log.letters, result) }
+  claim if succeeds and @original is some(corrected) { result == corrected.id }
   claim if @original is none {
     every i, letter in old log.letters {
       if is_acknowledged(old log.letters, letter) {
@@ -186,6 +209,7 @@ proof fn evidence_is_enough(before: [Letter], after: [Letter], corrected: Int?) 
 fn Draft.put(self, edit log: Log, letter: Letter) -> Int {
   proved require letter.direction == @direction
   claim keeps_evidence(old log.letters, log.letters, @original?.id)
+  claim if succeeds { keeps_what_others_say(old log.letters, log.letters, result) }
   claim if succeeds {
     (@original is none or @original?.id == result) and any saved in log.letters {
       saved.id == result
@@ -276,17 +300,24 @@ fn note_earlier_letter(edit log: Log, written: Day, later: Letter) -> Int {
   known else log.add(Letter { id: 0, direction: :homeward, written })
 }
 
+spec fn only_dates_arrivals(before: [Letter], after: [Letter]) -> Bool {
+  after.size == before.size and every i, letter in before {
+    identical(after[i], Letter { ..letter, arrival: after[i].arrival })
+      and (after[i].arrival == letter.arrival or after[i].arrival is :dated(_))
+  }
+}
+
 // Notes the days on which the mentioned letters are said to have come, and returns their ids.
 fn note_arrivals(edit log: Log, mentions: [Mention], today: Day) -> List<Int> {
-  claim keeps_evidence(old log.letters, log.letters, none)
+  claim only_dates_arrivals(old log.letters, log.letters)
 
   var ids = List<Int>()
   for mention in mentions {
-    invariant keeps_evidence(old log.letters, log.letters, none)
+    invariant only_dates_arrivals(old log.letters, log.letters)
 
     day = past_day(mention.arrived else continue, today)
-    letter = copy (log.letter(mention.id) else continue)
-    log.revise(Letter { ..letter, arrival: arrival_on(day, letter.written) })
+    if day < (log.letter(mention.id)?.written else continue) { fail Problem.arrives_before_written }
+    log.date_arrival(mention.id, day)
     ids.push(mention.id)
   }
 

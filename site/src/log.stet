@@ -201,6 +201,15 @@ pub fn Log.confirm(edit self, id: Int, today: Day) {
   }
 }
 
+pub fn Log.date_arrival(edit self, id: Int, day: Day) {
+  claim changes_only_arrival(old self, self, id)
+  claim every letter in @letters {
+    if letter.id == id { letter.arrival == :dated(day) }
+  }
+
+  @letters[@position_of(id)].arrival = :dated(day)
+}
+
 pub fn Log.give_up(edit self, id: Int) {
   claim changes_only_arrival(old self, self, id)
   claim every i, letter in old @letters {
