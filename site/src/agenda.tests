@@ -47,3 +47,10 @@ test "a question that the family overlooked comes before one that it's answered"
   expect agenda_for([asked(), answering(2, 118), later], 125).to_answer.map(it => it.text)
     == ["How's the dog?", "How's Mom?"]
 }
+
+test "a letter that's due on the day of the visit is still on the list that morning" {
+  agenda = agenda_for([asked(), answering(2, 113)], 120)
+  expect agenda.to_answer.map(it => it.text) == ["How's Mom?"]
+  expect agenda.to_tell.map(trip => trip.letter.id) == [2]
+  expect agenda_for([asked(), answering(2, 112)], 120).size() == 0
+}
