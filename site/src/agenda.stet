@@ -31,6 +31,20 @@ pub fn next_visit(visits: [Day], today: Day) -> Day? {
   visits.filter(day => day >= today).min()
 }
 
+// Whether a letter that nobody has heard of, and that isn't thought lost, is due too late.
+spec fn is_due_too_late(trip: Trip, visit: Day?) -> Bool {
+  trip.status is not :arrived(_) | :had_by(_) | :missing(_) | :given_up
+    and visit is some(day)
+    and trip.landing >= day
+}
+
+// Whether this letter answers the question, and can be counted on to be there before the visit.
+spec fn brings_answer(trip: Trip, thread: Thread, visit: Day?) -> Bool {
+  trip.letter.answers.has(thread.id)
+    and trip.status is not :missing(_) | :given_up
+    and not is_due_too_late(trip, visit)
+}
+
 pub fn Agenda.new(report: Report, visit: Day?) -> Agenda {
   // No open question is forgotten, and none that has been settled comes up again.
   claim every thread in report.threads {
@@ -48,6 +62,17 @@ pub fn Agenda.new(report: Report, visit: Day?) -> Agenda {
   }
 
   claim result.to_check == report.missing
+
+  // Whatever the mail won't have brought by then, the family is reminded to bring.
+  claim every thread in report.threads {
+    if thread.asked_in.direction == :homeward and thread.standing is :answered(_) {
+      result.to_answer.has(thread)
+        == every trip in report.trips { not brings_answer(trip, thread, visit) }
+    }
+  }
+
+  claim result.to_tell
+    == report.trips.filter(it => it.letter.direction == :outward and is_due_too_late(it, visit))
 
   to_ask = report.threads.filter(it => it.asked_in.direction == :outward and it.is_open())
   to_answer = report.threads.filter(it => {
