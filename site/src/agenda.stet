@@ -105,7 +105,7 @@ fn is_answer_held_up(report: Report, thread: Thread, visit: Day?) -> Bool {
 
 // Mail that lands on the day itself may not be handed out until after the visit.
 fn comes_after(trip: Trip, visit: Day?) -> Bool {
-  trip.status is :in_the_mail and visit is some(day) and trip.landing >= day
+  trip.status is :in_the_mail | :awaiting_word and visit is some(day) and trip.landing >= day
 }
 
 // The same from end to end, with the letters as they were logged at one end and the visit's list at
