@@ -1,5 +1,5 @@
 import test_tabs { BrowserTab, css, open_tab, wait }
-import ./helpers { choose, start_own_log }
+import ./helpers { begin_reply, choose, send, start_own_log }
 
 with test_tabs
 
@@ -62,4 +62,22 @@ test "once a visit is over it stays in the drawing, and the page asks for the ne
   wait(24h)
   plan(tab, "2027-03-20")
   expect tab.count(css(".visit")) == 2
+}
+
+test "a question is still to be asked if its answer is in a letter that hasn't come" {
+  tab = start_own_log()
+  send(tab, "2027-01-10", asks: "What size are your boots?")
+  begin_reply(tab, "2027-02-20", "2027-02-24")
+  tab.type("If it speaks of an earlier letter from Rosa, that one’s date", "2027-02-01")
+  tab.click("Save letter")
+  choose(tab, "Rosa’s letter of Feb 1")
+  for label in ["Edit", "What size are your boots?", "Save letter", "Stop looking"] {
+    tab.click(label)
+  }
+
+  expect tab.texts(css("#ask .quote")) == ["What size are your boots?"]
+  expect tab.texts(css("#ask .badge")) == ["Not here yet"]
+  tab.click("It has come")
+  tab.click("Save letter")
+  expect tab.count(css("#ask li")) == 0
 }
