@@ -1,8 +1,8 @@
 // What to raise at the next visit.
 import ./calendar { Day }
-import ./letter { Letter, Question }
+import ./letter { Letter, Question, is_read }
 import ./report { Report }
-import ./thread { Thread, is_unresolved }
+import ./thread { Thread, is_answer }
 import ./trip { Trip }
 
 pub data Agenda {
@@ -114,7 +114,7 @@ pub proof fn no_question_is_forgotten(letters: [Letter], today: Day, visit: Day?
   spec agenda = Agenda(Report(letters, today), visit)
   claim every letter in letters {
     every question in letter.questions {
-      if is_unresolved(letters, letter, question) {
+      if is_still_wanted(letters, letter, question) {
         any thread in agenda.topics_from(letter) { is_about(thread, letter, question) }
       }
     }
@@ -123,7 +123,7 @@ pub proof fn no_question_is_forgotten(letters: [Letter], today: Day, visit: Day?
   claim every thread in agenda.to_ask {
     letters.has(thread.asked_in) and any question in thread.asked_in.questions {
       is_about(thread, thread.asked_in, question)
-        and is_unresolved(letters, thread.asked_in, question)
+        and is_still_wanted(letters, thread.asked_in, question)
     }
   }
 
@@ -132,6 +132,12 @@ pub proof fn no_question_is_forgotten(letters: [Letter], today: Day, visit: Day?
       is_about(thread, thread.asked_in, question) and not question.is_settled
     }
   }
+}
+
+// Nobody has marked it settled, and the family hasn't written or read an answer to it.
+spec fn is_still_wanted(letters: [Letter], letter: Letter, question: Question) -> Bool {
+  not question.is_settled
+    and every reply in letters { not (is_answer(reply, letter, question) and is_read(reply)) }
 }
 
 spec fn is_about(thread: Thread, letter: Letter, question: Question) -> Bool {

@@ -70,7 +70,7 @@ spec fn was_written_with(letters: [Letter], letter: Letter, reply: Letter) -> Bo
       or (is_known_by(letters, letter, reply.written) and speaks_of(reply, letter)))
 }
 
-spec fn is_answer(reply: Letter, letter: Letter, question: Question) -> Bool {
+pub spec fn is_answer(reply: Letter, letter: Letter, question: Question) -> Bool {
   reply.direction != letter.direction and any answer in reply.answers {
     answer.letter == letter.id and answer.number == question.number
   }
