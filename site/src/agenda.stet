@@ -2,7 +2,7 @@
 import ./calendar { Day }
 import ./letter { Letter, Question, is_read }
 import ./report { Report }
-import ./thread { Thread, is_answer }
+import ./thread { Thread, is_answer, is_true_account }
 import ./trip { Trip }
 
 pub data Agenda {
@@ -38,11 +38,14 @@ spec fn is_due_too_late(trip: Trip, visit: Day?) -> Bool {
     and trip.landing >= day
 }
 
-// Whether this letter answers the question, and can be counted on to be there before the visit.
+// Whether this letter answers the question, and can be counted on to be read before the visit.
 spec fn brings_answer(trip: Trip, thread: Thread, visit: Day?) -> Bool {
-  trip.letter.answers.has(thread.id)
-    and trip.status is not :missing(_) | :given_up
-    and not is_due_too_late(trip, visit)
+  trip.letter.direction != thread.asked_in.direction
+    and trip.letter.answers.has(thread.id)
+    and match trip.letter.direction {
+      :homeward => is_read(trip.letter)
+      :outward => trip.status is not :missing(_) | :given_up and not is_due_too_late(trip, visit)
+    }
 }
 
 pub fn Agenda.new(report: Report, visit: Day?) -> Agenda {
@@ -52,7 +55,9 @@ pub fn Agenda.new(report: Report, visit: Day?) -> Agenda {
   }
 
   claim every thread in result.to_ask {
-    report.threads.has(thread) and thread.asked_in.direction == :outward and thread.is_open()
+    report.threads.has(thread)
+      and thread.asked_in.direction == :outward
+      and thread.standing is not :settled
   }
 
   claim every thread in result.to_answer {
@@ -63,10 +68,10 @@ pub fn Agenda.new(report: Report, visit: Day?) -> Agenda {
 
   claim result.to_check == report.missing
 
-  // Whatever the mail won't have brought by then, the family is reminded to bring.
+  // Whatever the mail won't have brought by then is on the list too.
   claim every thread in report.threads {
-    if thread.asked_in.direction == :homeward and thread.standing is :answered(_) {
-      result.to_answer.has(thread)
+    if thread.standing is :answered(_) {
+      result.topics_from(thread.asked_in).has(thread)
         == every trip in report.trips { not brings_answer(trip, thread, visit) }
     }
   }
@@ -74,14 +79,10 @@ pub fn Agenda.new(report: Report, visit: Day?) -> Agenda {
   claim result.to_tell
     == report.trips.filter(it => it.letter.direction == :outward and is_due_too_late(it, visit))
 
-  to_ask = report.threads.filter(it => it.asked_in.direction == :outward and it.is_open())
-  to_answer = report.threads.filter(it => {
-    it.asked_in.direction == :homeward and (it.is_open() or is_answer_held_up(report, it, visit))
-  })
-
+  topics = report.threads.filter(it => it.is_open() or is_answer_held_up(report, it, visit))
   Agenda {
-    to_ask: to_ask.sorted_by(urgency),
-    to_answer: to_answer.sorted_by(urgency),
+    to_ask: topics.filter(it => it.asked_in.direction == :outward).sorted_by(urgency),
+    to_answer: topics.filter(it => it.asked_in.direction == :homeward).sorted_by(urgency),
     to_check: report.missing,
     to_tell: report.trips.filter(it => it.letter.direction == :outward and comes_after(it, visit)),
   }
@@ -96,11 +97,18 @@ fn urgency(thread: Thread) -> Int {
   }
 }
 
-// Whether the family has answered, but only in letters that won't have been read by the visit.
+// Whether it's been answered, but only in letters that may not have been read by the visit.
 fn is_answer_held_up(report: Report, thread: Thread, visit: Day?) -> Bool {
   thread.standing is :answered(_) and report.trips.all(trip => {
-    not trip.letter.answers.has(thread.id) or trip.may_be_lost() or comes_after(trip, visit)
+    trip.letter.direction == thread.asked_in.direction
+      or not trip.letter.answers.has(thread.id)
+      or is_held_up(trip, visit)
   })
+}
+
+fn is_held_up(trip: Trip, visit: Day?) -> Bool {
+  if trip.letter.direction == :homeward { return trip.letter.is_awaited() }
+  trip.may_be_lost() or comes_after(trip, visit)
 }
 
 // Mail that lands on the day itself may not be handed out until after the visit.
@@ -111,7 +119,8 @@ fn comes_after(trip: Trip, visit: Day?) -> Bool {
 // The same from end to end, with the letters as they were logged at one end and the visit's list at
 // the other.
 pub proof fn no_question_is_forgotten(letters: [Letter], today: Day, visit: Day?) {
-  spec agenda = Agenda(Report(letters, today), visit)
+  spec report = Report(letters, today)
+  spec agenda = Agenda(report, visit)
   claim every letter in letters {
     every question in letter.questions {
       if is_still_wanted(letters, letter, question) {
@@ -131,6 +140,67 @@ pub proof fn no_question_is_forgotten(letters: [Letter], today: Day, visit: Day?
     letters.has(thread.asked_in) and any question in thread.asked_in.questions {
       is_about(thread, thread.asked_in, question) and not question.is_settled
     }
+  }
+
+  prove every thread in agenda.to_ask { report.threads.has(thread) }
+  prove every thread in agenda.to_answer { report.threads.has(thread) }
+  prove every thread in report.threads {
+    letters.has(thread.asked_in) and any question in thread.asked_in.questions {
+      is_true_account(letters, thread.asked_in, question, thread)
+    }
+  }
+
+  prove every letter in letters {
+    every question in letter.questions {
+      every thread in report.threads {
+        if is_true_account(letters, letter, question, thread) {
+          is_listed_rightly(letters, agenda, letter, question, thread)
+        }
+      }
+    }
+  } by {
+    if is_true_account(letters, letter, question, thread) {
+      lists_rightly(letters, report, visit, letter, question, thread)
+    }
+  }
+
+  prove every thread in report.threads {
+    any question in thread.asked_in.questions {
+      is_listed_rightly(letters, agenda, thread.asked_in, question, thread)
+    }
+  }
+}
+
+spec fn is_listed_rightly(
+  letters: [Letter],
+  agenda: Agenda,
+  letter: Letter,
+  question: Question,
+  thread: Thread,
+) -> Bool {
+  spec is_wanted = is_still_wanted(letters, letter, question)
+  is_about(thread, letter, question)
+    and identical(thread.asked_in, letter)
+    and (not is_wanted or agenda.topics_from(letter).has(thread))
+    and (is_wanted or not agenda.to_ask.has(thread))
+    and not (question.is_settled and agenda.to_answer.has(thread))
+}
+
+proof fn lists_rightly(
+  letters: [Letter],
+  report: Report,
+  visit: Day?,
+  letter: Letter,
+  question: Question,
+  thread: Thread,
+) {
+  require is_permutation(report.trips.map(trip => trip.letter), letters)
+  require report.threads.has(thread) and is_true_account(letters, letter, question, thread)
+  claim is_listed_rightly(letters, Agenda(report, visit), letter, question, thread)
+
+  prove every trip in report.trips { letters.has(trip.letter) }
+  prove every reply in letters {
+    any trip in report.trips { trip.letter == reply }
   }
 }
 

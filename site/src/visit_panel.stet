@@ -122,6 +122,8 @@ view Topic(thread: Thread) {
       <p class="why">
         if thread.is_open() {
           <StandingBadge thread={thread}/>
+        } else if thread.asked_in.direction == :outward {
+          <span class="badge">"Not here yet"</span>
         } else {
           <span class="badge">"Not there yet"</span>
         }
