@@ -42,6 +42,14 @@ test "word at a visit, or a reply that's dated too early, times nothing" {
   expect learn(letters).outward.basis == :guess
 }
 
+test "a late mention doesn't time a letter at more than it's known to have taken" {
+  mentioned_late = theirs(2, 38, arrival: :dated(42), mentions: [1])
+  expect figures(learn([ours(1, 0, arrival: :confirmed(3)), mentioned_late]).outward)
+    == (3, 14, :rough)
+  expect figures(learn([ours(1, 0, arrival: :confirmed(50)), mentioned_late]).outward)
+    == (38, 38, :rough)
+}
+
 test "old letters are forgotten, in whatever order they were logged" {
   letters = taking(List.filled(20, 30) + List.filled(12, 6))
   expect figures(learn(letters.reversed()).outward) == (6, 6, :learned)
