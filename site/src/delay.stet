@@ -2,6 +2,7 @@
 import ./calendar { Day }
 import ./letter { Direction, Letter, speaks_of }
 import ./receipt { first_acknowledged }
+import ./thread { may_have_arrived_on }
 
 // Mailrooms change, so only the latest letters count.
 pub const letters_remembered = 12
@@ -64,15 +65,19 @@ spec fn some_letter_took(letters: [Letter], direction: Direction, days: Int) -> 
   }
 }
 
-// A letter is timed to its arrival, or else to the writing of a reply, and never by a round trip.
+// A letter is timed to its arrival. Or else, if a reply mentions it, it's timed to the first day by
+// which it's known to have come. That's never a round trip, or a time that the log rules out.
 spec fn is_timing_of(letters: [Letter], letter: Letter, timing: Timing) -> Bool {
   spec end = letter.written + timing.days
   timing.written == letter.written
-    and if letter.arrival is :dated(day) {
-      timing.is_exact and day == end
+    and may_have_arrived_on(letters, letter, end)
+    and if letter.arrival is :dated(_) {
+      timing.is_exact
     } else {
-      not timing.is_exact
-        and any reply in letters { speaks_of(reply, letter) and reply.written == end }
+      not timing.is_exact and any reply in letters {
+        speaks_of(reply, letter)
+          and (reply.written == end or (letter.arrival is :confirmed(by) and by == end))
+      }
     }
 }
 
