@@ -124,7 +124,8 @@ fn timings_of(letters: [Letter], direction: Direction) -> List<Timing?> {
   letters.filter(letter => letter.direction == direction).map(letter => timing_of(letters, letter))
 }
 
-// Being told at a visit that a letter came says too little about when, so that isn't a timing.
+// Being told at a visit that a letter came says too little about when to be a timing by itself, but
+// it shortens one that a later reply gives.
 fn timing_of(letters: [Letter], letter: Letter) -> Timing? {
   written = letter.written
   if letter.arrival is :dated(day) {
@@ -132,7 +133,8 @@ fn timing_of(letters: [Letter], letter: Letter) -> Timing? {
   }
 
   acknowledged = try first_acknowledged(letters, letter)
-  Timing { written, days: acknowledged - written, is_exact: false }
+  end = if letter.arrival is :confirmed(day) { min(day, acknowledged) } else { acknowledged }
+  Timing { written, days: end - written, is_exact: false }
 }
 
 fn estimate(found: [Timing?]) -> Delay {
