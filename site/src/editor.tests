@@ -1,5 +1,5 @@
 import test_tabs { BrowserTab, css, open_tab, role }
-import ./helpers { begin_reply, choose, send, start_own_log }
+import ./helpers { begin_reply, choose, drop_backup, pick, send, start_own_log }
 
 with test_tabs
 
@@ -162,6 +162,57 @@ test "nor does a mention of one that's been erased with the log" {
   send(first, "2027-01-12")
   second.click("Save letter")
   expect second.texts(css("#missing h3")) == ["Your letter of Jan 12"]
+}
+
+test "nor does it pass to the letter that has its id in a backup" {
+  phone = open_tab("/", browser: "phone")
+  pick(phone, "Save a backup")
+  first = start_own_log()
+  send(first, "2027-01-10")
+  second = open_tab("/")
+  begin_reply(second, "2027-02-20", "2027-02-24")
+  mention(second, "jan", "Your letter of Jan 10")
+  drop_backup(first, phone.downloads()[0].body)
+  first.click("Replace")
+  second.click("Save letter")
+  expect first.count(css(".flight")) == 12
+  expect second.has_text(
+    css("form .alert"),
+    "Your letter of Jan 10 has changed since you chose it.",
+  )
+
+  // The rest of the form is kept, and can be saved without the mention.
+  second.press_in("Letters it mentions", "backspace")
+  second.click("Save letter")
+  expect second.texts(css("#details h2")) == ["Danny’s letter of Feb 20"]
+  expect not second.has_text(css("#details"), "Mentions")
+}
+
+test "an answer in an open form doesn't pass to a question that's put in its place" {
+  first = start_own_log()
+  send(first, "2027-02-10", asks: "Boots?")
+  second = open_tab("/")
+  begin_reply(second, "2027-02-20", "2027-02-24")
+  second.click("Boots?")
+  for label in ["Edit", "Remove question 1", "Save letter", "Edit"] { first.click(label) }
+  first.type("Question 1", "Books?")
+  first.click("Save letter")
+  second.click("Save letter")
+  expect first.texts(css("#ask .quote")) == ["Books?"]
+}
+
+test "an arrival day that the form no longer shows isn't saved over another tab's" {
+  first = start_own_log()
+  send(first, "2027-02-10")
+  second = open_tab("/")
+  begin_reply(second, "2027-02-20", "2027-02-24")
+  mention(second, "feb", "Your letter of Feb 10")
+  second.type("If it says when your letter of Feb 10 arrived", "2027-02-12")
+  first.click("Edit")
+  first.type("Arrived on (if you know)", "2027-02-18")
+  first.click("Save letter")
+  second.click("Save letter")
+  expect first.texts(css("#details .progress")) == ["Arrived Feb 18, after 8 days."]
 }
 
 test "a form that was left open doesn't erase word from another tab that its letter came" {

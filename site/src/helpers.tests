@@ -57,3 +57,14 @@ pub fn begin_reply(tab: BrowserTab, written: Str, arrived: Str) {
   tab.type("Written on", written)
   tab.type("Arrived on (if you know)", arrived)
 }
+
+pub fn pick(tab: BrowserTab, item: Str) {
+  tab.click("More")
+  tab.click(item)
+}
+
+pub fn drop_backup(tab: BrowserTab, contents: [u8]) {
+  tab.add_file("backup.json", "application/json", contents)
+  pick(tab, "Open a backup")
+  tab.type("Choose a file", "backup.json")
+}

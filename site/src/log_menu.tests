@@ -1,18 +1,7 @@
 import test_tabs { BrowserTab, css, open_tab }
-import ./helpers { start_own_log }
+import ./helpers { drop_backup, pick, start_own_log }
 
 with test_tabs
-
-fn pick(tab: BrowserTab, item: Str) {
-  tab.click("More")
-  tab.click(item)
-}
-
-fn drop_backup(tab: BrowserTab, contents: [u8]) {
-  tab.add_file("backup.json", "application/json", contents)
-  pick(tab, "Open a backup")
-  tab.type("Choose a file", "backup.json")
-}
 
 // Opens the example's letters as the family's own, by way of a backup.
 fn adopt_example() -> BrowserTab {
