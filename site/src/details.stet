@@ -52,7 +52,9 @@ view Actions(trip: Trip) {
     } else if trip.status is :given_up {
       <button class="small" on.click={state.look_again(@id)}>"Keep looking"</button>
     }
-    <button class="small" on.click={editor.open(Draft.of(trip.letter, clock.today))}>"Edit"</button>
+    <button class="small" on.click={editor.open(Draft.of(trip.letter, state.log, clock.today))}>
+      "Edit"
+    </button>
     <button class="small ghost" on.click={state.remove(@id)}>"Delete"</button>
   </div>
 }

@@ -6,8 +6,10 @@ import ./letter { Arrival, CardFor, Direction, Letter, Question, QuestionId }
 import ./log { Log, spares_others }
 import ./trip { is_acknowledged }
 
-// A reply often says which day a letter came, and that's how the outward delay is learned.
-pub data Mention { key id: Int, arrived: Date? = none }
+pub data Mention {
+  letter: Letter,  // As it was when it was chosen, since its id may have passed to another by now.
+  arrived: Date? = none,  // Replies often say this, and that's how the outward delay is learned.
+}
 
 pub data Draft {
   original: Letter? = none,  // The letter that's being corrected, as it was when the form opened.
@@ -43,7 +45,7 @@ pub fn Draft.new(direction: Direction, today: Day) -> Draft {
   draft
 }
 
-pub fn Draft.of(letter: Letter, today: Day) -> Draft {
+pub fn Draft.of(letter: Letter, log: Log, today: Day) -> Draft {
   var draft = Draft {
     original: letter,
     direction: letter.direction,
@@ -52,7 +54,7 @@ pub fn Draft.of(letter: Letter, today: Day) -> Draft {
     about: letter.about,
     questions: letter.questions,
     next_number: number_after(letter.questions),
-    mentions: Set.of(letter.mentions).map(id => Mention { id }),
+    mentions: Set.of(letter.mentions).filter_map(id => Mention { letter: try log.letter(id) }),
     answers: letter.answers,
     card_for: letter.card_for,
   }
@@ -72,19 +74,22 @@ pub fn Draft.add_question(edit self) {
   @next_number += 1
 }
 
-pub fn Draft.set_mentions(edit self, ids: [Int]) {
-  @mentions = ids.map(id => @mentions.first_where(it => it.id == id) else Mention { id })
-  @answers.retain(answer => ids.has(answer.letter))
+pub fn Draft.set_mentions(edit self, letters: [Letter]) {
+  @mentions = letters.map(
+    letter => @mentions.first_where(it => it.letter.id == letter.id) else Mention { letter }
+  )
+  @answers = @answers.filter(answer => @does_mention(answer.letter))
 }
 
+pub fn Draft.does_mention(self, id: Int) -> Bool { @mentions.any(it => it.letter.id == id) }
+
 // To answer a question is to mention the letter that asked it.
-pub fn Draft.set_answered(edit self, question: QuestionId, is_answered: Bool) {
+pub fn Draft.set_answered(edit self, asked_in: Letter, number: Int, is_answered: Bool) {
+  question = QuestionId { letter: asked_in.id, number }
   @answers.retain(answer => answer != question)
   if not is_answered { return }
   @answers.push(question)
-  if not @mentions.any(it => it.id == question.letter) {
-    @mentions.push(Mention { id: question.letter })
-  }
+  if not @does_mention(asked_in.id) { @mentions.push(Mention { letter: asked_in }) }
 }
 
 // The letter that this draft stands for. A new one may be a letter that's been awaited.
@@ -152,8 +157,16 @@ pub fn Draft.save(self, edit log: Log, today: Day) -> Int {
   claim if succeeds {
     any letter in log.letters {
       letter.id == result and letter.direction == @direction and every mention in @mentions {
-        letter.mentions.has(mention.id) or every known in old log.letters { known.id != mention.id }
+        letter.mentions.has(mention.letter.id)
+          or every known in old log.letters { known.id != mention.letter.id }
       }
+    }
+  }
+
+  // What it says of other letters is said of the very ones that were chosen, as they were then.
+  claim if succeeds {
+    every mention in @mentions {
+      every known in old log.letters { known.id != mention.letter.id or known == mention.letter }
     }
   }
 
@@ -167,8 +180,8 @@ pub fn Draft.save(self, edit log: Log, today: Day) -> Int {
 
   // A letter or a question may have been deleted or undone while the form was open. What the draft
   // says of it has to go, or it would be taken for the next to get that id or number.
-  mentions = @mentions.filter(it => log.letter(it.id) is not none)
-  letter.mentions = mentions.map(it => it.id)
+  mentions = @mentions.filter(it => log.letter(it.letter.id) is not none)
+  letter.mentions = mentions.map(it => it.letter.id)
   letter.answers.retain(answer => {
     log.letter(answer.letter) is some(asker) and asker.asks(answer.number)
   })
@@ -180,7 +193,8 @@ pub fn Draft.save(self, edit log: Log, today: Day) -> Int {
 
   // This step only makes the proof quicker.
   prove every mention in @mentions {
-    letter.mentions.has(mention.id) or every known in log.letters { known.id != mention.id }
+    letter.mentions.has(mention.letter.id)
+      or every known in log.letters { known.id != mention.letter.id }
   }
 
   id = @put(edit next, letter)
@@ -254,7 +268,7 @@ fn Draft.to_letter(self, today: Day) -> Letter {
     arrival,
     about: unicode.trim(@about),
     questions: questions.filter(it => not it.text.is_empty()),
-    mentions: @mentions.map(it => it.id),
+    mentions: @mentions.map(it => it.letter.id),
     answers: @answers,
     card_for: @card_for,
   }
@@ -316,9 +330,12 @@ fn note_arrivals(edit log: Log, mentions: [Mention], today: Day) -> List<Int> {
     invariant only_dates_arrivals(old log.letters, log.letters)
 
     day = past_day(mention.arrived else continue, today)
-    if day < (log.letter(mention.id)?.written else continue) { fail Problem.arrives_before_written }
-    log.date_arrival(mention.id, day)
-    ids.push(mention.id)
+    if day < (log.letter(mention.letter.id)?.written else continue) {
+      fail Problem.arrives_before_written
+    }
+
+    log.date_arrival(mention.letter.id, day)
+    ids.push(mention.letter.id)
   }
 
   ids

@@ -12,6 +12,13 @@ fn received(written: Day) -> Draft {
   Draft { ..Draft(:homeward, today), written: to_date(written) }
 }
 
+fn opened(letter: Letter, letters: [Letter]) -> Draft { Draft.of(letter, log_of(letters), today) }
+
+// A letter of theirs that says which day one of ours came.
+fn telling(written: Day, letter: Letter, arrived: Day) -> Draft {
+  Draft { ..received(written), mentions: [Mention { letter, arrived: to_date(arrived) }] }
+}
+
 fn saved(draft: Draft, letters: [Letter] = []) -> List<Letter> {
   var log = log_of(letters)
   _ = draft.save(edit log, today)
@@ -37,23 +44,20 @@ test "dates that can't be right are refused" {
 }
 
 test "a reply can give the day on which our letter came, if that's possible" {
-  telling = Draft { ..received(190), mentions: [Mention { id: 1, arrived: to_date(190) }] }
-  expect saved(telling, letters: [ours(1, 180)])[0].arrival == :dated(190)
-  expect saved(telling, letters: [ours(1, 191)]) fails Problem.arrives_before_written
-  expect saved(Draft { ..telling, written: to_date(189) }, letters: [
-    ours(1, 180),
-  ]) fails Problem.read_too_soon(_, _)
+  (sooner, later) = (ours(1, 180), ours(1, 191))
+  expect saved(telling(190, sooner, 190), letters: [sooner])[0].arrival == :dated(190)
+  expect saved(telling(190, later, 190), letters: [later]) fails Problem.arrives_before_written
+  expect saved(telling(189, sooner, 190), letters: [sooner]) fails Problem.read_too_soon(_, _)
 }
 
 test "nor can that day be after another reply that mentions the letter" {
-  telling = Draft { ..received(190), mentions: [Mention { id: 1, arrived: to_date(188) }] }
   letters = [ours(1, 180), theirs(2, 185, arrival: :dated(187), mentions: [1])]
-  expect saved(telling, letters: letters) fails Problem.read_too_soon(_, _)
+  expect saved(telling(190, letters[0], 188), letters: letters) fails Problem.read_too_soon(_, _)
 }
 
 test "clearing a wrong arrival date leaves their letter in hand, and ours unheard of" {
   letters = [theirs(1, 100, arrival: :dated(105)), ours(2, 100, arrival: :dated(105))]
-  cleared = letters.map(letter => Draft { ..Draft.of(letter, today), arrived: none })
+  cleared = letters.map(letter => Draft { ..opened(letter, letters), arrived: none })
   expect saved(cleared[0], letters: letters)[0].arrival == :confirmed(200)
   expect saved(cleared[1], letters: letters)[1].arrival == :unknown
 }
@@ -61,14 +65,14 @@ test "clearing a wrong arrival date leaves their letter in hand, and ours unhear
 test "a letter can't be moved to after the reply that mentions it" {
   letters = [ours(1, 180), theirs(2, 190, mentions: [1])]
   expect saved(
-    Draft { ..Draft.of(letters[0], today), written: to_date(191) },
+    Draft { ..opened(letters[0], letters), written: to_date(191) },
     letters: letters,
   ) fails Problem.read_too_soon(_, _)
 }
 
 test "redating a letter doesn't say that it arrived on the day it was written" {
   letters = [ours(1, 90, arrival: :confirmed(100))]
-  draft = Draft.of(letters[0], today)
+  draft = opened(letters[0], letters)
   expect saved(Draft { ..draft, written: to_date(100) }, letters: letters)[0].arrival
     == :confirmed(100)
   expect saved(Draft { ..draft, written: to_date(105) }, letters: letters)[0].arrival
@@ -86,7 +90,7 @@ test "what had been heard of an awaited letter is kept when it comes" {
   heard = theirs(3, 180, mentions: [1], answers: [question(1, 1)], asks: ["Mom?", "Dog?"])
   letters = [ours(1, 100, asks: ["Boots?"]), ours(2, 110), Letter { ..heard, about: "News" }]
   var draft = received(180)
-  draft.set_mentions([2, 1])
+  draft.set_mentions([letters[1], letters[0]])
   draft.questions[0].text = "Car?"
   draft.add_question()
   draft.questions[1].text = "Dog?"
@@ -99,18 +103,18 @@ test "what had been heard of an awaited letter is kept when it comes" {
 
 test "an answer brings its mention, and goes with it" {
   var draft = received(190)
-  draft.set_answered(question(1, 1), true)
-  draft.set_answered(question(1, 2), true)
-  expect draft.mentions == [Mention { id: 1 }]
+  draft.set_answered(ours(1, 180), 1, true)
+  draft.set_answered(ours(1, 180), 2, true)
+  expect draft.mentions == [Mention { letter: ours(1, 180) }]
   draft.set_mentions([])
   expect draft.answers.is_empty()
 }
 
 test "taking out one mention keeps the answers to the other letters" {
   var draft = received(190)
-  draft.set_answered(question(1, 1), true)
-  draft.set_answered(question(2, 1), true)
-  draft.set_mentions([2])
+  draft.set_answered(ours(1, 180), 1, true)
+  draft.set_answered(ours(2, 180), 1, true)
+  draft.set_mentions([ours(2, 180)])
   expect draft.answers == [question(2, 1)]
 }
 
@@ -119,7 +123,7 @@ test "a question put in place of an answered one isn't answered" {
     ours(1, 180, asks: ["Boots?"]),
     theirs(2, 190, mentions: [1], answers: [question(1, 1)]),
   ]
-  var draft = Draft.of(letters[0], today)
+  var draft = opened(letters[0], letters)
   draft.questions.clear()
   draft.add_question()
   draft.questions[0].text = " Books? "
@@ -131,7 +135,7 @@ test "a question put in place of an answered one isn't answered" {
 test "a letter that's opened and saved is unchanged" {
   for arrival in [Arrival.unknown, :dated(185), :confirmed(195), :given_up] {
     letters = [theirs(1, 180, arrival: arrival, asks: ["Boots?"]), ours(2, 150)]
-    expect saved(Draft.of(letters[0], today), letters: letters) == letters
+    expect saved(opened(letters[0], letters), letters: letters) == letters
   }
 }
 
@@ -145,27 +149,28 @@ test "so is one with every part filled in" {
   }
 
   letters = earlier.list() + [card, theirs(5, 190, mentions: [4], answers: [question(4, 5)])]
-  expect saved(Draft.of(card, today), letters: letters) == letters
+  expect saved(opened(card, letters), letters: letters) == letters
 }
 
 test "a mention that a backup repeats is in the form once" {
-  expect Draft.of(theirs(3, 190, mentions: [2, 1, 2]), today).mentions.map(it => it.id) == [2, 1]
+  draft = opened(theirs(3, 190, mentions: [2, 1, 2]), [ours(1, 170), ours(2, 180)])
+  expect draft.mentions.map(it => it.letter.id) == [2, 1]
 }
 
 test "a mention of a letter that has gone is dropped, so it can't acknowledge a later one" {
   var draft = received(190)
-  draft.set_answered(question(2, 1), true)
+  draft.set_answered(ours(2, 180), 1, true)
   expect saved(draft) == [theirs(1, 190, arrival: :dated(200))]
 }
 
 test "nor is the day on which it came given to the letter that takes its id" {
-  draft = Draft { ..received(190), mentions: [Mention { id: 1, arrived: to_date(192) }] }
-  expect saved(draft) == [theirs(1, 190, arrival: :dated(200))]
+  expect saved(telling(190, ours(1, 180), 192)) == [theirs(1, 190, arrival: :dated(200))]
 }
 
 test "an answer to a question that has gone is dropped, so it can't close a later one" {
   var draft = received(190)
-  draft.set_answered(question(1, 1), true)
-  draft.set_answered(question(1, 2), true)
-  expect saved(draft, letters: [ours(1, 180, asks: ["Boots?"])])[1].answers == [question(1, 1)]
+  asking = ours(1, 180, asks: ["Boots?"])
+  draft.set_answered(asking, 1, true)
+  draft.set_answered(asking, 2, true)
+  expect saved(draft, letters: [asking])[1].answers == [question(1, 1)]
 }

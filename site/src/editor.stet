@@ -18,7 +18,11 @@ pub fn open(draft: Draft) { @opened = draft }
 // Opens an awaited letter, to fill in what it says now that it has come.
 pub fn receive(letter: Letter) {
   fresh = Draft(:homeward, clock.today)
-  open(Draft { ..Draft.of(letter, clock.today), arrived: fresh.arrived, undated: fresh.undated })
+  open(Draft {
+    ..Draft.of(letter, state.log, clock.today),
+    arrived: fresh.arrived,
+    undated: fresh.undated,
+  })
 }
 
 // A draft refers to letters by id, so one from the example mustn't reach the family's own log.

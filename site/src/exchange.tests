@@ -48,8 +48,9 @@ fn Family.write(edit self, direction: Direction, takes: Days, says: Says) {
   )
   for other in had {
     arrived = if says == :tells_arrival { some(to_date(other.arrives)) } else { none }
-    draft.mentions.push(Mention { id: other.id, arrived })
-    if says == :answers { draft.set_answered(question(other.id, 1), true) }
+    letter = @log.letter(other.id) else panic("each truth has its letter")
+    draft.mentions.push(Mention { letter, arrived })
+    if says == :answers { draft.set_answered(letter, 1, true) }
   }
 
   id = draft.save(edit @log, @today)
@@ -69,7 +70,7 @@ fn Family.take_step(edit self, step: Step) {
     :write(direction, takes, says) => @write(direction, takes, says)
     :wait(days) => @today += days
     :retitle(at) if at < @truths.size => {
-      draft = Draft { ..Draft.of(@log.letters[at], @today), about: "Day {@today}" }
+      draft = Draft { ..Draft.of(@log.letters[at], @log, @today), about: "Day {@today}" }
       _ = draft.save(edit @log, @today)
     }
     :confirm(at) if at < @truths.size and @truths[at].arrives <= @today => {

@@ -12,7 +12,7 @@ const most_offered = 30
 
 pub view MentionFields(edit draft: Draft) {
   var search = ""
-  live chosen = @draft.mentions.filter_map(it => option_for(try state.log.letter(it.id)))
+  live chosen = @draft.mentions.filter(it => is_in_log(it.letter)).map(it => option_for(it.letter))
   live offered = matching(@draft, @search)
 
   <div class="mentions">
@@ -24,13 +24,13 @@ pub view MentionFields(edit draft: Draft) {
       options={@offered}
       no_options="There’s no such letter that its writer could have had."
       on.search={@search = value}
-      on.change={@draft.set_mentions(value.filter_map(option => option.value.to_int()))}
+      on.change={@draft.set_mentions(value.filter_map(option => letter_for(option)))}
     />
   </div>
   if @draft.direction == :homeward {
-    for i, mention in @draft.mentions {
-      letter = state.log.letter(mention.id) else continue
-      if letter.direction == :outward and letter.arrival is not :dated(_) {
+    for i, mention in @draft.mentions key mention.letter.id {
+      letter = mention.letter
+      if is_in_log(letter) and letter.direction == :outward and letter.arrival is not :dated(_) {
         <label class="aside">
           "If it says when {words.name(letter)} arrived"
           <input type="date" value={edit @draft.mentions[i].arrived}/>
@@ -58,7 +58,7 @@ pub view AnswerFields(edit draft: Draft) {
             type="checkbox"
             aria-label={thread.text}
             checked={@draft.answers.has(thread.id)}
-            on.change={@draft.set_answered(thread.id, checked)}
+            on.change={@draft.set_answered(thread.asked_in, thread.id.number, checked)}
           />
           <span>"{thread.text} " <small>"Asked {words.date(thread.asked_in.written)}"</small></span>
         </label>
@@ -70,6 +70,10 @@ pub view AnswerFields(edit draft: Draft) {
 fn option_for(letter: Letter) -> Option {
   Option { value: "{letter.id}", label: words.summary(letter) }
 }
+
+fn letter_for(option: Option) -> Letter? { state.log.letter(try option.value.to_int()) }
+
+fn is_in_log(letter: Letter) -> Bool { state.log.letter(letter.id) is not none }
 
 // The newest come first.
 fn matching(draft: Draft, search: Str) -> List<Option> {
@@ -91,6 +95,5 @@ fn can_mention(draft: Draft, letter: Letter) -> Bool {
 
 // A closed question is offered only if its letter is mentioned, since an answer may be repeated.
 fn can_answer(draft: Draft, thread: Thread) -> Bool {
-  can_mention(draft, thread.asked_in)
-    and (thread.is_open() or draft.mentions.any(it => it.id == thread.id.letter))
+  can_mention(draft, thread.asked_in) and (thread.is_open() or draft.does_mention(thread.id.letter))
 }
