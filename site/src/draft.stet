@@ -33,6 +33,7 @@ pub type Problem =
   | arrives_before_written
   | told_of_later_letter
   | changed_meanwhile
+  | mention_changed(Letter)
   | read_too_soon(reply: Letter, mentioned: Letter)
 
 pub fn Draft.new(direction: Direction, today: Day) -> Draft {
@@ -68,7 +69,7 @@ pub fn Draft.of(letter: Letter, log: Log, today: Day) -> Draft {
   draft
 }
 
-// A number is never given out twice, or a new question would inherit a removed one's answers.
+// A form never gives out a number twice, or a new question would inherit a removed one's answers.
 pub fn Draft.add_question(edit self) {
   @questions.push(Question { number: @next_number, text: "" })
   @next_number += 1
@@ -175,11 +176,17 @@ pub fn Draft.save(self, edit log: Log, today: Day) -> Int {
     fail Problem.changed_meanwhile
   }
 
+  for mention in @mentions {
+    if log.letter(mention.letter.id) is some(current) and current != mention.letter {
+      fail Problem.mention_changed(mention.letter)
+    }
+  }
+
   var next = copy log
   var letter = @to_letter(today)
 
-  // A letter or a question may have been deleted or undone while the form was open. What the draft
-  // says of it has to go, or it would be taken for the next to get that id or number.
+  // A letter may have been deleted or undone while the form was open, and what the draft says of it
+  // goes too.
   mentions = @mentions.filter(it => log.letter(it.letter.id) is not none)
   letter.mentions = mentions.map(it => it.letter.id)
   letter.answers.retain(answer => {

@@ -162,6 +162,7 @@ fn explain(problem: Problem) -> Text {
     :told_of_later_letter => "The earlier letter has to be dated before this one."
     :changed_meanwhile =>
       "This letter has been changed since you opened it. Cancel, and open it again."
+    :mention_changed(letter) => "{words.title(letter)} has changed since you chose it. Take it out of the letters that this one mentions, and choose it again if it’s still the one."
     :read_too_soon(reply, mentioned) => {
       reason = if mentioned.written <= reply.written and mentioned.arrival is :dated(day) {
         "didn’t arrive until {words.date(day)}"
