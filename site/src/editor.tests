@@ -1,4 +1,4 @@
-import test_tabs { BrowserTab, css, open_tab, role }
+import test_tabs { BrowserTab, css, open_tab, role, wait }
 import ./helpers { begin_reply, choose, drop_backup, pick, send, start_own_log }
 
 with test_tabs
@@ -251,4 +251,18 @@ test "a draft in the example is dropped when another tab starts the family's log
   expect tab.is_visible("Save letter")
   _ = start_own_log()
   expect tab.is_visible("Between home and Rosa") and not tab.is_visible("Save letter")
+}
+
+test "a form that was left open for days doesn't say that its letter had come when it opened" {
+  tab = start_own_log()
+  tab.click("A letter came")
+  wait(48h)
+  other = open_tab("/")
+  send(other, "2027-03-02")
+  tab.type("Written on", "2027-02-25")
+  tab.type("Arrived on (if you know)", "")
+  tab.type("Question 1", "How is Mom?")
+  tab.click("Save letter")
+  expect tab.texts(css("#details .badge")) == ["Crossed"]
+  expect tab.texts(css("#details .progress")) == ["Had arrived by Mar 3."]
 }
