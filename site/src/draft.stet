@@ -258,6 +258,16 @@ fn Draft.put(self, edit log: Log, letter: Letter) -> Int {
 }
 
 fn Draft.to_letter(self, today: Day) -> Letter {
+  // No day is made up, since a reply could be blamed by it. Each is one that was entered, or that
+  // the letter had already, or else all that's said is that it's there by today.
+  claim if succeeds {
+    is_entered(@written, result.written) and match result.arrival {
+      :dated(day) => is_entered(@arrived, day)
+      :confirmed(day) => @arrived is none and (day == today or @original?.arrival == result.arrival)
+      :unknown | :given_up => @arrived is none
+    }
+  }
+
   written = past_day(@written else fail Problem.no_written_date, today)
   arrival: Arrival = match (@arrived, @undated) {
     (some(date), _) => arrival_on(past_day(date, today), written)
@@ -279,6 +289,10 @@ fn Draft.to_letter(self, today: Day) -> Letter {
     answers: @answers,
     card_for: @card_for,
   }
+}
+
+spec fn is_entered(field: Date?, day: Int) -> Bool {
+  field is some(date) and time.epoch_day(date) == day
 }
 
 // The form for a new letter doesn't show what had been heard of the awaited one, so that's kept.
