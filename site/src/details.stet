@@ -1,6 +1,5 @@
 // All that's known of the chosen letter.
 import icons { Icon }
-import ./clock
 import ./draft { Draft }
 import ./editor
 import ./letter { Letter }
@@ -52,9 +51,7 @@ view Actions(trip: Trip) {
     } else if trip.status is :given_up {
       <button class="small" on.click={state.look_again(@id)}>"Keep looking"</button>
     }
-    <button class="small" on.click={editor.open(Draft.of(trip.letter, state.log, clock.today))}>
-      "Edit"
-    </button>
+    <button class="small" on.click={editor.open(Draft.of(trip.letter, state.log))}>"Edit"</button>
     <button class="small ghost" on.click={state.remove(@id)}>"Delete"</button>
   </div>
 }

@@ -16,7 +16,7 @@ pub data Draft {
   direction: Direction,
   written: Date? = none,
   arrived: Date? = none,
-  undated: Arrival = :unknown,  // What's recorded if `arrived` is left blank.
+  is_in_hand: Bool = false,  // The family has it, even if `arrived` is left blank.
   about: Text = "",
   questions: List<Question> = [],
   next_number: Int = 1,
@@ -39,19 +39,19 @@ pub type Problem =
 pub fn Draft.new(direction: Direction, today: Day) -> Draft {
   var draft = match direction {
     :outward => Draft { direction, written: to_date(today) }
-    :homeward => Draft { direction, arrived: to_date(today), undated: :confirmed(today) }
+    :homeward => Draft { direction, arrived: to_date(today), is_in_hand: true }
   }
 
   draft.add_question()
   draft
 }
 
-pub fn Draft.of(letter: Letter, log: Log, today: Day) -> Draft {
+pub fn Draft.of(letter: Letter, log: Log) -> Draft {
   var draft = Draft {
     original: letter,
     direction: letter.direction,
     written: to_date(letter.written),
-    undated: letter.arrival,
+    is_in_hand: letter.direction == :homeward and not letter.is_awaited(),
     about: letter.about,
     questions: letter.questions,
     next_number: number_after(letter.questions),
@@ -60,11 +60,7 @@ pub fn Draft.of(letter: Letter, log: Log, today: Day) -> Draft {
     card_for: letter.card_for,
   }
 
-  if letter.arrival is :dated(day) {
-    draft.arrived = to_date(day)
-    draft.undated = Draft(letter.direction, today).undated
-  }
-
+  if letter.arrival is :dated(day) { draft.arrived = to_date(day) }
   if draft.questions.is_empty() { draft.add_question() }
   draft
 }
@@ -269,11 +265,12 @@ fn Draft.to_letter(self, today: Day) -> Letter {
   }
 
   written = past_day(@written else fail Problem.no_written_date, today)
-  arrival: Arrival = match (@arrived, @undated) {
+  arrival: Arrival = match (@arrived, @original?.arrival) {
     (some(date), _) => arrival_on(past_day(date, today), written)
     // If it's been redated to after that word came, all that's sure is that it's there by now.
-    (none, :confirmed(day)) => :confirmed(if day >= written { day } else { today })
-    (none, :given_up) => :given_up
+    (none, some(:confirmed(day))) => :confirmed(if day >= written { day } else { today })
+    (none, _) if @is_in_hand => :confirmed(today)
+    (none, some(:given_up)) => :given_up
     (none, _) => :unknown
   }
 

@@ -12,7 +12,7 @@ fn received(written: Day) -> Draft {
   Draft { ..Draft(:homeward, today), written: to_date(written) }
 }
 
-fn opened(letter: Letter, letters: [Letter]) -> Draft { Draft.of(letter, log_of(letters), today) }
+fn opened(letter: Letter, letters: [Letter]) -> Draft { Draft.of(letter, log_of(letters)) }
 
 // A letter of theirs that says which day one of ours came.
 fn telling(written: Day, letter: Letter, arrived: Day) -> Draft {

@@ -17,12 +17,7 @@ pub fn open(draft: Draft) { @opened = draft }
 
 // Opens an awaited letter, to fill in what it says now that it has come.
 pub fn receive(letter: Letter) {
-  fresh = Draft(:homeward, clock.today)
-  open(Draft {
-    ..Draft.of(letter, state.log, clock.today),
-    arrived: fresh.arrived,
-    undated: fresh.undated,
-  })
+  open(Draft { ..Draft.of(letter, state.log), arrived: to_date(clock.today), is_in_hand: true })
 }
 
 // A draft refers to letters by id, so one from the example mustn't reach the family's own log.

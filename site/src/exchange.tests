@@ -70,7 +70,7 @@ fn Family.take_step(edit self, step: Step) {
     :write(direction, takes, says) => @write(direction, takes, says)
     :wait(days) => @today += days
     :retitle(at) if at < @truths.size => {
-      draft = Draft { ..Draft.of(@log.letters[at], @log, @today), about: "Day {@today}" }
+      draft = Draft { ..Draft.of(@log.letters[at], @log), about: "Day {@today}" }
       _ = draft.save(edit @log, @today)
     }
     :confirm(at) if at < @truths.size and @truths[at].arrives <= @today => {
