@@ -86,6 +86,13 @@ test "a letter that's spoken of is awaited once, and filled in when it comes" {
   expect saved(received(180), letters: first) == [theirs(1, 180, arrival: :dated(200)), first[1]]
 }
 
+test "a letter that was given the date of the one it speaks of can be put right" {
+  letters = [theirs(1, 180, arrival: :dated(200))]
+  draft = Draft { ..opened(letters[0], letters), written: to_date(190), told_of: to_date(180) }
+  expect saved(draft, letters: letters)
+    == [theirs(1, 190, arrival: :dated(200), mentions: [2]), theirs(2, 180)]
+}
+
 test "what had been heard of an awaited letter is kept when it comes" {
   heard = theirs(3, 180, mentions: [1], answers: [question(1, 1)], asks: ["Mom?", "Dog?"])
   letters = [ours(1, 100, asks: ["Boots?"]), ours(2, 110), Letter { ..heard, about: "News" }]
