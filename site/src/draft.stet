@@ -167,6 +167,15 @@ pub fn Draft.save(self, edit log: Log, today: Day) -> Int {
     }
   }
 
+  // An earlier letter that it speaks of is in the log too, so that it's watched for.
+  claim if succeeds and @told_of is not none {
+    any earlier in log.letters {
+      earlier.id != result
+        and earlier.direction == :homeward
+        and is_entered(@told_of, earlier.written)
+    }
+  }
+
   // Saving over another tab's change could erase the word that a letter had arrived.
   if @original is some(opened) and log.letter(opened.id) is some(current) and current != opened {
     fail Problem.changed_meanwhile
