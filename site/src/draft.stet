@@ -3,7 +3,7 @@ import time { Date }
 import unicode
 import ./calendar { Day, from_date, to_date }
 import ./letter { Arrival, CardFor, Direction, Letter, Question, QuestionId }
-import ./log { Log, spares_others }
+import ./log { Log, NoSuchLetter, spares_others }
 import ./trip { is_acknowledged }
 
 pub data Mention {
@@ -134,6 +134,13 @@ spec fn is_asked(letters: [Letter], question: QuestionId) -> Bool {
   }
 }
 
+spec fn Draft.is_earlier_letter(self, letter: Letter) -> Bool {
+  letter.direction == :homeward
+    and letter.id != @original?.id
+    and is_entered(@told_of, letter.written)
+    and not is_entered(@written, letter.written)
+}
+
 // Puts the letter in the log, along with what it says of other letters. Returns its id.
 pub fn Draft.save(self, edit log: Log, today: Day) -> Int {
   claim if fails { identical(log, old log) }
@@ -169,16 +176,13 @@ pub fn Draft.save(self, edit log: Log, today: Day) -> Int {
 
   // An earlier letter that it speaks of is in the log too, so that it's watched for.
   claim if succeeds and @told_of is not none {
-    any earlier in log.letters {
-      earlier.id != result
-        and earlier.direction == :homeward
-        and is_entered(@told_of, earlier.written)
-    }
+    any earlier in log.letters { earlier.id != result and @is_earlier_letter(earlier) }
   }
 
   // Saving over another tab's change could erase the word that a letter had arrived.
-  if @original is some(opened) and log.letter(opened.id) is some(current) and current != opened {
-    fail Problem.changed_meanwhile
+  if @original is some(opened) {
+    current = log.letter(opened.id) else fail NoSuchLetter {}
+    if current != opened { fail Problem.changed_meanwhile }
   }
 
   for mention in @mentions {
@@ -199,7 +203,7 @@ pub fn Draft.save(self, edit log: Log, today: Day) -> Int {
   })
 
   if @told_of is some(date) {
-    earlier = note_earlier_letter(edit next, past_day(date, today), letter)
+    earlier = @note_earlier_letter(edit next, past_day(date, today), letter)
     if not letter.mentions.has(earlier) { letter.mentions.push(earlier) }
   }
 
@@ -209,7 +213,17 @@ pub fn Draft.save(self, edit log: Log, today: Day) -> Int {
       or every known in log.letters { known.id != mention.letter.id }
   }
 
+  spec noted = next.letters
+  prove @told_of is none or any earlier in noted { @is_earlier_letter(earlier) }
   id = @put(edit next, letter)
+  prove every i, earlier in noted {
+    if @is_earlier_letter(earlier) {
+      next.letters[i].id != id and @is_earlier_letter(next.letters[i])
+    }
+  }
+
+  prove @told_of is none
+    or any earlier in next.letters { earlier.id != id and @is_earlier_letter(earlier) }
   changed = [id] + note_arrivals(edit next, mentions, today)
   check_order(next.letters, changed)
   prove keeps_evidence(log.letters, next.letters, @original?.id)
@@ -241,6 +255,12 @@ fn Draft.put(self, edit log: Log, letter: Letter) -> Int {
       saved.id == result
         and saved.direction == letter.direction
         and every id in letter.mentions { saved.mentions.has(id) }
+    }
+  }
+
+  claim if succeeds {
+    every known in old log.letters {
+      known.id != result or known.id == @original?.id or is_entered(@written, known.written)
     }
   }
 
@@ -335,9 +355,19 @@ fn arrival_on(day: Day, written: Day) -> Arrival {
 }
 
 // Returns the id of their letter of that day, and adds it as awaited if the log doesn't have it.
-fn note_earlier_letter(edit log: Log, written: Day, later: Letter) -> Int {
+// The letter that's being corrected doesn't count, though the log may still give it that date.
+fn Draft.note_earlier_letter(self, edit log: Log, written: Day, later: Letter) -> Int {
+  proved require @original is none or any known in log.letters { known.id == @original?.id }
+  claim if succeeds {
+    written < later.written and any earlier in log.letters {
+      earlier.id != @original?.id and earlier.direction == :homeward and earlier.written == written
+    }
+  }
+
   if written >= later.written { fail Problem.told_of_later_letter }
-  known = log.letters.first_where(it => it.direction == :homeward and it.written == written)?.id
+  known = log.letters.first_where(
+    it => it.direction == :homeward and it.written == written and it.id != @original?.id
+  )?.id
   known else log.add(Letter { id: 0, direction: :homeward, written })
 }
 
