@@ -266,3 +266,25 @@ test "a form that was left open for days doesn't say that its letter had come wh
   expect tab.texts(css("#details .badge")) == ["Crossed"]
   expect tab.texts(css("#details .progress")) == ["Had arrived by Mar 3."]
 }
+
+test "what's typed stays in the form if its letter has gone" {
+  tab = start_own_log()
+  send(tab, "2027-02-26")
+  tab.click("Edit")
+  tab.type("Question 1", "Did the books come?")
+  tab.click("Undo")
+  tab.click("Save letter")
+  expect tab.is_visible("Save letter") and tab.value("Question 1") == "Did the books come?"
+}
+
+test "a reload asks first, but only if something has been typed and not saved" {
+  tab = start_own_log()
+  send(tab, "2027-02-26", asks: "Boots?")
+  tab.click("Edit")
+  tab.reload()
+  expect tab.browser_messages().is_empty()
+  tab.click("We sent a letter")
+  tab.type("Question 1", "Did the books come?")
+  tab.reload()
+  expect tab.browser_messages() == ["Leave site?"]
+}
