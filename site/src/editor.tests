@@ -288,3 +288,41 @@ test "a reload asks first, but only if something has been typed and not saved" {
   tab.reload()
   expect tab.browser_messages() == ["Leave site?"]
 }
+
+type Opening = new_letter | edit_letter
+type Meanwhile = nothing | confirm | delete | undo | erase | open_backup
+type Ending = save | cancel | escape | reload
+
+test "whatever happens, typing is saved, or still there, or given up after a warning" {
+  (opening, meanwhile, ending) = (each(Opening.all), each(Meanwhile.all), each(Ending.all))
+  other = start_own_log()
+  pick(other, "Save a backup")
+  send(other, "2027-01-20")
+  tab = open_tab("/")
+  choose(tab, "Your letter of Jan 20")
+  tab.click(if opening == :new_letter { "We sent a letter" } else { "Edit" })
+  tab.type("Question 1", "Books?")
+  match meanwhile {
+    :nothing => {}
+    :confirm => other.click(css("#details button", text: "It got there"))
+    :delete => other.click("Delete")
+    :undo => other.click("Undo")
+    :erase => for label in ["More", "Erase the log", "Erase"] { other.click(label) }
+    :open_backup => {
+      drop_backup(other, other.downloads()[0].body)
+      other.click("Replace")
+    }
+  }
+
+  match ending {
+    :save => tab.click("Save letter")
+    :cancel => tab.click("Cancel")
+    :escape => tab.press("escape")
+    :reload => tab.reload()
+  }
+
+  if tab.is_visible("Keep writing") { tab.click("Keep writing") }
+  is_saved = other.texts(css("#ask .quote")) == ["Books?"]
+  is_in_form = tab.is_visible("Save letter") and tab.value("Question 1") == "Books?"
+  expect is_saved or is_in_form or tab.browser_messages() == ["Leave site?"]
+}
