@@ -1,11 +1,13 @@
 // The form for logging a letter, or correcting one.
 import icons { Icon }
+import router
 import time
 import widgets/dialog
 import ./calendar { to_date }
 import ./clock
 import ./draft { Draft, Problem }
 import ./letter { Letter }
+import ./log { NoSuchLetter }
 import ./mention_fields { AnswerFields, MentionFields }
 import ./selection
 import ./state
@@ -37,14 +39,24 @@ view LetterForm(initial: Draft, on.close) {
   var draft = copy initial
   var problem: Text? = none
 
+  task guard_typing {
+    run while @draft != initial
+
+    await router.ask_before_leaving("Discard what you’ve entered?")
+  }
+
   fn save() {
     id = state.save_draft(@draft) catch refusal {
-      @problem = explain(refusal)
+      @problem = match refusal {
+        NoSuchLetter(_) => "This letter has been deleted since you opened it."
+        Problem(reason) => explain(reason)
+      }
+
       return
     }
 
     on.close()
-    if id is some(saved) { selection.show(saved) }
+    selection.show(id)
   }
 
   action leave() {

@@ -136,7 +136,7 @@ test "a letter that another tab has deleted isn't saved over something else" {
   second.click("Delete")
   send(second, "2027-02-10")
   first.click("Save letter")
-  expect first.is_visible("That letter has been deleted in another tab.")
+  expect first.texts(css("form .alert")) == ["This letter has been deleted since you opened it."]
   expect second.texts(css("#details h2")) == ["Your letter of Feb 10"]
 }
 
@@ -294,6 +294,7 @@ type Meanwhile = nothing | confirm | delete | undo | erase | open_backup
 type Ending = save | cancel | escape | reload
 
 test "whatever happens, typing is saved, or still there, or given up after a warning" {
+  set_time_limit(5m)
   (opening, meanwhile, ending) = (each(Opening.all), each(Meanwhile.all), each(Ending.all))
   other = start_own_log()
   pick(other, "Save a backup")

@@ -38,11 +38,9 @@ fn change<R: Owned, E>(done: Str, make_change: pure fn(edit Log) -> R fails E) -
 }
 
 fn change_letter(done: Str, make_change: pure fn(edit Log) fails NoSuchLetter) {
-  change(done, make_change) catch _ { say_deleted() }
-}
-
-fn say_deleted() {
-  toasts.show("That letter has been deleted in another tab.", kind: :warning)
+  change(done, make_change) catch _ {
+    toasts.show("That letter has been deleted in another tab.", kind: :warning)
+  }
 }
 
 fn apply<R: Owned, E>(make_change: pure fn(edit Log) -> R fails E) -> R fails E {
@@ -79,13 +77,10 @@ pub fn set_name(name: Str) {
   @store.change(it => it.name = name)
 }
 
-// Returns the letter's id, or none if it's gone.
-pub fn save_draft(draft: Draft) -> Int? {
+// Returns the letter's id.
+pub fn save_draft(draft: Draft) -> Int {
   today = clock.today
-  change("Letter saved.", it => draft.save(edit it, today)) catch NoSuchLetter(_) {
-    say_deleted()
-    return none
-  }
+  change("Letter saved.", it => draft.save(edit it, today))
 }
 
 pub fn confirm(id: Int) {
