@@ -1,5 +1,5 @@
 import test_tabs { BrowserTab, css, open_tab }
-import ./helpers { drop_backup, pick, start_own_log }
+import ./helpers { drop_backup, pick, send, start_own_log }
 
 with test_tabs
 
@@ -89,4 +89,14 @@ test "the page says when it can't save, or can't read what was saved" {
   other.store(:unsent, "log", "not a log")
   other.reload()
   expect other.has_text(css(".alert"), "can’t be read")
+}
+
+test "a letter that couldn't be saved isn't called saved, and a reload asks first" {
+  tab = start_own_log()
+  tab.set_storage_full(true)
+  send(tab, "2027-02-10")
+  expect tab.has_text(css(".toast"), "This browser couldn’t save that change.")
+  expect not tab.has_text(css("body"), "Letter saved.")
+  tab.reload()
+  expect tab.browser_messages() == ["Leave site?"]
 }
