@@ -1,5 +1,5 @@
 import test_tabs { BrowserTab, css, open_tab }
-import ./helpers { drop_backup, pick, send, start_own_log }
+import ./helpers { choose, drop_backup, pick, send, start_own_log }
 
 with test_tabs
 
@@ -99,4 +99,46 @@ test "a letter that couldn't be saved isn't called saved, and a reload asks firs
   expect not tab.has_text(css("body"), "Letter saved.")
   tab.reload()
   expect tab.browser_messages() == ["Leave site?"]
+}
+
+type Change = letter | confirm | settle | visit | occasion | name | erase | backup
+
+test "a reload either keeps a change or asks first, and asks only if it couldn't be saved" {
+  set_time_limit(5m)
+  (change, is_full) = (each(Change.all), each(true, false))
+  tab = start_own_log()
+  pick(tab, "Save a backup")
+  send(tab, "2027-01-20", asks: "Boots?")
+  before = tab.stored(:unsent, "log")
+  tab.set_storage_full(is_full)
+  match change {
+    :letter => send(tab, "2027-02-10")
+    :confirm => tab.click(css("#missing button", text: "It got there"))
+    :settle => tab.click("Mark settled: Boots?")
+    :visit => {
+      tab.type("Date of the visit", "2027-03-10")
+      tab.click("Set the date")
+    }
+    :occasion => {
+      tab.click("Add a day")
+      tab.type("Day", "5")
+      tab.click("Add")
+    }
+    :name => {
+      pick(tab, "Change the name")
+      tab.type("Their first name", "Rose")
+      tab.click("Save")
+    }
+    :erase => for label in ["More", "Erase the log", "Erase"] { tab.click(label) }
+    :backup => {
+      drop_backup(tab, tab.downloads()[0].body)
+      tab.click("Replace")
+    }
+  }
+
+  is_kept = tab.stored(:unsent, "log") != before
+  expect is_kept or is_full
+  expect tab.has_text(css("body"), "couldn’t save that change") == not is_kept
+  tab.reload()
+  expect tab.browser_messages().is_empty() == is_kept
 }
