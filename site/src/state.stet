@@ -1,4 +1,5 @@
 // The log that's on show, what has been worked out from it, and the changes that the views make.
+import router
 import storage
 import widgets/toasts
 import ./agenda
@@ -10,6 +11,8 @@ import ./example { example_log }
 import ./letter { QuestionId }
 import ./log { Log, NoSuchLetter }
 import ./report { Report }
+
+const not_saved = "This browser couldn’t save that change."
 
 // The area :unsent outlasts a crash of the browser.
 live store = storage.slot("log", Log(""), area: :unsent, shows_notice: false)
@@ -24,6 +27,17 @@ pub live log = @store.found else @example
 pub live report = Report(@log.letters, clock.today)
 pub live next_visit = agenda.next_visit(@log.visits, clock.today)
 pub live card_plans = plan_cards(@log.occasions, @report, clock.today)
+
+// After a save has failed, this tab has the only copy of the change.
+task guard_unsaved_log {
+  run while @has_save_failed
+
+  await router.ask_before_leaving("Leave without your last change?")
+}
+
+fn warn_if_unsaved() {
+  if @has_save_failed { toasts.show(not_saved, kind: :error) }
+}
 
 // Makes a change to the newest saved log, says that it's been made, and offers to take it back.
 fn change<R: Owned, E>(done: Str, make_change: pure fn(edit Log) -> R fails E) -> R fails E {
@@ -51,14 +65,18 @@ fn apply<R: Owned, E>(make_change: pure fn(edit Log) -> R fails E) -> R fails E 
 action offer_undo(done: Text, before: Log, after: Log) {
   restart if running
 
-  if not await toasts.show_with_button(done, "Undo") { return }
+  text = if @has_save_failed { not_saved } else { done }
+  kind: toasts.Kind = if @has_save_failed { :error } else { :info }
+  if not await toasts.show_with_button(text, "Undo", kind: kind) { return }
   is_undone = apply(it => {
     if it != after { return false }
     it.replace_with(before)
     true
   })
 
-  if not is_undone {
+  if is_undone {
+    warn_if_unsaved()
+  } else {
     toasts.show("The log has changed in another tab since then.", kind: :warning)
   }
 }
@@ -69,12 +87,14 @@ pub fn replace_log(next: Log) {
   var replaced = copy @store.value
   replaced.replace_with(next)
   @store.set(replaced)
+  warn_if_unsaved()
 }
 
 // If another tab has started the family's log meanwhile, this only renames it.
 pub fn set_name(name: Str) {
   offer_undo.stop()
   @store.change(it => it.name = name)
+  warn_if_unsaved()
 }
 
 // Returns the letter's id.
