@@ -142,3 +142,11 @@ test "a reload either keeps a change or asks first, and asks only if it couldn't
   tab.reload()
   expect tab.browser_messages().is_empty() == is_kept
 }
+
+test "a backup of a log that can't be read has what was saved, and not the example" {
+  tab = start_own_log()
+  tab.store(:unsent, "log", `{"name":"Rosa","letters":[`)
+  tab.reload()
+  pick(tab, "Save a backup")
+  expect tab.downloads()[0].text() == `{"name":"Rosa","letters":[`
+}
