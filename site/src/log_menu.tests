@@ -150,3 +150,25 @@ test "a backup of a log that can't be read has what was saved, and not the examp
   pick(tab, "Save a backup")
   expect tab.downloads()[0].text() == `{"name":"Rosa","letters":[`
 }
+
+test "whatever is saved, sound or damaged, the backup is the family's own" {
+  tab = start_own_log()
+  send(tab, "2027-01-20", asks: "Boots?")
+  sound = tab.stored(:unsent, "log") else panic("the log has been saved")
+  saved: Text = each(
+    sound,
+    sound.first_bytes(40),
+    sound.replace(`"next_id":2`, `"next_id":1`),
+    sound.replace("outward", "sideways"),
+    "[]",
+  )
+
+  tab.store(:unsent, "log", saved)
+
+  // Until it's reloaded, the page still has the last log that it could read.
+  pick(tab, "Save a backup")
+  expect tab.downloads()[0].text() == sound
+  tab.reload()
+  pick(tab, "Save a backup")
+  expect tab.downloads()[1].text() == saved
+}
