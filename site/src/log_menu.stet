@@ -47,7 +47,7 @@ view BackupDialog(on.close) {
 }
 
 fn save_backup() {
-  Files.download(File([json.encode(state.log)], "letters-{to_date(clock.today)}.json"))
+  Files.download(File([state.backup_text()], "letters-{to_date(clock.today)}.json"))
 }
 
 action open_backup(file: File) {

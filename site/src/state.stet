@@ -1,4 +1,5 @@
 // The log that's on show, what has been worked out from it, and the changes that the views make.
+import json
 import router
 import storage
 import widgets/toasts
@@ -79,6 +80,12 @@ action offer_undo(done: Text, before: Log, after: Log) {
   } else {
     toasts.show("The log has changed in another tab since then.", kind: :warning)
   }
+}
+
+// A log that can't be read is given as it was saved, so that someone can mend it.
+pub fn backup_text() -> Text {
+  if @is_example and Storage.get(:unsent, "log") is some(saved) { return saved }
+  json.encode(@log)
 }
 
 // Puts another log in place of whatever is saved.

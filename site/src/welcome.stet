@@ -14,7 +14,7 @@ pub view Notices() {
   }
   if state.is_unreadable {
     <p class="alert danger" role="alert">
-      "The log that was saved here can’t be read. If you have a backup, open it from the menu."
+      "The log that was saved here can’t be read. Save a backup of it from the menu before you go on, in case it can be mended. If you have an older backup, you can then open that."
     </p>
   }
   if state.is_example {
