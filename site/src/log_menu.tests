@@ -172,3 +172,12 @@ test "whatever is saved, sound or damaged, the backup is the family's own" {
   pick(tab, "Save a backup")
   expect tab.downloads()[1].text() == saved
 }
+
+test "a backup that has used up every id is refused, so letters can still be logged" {
+  tab = start_own_log()
+  drop_backup(tab, `{"name":"Rosa","letters":[],"next_id":9223372036854775807}`)
+  if tab.is_visible("Replace") { tab.click("Replace") }
+  for label in ["More", "Erase the log", "Erase"] { tab.click(label) }
+  send(tab, "2027-02-10")
+  expect tab.count(css(".flight")) == 1
+}
