@@ -28,6 +28,18 @@ pub data NoSuchLetter {}
 
 pub fn Log.new(name: Str) -> Log { Log { name, letters: [], next_id: 1 } }
 
+pub fn Log.from_backup(text: Str) -> Log? {
+  // Whatever a file says, there's room to go on counting letters and questions from it.
+  spec room = Int.max_value() / 2
+  claim if result is some(log) {
+    log.next_id <= room and every letter in log.letters {
+      every question in letter.questions { question.number <= room }
+    }
+  }
+
+  json.try_decode<Log>(text)
+}
+
 pub fn Log.letter(self, id: Int) -> read Letter? {
   claim every letter in @letters {
     if letter.id == id { result is some(found) and identical(found, letter) }

@@ -1,7 +1,6 @@
 // The menu of things that concern the whole log: its name, its backups, and starting over.
 import browser
 import icons { Icon }
-import json
 import uploads
 import widgets/dialog
 import widgets/menus { Menu, MenuItem }
@@ -54,7 +53,7 @@ action open_backup(file: File) {
   skip if running
 
   text = (await Files.read_text(file)) else ""
-  backup = json.try_decode<Log>(text) else return toasts.show(
+  backup = Log.from_backup(text) else return toasts.show(
     "That isn’t a backup from this page, so nothing has changed.",
     kind: :error,
   )
