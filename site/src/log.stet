@@ -28,16 +28,25 @@ pub data NoSuchLetter {}
 
 pub fn Log.new(name: Str) -> Log { Log { name, letters: [], next_id: 1 } }
 
-pub fn Log.from_backup(text: Str) -> Log? {
-  // Whatever a file says, there's room to go on counting letters and questions from it.
+// Whether there's room to go on counting letters and questions. Only editing a file can use it up.
+spec fn has_room(log: Log) -> Bool {
   spec room = Int.max_value() / 2
-  claim if result is some(log) {
-    log.next_id <= room and every letter in log.letters {
-      every question in letter.questions { question.number <= room }
-    }
+  log.next_id <= room and every letter in log.letters {
+    every question in letter.questions { question.number <= room }
+  }
+}
+
+pub fn Log.from_backup(text: Str) -> Log? {
+  claim match json.try_decode<Log>(text) {
+    some(log) if has_room(log) => result == log
+    else => result is none
   }
 
-  json.try_decode<Log>(text)
+  log = try json.try_decode<Log>(text)
+  highest = Int.max_value() / 2
+  if log.next_id > highest { return none }
+  if log.letters.any(letter => letter.questions.any(it => it.number > highest)) { return none }
+  log
 }
 
 pub fn Log.letter(self, id: Int) -> read Letter? {
