@@ -48,6 +48,15 @@ pub fn learn(letters: [Letter]) -> Delays {
     }
   }
 
+  // A letter with an arrival date is left out only for twelve that are as new, and can be timed.
+  claim every letter in letters {
+    if letter.arrival is :dated(day) {
+      result.of(letter.direction).timings
+          .has(Timing { written: letter.written, days: day - letter.written, is_exact: true })
+        or letters_timed_since(letters, letter.direction, letter.written) > 12
+    }
+  }
+
   // The page only guesses while no letter has an arrival date.
   claim every letter in letters {
     if letter.arrival is :dated(_) { result.of(letter.direction).basis != :guess }
@@ -57,6 +66,19 @@ pub fn learn(letters: [Letter]) -> Delays {
     outward: estimate(timings_of(letters, :outward)),
     homeward: estimate(timings_of(letters, :homeward)),
   }
+}
+
+spec fn can_be_timed(letters: [Letter], letter: Letter) -> Bool {
+  letter.arrival is :dated(_)
+    or any reply in letters { speaks_of(reply, letter) and reply.written >= letter.written }
+}
+
+spec fn letters_timed_since(letters: [Letter], direction: Direction, day: Int) -> Int {
+  letters.count(it => it.direction == direction and it.written >= day and can_be_timed(letters, it))
+}
+
+spec fn timings_since(found: [Timing?], day: Int) -> Int {
+  found.count(entry => entry is some(timing) and timing.written >= day)
 }
 
 spec fn some_letter_took(letters: [Letter], direction: Direction, days: Int) -> Bool {
@@ -121,12 +143,24 @@ fn timings_of(letters: [Letter], direction: Direction) -> List<Timing?> {
     }
   }
 
+  claim every day: Int {
+    timings_since(result, day) == letters_timed_since(letters, direction, day)
+  }
+
+  claim every letter in letters {
+    if letter.direction == direction and letter.arrival is :dated(day) {
+      result.has(Timing { written: letter.written, days: day - letter.written, is_exact: true })
+    }
+  }
+
   letters.filter(letter => letter.direction == direction).map(letter => timing_of(letters, letter))
 }
 
 // Being told at a visit that a letter came says too little about when to be a timing by itself, but
 // it shortens one that a later reply gives.
 fn timing_of(letters: [Letter], letter: Letter) -> Timing? {
+  claim (result is not none) == can_be_timed(letters, letter)
+
   written = letter.written
   if letter.arrival is :dated(day) {
     return Timing { written, days: day - written, is_exact: true }
@@ -144,13 +178,22 @@ fn estimate(found: [Timing?]) -> Delay {
 
   claim follows_from_timings(result)
   claim every timing in result.timings { found.has(timing) }
+  claim every entry in found {
+    if entry is some(timing) and timing.is_exact {
+      result.timings.has(timing) or timings_since(found, timing.written) > 12
+    }
+  }
 
   timings = found.filter_map(timing => timing)
   if timings.is_empty() {
     return Delay { usual: guessed_usual, slow: guessed_slow, basis: :guess, timings: [] }
   }
 
-  recent = timings.sorted_by(timing => timing.written)[max(0, timings.size - letters_remembered)..]
+  prove every day: Int {
+    timings_since(found, day) == timings.count(it => it.written >= day)
+  }
+
+  recent = latest(timings)
   exact = recent.filter(timing => timing.is_exact)
   prove every timing in exact { timings.has(timing) }
   if exact.size >= dates_needed { return summarize(exact, :learned) }
@@ -163,6 +206,22 @@ fn estimate(found: [Timing?]) -> Delay {
   }
 
   Delay { ..rough, slow: max(rough.slow, guessed_slow) }
+}
+
+fn latest(timings: [Timing]) -> List<Timing> {
+  claim result.size == min(timings.size, 12)
+  claim every timing in result { timings.has(timing) }
+  claim every timing in timings {
+    result.has(timing) or timings.count(it => it.written >= timing.written) > 12
+  }
+
+  sorted = timings.sorted_by(timing => timing.written)
+  first = max(0, sorted.size - letters_remembered)
+  prove every i in 0..first { sorted.count(it => it.written >= sorted[i].written) > 12 } by {
+    prove sorted[i..].count(it => it.written >= sorted[i].written) == sorted.size - i
+  }
+
+  sorted[first..]
 }
 
 fn summarize(timings: [Timing], basis: Basis) -> Delay {
