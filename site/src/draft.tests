@@ -181,3 +181,35 @@ test "an answer to a question that has gone is dropped, so it can't close a late
   draft.set_answered(asking, 2, true)
   expect saved(draft, letters: [asking])[1].answers == [question(1, 1)]
 }
+
+type Place = Int where 0 <= it <= 3
+type Move = add | remove(Place) | blank(Place) | save_and_reopen
+
+test "however its questions are edited, a letter saves them, and only the answered one is answered" (
+  moves: List<Move>,
+) {
+  var log = log_of([
+    ours(1, 180, asks: ["Mom?", "Boots?"]),
+    theirs(2, 190, mentions: [1], answers: [question(1, 2)]),
+  ])
+  var draft = Draft.of(log.letters[0], log)
+  for i, move in moves + [Move.save_and_reopen] {
+    match move {
+      :add => {
+        draft.add_question()
+        draft.questions[draft.questions.size - 1].text = "Question {i}?"
+      }
+      :remove(at) if at < draft.questions.size => _ = draft.questions.remove(at)
+      :blank(at) if at < draft.questions.size => draft.questions[at].text = " "
+      :save_and_reopen => {
+        _ = draft.save(edit log, today)
+        questions = log.letters[0].questions
+        expect questions == draft.questions.filter(it => not it.text.is_blank())
+        expect log.letters[1].answers
+          == questions.filter(it => it.text == "Boots?").map(it => question(1, it.number))
+        draft = Draft.of(log.letters[0], log)
+      }
+      else => {}
+    }
+  }
+}
