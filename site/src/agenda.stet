@@ -171,6 +171,8 @@ pub proof fn no_question_is_forgotten(letters: [Letter], today: Day, visit: Day?
   }
 }
 
+// Whether the list has this question's thread if it's still wanted, and leaves it out if it isn't.
+// One that the family has answered may be listed, since the answer may be held up.
 spec fn is_listed_rightly(
   letters: [Letter],
   agenda: Agenda,
@@ -197,11 +199,6 @@ proof fn lists_rightly(
   require is_permutation(report.trips.map(trip => trip.letter), letters)
   require report.threads.has(thread) and is_true_account(letters, letter, question, thread)
   claim is_listed_rightly(letters, Agenda(report, visit), letter, question, thread)
-
-  prove every trip in report.trips { letters.has(trip.letter) }
-  prove every reply in letters {
-    any trip in report.trips { trip.letter == reply }
-  }
 }
 
 // Nobody has marked it settled, and the family hasn't written or read an answer to it.

@@ -213,19 +213,11 @@ pub fn Draft.save(self, edit log: Log, today: Day) -> Int {
       or every known in log.letters { known.id != mention.letter.id }
   }
 
-  spec noted = next.letters
-  prove @told_of is none or any earlier in noted { @is_earlier_letter(earlier) }
   id = @put(edit next, letter)
-  prove every i, earlier in noted {
-    if @is_earlier_letter(earlier) {
-      next.letters[i].id != id and @is_earlier_letter(next.letters[i])
-    }
-  }
-
-  prove @told_of is none
-    or any earlier in next.letters { earlier.id != id and @is_earlier_letter(earlier) }
   changed = [id] + note_arrivals(edit next, mentions, today)
   check_order(next.letters, changed)
+
+  // No acknowledgment is lost, since each other letter still shows all that it did.
   prove keeps_evidence(log.letters, next.letters, @original?.id)
   proof evidence_is_enough(log.letters, next.letters, @original?.id)
   log = next
@@ -384,8 +376,6 @@ fn note_arrivals(edit log: Log, mentions: [Mention], today: Day) -> List<Int> {
 
   var ids = List<Int>()
   for mention in mentions {
-    invariant only_dates_arrivals(old log.letters, log.letters)
-
     day = past_day(mention.arrived else continue, today)
     if day < (log.letter(mention.letter.id)?.written else continue) {
       fail Problem.arrives_before_written
