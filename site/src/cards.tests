@@ -1,10 +1,5 @@
-import ./calendar { from_date }
-import ./helpers { ours, theirs }
+import ./helpers { day_of, ours, theirs }
 import ./letter { Letter }
-
-fn day_of(text: Str) -> Day {
-  from_date(Date.parse(text) else panic("that's no date")) else panic("that's out of range")
-}
 
 // Outward letters take 10 days as a rule and 12 at most, and homeward ones are far quicker.
 fn history() -> List<Letter> {

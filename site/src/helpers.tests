@@ -1,7 +1,12 @@
 // Short ways to write letters, and to use the page, in tests.
 import test_tabs { BrowserTab, css, open_tab }
-import ./calendar { Day }
+import time { Date }
+import ./calendar { Day, from_date }
 import ./letter { Arrival, Letter, Question, QuestionId }
+
+pub fn day_of(text: Str) -> Day {
+  from_date(Date.parse(text) else panic("that's no date")) else panic("that's out of range")
+}
 
 pub fn ours(
   id: Int,
