@@ -48,12 +48,25 @@ pub fn learn(letters: [Letter]) -> Delays {
     }
   }
 
-  // A letter with an arrival date is left out only for twelve that are as new, and can be timed.
+  // Three arrival dates are enough, however old they are, and up to twelve are used.
+  claim every direction: Direction {
+    spec (delay, dates) = (result.of(direction), dated(letters, direction).size)
+    if dates >= 3 {
+      delay.basis == :learned and delay.timings.size == min(dates, 12)
+    } else {
+      delay.basis != :learned
+    }
+  }
+
+  // A letter with an arrival date is left out only for twelve that are as new and have one too, or
+  // until the delay is learned, for twelve that can be timed at all.
   claim every letter in letters {
     if letter.arrival is :dated(day) {
       result.of(letter.direction).timings
           .has(Timing { written: letter.written, days: day - letter.written, is_exact: true })
-        or letters_timed_since(letters, letter.direction, letter.written) > 12
+        or dated(letters, letter.direction).count(it => it.written >= letter.written) > 12
+        or (result.of(letter.direction).basis != :learned
+          and letters_timed_since(letters, letter.direction, letter.written) > 12)
     }
   }
 
@@ -66,6 +79,10 @@ pub fn learn(letters: [Letter]) -> Delays {
     outward: estimate(timings_of(letters, :outward)),
     homeward: estimate(timings_of(letters, :homeward)),
   }
+}
+
+spec fn dated(letters: [Letter], direction: Direction) -> [Letter] {
+  letters.filter(letter => letter.direction == direction and letter.arrival is :dated(_))
 }
 
 spec fn can_be_timed(letters: [Letter], letter: Letter) -> Bool {
@@ -244,6 +261,14 @@ fn longest_without(timings: [Timing], left_out: Size) -> Size {
 
   sorted = timings.sorted_by(timing => timing.days)
   sorted[sorted.size - 1 - left_out].days
+}
+
+// A letter with no arrival date never changes a learned delay, and nor does a mention. Any number
+// of them can be added, removed or changed.
+pub proof fn undated_letters_are_ignored(letters: [Letter], other: [Letter], direction: Direction) {
+  require learn(letters).of(direction).basis == :learned
+  require identical(dated(letters, direction), dated(other, direction))
+  claim learn(other).of(direction) == learn(letters).of(direction)
 }
 
 spec fn going(letters: [Letter], direction: Direction) -> [Letter] {

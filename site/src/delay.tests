@@ -77,9 +77,9 @@ fn plain_figures(history: [Sent], is_outward: Bool) -> (Int, Int, Basis) {
   }
 
   if timed.is_empty() { return (7, 14, :guess) }
-  while timed.size > 12 { _ = timed.remove(0) }
   is_learned = timed.count(sent => sent.is_dated) >= 3
   if is_learned { timed.retain(sent => sent.is_dated) }
+  while timed.size > 12 { _ = timed.remove(0) }
 
   var days = timed.map(sent => if sent.is_dated { sent.takes } else { sent.takes + 1 }).sorted()
   slow = days[days.size - (if days.size >= 10 { 2 } else { 1 })]
