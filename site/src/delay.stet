@@ -58,16 +58,8 @@ pub fn learn(letters: [Letter]) -> Delays {
     }
   }
 
-  // A letter with an arrival date is left out only for twelve that are as new and have one too, or
-  // until the delay is learned, for twelve that can be timed at all.
   claim every letter in letters {
-    if letter.arrival is :dated(day) {
-      result.of(letter.direction).timings
-          .has(Timing { written: letter.written, days: day - letter.written, is_exact: true })
-        or dated(letters, letter.direction).count(it => it.written >= letter.written) > 12
-        or (result.of(letter.direction).basis != :learned
-          and letters_timed_since(letters, letter.direction, letter.written) > 12)
-    }
+    is_used_if_recent(letters, letter, result.of(letter.direction))
   }
 
   // The page only guesses while no letter has an arrival date.
@@ -75,14 +67,30 @@ pub fn learn(letters: [Letter]) -> Delays {
     if letter.arrival is :dated(_) { result.of(letter.direction).basis != :guess }
   }
 
-  Delays {
-    outward: estimate(timings_of(letters, :outward)),
-    homeward: estimate(timings_of(letters, :homeward)),
-  }
+  Delays { outward: estimate(letters, :outward), homeward: estimate(letters, :homeward) }
 }
 
 spec fn dated(letters: [Letter], direction: Direction) -> [Letter] {
-  letters.filter(letter => letter.direction == direction and letter.arrival is :dated(_))
+  going(letters, direction).filter(letter => letter.arrival is :dated(_))
+}
+
+// A letter with an arrival date is left out only for twelve that are as new and have one too, or
+// until the delay is learned, for twelve that can be timed at all.
+spec fn is_used_if_recent(letters: [Letter], letter: Letter, delay: Delay) -> Bool {
+  if letter.arrival is :dated(day) {
+    delay.timings.has(Timing {
+      written: letter.written,
+      days: day - letter.written,
+      is_exact: true,
+    })
+      or if delay.basis == :learned {
+        letters_dated_since(letters, letter.direction, letter.written) > 12
+      } else {
+        letters_timed_since(letters, letter.direction, letter.written) > 12
+      }
+  } else {
+    true
+  }
 }
 
 spec fn can_be_timed(letters: [Letter], letter: Letter) -> Bool {
@@ -93,6 +101,12 @@ spec fn can_be_timed(letters: [Letter], letter: Letter) -> Bool {
 spec fn letters_timed_since(letters: [Letter], direction: Direction, day: Int) -> Int {
   letters.count(it => it.direction == direction and it.written >= day and can_be_timed(letters, it))
 }
+
+spec fn letters_dated_since(letters: [Letter], direction: Direction, day: Int) -> Int {
+  dated(letters, direction).count(it => it.written >= day)
+}
+
+spec fn count_since(timings: [Timing], day: Int) -> Int { timings.count(it => it.written >= day) }
 
 spec fn timings_since(found: [Timing?], day: Int) -> Int {
   found.count(entry => entry is some(timing) and timing.written >= day)
@@ -141,17 +155,57 @@ spec fn follows_from_timings(delay: Delay) -> Bool {
   }
 }
 
-spec fn has_exact(found: [Timing?], days: Int) -> Bool {
-  any entry in found {
-    entry is some(timing) and timing.is_exact and timing.days == days
+fn estimate(letters: [Letter], direction: Direction) -> Delay {
+  claim follows_from_timings(result)
+  claim (result.basis == :learned) == (dated(letters, direction).size >= 3)
+  claim every letter in letters {
+    if letter.direction == direction { is_used_if_recent(letters, letter, result) }
   }
+
+  exact = exact_timings(letters, direction)
+  if exact.size >= dates_needed { return summarize(latest(exact), :learned) }
+  estimate_cautiously(timings_of(letters, direction))
+}
+
+fn exact_timings(letters: [Letter], direction: Direction) -> List<Timing> {
+  claim result.size == dated(letters, direction).size
+  claim every timing in result {
+    timing.is_exact and any letter in letters {
+      letter.direction == direction
+        and letter.written == timing.written
+        and letter.arrival is :dated(day)
+        and day - letter.written == timing.days
+    }
+  }
+
+  claim every letter in letters {
+    if letter.direction == direction and letter.arrival is :dated(day) {
+      result.has(Timing { written: letter.written, days: day - letter.written, is_exact: true })
+    }
+  }
+
+  claim every day: Int {
+    count_since(result, day) == letters_dated_since(letters, direction, day)
+  }
+
+  letters
+    .filter(it => it.direction == direction)
+    .filter(it => it.arrival is :dated(_))
+    .filter_map(exact_timing)
+}
+
+fn exact_timing(letter: Letter) -> Timing? {
+  :dated(day) = letter.arrival else return none
+  Timing { written: letter.written, days: day - letter.written, is_exact: true }
+}
+
+spec fn count_exact(found: [Timing?]) -> Int {
+  found.count(entry => entry is some(timing) and timing.is_exact)
 }
 
 fn timings_of(letters: [Letter], direction: Direction) -> List<Timing?> {
-  claim every days: Int {
-    if has_exact(result, days) { some_letter_took(letters, direction, days) }
-  }
-
+  claim count_exact(result)
+    == letters.count(letter => letter.direction == direction and letter.arrival is :dated(_))
   claim every entry in result {
     if entry is some(timing) {
       any letter in letters {
@@ -177,22 +231,19 @@ fn timings_of(letters: [Letter], direction: Direction) -> List<Timing?> {
 // it shortens one that a later reply gives.
 fn timing_of(letters: [Letter], letter: Letter) -> Timing? {
   claim (result is not none) == can_be_timed(letters, letter)
+  claim (result is some(timing) and timing.is_exact) == (letter.arrival is :dated(_))
+
+  if letter.arrival is :dated(_) { return exact_timing(letter) }
 
   written = letter.written
-  if letter.arrival is :dated(day) {
-    return Timing { written, days: day - written, is_exact: true }
-  }
-
   acknowledged = try first_acknowledged(letters, letter)
   end = if letter.arrival is :confirmed(day) { min(day, acknowledged) } else { acknowledged }
   Timing { written, days: end - written, is_exact: false }
 }
 
-fn estimate(found: [Timing?]) -> Delay {
-  claim if result.basis == :learned {
-    has_exact(found, result.usual) and has_exact(found, result.slow)
-  }
-
+fn estimate_cautiously(found: [Timing?]) -> Delay {
+  proved require count_exact(found) < 3
+  claim result.basis != :learned
   claim follows_from_timings(result)
   claim every timing in result.timings { found.has(timing) }
   claim every entry in found {
@@ -206,15 +257,10 @@ fn estimate(found: [Timing?]) -> Delay {
     return Delay { usual: guessed_usual, slow: guessed_slow, basis: :guess, timings: [] }
   }
 
-  prove every day: Int {
-    timings_since(found, day) == timings.count(it => it.written >= day)
-  }
+  prove every day: Int { timings_since(found, day) == count_since(timings, day) }
 
+  prove timings.count(it => it.is_exact) == count_exact(found)
   recent = latest(timings)
-  exact = recent.filter(timing => timing.is_exact)
-  prove every timing in exact { timings.has(timing) }
-  if exact.size >= dates_needed { return summarize(exact, :learned) }
-
   rough = summarize(recent, :rough)
 
   // This step only makes the proof quicker.
@@ -228,8 +274,9 @@ fn estimate(found: [Timing?]) -> Delay {
 fn latest(timings: [Timing]) -> List<Timing> {
   claim result.size == min(timings.size, 12)
   claim every timing in result { timings.has(timing) }
+  claim result.count(it => it.is_exact) <= timings.count(it => it.is_exact)
   claim every timing in timings {
-    result.has(timing) or timings.count(it => it.written >= timing.written) > 12
+    result.has(timing) or count_since(timings, timing.written) > 12
   }
 
   sorted = timings.sorted_by(timing => timing.written)
@@ -243,6 +290,7 @@ fn latest(timings: [Timing]) -> List<Timing> {
 
 fn summarize(timings: [Timing], basis: Basis) -> Delay {
   require not timings.is_empty()
+  claim identical(result.timings, timings) and result.basis == basis
   claim any timing in timings { timing.days == result.usual }
   claim any timing in timings { timing.days == result.slow }
 
@@ -299,6 +347,7 @@ pub proof fn directions_are_separate(letters: [Letter], other: [Letter], directi
   }
 
   prove identical(timings_of(other, direction), timings_of(letters, direction))
+  prove identical(exact_timings(other, direction), exact_timings(letters, direction))
 }
 
 // So however quick or slow the letters going the other way were, and whether or not they arrived at
