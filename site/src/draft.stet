@@ -2,7 +2,8 @@
 import time { Date }
 import unicode
 import ./calendar { Day, from_date, to_date }
-import ./letter { Arrival, CardFor, Direction, Letter, Question, QuestionId }
+import ./join { Joining }
+import ./letter { Arrival, CardFor, Direction, Letter, Question, QuestionId, number_after }
 import ./log { Log, NoSuchLetter, spares_others }
 import ./trip { is_acknowledged }
 
@@ -95,6 +96,39 @@ pub fn Draft.replaces(self, log: Log) -> Int? {
   log.letters.first_where(it => it.is_awaited() and to_date(it.written) == @written)?.id
 }
 
+// README.md's rule for joining, with the edited letter as the form now has it.
+spec fn Draft.may_join(self, other: Letter) -> Bool {
+  @original is some(opened)
+    and opened.id != other.id
+    and @direction == :homeward
+    and other.direction == :homeward
+    and is_entered(@written, other.written)
+    and opened.written != other.written
+    and (other.arrival is :unknown | :given_up or (@arrived is none and not @is_in_hand))
+    and not other.mentions.has(opened.id)
+    and every mention in @mentions { mention.letter.id != other.id }
+}
+
+// The letter of theirs that this one turns out to be, now that its date has been corrected.
+pub fn Draft.twin(self, log: Log) -> Letter? {
+  claim if result is some(twin) { log.letters.has(twin) and @may_join(twin) }
+  claim every other in log.letters {
+    if @may_join(other) { result is some(twin) and twin.id <= other.id }
+  }
+
+  opened = try @original
+  if @direction == :outward or to_date(opened.written) == @written { return none }
+  has_come = @is_in_hand or @arrived is not none
+  log.letters.first_where(other => {
+    other.id != opened.id
+      and other.direction == :homeward
+      and to_date(other.written) == @written
+      and (other.is_awaited() or not has_come)
+      and not @does_mention(other.id)
+      and not other.mentions.has(opened.id)
+  })
+}
+
 // Whether `later` is the same letter, and shows all that `letter` did of which letters arrived.
 spec fn shows_as_much(letter: Letter, later: Letter) -> Bool {
   later.id == letter.id
@@ -141,13 +175,49 @@ spec fn Draft.is_earlier_letter(self, letter: Letter) -> Bool {
     and not is_entered(@written, letter.written)
 }
 
-// Puts the letter in the log, along with what it says of other letters. Returns its id.
+// The log as `enter` leaves it, and the letter's id, or none if that refuses.
+spec fn Draft.entered(self, log: Log, today: Day) -> (Log, Int)? {
+  var next = copy log
+  id = @enter(edit next, today) catch _ { return none }
+  (next, id)
+}
+
+// Enters the letter, and joins it to its twin if it has one. Returns its id.
 pub fn Draft.save(self, edit log: Log, today: Day) -> Int {
+  claim if fails { identical(log, old log) }
+
+  // All that `enter` claims holds of a save. If there's a twin, one join follows it.
+  claim if succeeds {
+    @entered(old log, today) is some((entered, edited)) and match @twin(old log) {
+      none => identical(log, entered) and result == edited
+      some(twin) => log.letters.size == entered.letters.size - 1
+        and Joining {
+          before: entered.letters,
+          after: log.letters,
+          edited,
+          twin: twin.id,
+          joined: result,
+        }.loses_nothing()
+    }
+  }
+
+  twin = @twin(log) else return @enter(edit log, today)
+  var next = copy log
+  edited = @enter(edit next, today)
+  id = next.join(edited, twin.id)
+  check_order(next.letters, [id])
+  log = next
+  id
+}
+
+// Puts the letter in the log, along with what it says of other letters. Returns its id.
+fn Draft.enter(self, edit log: Log, today: Day) -> Int {
   claim if fails { identical(log, old log) }
 
   // Correcting a letter spares the others, and logging a new one takes no acknowledgment away.
   claim if succeeds { spares_others(old log.letters, log.letters, result) }
   claim if succeeds { keeps_what_others_say(old log.letters, log.letters, result) }
+  claim if succeeds { keeps_evidence(old log.letters, log.letters, @original?.id) }
   claim if succeeds and @original is some(corrected) { result == corrected.id }
   claim if @original is none {
     every i, letter in old log.letters {
@@ -333,8 +403,6 @@ fn fill_in(awaited: Letter, letter: Letter) -> Letter {
     answers: awaited.answers + letter.answers.filter(answer => not awaited.answers.has(answer)),
   }
 }
-
-fn number_after(questions: [Question]) -> Int { (questions.map(it => it.number).max() else 0) + 1 }
 
 fn past_day(date: Date, today: Day) -> Day {
   if date > to_date(today) { fail Problem.in_the_future }

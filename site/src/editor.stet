@@ -127,6 +127,11 @@ view DateFields(edit draft: Draft) {
   if @draft.original is none and @draft.replaces(state.log) is not none {
     <p class="alert success">"This is a letter that you’ve been waiting for."</p>
   }
+  if @draft.twin(state.log) is some(twin) {
+    <p class="alert success" role="status">
+      "{words.title(twin)} is already in the log. Saving will join the two into one letter."
+    </p>
+  }
 }
 
 view QuestionFields(edit draft: Draft) {

@@ -1,9 +1,9 @@
 // Correcting a date can show that two letters of theirs are one. Today is March 1, 2027.
-import test_tabs { BrowserTab, css }
+import test_tabs { BrowserTab, css, open_tab, role }
 import ./calendar { Day, to_date }
 import ./draft { Draft, Problem }
-import ./helpers { begin_reply, choose, question, start_own_log }
-import ./letter { Arrival, Letter, Question }
+import ./helpers { begin_reply, choose, ours, question, start_own_log, theirs }
+import ./letter { Arrival }
 import ./log { Log }
 
 // Rosa's letter of Jan 10 is awaited. It has come, but was logged as Jan 11, and we've answered it.
@@ -42,6 +42,8 @@ test "a letter that's corrected to an awaited one's date is that letter, until U
     with test_tabs {
   tab = start_with_mistyped_letter()
   redate(tab, "Rosa’s letter of Jan 11", "2027-01-10")
+  expect tab.texts(css("form .alert"))
+    == ["Rosa’s letter of Jan 10 is already in the log. Saving will join the two into one letter."]
   tab.click("Save letter")
   expect_one_letter(tab, "Rosa’s letter of Jan 10", "Arrived Jan 27, after 17 days.")
 
@@ -57,6 +59,74 @@ test "so is an awaited letter that's corrected to the date of one that has come"
   expect_one_letter(tab, "Rosa’s letter of Jan 11", "Arrived Jan 27, after 16 days.")
 }
 
+test "the form speaks of joining only while it would, and refuses dates that then clash"
+    with test_tabs {
+  tab = start_with_mistyped_letter()
+  redate(tab, "Rosa’s letter of Jan 11", "2027-01-20")
+  expect tab.count(css("form .alert")) == 0
+
+  // The letter of Jan 20 can't have spoken of one that was written on Jan 21.
+  tab.type("Written on", "2027-01-21")
+  tab.click("Save letter")
+  redate(tab, "Rosa’s letter of Jan 10", "2027-01-20")
+  expect tab.count(css("form .alert")) == 0
+  tab.type("Written on", "2027-01-21")
+  tab.click("Save letter")
+  expect tab.texts(css("footer .alert")) == [
+    "Rosa’s letter of Jan 20 can’t mention Rosa’s letter of Jan 21, which hadn’t been written yet.",
+  ]
+  expect tab.count(css(".flight.homeward")) == 3
+}
+
+test "a form in another tab doesn't lose its answer to a letter that's been joined" with test_tabs {
+  tab = start_with_mistyped_letter()
+  other = open_tab("/")
+  other.click("We sent a letter")
+  other.type("Letters it mentions", "jan 11")
+  other.click(role(:option, "Rosa’s letter of Jan 11"))
+  other.click("How is Mom?")
+  redate(tab, "Rosa’s letter of Jan 10", "2027-01-11")
+  tab.click("Save letter")
+  other.click("Save letter")
+  expect other.texts(css("#details .answered")) == ["How is Mom?"]
+}
+
+fn redated(letters: [Letter], at: Int, written: Day) -> List<Letter> {
+  var log = Log("Rosa")
+  for letter in letters { _ = log.add(letter) }
+  _ = Draft { ..Draft.of(letters[at], log), written: to_date(written) }.save(edit log, today)
+  log.letters
+}
+
+test "one of ours is never joined, to ours or to theirs" {
+  letters = [ours(1, 100), ours(2, 101), theirs(3, 100), theirs(4, 102)]
+  expect redated(letters, 1, 100).size == 4
+  expect redated(letters, 3, 101).size == 4
+}
+
+test "a question that both letters ask is kept twice, each with its own answers" {
+  letters = [
+    theirs(1, 100, asks: ["Mom?"]),
+    theirs(2, 101, arrival: :dated(105), asks: ["Mom?"]),
+    ours(3, 110, mentions: [1], answers: [question(1, 1)]),
+  ]
+  expect redated(letters, 0, 101) == [
+    theirs(2, 101, arrival: :dated(105), asks: ["Mom?", "Mom?"]),
+    ours(3, 110, mentions: [2], answers: [question(2, 2)]),
+  ]
+}
+
+test "a question that's taken over doesn't get the answer to one that the same edit removes" {
+  var log = Log("Rosa")
+  _ = log.add(theirs(1, 100, asks: ["Dog?"]))
+  _ = log.add(theirs(2, 101, arrival: :dated(105), asks: ["Mom?"]))
+  _ = log.add(ours(3, 110, mentions: [2], answers: [question(2, 1)]))
+  draft = Draft { ..Draft.of(log.letters[1], log), written: to_date(100), questions: [] }
+  _ = draft.save(edit log, today)
+  expect log.letters
+    == [theirs(2, 100, arrival: :dated(105), asks: ["Dog?"]), ours(3, 110, mentions: [2])]
+}
+
 // With so few days and letters, two often share a date.
 type Few = Int where 0 <= it <= 2
 type Place = Int where 0 <= it <= 4
@@ -67,23 +137,23 @@ data Link { from: Place, to: Place, answers: Few }
 const today = 120
 
 // Three letters of theirs, and then two of ours. No link contradicts the dates.
-fn made_up_letters(theirs: [Theirs], links: [Link]) -> List<Letter> {
+fn made_up_letters(sketches: [Theirs], links: [Link]) -> List<Letter> {
   var letters = List.filled_by(3, i => {
-    written = 100 + theirs[i].day
-    arrival: Arrival = match theirs[i].fate {
+    written = 100 + sketches[i].day
+    arrival: Arrival = match sketches[i].fate {
       :awaited => :unknown
       :given_up => :given_up
       :came(after) => :dated(written + after)
       :in_hand => :confirmed(110)
     }
 
-    about = if theirs[i].is_described { "News {i}" } else { "" }
+    about = if sketches[i].is_described { "News {i}" } else { "" }
     Letter { id: i + 1, direction: :homeward, written, arrival, about }
   })
 
   letters.push(Letter { id: 4, direction: :outward, written: 99 })
   letters.push(Letter { id: 5, direction: :outward, written: 103 })
-  for i, asks in theirs.map(it => it.asks) + [Few(2), 1] {
+  for i, asks in sketches.map(it => it.asks) + [Few(2), 1] {
     letters[i].questions = List.filled_by(asks, n => {
       Question { number: n + 1, text: "Question {n} of {i}?", is_settled: n == 1 }
     })

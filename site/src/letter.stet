@@ -19,6 +19,12 @@ pub type Arrival =
 // A question is settled once it has been dealt with in person, or no longer matters.
 pub data Question { key number: Int, text: Text, is_settled: Bool = false }
 
+pub fn number_after(questions: [Question]) -> Int {
+  claim every question in questions { question.number < result }
+
+  (questions.map(it => it.number).max() else 0) + 1
+}
+
 pub data QuestionId { letter: Int, number: Int }
 
 // Marks a letter as the card for an occasion, in the year in which that falls on `day`.

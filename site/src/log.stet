@@ -2,7 +2,8 @@
 import json { Json }
 import ./calendar { Day }
 import ./cards { DayOfMonth, Month, Occasion }
-import ./letter { Letter, Question, QuestionId }
+import ./join { Join, Joining, carrying_loses_nothing }
+import ./letter { Letter, Question, QuestionId, is_read }
 import ./trip { is_acknowledged }
 
 pub type Log {
@@ -189,6 +190,83 @@ fn forget(edit reply: Letter, id: Int) {
 
   reply.mentions.retain(mentioned => mentioned != id)
   reply.answers.retain(answer => answer.letter != id)
+}
+
+// It has the arrival of whichever has come, or else it's awaited. That one's words come first, or
+// else the edited one's.
+spec fn is_joining_of(edited: Letter, twin: Letter, joined: Letter) -> Bool {
+  spec (first, second) = if is_read(twin) and not is_read(edited) {
+    (twin, edited)
+  } else {
+    (edited, twin)
+  }
+
+  joined.id == first.id
+    and joined.written == first.written
+    and joined.arrival == (if is_read(first) { first.arrival } else { :unknown })
+    and joined.about == (if first.about == "" { second.about } else { first.about })
+    and joined.questions.size == edited.questions.size + twin.questions.size
+}
+
+// Makes one letter of two, and returns its id.
+pub fn Log.join(edit self, edited: Int, twin: Int) -> Int {
+  require edited != twin
+  proved require every letter in @letters {
+    if letter.id == edited or letter.id == twin { letter.direction == :homeward }
+  }
+
+  claim if succeeds {
+    @letters.size == old @letters.size - 1 and has_same_plans(old self, self)
+  }
+
+  claim if succeeds {
+    Joining { before: old @letters, after: @letters, edited, twin, joined: result }.loses_nothing()
+  }
+
+  // The joined letter is as the rule says, and the rest change only in what they refer to.
+  claim if succeeds {
+    (old self).letter(edited) is some(one)
+      and (old self).letter(twin) is some(other)
+      and any joined in @letters { joined.id == result and is_joining_of(one, other, joined) }
+  }
+
+  claim if succeeds {
+    every letter in old @letters {
+      letter.id == edited or letter.id == twin or any later in @letters {
+        identical(later, Letter { ..letter, mentions: later.mentions, answers: later.answers })
+      }
+    }
+  }
+
+  (first, second) = (@position_of(edited), @position_of(twin))
+  join = Join(@letters[first], @letters[second])
+  (kept_at, gone_at) = if join.kept.id == edited { (first, second) } else { (second, first) }
+  spec before = @letters
+  @letters[kept_at] = join.letter()
+  spec joined = @letters
+  for at, edit letter in @letters {
+    invariant @letters.size == joined.size
+    invariant every i in 0..at { join.redirects(joined[i], @letters[i]) }
+    invariant every i in at..joined.size { identical(joined[i], @letters[i]) }
+
+    join.redirect(edit letter)
+  }
+
+  prove every i, letter in before {
+    join.carries(letter, @letters[if i == gone_at { kept_at } else { i }])
+  }
+
+  _ = @letters.remove(gone_at)
+  prove every i, letter in before {
+    spec at = if i == gone_at { kept_at } else { i }
+    join.carries(letter, @letters[if at > gone_at { at - 1 } else { at }])
+  }
+
+  proof carrying_loses_nothing(
+    Joining { before, after: @letters, edited, twin, joined: join.kept.id },
+    join,
+  )
+  join.kept.id
 }
 
 // Whether nothing has changed but the arrival of the letter with this id.
