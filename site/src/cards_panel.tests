@@ -1,5 +1,5 @@
 import test_tabs { BrowserTab, css, open_tab }
-import ./helpers { start_own_log }
+import ./helpers { drop_backup, start_own_log }
 
 with test_tabs
 
@@ -51,4 +51,45 @@ test "an occasion needs a name and a real day" {
   }
 
   expect tab.count(css(".occasion")) == 0
+}
+
+fn log_birthday_card(month: Str, day: Str) -> BrowserTab {
+  tab = start_own_log()
+  add(tab, "Birthday", month, day)
+  tab.click("Log the card for Birthday")
+  tab.click("Save letter")
+  tab
+}
+
+test "a belated card doesn't cancel next year's" {
+  tab = log_birthday_card("February", "27")
+  expect tab.count(css(".flight")) == 1
+  expect tab.texts(css(".verdict")) == ["Mail it by Friday, Feb 11, 2028"]
+}
+
+// This card was written on March 1, 2027, and saved as being for February 27, 2028.
+test "nor does one in a backup from before that rule" {
+  tab = start_own_log()
+  backup = `{"name":"Rosa","letters":[{"id":2,"direction":"outward","written":20878,`
+    + `"arrival":"unknown","about":"Birthday card","questions":[],"mentions":[],"answers":[],`
+    + `"card_for":{"occasion":1,"day":21241}}],"visits":[],`
+    + `"occasions":[{"id":1,"name":"Birthday","month":2,"day":27}],"next_id":3}`
+  drop_backup(tab, backup)
+  tab.click("Replace")
+  expect tab.count(css(".flight")) == 1
+  expect tab.texts(css(".verdict")) == ["Mail it by Friday, Feb 11, 2028"]
+}
+
+test "a card counts for a day that's 182 days ahead, but not for one that's 182 behind" {
+  (day, verdict) = each(("30", "Mailed Mar 1"), ("31", "Mail it by Saturday, Aug 14"))
+  expect log_birthday_card("August", day).texts(css(".verdict")) == [verdict]
+}
+
+test "correcting a card's date can change the year that it counts for" {
+  tab = log_birthday_card("August", "30")
+  tab.click("Edit")
+  tab.type("Written on", "2027-02-28")
+  tab.type("Arrived on (if you know)", "2027-03-01")
+  tab.click("Save letter")
+  expect tab.texts(css(".verdict")) == ["Mail it by Saturday, Aug 14"]
 }
