@@ -39,6 +39,18 @@ spec fn is_next(occasion: Occasion, today: Int, day: Int) -> Bool {
   }
 }
 
+// Whether no day of the occasion's is nearer to `written` than this one, or as near and later.
+spec fn is_nearest(occasion: Occasion, written: Int, day: Int) -> Bool {
+  opaque
+
+  falls_on(occasion, time.date_of_epoch_day(day)) and every date: Date {
+    spec other = time.epoch_day(date)
+    spec (gap, other_gap) =
+      (max(day - written, written - day), max(other - written, written - other))
+    if falls_on(occasion, date) { gap < other_gap or (gap == other_gap and day >= other) }
+  }
+}
+
 spec fn is_card_on_its_way(trip: Trip, card: CardFor) -> Bool {
   trip.letter.card_for == card and trip.status is not :missing(_) | :given_up
 }
@@ -75,6 +87,11 @@ pub fn plan_cards(occasions: [Occasion], report: Report, today: Day) -> List<Pla
       today,
       plan.advice,
     )
+  }
+
+  // A card never counts for a day when another of that occasion's days is nearer.
+  claim every plan in result {
+    if plan.advice is :mailed(trip) { is_nearest(plan.occasion, trip.letter.written, plan.day) }
   }
 
   plans = occasions.map(occasion => {
