@@ -51,27 +51,34 @@ spec fn is_nearest(occasion: Occasion, written: Int, day: Int) -> Bool {
   }
 }
 
-spec fn is_card_on_its_way(trip: Trip, card: CardFor) -> Bool {
-  trip.letter.card_for == card and trip.status is not :missing(_) | :given_up
+spec fn is_card_on_its_way(trip: Trip, occasion: Occasion, day: Int) -> Bool {
+  trip.letter.card_for?.occasion == occasion.id
+    and is_nearest(occasion, trip.letter.written, day)
+    and trip.status is not :missing(_) | :given_up
 }
 
-spec fn is_good_advice(report: Report, card: CardFor, today: Int, advice: Advice) -> Bool {
+spec fn is_good_advice(
+  report: Report,
+  occasion: Occasion,
+  due: Int,
+  today: Int,
+  advice: Advice,
+) -> Bool {
   spec delay = report.delays.outward
-  spec is_unsent = every trip in report.trips { not is_card_on_its_way(trip, card) }
+  spec is_unsent = every trip in report.trips { not is_card_on_its_way(trip, occasion, due) }
 
   // A safe day isn't past, has a collection, and leaves a slow card two days to spare.
-  spec has_no_safe_day = every day in today..=card.day - 2 - delay.slow { is_sunday(day) }
+  spec has_no_safe_day = every day in today..=due - 2 - delay.slow { is_sunday(day) }
   spec usual_arrival = today + delay.usual + (if is_sunday(today) { 1 } else { 0 })
   match advice {
-    :mailed(trip) => report.trips.has(trip) and is_card_on_its_way(trip, card)
+    :mailed(trip) => report.trips.has(trip) and is_card_on_its_way(trip, occasion, due)
     :mail_by(day) => is_unsent
       and day >= today
       and not is_sunday(day)
-      and card.day - 3 <= day + delay.slow <= card.day - 2
-      and every later in day + 1..=card.day - 2 - delay.slow { is_sunday(later) }
-    :hurry => is_unsent and has_no_safe_day and usual_arrival <= card.day
-    :too_late(lands) =>
-      is_unsent and has_no_safe_day and lands == usual_arrival and lands > card.day
+      and due - 3 <= day + delay.slow <= due - 2
+      and every later in day + 1..=due - 2 - delay.slow { is_sunday(later) }
+    :hurry => is_unsent and has_no_safe_day and usual_arrival <= due
+    :too_late(lands) => is_unsent and has_no_safe_day and lands == usual_arrival and lands > due
   }
 }
 
@@ -81,12 +88,7 @@ pub fn plan_cards(occasions: [Occasion], report: Report, today: Day) -> List<Pla
   claim every i in 1..result.size { result[i - 1].day <= result[i].day }
   claim every plan in result { is_next(plan.occasion, today, plan.day) }
   claim every plan in result {
-    is_good_advice(
-      report,
-      CardFor { occasion: plan.occasion.id, day: plan.day },
-      today,
-      plan.advice,
-    )
+    is_good_advice(report, plan.occasion, plan.day, today, plan.advice)
   }
 
   // A card never counts for a day when another of that occasion's days is nearer.
@@ -96,7 +98,7 @@ pub fn plan_cards(occasions: [Occasion], report: Report, today: Day) -> List<Pla
 
   plans = occasions.map(occasion => {
     day = occasion.next_day(today)
-    Plan { occasion, day, advice: advise(report, CardFor { occasion: occasion.id, day }, today) }
+    Plan { occasion, day, advice: advise(report, occasion, day, today) }
   })
 
   plans.sorted_by(plan => plan.day)
@@ -109,24 +111,41 @@ fn Occasion.next_day(self, today: Day) -> Int {
   if @day_in(year) >= today { @day_in(year) } else { @day_in(year + 1) }
 }
 
+fn Occasion.nearest_day(self, written: Day) -> Int {
+  claim every day: Int { is_nearest(self, written, day) == (day == result) }
+
+  year = to_date(written).year
+  (behind, ahead) = if @day_in(year) >= written {
+    (@day_in(year - 1), @day_in(year))
+  } else {
+    (@day_in(year), @day_in(year + 1))
+  }
+
+  if ahead - written <= written - behind { ahead } else { behind }
+}
+
 // February 29 is kept on the 28th in a year that lacks it.
 fn Occasion.day_in(self, year: Int) -> Int {
   first = Date.of(year, @month, 1) else panic("every month has a first day")
   first.with_day(@day).day_number()
 }
 
-fn advise(report: Report, card: CardFor, today: Day) -> Advice {
-  claim is_good_advice(report, card, today, result)
+fn advise(report: Report, occasion: Occasion, due: Int, today: Day) -> Advice {
+  claim is_good_advice(report, occasion, due, today, result)
 
-  sent: read Trip? =
-    report.trips.last_where(trip => trip.letter.card_for == card and not trip.may_be_lost())
+  sent: read Trip? = report.trips.last_where(trip => {
+    trip.letter.card_for?.occasion == occasion.id
+      and occasion.nearest_day(trip.letter.written) == due
+      and not trip.may_be_lost()
+  })
+
   if sent is some(trip) { return :mailed(trip) }
 
   delay = report.delays.outward
-  latest = card.day - days_to_spare - delay.slow
+  latest = due - days_to_spare - delay.slow
   deadline = if is_sunday(latest) { latest - 1 } else { latest }
   if deadline >= today { return :mail_by(deadline) }
 
   lands = (if is_sunday(today) { today + 1 } else { today }) + delay.usual
-  if lands <= card.day { :hurry } else { :too_late(lands) }
+  if lands <= due { :hurry } else { :too_late(lands) }
 }
