@@ -5,12 +5,16 @@ import ./calendar { Day, from_date, to_date }
 import ./join { Joining }
 import ./letter { Arrival, CardFor, Direction, Letter, Question, QuestionId, number_after }
 import ./log { Log, NoSuchLetter, spares_others }
+import ./thread { is_unresolved }
 import ./trip { is_acknowledged }
 
 pub data Mention {
   letter: Letter,  // As it was when it was chosen, since its id may have passed to another by now.
   arrived: Date? = none,  // Replies often say this, and that's how the outward delay is learned.
 }
+
+// What the form has been told of a question that now has these words.
+pub data Rewording { number: Int, text: Text, is_same: Bool }
 
 pub data Draft {
   original: Letter? = none,  // The letter that's being corrected, as it was when the form opened.
@@ -21,6 +25,7 @@ pub data Draft {
   about: Text = "",
   questions: List<Question> = [],
   next_number: Int = 1,
+  rewordings: List<Rewording> = [],
   mentions: List<Mention> = [],
   answers: List<QuestionId> = [],
   told_of: Date? = none,  // The date of an earlier letter of theirs that this one speaks of.
@@ -168,6 +173,17 @@ spec fn is_asked(letters: [Letter], question: QuestionId) -> Bool {
   }
 }
 
+// Answers go by number, so a question has an answered or settled one's number only if it has its
+// words too, or if the form was told that with these words it's the same question.
+spec fn Draft.has_earned_number(self, letters: [Letter], asked: Question) -> Bool {
+  @original is not some(opened) or every earlier in opened.questions {
+    earlier.number != asked.number
+      or is_unresolved(letters, opened, earlier)
+      or asked.text == unicode.trim(earlier.text)
+      or @rewordings.has(Rewording { number: asked.number, text: asked.text, is_same: true })
+  }
+}
+
 spec fn Draft.is_earlier_letter(self, letter: Letter) -> Bool {
   letter.direction == :homeward
     and letter.id != @original?.id
@@ -241,6 +257,13 @@ fn Draft.enter(self, edit log: Log, today: Day) -> Int {
   claim if succeeds {
     every mention in @mentions {
       every known in old log.letters { known.id != mention.letter.id or known == mention.letter }
+    }
+  }
+
+  // No question is closed by what was said of another.
+  claim if succeeds and @original is not none {
+    any letter in log.letters {
+      letter.id == result and every asked in letter.questions { @has_earned_number(old log.letters, asked) }
     }
   }
 

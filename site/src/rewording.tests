@@ -1,6 +1,8 @@
 // Changing the words of a question that's been answered or settled. Today is March 1, 2027.
 import test_tabs { BrowserTab, css }
-import ./helpers { begin_reply, choose, send, start_own_log }
+import ./draft { Draft, Rewording }
+import ./helpers { begin_reply, choose, ours, question, send, start_own_log, theirs }
+import ./log { Log }
 
 // Our letter of Feb 1 asks this, and Rosa has answered. Leaves its form open.
 fn edit_answered(asks: Str) -> BrowserTab {
@@ -43,4 +45,69 @@ test "a new question that's typed over an answered one is raised at the visit" w
   expect tab.texts(css("#ask .badge")) == ["Overlooked"]
   expect tab.texts(css("#details .progress")) == ["Had arrived by Feb 12."]
   expect tab.is_visible("Nothing seems to be missing.")
+}
+
+type Typed = nothing | spaces | blank | other_words
+type Told = nothing | same | new | same_of_earlier_words
+data Row { is_answered: Bool, is_settled: Bool, typed: Typed, told: Told }
+
+test "however questions are retyped, each is closed only by what was said of it" (
+  a: Row,
+  b: Row,
+  c: Row,
+  is_ours: Bool,
+) {
+  rows = [a, b, c]
+  var asking = ours(1, 100, arrival: :dated(105), asks: ["Old 0?", "Old 1?", "Old 2?"])
+  var reply = theirs(2, 110, arrival: :dated(115), mentions: [1])
+  if not is_ours { (asking.direction, reply.direction) = (:homeward, :outward) }
+  for i, row in rows {
+    asking.questions[i].is_settled = row.is_settled
+    if row.is_answered { reply.answers.push(question(1, i + 1)) }
+  }
+
+  var log = Log("Rosa")
+  for letter in [asking, reply] { _ = log.add(letter) }
+  var draft = Draft.of(asking, log)
+
+  // Each question that should be saved, with whether it's settled and whether it's answered.
+  var kept = List<(Text, Bool, Bool)>(), added = List<(Text, Bool, Bool)>(), is_refused = false
+  for i, row in rows {
+    words = if row.typed == :other_words { "New {i}?" } else { "Old {i}?" }
+    draft.questions[i].text = match row.typed {
+      :nothing | :other_words => words
+      :spaces => "\u{a0}{words} "
+      :blank => " "
+    }
+
+    if row.told != :nothing {
+      text = if row.told == :same_of_earlier_words { "Ol {i}?" } else { words }
+      draft.rewordings.push(Rewording { number: i + 1, text, is_same: row.told != :new })
+    }
+
+    if row.typed == :blank { continue }
+    is_asked = row.typed == :other_words and (row.is_answered or row.is_settled)
+    if not is_asked or row.told == :same {
+      kept.push((words, row.is_settled, row.is_answered))
+    } else if row.told == :new {
+      added.push((words, false, false))
+    } else {
+      is_refused = true
+    }
+  }
+
+  is_saved = {
+    _ = draft.save(edit log, 120)
+    true
+  } catch _ {
+    false
+  }
+
+  expect is_saved == not is_refused
+  if is_refused { return }
+  answers = log.letters[1].answers
+  expect log.letters[0].questions.map(
+    it => (it.text, it.is_settled, answers.has(question(1, it.number)))
+  ) == kept + added
+  expect answers.size == kept.count(it => it.2) and log.letters[1].mentions == [1]
 }
