@@ -5,7 +5,7 @@ import ./calendar { Day, from_date, to_date }
 import ./join { Joining }
 import ./letter { Arrival, CardFor, Direction, Letter, Question, QuestionId, number_after }
 import ./log { Log, NoSuchLetter, spares_others }
-import ./thread { is_unresolved }
+import ./thread { answers, is_unresolved }
 import ./trip { is_acknowledged }
 
 pub data Mention {
@@ -40,6 +40,7 @@ pub type Problem =
   | told_of_later_letter
   | changed_meanwhile
   | mention_changed(Letter)
+  | same_or_new(Text)
   | read_too_soon(reply: Letter, mentioned: Letter)
 
 pub fn Draft.new(direction: Direction, today: Day) -> Draft {
@@ -75,6 +76,34 @@ pub fn Draft.of(letter: Letter, log: Log) -> Draft {
 pub fn Draft.add_question(edit self) {
   @questions.push(Question { number: @next_number, text: "" })
   @next_number += 1
+}
+
+// The answered or settled question that this one has been typed over, if its words now differ. One
+// that's left blank is just removed.
+pub fn Draft.typed_over(self, question: Question, log: Log) -> Question? {
+  opened = try @original
+  words = unicode.trim(question.text)
+  opened.questions.first_where(earlier => {
+    earlier.number == question.number
+      and not words.is_empty()
+      and words != unicode.trim(earlier.text)
+      and (earlier.is_settled or log.letters.any(reply => answers(reply, opened, earlier)))
+  })
+}
+
+// This is none until the form has been told, and again if the words are changed after that.
+pub fn Draft.is_same_question(self, question: Question) -> Bool? {
+  words = unicode.trim(question.text)
+  @rewordings.first_where(it => it.number == question.number and it.text == words)?.is_same
+}
+
+pub fn Draft.set_same_question(edit self, question: Question, is_same: Bool) {
+  @rewordings.retain(it => it.number != question.number)
+  @rewordings.push(Rewording {
+    number: question.number,
+    text: unicode.trim(question.text),
+    is_same,
+  })
 }
 
 pub fn Draft.set_mentions(edit self, letters: [Letter]) {
@@ -263,7 +292,8 @@ fn Draft.enter(self, edit log: Log, today: Day) -> Int {
   // No question is closed by what was said of another.
   claim if succeeds and @original is not none {
     any letter in log.letters {
-      letter.id == result and every asked in letter.questions { @has_earned_number(old log.letters, asked) }
+      letter.id == result
+        and every asked in letter.questions { @has_earned_number(old log.letters, asked) }
     }
   }
 
@@ -285,7 +315,7 @@ fn Draft.enter(self, edit log: Log, today: Day) -> Int {
   }
 
   var next = copy log
-  var letter = @to_letter(today)
+  var letter = @to_letter(log, today)
 
   // A letter may have been deleted or undone while the form was open, and what the draft says of it
   // goes too.
@@ -339,6 +369,7 @@ fn Draft.put(self, edit log: Log, letter: Letter) -> Int {
     (@original is none or @original?.id == result) and any saved in log.letters {
       saved.id == result
         and saved.direction == letter.direction
+        and (@original is none or identical(saved.questions, letter.questions))
         and every id in letter.mentions { saved.mentions.has(id) }
     }
   }
@@ -367,7 +398,7 @@ fn Draft.put(self, edit log: Log, letter: Letter) -> Int {
   id
 }
 
-fn Draft.to_letter(self, today: Day) -> Letter {
+fn Draft.to_letter(self, log: Log, today: Day) -> Letter {
   // No day is made up, since a reply could be blamed by it. Each is one that was entered, or that
   // the letter had already, or else all that's said is that it's there by today.
   claim if succeeds {
@@ -388,18 +419,45 @@ fn Draft.to_letter(self, today: Day) -> Letter {
     (none, _) => :unknown
   }
 
-  questions = @questions.map(it => Question { ..it, text: unicode.trim(it.text) })
   Letter {
     id: 0,
     direction: @direction,
     written,
     arrival,
     about: unicode.trim(@about),
-    questions: questions.filter(it => not it.text.is_empty()),
+    questions: @questions_to_save(log),
     mentions: @mentions.map(it => it.letter.id),
     answers: @answers,
     card_for: @card_for,
   }
+}
+
+// One that's called a new question goes last, with a new number, as if it had just been added.
+fn Draft.questions_to_save(self, log: Log) -> List<Question> {
+  claim if succeeds {
+    every asked in result { @has_earned_number(log.letters, asked) }
+  }
+
+  var kept = List<Question>(), added = List<Question>()
+  first_new = max(@next_number, number_after(@original?.questions else []))
+  for question in @questions {
+    text = unicode.trim(question.text)
+    if text.is_empty() { continue }
+    is_same = if @typed_over(question, log) is none {
+      some(true)
+    } else {
+      @is_same_question(question)
+    }
+
+    if is_same is none { fail Problem.same_or_new(text) }
+    if is_same == true {
+      kept.push(Question { ..question, text })
+    } else {
+      added.push(Question { number: first_new + added.size, text })
+    }
+  }
+
+  kept + added
 }
 
 spec fn is_entered(field: Date?, day: Int) -> Bool {

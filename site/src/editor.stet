@@ -6,7 +6,7 @@ import widgets/dialog
 import ./calendar { to_date }
 import ./clock
 import ./draft { Draft, Problem }
-import ./letter { Letter }
+import ./letter { Letter, Question }
 import ./log { NoSuchLetter }
 import ./mention_fields { AnswerFields, MentionFields }
 import ./selection
@@ -159,9 +159,31 @@ view QuestionFields(edit draft: Draft) {
         >
           <Icon name={icons.x}/>
         </button>
+        if @draft.typed_over(question, state.log) is some(earlier) {
+          <SameOrNew draft={edit @draft} question={question} earlier={earlier}/>
+        }
       </div>
     }
     <button type="button" class="link" on.click={add()}>"Add a question"</button>
+  </fieldset>
+}
+
+view SameOrNew(edit draft: Draft, question: Question, earlier: Question) {
+  live fate = if earlier.is_settled { "settled" } else { "answered" }
+
+  <fieldset class="same-or-new">
+    <legend>"This was “{earlier.text}”, which has been {@fate}."</legend>
+    for is_same in [true, false] {
+      <label>
+        <input
+          type="radio"
+          name="same-or-new-{question.number}"
+          checked={@draft.is_same_question(question) == is_same}
+          on.change={@draft.set_same_question(question, is_same)}
+        />
+        if is_same { "It’s the same question" } else { "It’s a new question" }
+      </label>
+    }
   </fieldset>
 }
 
@@ -175,6 +197,7 @@ fn explain(problem: Problem) -> Text {
     :changed_meanwhile =>
       "This letter has been changed since you opened it. Cancel, and open it again."
     :mention_changed(letter) => "{words.title(letter)} has changed since you chose it. Take it out of the letters that this one mentions, and choose it again if it’s still the one."
+    :same_or_new(text) => "Say whether “{text}” is the same question or a new one."
     :read_too_soon(reply, mentioned) => {
       reason = if mentioned.written <= reply.written and mentioned.arrival is :dated(day) {
         "didn’t arrive until {words.date(day)}"

@@ -27,8 +27,9 @@ pub fn number_after(questions: [Question]) -> Int {
 
 pub data QuestionId { letter: Int, number: Int }
 
-// Marks a letter as a card for an occasion. Its written date says which year it counts for. `day` is
-// the one that was next when it was logged, and is only kept so that the saved layout stays the same.
+// Marks a letter as a card for an occasion. Its written date says which year it counts for. `day`
+// is the one that was next when it was logged, and is only kept so that the saved layout stays the
+// same.
 pub data CardFor { occasion: Int, day: Int }
 
 pub data Letter {

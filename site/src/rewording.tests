@@ -1,6 +1,7 @@
 // Changing the words of a question that's been answered or settled. Today is March 1, 2027.
-import test_tabs { BrowserTab, css }
-import ./draft { Draft, Rewording }
+import test_tabs { BrowserTab, css, open_tab }
+import ./calendar { to_date }
+import ./draft { Draft, Problem, Rewording }
 import ./helpers { begin_reply, choose, ours, question, send, start_own_log, theirs }
 import ./log { Log }
 
@@ -45,6 +46,64 @@ test "a new question that's typed over an answered one is raised at the visit" w
   expect tab.texts(css("#ask .badge")) == ["Overlooked"]
   expect tab.texts(css("#details .progress")) == ["Had arrived by Feb 12."]
   expect tab.is_visible("Nothing seems to be missing.")
+}
+
+test "the form asks again if the words are changed after it's been told" with test_tabs {
+  tab = edit_answered("Did the bokos come?")
+  tab.type("Question 1", " Did the bokos come?  ")
+  expect tab.count(css(".same-or-new")) == 0
+  tab.type("Question 1", "Did the books come?")
+  expect tab.texts(css(".same-or-new legend"))
+    == ["This was “Did the bokos come?”, which has been answered."]
+  tab.click("It’s a new question")
+  tab.click("It’s the same question")
+  expect tab.is_checked("It’s the same question") and not tab.is_checked("It’s a new question")
+
+  tab.type("Question 1", "When is your hearing?")
+  expect not tab.is_checked("It’s the same question") and not tab.is_checked("It’s a new question")
+  tab.click("Save letter")
+  expect tab.texts(css("#details .question .quote")) == ["Did the bokos come?"]
+}
+
+test "it asks of a settled question too" with test_tabs {
+  tab = start_own_log()
+  send(tab, "2027-02-27", asks: "Boots?")
+  for label in ["Mark settled: Boots?", "Edit"] { tab.click(label) }
+  tab.type("Question 1", "Books?")
+  expect tab.texts(css(".same-or-new legend")) == ["This was “Boots?”, which has been settled."]
+  for label in ["It’s a new question", "Save letter"] { tab.click(label) }
+  expect tab.texts(css("#ask .quote")) == ["Books?"]
+}
+
+test "and of one that another tab has answered since the form was opened" with test_tabs {
+  tab = start_own_log()
+  send(tab, "2027-02-01", asks: "Boots?")
+  tab.click("Edit")
+  tab.type("Question 1", "Books?")
+  expect tab.count(css(".same-or-new")) == 0
+
+  other = open_tab("/")
+  begin_reply(other, "2027-02-12", "2027-02-17")
+  for label in ["Boots?", "Save letter"] { other.click(label) }
+  tab.click("Save letter")
+  expect tab.texts(css("#details .question .quote")) == ["Boots?"]
+  for label in ["It’s a new question", "Save letter"] { tab.click(label) }
+  expect other.texts(css("#ask .quote")) == ["Books?"]
+}
+
+test "a question can be called new in the same edit that joins its letter to another" {
+  var log = Log("Rosa")
+  _ = log.add(theirs(1, 100, arrival: :dated(105), asks: ["Dog?"]))
+  _ = log.add(theirs(2, 101, asks: ["Mom?"]))
+  _ = log.add(ours(3, 110, mentions: [1, 2], answers: [question(1, 1), question(2, 1)]))
+  var draft = Draft { ..Draft.of(log.letters[1], log), written: to_date(100) }
+  draft.questions[0].text = "Car?"
+  draft.set_same_question(copy draft.questions[0], false)
+  _ = draft.save(edit log, 120)
+  expect log.letters == [
+    theirs(1, 100, arrival: :dated(105), asks: ["Dog?", "Car?"]),
+    ours(3, 110, mentions: [1], answers: [question(1, 1)]),
+  ]
 }
 
 type Typed = nothing | spaces | blank | other_words
@@ -96,15 +155,12 @@ test "however questions are retyped, each is closed only by what was said of it"
     }
   }
 
-  is_saved = {
-    _ = draft.save(edit log, 120)
-    true
-  } catch _ {
-    false
+  if is_refused {
+    expect draft.save(edit log, 120) fails Problem.same_or_new(_)
+    return
   }
 
-  expect is_saved == not is_refused
-  if is_refused { return }
+  _ = draft.save(edit log, 120)
   answers = log.letters[1].answers
   expect log.letters[0].questions.map(
     it => (it.text, it.is_settled, answers.has(question(1, it.number)))

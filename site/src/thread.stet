@@ -153,7 +153,7 @@ fn standing_of(
   :crossed(crossings.last_where(crossing => crossing.involves(letter.id)) else return :waiting)
 }
 
-fn answers(reply: Letter, asked_in: Letter, question: Question) -> Bool {
+pub fn answers(reply: Letter, asked_in: Letter, question: Question) -> Bool {
   reply.direction != asked_in.direction
     and reply.answers.has(QuestionId { letter: asked_in.id, number: question.number })
 }
