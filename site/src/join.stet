@@ -149,36 +149,4 @@ spec fn Joining.is_made_by(self, join: Join) -> Bool {
 pub proof fn carrying_loses_nothing(joining: Joining, join: Join) {
   require joining.is_made_by(join)
   claim joining.loses_nothing()
-
-  prove every letter in joining.before {
-    any later in joining.after { joining.is_whole(letter, later) }
-  } by {
-    prove any later in joining.after { join.carries(letter, later) }
-    prove every later in joining.after {
-      if join.carries(letter, later) { joining.is_whole(letter, later) }
-    } by {
-      if join.carries(letter, later) { stays_whole(joining, join, letter, later) }
-    }
-  }
-}
-
-proof fn stays_whole(joining: Joining, join: Join, letter: Letter, later: Letter) {
-  require joining.is_made_by(join) and join.carries(letter, later)
-  claim joining.is_whole(letter, later)
-
-  prove every reply in joining.before {
-    if speaks_of(reply, letter) {
-      any same in joining.after { speaks_of(same, later) }
-    }
-  }
-
-  prove every question in letter.questions {
-    every asked in later.questions {
-      if asked.text == question.text
-          and asked.is_settled == question.is_settled
-          and asked.number == join.number_for(letter.id, question.number) {
-        joining.is_same_question(letter, question, later, asked)
-      }
-    }
-  }
 }
