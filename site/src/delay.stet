@@ -191,7 +191,7 @@ fn exact_timings(letters: [Letter], direction: Direction) -> List<Timing> {
   letters
     .filter(it => it.direction == direction)
     .filter(it => it.arrival is :dated(_))
-    .filter_map(exact_timing)
+    .map(it => exact_timing(it) else panic("it has an arrival date"))
 }
 
 fn exact_timing(letter: Letter) -> Timing? {
@@ -317,6 +317,9 @@ pub proof fn undated_letters_are_ignored(letters: [Letter], other: [Letter], dir
   require learn(letters).of(direction).basis == :learned
   require identical(dated(letters, direction), dated(other, direction))
   claim learn(other).of(direction) == learn(letters).of(direction)
+
+  // This step only makes the proof quicker.
+  prove identical(exact_timings(other, direction), exact_timings(letters, direction))
 }
 
 spec fn going(letters: [Letter], direction: Direction) -> [Letter] {
