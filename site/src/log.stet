@@ -252,9 +252,8 @@ pub fn Log.join(edit self, edited: Int, twin: Int) -> Int {
     join.redirect(edit letter)
   }
 
-  // These two steps only make the proof quicker.
+  // This step only makes the proof quicker.
   prove join.carries(join.kept, @letters[kept_at])
-  prove join.carries(join.gone, @letters[kept_at])
   prove every i, letter in before {
     join.carries(letter, @letters[if i == gone_at { kept_at } else { i }])
   }
