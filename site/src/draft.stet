@@ -4,7 +4,7 @@ import unicode
 import ./calendar { Day, from_date, to_date }
 import ./join { Joining }
 import ./letter { Arrival, CardFor, Direction, Letter, Question, QuestionId, number_after }
-import ./log { Log, NoSuchLetter, spares_others }
+import ./log { Log, NoSuchLetter, is_joining_of, spares_others }
 import ./thread { answers, is_unresolved }
 import ./trip { is_acknowledged }
 
@@ -243,6 +243,9 @@ pub fn Draft.save(self, edit log: Log, today: Day) -> Int {
           twin: twin.id,
           joined: result,
         }.loses_nothing()
+        and entered.letter(edited) is some(one)
+        and entered.letter(twin.id) is some(other)
+        and any joined in log.letters { joined.id == result and is_joining_of(one, other, joined) }
     }
   }
 

@@ -194,7 +194,7 @@ fn forget(edit reply: Letter, id: Int) {
 
 // It has the arrival of whichever has come, or else it's awaited. That one's words come first, or
 // else the edited one's.
-spec fn is_joining_of(edited: Letter, twin: Letter, joined: Letter) -> Bool {
+pub spec fn is_joining_of(edited: Letter, twin: Letter, joined: Letter) -> Bool {
   spec (first, second) = if is_read(twin) and not is_read(edited) {
     (twin, edited)
   } else {
