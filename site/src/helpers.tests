@@ -3,6 +3,8 @@ import test_tabs { BrowserTab, css, open_tab }
 import time { Date }
 import ./calendar { Day, from_date }
 import ./letter { Arrival, Letter, Question, QuestionId }
+import ./log { Log }
+import ./talk { Mark, Talk, Tick }
 
 pub fn day_of(text: Str) -> Day {
   from_date(Date.parse(text) else panic("that's no date")) else panic("that's out of range")
@@ -35,6 +37,26 @@ pub fn theirs(
 }
 
 pub fn question(letter: Int, number: Int) -> QuestionId { QuestionId { letter, number } }
+
+pub fn call(
+  day: Day,
+  had: List<Int> = [],
+  had_not: List<Int> = [],
+  ticks: List<QuestionId> = [],
+  told_of: List<Int> = [],
+) -> Talk {
+  marks = had.map(letter => Mark { letter, word: :had_come })
+    + had_not.map(letter => Mark { letter, word: :had_not_come })
+  Talk { id: 0, kind: :call, day, marks, ticks: ticks.map(it => Tick { question: it }), told_of }
+}
+
+// The letters are given the ids from 1 on, and the records those that follow.
+pub fn log_with(letters: [Letter], talks: [Talk]) -> Log {
+  var log = Log("Rosa")
+  for letter in letters { _ = log.add(letter) }
+  for talk in talks { _ = log.add_talk(talk) }
+  log
+}
 
 // Opens the page on a new, empty log. Today is Monday, March 1, 2027.
 pub fn start_own_log() -> BrowserTab {

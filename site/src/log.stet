@@ -4,6 +4,7 @@ import ./calendar { Day }
 import ./cards { DayOfMonth, Month, Occasion }
 import ./join { Join, Joining, carrying_loses_nothing }
 import ./letter { Letter, Question, QuestionId, is_read }
+import ./talk { Talk }
 import ./trip { is_acknowledged }
 
 pub type Log {
@@ -11,6 +12,7 @@ pub type Log {
   pub readonly letters: List<Letter>,
   pub readonly visits: List<Day> = [],
   pub readonly occasions: List<Occasion> = [],
+  pub readonly talks: List<Talk> = [],
   next_id: Int,
 }
   // Mentions refer to letters by id. Ids only go up, so none is shared or used a second time.
@@ -19,13 +21,17 @@ pub type Log {
   // Cards refer to occasions by id, and the same goes for those.
   claim every occasion in @occasions { occasion.id < @next_id }
   claim every i in 1..@occasions.size { @occasions[i - 1].id < @occasions[i].id }
+  // So it does for the records of visits and calls.
+  claim every talk in @talks { talk.id < @next_id }
+  claim every i in 1..@talks.size { @talks[i - 1].id < @talks[i].id }
   // Answers refer to questions by number.
   claim every letter in @letters { letter.is_well_numbered() }
 
 pub Log is Json
 
-// Another tab may have deleted the letter that a change is about.
+// Another tab may have deleted the letter or the record that a change is about.
 pub data NoSuchLetter {}
+pub data NoSuchTalk {}
 
 pub fn Log.new(name: Str) -> Log { Log { name, letters: [], next_id: 1 } }
 
@@ -353,6 +359,39 @@ pub fn Log.set_settled(edit self, id: QuestionId, is_settled: Bool) {
   letter.questions = letter.questions.map(question => {
     if question.number == id.number { Question { ..question, is_settled } } else { question }
   })
+}
+
+pub fn Log.talk(self, id: Int) -> read Talk? { @talks.first_where(talk => talk.id == id) }
+
+// Adds the record under a new id, which it returns.
+pub fn Log.add_talk(edit self, talk: Talk) -> Int {
+  claim @talks == old @talks + [Talk { ..talk, id: result }]
+  claim identical(@letters, old @letters) and has_same_plans(old self, self)
+
+  id = @next_id
+  @next_id += 1
+  @talks.push(Talk { ..talk, id })
+  id
+}
+
+// Replaces the record that has the same id.
+pub fn Log.revise_talk(edit self, talk: Talk) {
+  claim identical(self, Log { ..old self, talks: @talks }) and @talks.size == old @talks.size
+  claim every i, known in old @talks {
+    identical(@talks[i], if known.id == talk.id { talk } else { known })
+  }
+
+  position = @talks.find_where(known => known.id == talk.id) else fail NoSuchTalk {}
+  @talks[position] = talk
+}
+
+pub fn Log.remove_talk(edit self, id: Int) {
+  // Deleting a record never takes away what another record or a letter shows.
+  claim identical(self, Log { ..old self, talks: @talks })
+  claim every talk in old @talks { talk.id == id or @talks.has(talk) }
+  claim every talk in @talks { talk.id != id and (old @talks).has(talk) }
+
+  _ = @talks.remove(@talks.find_where(talk => talk.id == id) else return)
 }
 
 // Sets the next visit in place of any that was planned. Past ones are kept, for the drawing.

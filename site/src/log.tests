@@ -1,5 +1,5 @@
 import json
-import ./helpers { ours, question, theirs }
+import ./helpers { call, log_with, ours, question, theirs }
 
 // Letter 1 asks two questions, and letter 2 answers them both.
 fn asked_and_answered() -> Log {
@@ -89,4 +89,20 @@ test "or if two occasions share an id, or would when the next is added" {
   expect json.try_decode<Log>(saved) == log
   expect json.try_decode<Log>(saved.replace(`"id":2`, `"id":1`)) is none
   expect json.try_decode<Log>(saved.replace(`"id":2`, `"id":3`)) is none
+}
+
+test "a record is changed or deleted by its id, and leaves the others of its day" {
+  var log = log_with([ours(1, 100)], [call(110), call(110, had: [1]), call(110)])
+  log.revise_talk(Talk { ..call(112), id: 4 })
+  log.remove_talk(2)
+  expect log.talks == [Talk { ..call(110, had: [1]), id: 3 }, Talk { ..call(112), id: 4 }]
+  expect log.revise_talk(Talk { ..call(112), id: 2 }) fails NoSuchTalk {}
+}
+
+test "records read back, unless two share an id, and a log from before them has none" {
+  talks = [call(105, had_not: [1], told_of: [2]), call(110, had: [1], ticks: [question(1, 1)])]
+  log = log_with([ours(1, 100, asks: ["Boots?"]), theirs(2, 104)], talks)
+  expect Log.from_backup(json.encode(log)) == log
+  expect Log.from_backup(json.encode(log).replace(`"id":4`, `"id":3`)) is none
+  expect Log.from_backup(`{"name":"Rosa","letters":[],"next_id":1}`) == Log("Rosa")
 }
