@@ -43,15 +43,16 @@ pub view Details(trip: Trip) {
 
 view Actions(trip: Trip) {
   live id = trip.letter.id
+  live logged = state.as_logged(trip.letter)
 
   <div class="row">
     if not trip.is_received() { <ArrivedButton letter={trip.letter}/> }
-    if trip.letter.direction == :outward and trip.letter.arrival is :confirmed(_) {
+    if @logged.direction == :outward and @logged.arrival is :confirmed(_) {
       <button class="small" on.click={state.look_again(@id)}>"Not sure it got there"</button>
     } else if trip.status is :given_up {
       <button class="small" on.click={state.look_again(@id)}>"Keep looking"</button>
     }
-    <button class="small" on.click={editor.open(Draft.of(trip.letter, state.log))}>"Edit"</button>
+    <button class="small" on.click={editor.open(Draft.of(@logged, state.log))}>"Edit"</button>
     <button class="small ghost" on.click={state.remove(@id)}>"Delete"</button>
   </div>
 }

@@ -19,7 +19,8 @@ pub fn open(draft: Draft) { @opened = draft }
 
 // Opens an awaited letter, to fill in what it says now that it has come.
 pub fn receive(letter: Letter) {
-  open(Draft { ..Draft.of(letter, state.log), arrived: to_date(clock.today), is_in_hand: true })
+  draft = Draft.of(state.as_logged(letter), state.log)
+  open(Draft { ..draft, arrived: to_date(clock.today), is_in_hand: true })
 }
 
 // A draft refers to letters by id, so one from the example mustn't reach the family's own log.

@@ -4,7 +4,8 @@ import ./calendar { Day }
 import ./cards { DayOfMonth, Month, Occasion }
 import ./join { Join, Joining, carrying_loses_nothing }
 import ./letter { Letter, Question, QuestionId, is_read }
-import ./talk { Talk }
+import ./report { Report }
+import ./talk { Talk, as_heard }
 import ./trip { is_acknowledged }
 
 pub type Log {
@@ -62,6 +63,15 @@ pub fn Log.letter(self, id: Int) -> read Letter? {
   }
 
   @letters.first_where(letter => letter.id == id)
+}
+
+pub fn Log.report(self, today: Day) -> Report {
+  // A letter that any record says had come is never listed as missing.
+  claim every trip in result.missing {
+    every talk in @talks { not talk.says_had_come(trip.letter.id) }
+  }
+
+  Report(@letters.map(letter => as_heard(@talks, letter)), today)
 }
 
 fn Log.position_of(self, id: Int) -> Size {

@@ -9,9 +9,8 @@ import ./cards { DayOfMonth, Month, plan_cards }
 import ./clock
 import ./draft { Draft }
 import ./example { example_log }
-import ./letter { QuestionId }
+import ./letter { Letter, QuestionId }
 import ./log { Log, NoSuchLetter }
-import ./report { Report }
 
 const not_saved = "This browser couldn’t save that change."
 
@@ -25,9 +24,12 @@ pub live is_example = @store.found is none
 pub live is_unreadable = @store.is_unreadable
 pub live has_save_failed = @store.has_failed
 pub live log = @store.found else @example
-pub live report = Report(@log.letters, clock.today)
+pub live report = @log.report(clock.today)
 pub live next_visit = agenda.next_visit(@log.visits, clock.today)
 pub live card_plans = plan_cards(@log.occasions, @report, clock.today)
+
+// A letter from the report has what the records say of it too, which a form mustn't save in it.
+pub fn as_logged(letter: Letter) -> Letter { @log.letter(letter.id) else letter }
 
 // After a save has failed, this tab has the only copy of the change.
 task guard_unsaved_log {

@@ -1,7 +1,7 @@
 // The record of what was said at a visit or on a call. It's kept apart from the letters, so that it
 // can be withdrawn without touching what they, or other records, show.
 import ./calendar { Day }
-import ./letter { QuestionId }
+import ./letter { Letter, Question, QuestionId }
 
 pub type Kind = visit | call
 
@@ -24,4 +24,84 @@ pub data Talk {
   marks: List<Mark> = [],
   ticks: List<Tick> = [],
   told_of: List<Int> = [],  // The letters that they said they had written.
+}
+
+pub fn Talk.says_had_come(self, id: Int) -> Bool {
+  claim result == any mark in @marks { mark.letter == id and mark.word is :had_come | :came_on(_) }
+
+  @marks.any(mark => mark.letter == id and mark.word != :had_not_come)
+}
+
+pub fn Talk.settles(self, letter: Int, number: Int) -> Bool {
+  claim result == any tick in @ticks {
+    tick.question.letter == letter and tick.question.number == number
+  }
+
+  @ticks.any(tick => tick.question == QuestionId { letter, number })
+}
+
+pub fn is_settled(talks: [Talk], letter: Int, question: Question) -> Bool {
+  question.is_settled or talks.any(talk => talk.settles(letter, question.number))
+}
+
+// The day of the first record to say that this letter had come.
+pub fn first_confirmed(talks: [Talk], id: Int) -> Day? {
+  claim every talk in talks {
+    if talk.says_had_come(id) { result is some(day) and day <= talk.day }
+  }
+
+  claim if result is some(day) {
+    any talk in talks { talk.says_had_come(id) and talk.day == day }
+  }
+
+  var first: Day? = none
+  for talk in talks {
+    if talk.says_had_come(id) { first = min(talk.day, first else talk.day) }
+  }
+
+  first
+}
+
+// Whether "It got there" was pressed on this day, or a record says as much. Only a backup that's
+// been edited has a record from before the letter was written.
+spec fn is_confirmed_on(talks: [Talk], letter: Letter, day: Int) -> Bool {
+  (letter.arrival is :confirmed(pressed) and pressed == day) or any talk in talks {
+    talk.says_had_come(letter.id) and day == max(talk.day, letter.written)
+  }
+}
+
+// The letter as every rule sees it, with what the records say of it.
+pub fn as_heard(talks: [Talk], letter: Letter) -> Letter {
+  claim identical(letter, Letter { ..result, arrival: letter.arrival, questions: letter.questions })
+
+  // An arrival date is kept. Otherwise the first word that it had come counts, if there's been any.
+  claim if letter.arrival is :dated(_) { result.arrival == letter.arrival }
+  claim every day: Int {
+    if letter.arrival is not :dated(_) and is_confirmed_on(talks, letter, day) {
+      result.arrival is :confirmed(first) and first <= day
+    }
+  }
+
+  claim result.arrival == letter.arrival
+    or (result.arrival is :confirmed(day) and is_confirmed_on(talks, letter, day))
+
+  // A question is settled just if it was marked so, or a record ticks it.
+  claim result.questions.size == letter.questions.size and every i, asked in letter.questions {
+    spec is_ticked = any talk in talks { talk.settles(letter.id, asked.number) }
+    result.questions[i] == Question { ..asked, is_settled: asked.is_settled or is_ticked }
+  }
+
+  var heard = copy letter
+  heard.questions = letter.questions.map(asked => {
+    Question { ..asked, is_settled: is_settled(talks, letter.id, asked) }
+  })
+
+  day = max(first_confirmed(talks, letter.id) else return heard, letter.written)
+  match letter.arrival {
+    :dated(_) => {}
+    :confirmed(pressed) => heard.arrival = :confirmed(min(pressed, day))
+    :unknown | :given_up => heard.arrival = :confirmed(day)
+  }
+
+  heard
 }
