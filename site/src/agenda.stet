@@ -2,6 +2,7 @@
 import ./calendar { Day }
 import ./letter { Letter, Question, is_read }
 import ./report { Report }
+import ./talk { Talk }
 import ./thread { Thread, is_answer, is_true_account }
 import ./trip { Trip }
 
@@ -118,8 +119,8 @@ fn comes_after(trip: Trip, visit: Day?) -> Bool {
 
 // The same from end to end, with the letters as they were logged at one end and the visit's list at
 // the other.
-pub proof fn no_question_is_forgotten(letters: [Letter], today: Day, visit: Day?) {
-  spec report = Report(letters, today)
+pub proof fn no_question_is_forgotten(letters: [Letter], talks: [Talk], today: Day, visit: Day?) {
+  spec report = Report(letters, talks, today)
   spec agenda = Agenda(report, visit)
   claim every letter in letters {
     every question in letter.questions {
@@ -146,21 +147,21 @@ pub proof fn no_question_is_forgotten(letters: [Letter], today: Day, visit: Day?
   prove every thread in agenda.to_answer { report.threads.has(thread) }
   prove every thread in report.threads {
     letters.has(thread.asked_in) and any question in thread.asked_in.questions {
-      is_true_account(letters, thread.asked_in, question, thread)
+      is_true_account(letters, talks, thread.asked_in, question, thread)
     }
   }
 
   prove every letter in letters {
     every question in letter.questions {
       every thread in report.threads {
-        if is_true_account(letters, letter, question, thread) {
+        if is_true_account(letters, talks, letter, question, thread) {
           is_listed_rightly(letters, agenda, letter, question, thread)
         }
       }
     }
   } by {
-    if is_true_account(letters, letter, question, thread) {
-      lists_rightly(letters, report, visit, letter, question, thread)
+    if is_true_account(letters, talks, letter, question, thread) {
+      lists_rightly(letters, talks, report, visit, letter, question, thread)
     }
   }
 
@@ -190,6 +191,7 @@ spec fn is_listed_rightly(
 
 proof fn lists_rightly(
   letters: [Letter],
+  talks: [Talk],
   report: Report,
   visit: Day?,
   letter: Letter,
@@ -197,7 +199,7 @@ proof fn lists_rightly(
   thread: Thread,
 ) {
   require is_permutation(report.trips.map(trip => trip.letter), letters)
-  require report.threads.has(thread) and is_true_account(letters, letter, question, thread)
+  require report.threads.has(thread) and is_true_account(letters, talks, letter, question, thread)
   claim is_listed_rightly(letters, Agenda(report, visit), letter, question, thread)
 }
 

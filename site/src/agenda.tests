@@ -2,7 +2,7 @@ import ./helpers { ours, question, theirs }
 import ./letter { Letter }
 
 // Today is day 120, and an outward letter is guessed to take 7 days.
-fn agenda_for(letters: [Letter], visit: Day?) -> Agenda { Agenda(Report(letters, 120), visit) }
+fn agenda_for(letters: [Letter], visit: Day?) -> Agenda { Agenda(Report(letters, [], 120), visit) }
 
 fn asked() -> Letter { theirs(1, 80, arrival: :dated(84), asks: ["How's Mom?"]) }
 

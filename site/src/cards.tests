@@ -9,7 +9,7 @@ fn history() -> List<Letter> {
 
 fn plan_on(today: Str, month: Month, day: DayOfMonth, letters: [Letter] = []) -> Plan {
   occasion = Occasion { id: 50, name: "Birthday", month, day }
-  plan_cards([occasion], Report(history() + letters, day_of(today)), day_of(today))[0]
+  plan_cards([occasion], Report(history() + letters, [], day_of(today)), day_of(today))[0]
 }
 
 test "the advice changes as a birthday on March 25 draws near" {
@@ -55,7 +55,7 @@ test "a card counts for the nearest of its occasion's days, whichever it was log
   now = day_of("2028-06-01") - today
   written = now - age
   occasion = Occasion { id: 50, name: "Birthday", month, day }
-  logged_for = plan_cards([occasion], Report([], written), written)[0].card()
+  logged_for = plan_cards([occasion], Report([], [], written), written)[0].card()
   card = Letter { ..ours(60, written, arrival: :confirmed(now)), card_for: logged_for }
 
   // Look a day further each way, and ahead first, until the occasion turns up.
@@ -66,7 +66,7 @@ test "a card counts for the nearest of its occasion's days, whichever it was log
     nearest += if step % 2 == 1 { step } else { -step }
   }
 
-  plan = plan_cards([occasion], Report([card], now), now)[0]
+  plan = plan_cards([occasion], Report([card], [], now), now)[0]
   expect (plan.advice is :mailed(_)) == (plan.day == nearest)
 }
 

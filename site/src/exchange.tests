@@ -6,7 +6,6 @@ import ./draft { Draft, Mention }
 import ./helpers { question }
 import ./letter { Direction }
 import ./log { Log }
-import ./report { Report }
 
 type Days = Int where 0 <= it <= 20
 type Pick = Int where 0 <= it <= 5
@@ -98,7 +97,7 @@ test "a truthful form is never refused, and the lists agree with what happened" 
   var family = Family {}
   for step in steps {
     family.take_step(step)
-    report = Report(family.log.letters, family.today)
+    report = family.log.report(family.today)
     agenda = Agenda(report, none)
     expect report.trips.size == family.truths.size
     for truth in family.truths {

@@ -6,6 +6,7 @@ import ./join { Join, Joining, carrying_loses_nothing }
 import ./letter { Letter, Question, QuestionId, is_read }
 import ./report { Report }
 import ./talk { Talk, as_heard }
+import ./thread { spares_early_replies }
 import ./trip { is_acknowledged }
 
 pub type Log {
@@ -71,7 +72,9 @@ pub fn Log.report(self, today: Day) -> Report {
     every talk in @talks { not talk.says_had_come(trip.letter.id) }
   }
 
-  Report(@letters.map(letter => as_heard(@talks, letter)), today)
+  claim every thread in result.threads { spares_early_replies(@talks, thread) }
+
+  Report(@letters.map(letter => as_heard(@talks, letter)), @talks, today)
 }
 
 fn Log.position_of(self, id: Int) -> Size {

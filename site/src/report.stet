@@ -4,7 +4,8 @@ import ./calendar { Day }
 import ./crossing { Crossing, find_crossings }
 import ./delay { Delays, learn }
 import ./letter { Letter, Question }
-import ./thread { Thread, is_fair_to_blame, is_true_account, trace_question }
+import ./talk { Talk }
+import ./thread { Thread, is_fair_to_blame, is_true_account, spares_early_replies, trace_question }
 import ./trip { Trip, follow, is_acknowledged, may_be_missing }
 
 // The lists are in the order in which the letters were written.
@@ -16,11 +17,13 @@ pub data Report {
   threads: List<Thread>,
 }
 
-pub fn Report.new(letters: [Letter], today: Day) -> Report {
+// The letters come with what the records say had come or was settled (see `Log.report`).
+pub fn Report.new(letters: [Letter], talks: [Talk], today: Day) -> Report {
   claim every thread in result.threads {
     if thread.standing is :overlooked(reply) { is_fair_to_blame(letters, thread.asked_in, reply) }
   }
 
+  claim every thread in result.threads { spares_early_replies(talks, thread) }
   claim every trip in result.missing { not is_acknowledged(letters, trip.letter) }
   claim result.delays == learn(letters)
 
@@ -32,20 +35,20 @@ pub fn Report.new(letters: [Letter], today: Day) -> Report {
 
   claim result.missing == result.trips.filter(trip => trip.status is :missing(_))
   claim every letter in letters {
-    may_be_missing(letters, letter, result.delays, today)
+    may_be_missing(letters, talks, letter, result.delays, today)
       == any trip in result.missing { identical(trip.letter, letter) }
   }
 
   // Each question has a thread that tells the truth of it, and there are no others.
   claim every letter in letters {
     every question in letter.questions {
-      any thread in result.threads { is_true_account(letters, letter, question, thread) }
+      any thread in result.threads { is_true_account(letters, talks, letter, question, thread) }
     }
   }
 
   claim every thread in result.threads {
     letters.has(thread.asked_in) and any question in thread.asked_in.questions {
-      is_true_account(letters, thread.asked_in, question, thread)
+      is_true_account(letters, talks, thread.asked_in, question, thread)
     }
   }
 
@@ -55,31 +58,39 @@ pub fn Report.new(letters: [Letter], today: Day) -> Report {
   // In this order, a question names the first reply that bears on it.
   in_order = letters.sorted_by(letter => letter.written)
   delays = learn(letters)
-  trips = in_order.map(letter => follow(letters, letter, delays, today))
+  trips = in_order.map(letter => follow(letters, talks, letter, delays, today))
   missing = trips.filter(trip => trip.status is :missing(_))
   crossings = find_crossings(trips)
-  threads = trace_questions(in_order, crossings, trips)
-  proof order_is_ignored(in_order, letters)
+  threads = trace_questions(in_order, talks, crossings, trips)
+  proof order_is_ignored(in_order, letters, talks)
   prove identical(trips.map(trip => trip.letter), in_order)
   prove every letter in letters {
     any trip in trips { identical(trip.letter, letter) }
   }
 
   prove every trip in trips {
-    (trip.status is :missing(_)) == may_be_missing(letters, trip.letter, delays, today)
+    (trip.status is :missing(_)) == may_be_missing(letters, talks, trip.letter, delays, today)
   }
 
   Report { delays, trips, missing, crossings, threads }
 }
 
-fn trace_questions(letters: [Letter], crossings: [Crossing], trips: [Trip]) -> List<Thread> {
+fn trace_questions(
+  letters: [Letter],
+  talks: [Talk],
+  crossings: [Crossing],
+  trips: [Trip],
+) -> List<Thread> {
   claim every thread in result {
     if thread.standing is :overlooked(reply) { is_fair_to_blame(letters, thread.asked_in, reply) }
   }
 
+  claim every thread in result { spares_early_replies(talks, thread) }
   claim every trip in trips {
     every question in trip.letter.questions {
-      any thread in result { is_true_account(letters, trip.letter, question, thread) }
+      any thread in result {
+        is_true_account(letters, talks, trip.letter, question, thread)
+      }
     }
   }
 
@@ -89,24 +100,24 @@ fn trace_questions(letters: [Letter], crossings: [Crossing], trips: [Trip]) -> L
 
   claim every thread in result {
     any question in thread.asked_in.questions {
-      is_true_account(letters, thread.asked_in, question, thread)
+      is_true_account(letters, talks, thread.asked_in, question, thread)
     }
   }
 
   claim result.size == trips.sum(trip => trip.letter.questions.size)
 
   trips.flat_map(trip => {
-    trip.letter.questions.map(question => trace_question(letters, crossings, trip, question))
+    trip.letter.questions.map(question => trace_question(letters, talks, crossings, trip, question))
   })
 }
 
-proof fn order_is_ignored(sorted: [Letter], letters: [Letter]) {
+proof fn order_is_ignored(sorted: [Letter], letters: [Letter], talks: [Talk]) {
   require is_permutation(sorted, letters)
   claim every letter: Letter {
     every question: Question {
       every thread: Thread {
-        is_true_account(sorted, letter, question, thread)
-          == is_true_account(letters, letter, question, thread)
+        is_true_account(sorted, talks, letter, question, thread)
+          == is_true_account(letters, talks, letter, question, thread)
       }
     }
   }

@@ -4,7 +4,7 @@ import ./letter { Arrival, Question }
 // Says what became of the first question, and names the reply concerned. Unless a test gives
 // arrival dates, the outward delay is the first guess of 7 days, and 14 for a slow letter.
 fn outcome(letters: [Letter], today: Day = 120) -> Text {
-  thread = Report(letters, today).threads[0]
+  thread = Report(letters, [], today).threads[0]
   match thread.standing {
     :answered(reply) => "answered by {reply.id}"
     :overlooked(reply) => "overlooked by {reply.id}"
@@ -88,7 +88,7 @@ test "their questions are followed in the same way" {
 
 test "every letter and question is listed in written order, however they were logged" {
   letters = [ours(1, 60, asks: ["c"]), theirs(2, 50, asks: ["a", "b"]), ours(3, 60), ours(4, 119)]
-  report = Report(letters, 120)
+  report = Report(letters, [], 120)
   expect report.trips.map(trip => trip.letter.id) == [2, 1, 3, 4]
   expect report.missing.map(trip => trip.letter.id) == [2, 1, 3]
   expect report.threads.map(thread => thread.text) == ["a", "b", "c"]
@@ -120,7 +120,7 @@ test "in a made-up exchange, nobody is blamed for a question that they hadn't ha
     Letter { ..letter, direction: if mailing.is_outward { :outward } else { :homeward } }
   })
 
-  for thread in Report(letters, 70).threads {
+  for thread in Report(letters, [], 70).threads {
     truth = mailings[thread.asked_in.id]
     if thread.standing is :overlooked(blamed) {
       expect blamed.written >= truth.written + truth.takes

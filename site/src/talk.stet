@@ -32,6 +32,12 @@ pub fn Talk.says_had_come(self, id: Int) -> Bool {
   @marks.any(mark => mark.letter == id and mark.word != :had_not_come)
 }
 
+pub fn Talk.says_had_not_come(self, id: Int) -> Bool {
+  claim result == any mark in @marks { mark.letter == id and mark.word is :had_not_come }
+
+  @marks.any(mark => mark.letter == id and mark.word == :had_not_come)
+}
+
 pub fn Talk.settles(self, letter: Int, number: Int) -> Bool {
   claim result == any tick in @ticks {
     tick.question.letter == letter and tick.question.number == number
@@ -60,6 +66,21 @@ pub fn first_confirmed(talks: [Talk], id: Int) -> Day? {
   }
 
   first
+}
+
+// Whether a record from after this day says that the letter still hadn't come.
+pub spec fn is_denied_after(talks: [Talk], id: Int, day: Int) -> Bool {
+  any talk in talks { talk.says_had_not_come(id) and talk.day > day }
+}
+
+// The latest record to say that this letter hadn't come.
+pub fn last_denial(talks: [Talk], id: Int) -> Talk? {
+  claim if result is some(last) { talks.has(last) and last.says_had_not_come(id) }
+  claim every talk in talks {
+    if talk.says_had_not_come(id) { result is some(last) and talk.day <= last.day }
+  }
+
+  talks.filter(talk => talk.says_had_not_come(id)).max_by(talk => talk.day)
 }
 
 // Whether "It got there" was pressed on this day, or a record says as much. Only a backup that's

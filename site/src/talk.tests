@@ -2,6 +2,7 @@
 // first guess of 7 days, and 14 for a slow letter.
 import ./helpers { call, log_with, ours, question, theirs }
 import ./letter { Arrival }
+import ./trip { Trip }
 
 fn reply(id: Int, written: Day, mentions: List<Int> = []) -> Letter {
   theirs(id, written, arrival: :dated(written + 4), mentions: mentions)
@@ -38,4 +39,46 @@ test "a ticked question is settled until its last record goes, and acknowledges 
   expect log.report(150).threads.map(it => it.standing) == [:undelivered, :settled]
   log.remove_talk(3)
   expect log.report(150).threads.map(it => it.standing) == [:undelivered, :undelivered]
+}
+
+// Our letter of day 100, which is said on each of these days not to have come.
+fn denied(days: [Day], today: Day, arrival: Arrival = :unknown) -> Trip {
+  talks = days.map(day => call(day, had_not: [1]))
+  log_with([ours(1, 100, arrival: arrival)], talks).report(today).trips[0]
+}
+
+test "a letter that hadn't come is missing at once only if it was older than the slow figure" {
+  expect denied([114], 114).status == :in_the_mail
+  expect denied([115], 115).status is :missing(:had_not_come(_))
+  expect denied([116, 118, 110], 150).status is :missing(:had_not_come(talk)) and talk.day == 118
+  expect denied([115], 120, arrival: :given_up).status == :given_up
+  expect denied([115], 120, arrival: :confirmed(118)).status == :had_by(118)
+}
+
+test "otherwise the old rules decide" {
+  expect denied([114], 115).status == :awaiting_word
+  expect denied([114], 135).status == :awaiting_word
+  expect denied([114], 136).status == :missing(:no_word)
+}
+
+test "it lands no sooner than the next day, unless it's known to have come that very day" {
+  expect denied([103], 120).landing == 107
+  expect denied([112, 107], 120).landing == 113
+  expect denied([112], 120, arrival: :confirmed(118)).landing == 113
+  expect denied([112], 120, arrival: :confirmed(112)).landing == 112
+  expect denied([112], 120, arrival: :dated(112)).landing == 112
+}
+
+test "a reply from before that day certainly crossed it, and one from the day itself probably did" {
+  letters = [ours(1, 100), reply(2, 111), reply(3, 112), reply(4, 113)]
+  report = log_with(letters, [call(112, had_not: [1])]).report(120)
+  expect report.crossings.map(it => (it.homeward.letter.id, it.is_certain))
+    == [(2, true), (3, false)]
+  expect report.delays == log_with(letters, []).report(120).delays
+}
+
+test "an earlier reply isn't blamed, even in a backup that says that it had the letter" {
+  letters = [ours(1, 100, asks: ["Boots?"]), reply(2, 105, mentions: [1]), reply(3, 112)]
+  report = log_with(letters, [call(112, had_not: [1])]).report(120)
+  expect report.threads[0].standing == :overlooked(letters[2])
 }

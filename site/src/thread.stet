@@ -2,6 +2,7 @@
 import ./crossing { Crossing }
 import ./letter { Letter, Question, QuestionId, is_read, speaks_of }
 import ./receipt { had_by }
+import ./talk { Talk, is_denied_after, last_denial }
 import ./trip { Trip }
 
 pub type Standing =
@@ -48,6 +49,14 @@ pub spec fn is_fair_to_blame(letters: [Letter], asked_in: Letter, reply: Letter)
   }
 }
 
+// A reply written before a day when a letter hadn't come is never blamed for overlooking its
+// questions.
+pub spec fn spares_early_replies(talks: [Talk], thread: Thread) -> Bool {
+  thread.standing is not :overlooked(reply) or every talk in talks {
+    if talk.says_had_not_come(thread.asked_in.id) { reply.written >= talk.day }
+  }
+}
+
 // Whether the log shows, in so many words, that the letter had arrived by this day. An arrival date
 // wins over anything else.
 spec fn is_known_by(letters: [Letter], letter: Letter, day: Int) -> Bool {
@@ -63,9 +72,10 @@ spec fn is_known_by(letters: [Letter], letter: Letter, day: Int) -> Bool {
 }
 
 // Whether this is a reply that has been read, and whose writer is known to have had the letter.
-spec fn was_written_with(letters: [Letter], letter: Letter, reply: Letter) -> Bool {
+spec fn was_written_with(letters: [Letter], talks: [Talk], letter: Letter, reply: Letter) -> Bool {
   reply.direction != letter.direction
     and is_read(reply)
+    and not is_denied_after(talks, letter.id, reply.written)
     and (is_known_by(letters, letter, reply.written - 1)
       or (is_known_by(letters, letter, reply.written) and speaks_of(reply, letter)))
 }
@@ -84,13 +94,14 @@ pub spec fn is_unresolved(letters: [Letter], letter: Letter, question: Question)
 // Whether a thread is about this question, and tells the truth of it.
 pub spec fn is_true_account(
   letters: [Letter],
+  talks: [Talk],
   letter: Letter,
   question: Question,
   thread: Thread,
 ) -> Bool {
   opaque
 
-  spec is_passed_over = any reply in letters { was_written_with(letters, letter, reply) }
+  spec is_passed_over = any reply in letters { was_written_with(letters, talks, letter, reply) }
   thread.id.letter == letter.id
     and thread.id.number == question.number
     and thread.text == question.text
@@ -101,7 +112,7 @@ pub spec fn is_true_account(
         not question.is_settled and letters.has(reply) and is_answer(reply, letter, question)
       :overlooked(reply) => is_unresolved(letters, letter, question)
         and letters.has(reply)
-        and was_written_with(letters, letter, reply)
+        and was_written_with(letters, talks, letter, reply)
       :undelivered | :crossed(_) | :waiting =>
         is_unresolved(letters, letter, question) and not is_passed_over
     }
@@ -109,13 +120,15 @@ pub spec fn is_true_account(
 
 pub fn trace_question(
   letters: [Letter],
+  talks: [Talk],
   crossings: [Crossing],
   trip: Trip,
   question: Question,
 ) -> Thread {
-  claim is_true_account(letters, trip.letter, question, result)
+  claim is_true_account(letters, talks, trip.letter, question, result)
   claim result.is_open() == is_unresolved(letters, trip.letter, question)
   claim if result.standing is :overlooked(reply) { is_fair_to_blame(letters, trip.letter, reply) }
+  claim spares_early_replies(talks, result)
 
   // When nobody is to blame, the excuse that's given is a true one, and is given if there is one.
   spec is_lost = trip.status is :missing(_) | :given_up
@@ -132,12 +145,13 @@ pub fn trace_question(
     id: QuestionId { letter: trip.letter.id, number: question.number },
     text: question.text,
     asked_in: trip.letter,
-    standing: standing_of(letters, crossings, trip, question),
+    standing: standing_of(letters, talks, crossings, trip, question),
   }
 }
 
 fn standing_of(
   letters: [Letter],
+  talks: [Talk],
   crossings: [Crossing],
   trip: Trip,
   question: Question,
@@ -148,7 +162,7 @@ fn standing_of(
     return :answered(reply)
   }
 
-  if first_written_with(letters, letter) is some(reply) { return :overlooked(reply) }
+  if first_written_with(letters, talks, letter) is some(reply) { return :overlooked(reply) }
   if trip.may_be_lost() { return :undelivered }
   :crossed(crossings.last_where(crossing => crossing.involves(letter.id)) else return :waiting)
 }
@@ -165,10 +179,14 @@ fn is_read_reply(reply: Letter, letter: Letter) -> Bool {
 
 // The first reply whose writer is known to have had the letter. A likely arrival isn't enough. Nor
 // is being written on the day that it came, since the mail may have come later that day.
-fn first_written_with(letters: [Letter], letter: Letter) -> read Letter? {
+fn first_written_with(letters: [Letter], talks: [Talk], letter: Letter) -> read Letter? {
   day = try had_by(letters, letter)
+
+  // The forms refuse a log in which this makes a difference, but a backup may be one.
+  not_before = last_denial(talks, letter.id)?.day else day
   letters.first_where(reply => {
     is_read_reply(reply, letter)
+      and reply.written >= not_before
       and (reply.written > day or (reply.written == day and reply.acknowledges(letter)))
   })
 }

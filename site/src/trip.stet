@@ -3,6 +3,7 @@ import ./calendar { Day }
 import ./delay { Delays }
 import ./letter { Letter, is_read }
 import ./receipt { had_by }
+import ./talk { Talk, is_denied_after, last_denial }
 
 // How long to allow someone to sit down and write back.
 const days_to_reply = 7
@@ -12,6 +13,7 @@ pub type Doubt =
   | overdue                  // It should have come home by now.
   | passed_over(reply: Day)  // A reply that was written well after it was due doesn't mention it.
   | no_word                  // There's been time for a reply to come back, and none has.
+  | had_not_come(Talk)       // They said that it hadn't come, when even a slow letter would have.
 
 pub type Status =
   | arrived(Day)
@@ -21,8 +23,13 @@ pub type Status =
   | missing(Doubt)
   | given_up
 
-// `landing` is the day on which the letter arrived, or else the best guess at it.
-pub data Trip { letter: Letter, status: Status, landing: Int }
+// `landing` is the day on which the letter arrived, or else the best guess at it. `not_before`
+// is the last day on which it's said not to have come.
+pub data Trip { letter: Letter, status: Status, landing: Int, not_before: Day? }
+
+pub fn Trip.is_said_to_come_after(self, day: Day) -> Bool {
+  @not_before is some(said) and said > day
+}
 
 pub fn Trip.is_received(self) -> Bool { @status is :arrived(_) | :had_by(_) }
 
@@ -39,7 +46,13 @@ pub spec fn is_acknowledged(letters: [Letter], letter: Letter) -> Bool {
 }
 
 // README.md's rule for the missing list.
-pub spec fn may_be_missing(letters: [Letter], letter: Letter, delays: Delays, today: Int) -> Bool {
+pub spec fn may_be_missing(
+  letters: [Letter],
+  talks: [Talk],
+  letter: Letter,
+  delays: Delays,
+  today: Int,
+) -> Bool {
   opaque
 
   spec age = today - letter.written
@@ -49,17 +62,24 @@ pub spec fn may_be_missing(letters: [Letter], letter: Letter, delays: Delays, to
       and reply.written - letter.written > delays.outward.slow
   }
 
+  spec is_denied = is_denied_after(talks, letter.id, letter.written + delays.outward.slow)
   letter.arrival is :unknown and not is_acknowledged(letters, letter) and match letter.direction {
     :homeward => age > delays.homeward.slow
-    :outward => (is_passed_over and age > delays.outward.slow)
+    :outward => ((is_passed_over or is_denied) and age > delays.outward.slow)
       or age > delays.outward.slow + 7 + delays.homeward.slow
   }
 }
 
-pub fn follow(letters: [Letter], letter: Letter, delays: Delays, today: Day) -> Trip {
+pub fn follow(
+  letters: [Letter],
+  talks: [Talk],
+  letter: Letter,
+  delays: Delays,
+  today: Day,
+) -> Trip {
   claim identical(result.letter, letter)
   claim result.is_received() == is_acknowledged(letters, letter)
-  claim (result.status is :missing(_)) == may_be_missing(letters, letter, delays, today)
+  claim (result.status is :missing(_)) == may_be_missing(letters, talks, letter, delays, today)
   claim (result.status is :given_up)
     == (letter.arrival is :given_up and not is_acknowledged(letters, letter))
 
@@ -78,19 +98,44 @@ pub fn follow(letters: [Letter], letter: Letter, delays: Delays, today: Day) -> 
   claim result.landing >= letter.written
   claim if letter.arrival is :dated(day) { result.landing == day }
 
-  status = status_of(letters, letter, delays, today)
-  usual = letter.written + delays.of(letter.direction).usual
-  landing: Int = match status {
-    :arrived(day) => day
-    :had_by(day) => min(day, usual)
-    :in_the_mail => max(usual, today)
-    else => usual
+  // One that hadn't come lands after that day, unless it's known to have been there by then.
+  claim every talk in talks {
+    if talk.says_had_not_come(letter.id) and result.landing <= talk.day {
+      result.status is :arrived(day) | :had_by(day) and day == result.landing
+    }
   }
 
-  Trip { letter, status, landing }
+  // It isn't called probably there on that day. If it was overdue by then, that's the reason given.
+  claim if result.status is :awaiting_word { not is_denied_after(talks, letter.id, today - 1) }
+  spec due = letter.written + delays.outward.slow
+  claim match result.status {
+    :missing(:had_not_come(talk)) =>
+      talks.has(talk) and talk.says_had_not_come(letter.id) and talk.day > due
+    :missing(:passed_over(_) | :no_word) => not is_denied_after(talks, letter.id, due)
+    else => true
+  }
+
+  denial = last_denial(talks, letter.id)
+  status = status_of(letters, letter, denial, delays, today)
+  usual = letter.written + delays.of(letter.direction).usual
+  guess = if denial is some(talk) { max(usual, talk.day + 1) } else { usual }
+  landing: Int = match status {
+    :arrived(day) => day
+    :had_by(day) => min(day, guess)
+    :in_the_mail => max(guess, today)
+    else => guess
+  }
+
+  Trip { letter, status, landing, not_before: denial?.day }
 }
 
-fn status_of(letters: [Letter], letter: Letter, delays: Delays, today: Day) -> Status {
+fn status_of(
+  letters: [Letter],
+  letter: Letter,
+  denial: Talk?,
+  delays: Delays,
+  today: Day,
+) -> Status {
   if letter.arrival is :dated(day) { return :arrived(day) }
   if had_by(letters, letter) is some(day) { return :had_by(day) }
 
@@ -105,6 +150,11 @@ fn status_of(letters: [Letter], letter: Letter, delays: Delays, today: Day) -> S
   }
 
   if today < letter.written + delays.outward.usual { return :in_the_mail }
+  if denial is some(talk) {
+    if talk.day > due and today > due { return :missing(:had_not_come(talk)) }
+    if today <= talk.day { return :in_the_mail }
+  }
+
   if today <= due { return :awaiting_word }
   if latest_news(letters) is some(day) and day > due { return :missing(:passed_over(day)) }
   if today > due + days_to_reply + delays.homeward.slow { return :missing(:no_word) }

@@ -6,7 +6,7 @@ const delays = Delays {
   homeward: Delay { usual: 4, slow: 6, basis: :learned, timings: [] },
 }
 
-fn first(letters: [Letter], today: Day) -> Trip { follow(letters, letters[0], delays, today) }
+fn first(letters: [Letter], today: Day) -> Trip { follow(letters, [], letters[0], delays, today) }
 
 test "with no word, our letter is missing only once a reply has had time to come back" {
   letters = [ours(1, 100)]

@@ -4,6 +4,7 @@ import ./calendar { to_date }
 import ./clock
 import ./letter { Direction, Letter }
 import ./state
+import ./talk { Talk }
 import ./thread { Thread }
 import ./trip { Doubt, Trip }
 
@@ -42,6 +43,13 @@ pub fn summary(letter: Letter) -> Text {
   if letter.about.is_empty() { title(letter) } else { "{title(letter)}: {letter.about}" }
 }
 
+// A record's name, to go after "the".
+pub fn talk_name(talk: Talk) -> Text { "{talk.kind.name} of {date(talk.day)}" }
+
+pub fn during(talk: Talk) -> Text {
+  "{if talk.kind == :visit { "at" } else { "on" }} the {talk_name(talk)}"
+}
+
 pub fn progress(trip: Trip) -> Text {
   match trip.status {
     :arrived(day) => "Arrived {date(day)}, after {days(day - trip.letter.written)}"
@@ -60,6 +68,8 @@ pub fn doubt(letter: Letter, reason: Doubt) -> Text {
     :passed_over(day) =>
       "{state.log.name} wrote on {date(day)}, after it was due, and hasn’t mentioned it."
     :no_word => "There’s been no word of it in {age}, which is time enough for a reply."
+    :had_not_come(talk) =>
+      "{state.log.name} said {during(talk)} that it hadn’t come, and even a slow letter would have."
   }
 }
 
@@ -70,8 +80,11 @@ pub fn standing(thread: Thread) -> Text {
     :overlooked(reply) => "{title(reply)} was written with this in hand, and doesn’t answer it."
     :undelivered => "The letter that asks this may never have arrived."
     :crossed(crossing) => {
-      how_sure = if crossing.is_certain { "was" } else { "was probably" }
-      "{title(crossing.other_than(thread.id.letter))} {how_sure} written before this arrived."
+      reply = crossing.other_than(thread.id.letter)
+      is_certain = crossing.is_certain
+        or (reply.direction == :homeward and crossing.outward.is_said_to_come_after(reply.written))
+      how_sure = if is_certain { "was" } else { "was probably" }
+      "{title(reply)} {how_sure} written before this arrived."
     }
     :waiting if thread.asked_in.direction == :outward => "No answer has come yet."
     :waiting => "You haven’t answered yet."
