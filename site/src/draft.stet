@@ -5,6 +5,7 @@ import ./calendar { Day, from_date, to_date }
 import ./join { Joining }
 import ./letter { Arrival, CardFor, Direction, Letter, Question, QuestionId, number_after }
 import ./log { Log, NoSuchLetter, is_joining_of, spares_others }
+import ./talk { Talk, is_settled }
 import ./thread { answers, is_unresolved }
 import ./trip { is_acknowledged }
 
@@ -87,7 +88,8 @@ pub fn Draft.typed_over(self, question: Question, log: Log) -> Question? {
     earlier.number == question.number
       and not words.is_empty()
       and words != unicode.trim(earlier.text)
-      and (earlier.is_settled or log.letters.any(reply => answers(reply, opened, earlier)))
+      and (is_settled(log.talks, opened.id, earlier)
+        or log.letters.any(reply => answers(reply, opened, earlier)))
   })
 }
 
@@ -204,10 +206,11 @@ spec fn is_asked(letters: [Letter], question: QuestionId) -> Bool {
 
 // Answers go by number, so a question has an answered or settled one's number only if it has its
 // words too, or if the form was told that with these words it's the same question.
-spec fn Draft.has_earned_number(self, letters: [Letter], asked: Question) -> Bool {
+spec fn Draft.has_earned_number(self, letters: [Letter], talks: [Talk], asked: Question) -> Bool {
   @original is not some(opened) or every earlier in opened.questions {
+    spec is_ticked = any talk in talks { talk.settles(opened.id, earlier.number) }
     earlier.number != asked.number
-      or is_unresolved(letters, opened, earlier)
+      or (is_unresolved(letters, opened, earlier) and not is_ticked)
       or asked.text == unicode.trim(earlier.text)
       or @rewordings.has(Rewording { number: asked.number, text: asked.text, is_same: true })
   }
@@ -295,8 +298,9 @@ fn Draft.enter(self, edit log: Log, today: Day) -> Int {
   // No question is closed by what was said of another.
   claim if succeeds and @original is not none {
     any letter in log.letters {
-      letter.id == result
-        and every asked in letter.questions { @has_earned_number(old log.letters, asked) }
+      letter.id == result and every asked in letter.questions {
+        @has_earned_number(old log.letters, old log.talks, asked)
+      }
     }
   }
 
@@ -438,7 +442,7 @@ fn Draft.to_letter(self, log: Log, today: Day) -> Letter {
 // One that's called a new question goes last, with a new number, as if it had just been added.
 fn Draft.questions_to_save(self, log: Log) -> List<Question> {
   claim if succeeds {
-    every asked in result { @has_earned_number(log.letters, asked) }
+    every asked in result { @has_earned_number(log.letters, log.talks, asked) }
   }
 
   var kept = List<Question>(), added = List<Question>()

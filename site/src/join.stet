@@ -1,6 +1,7 @@
 // Two entries in the log that turn out to be one letter. One is kept, and takes over from the
 // other.
 import ./letter { Letter, Question, QuestionId, number_after, speaks_of }
+import ./talk { Talk, Tick }
 import ./thread { is_answer }
 import ./trip { is_acknowledged }
 
@@ -44,10 +45,25 @@ pub fn Join.redirect(self, edit reply: Letter) {
     if not reply.mentions.has(@kept.id) { reply.mentions.push(@kept.id) }
   }
 
-  reply.answers = reply.answers.map(answer => {
-    if answer.letter != @gone.id { return answer }
-    QuestionId { letter: @kept.id, number: @new_number(answer.number) }
-  })
+  reply.answers = reply.answers.map(answer => @moved(answer))
+}
+
+// The same for what a record said.
+pub fn Join.redirect_talk(self, edit talk: Talk) {
+  proved require @kept.id != @gone.id
+  claim @redirects_talk(old talk, talk)
+
+  if talk.told_of.has(@gone.id) {
+    talk.told_of.retain(id => id != @gone.id)
+    if not talk.told_of.has(@kept.id) { talk.told_of.push(@kept.id) }
+  }
+
+  talk.ticks = talk.ticks.map(tick => Tick { ..tick, question: @moved(tick.question) })
+}
+
+fn Join.moved(self, question: QuestionId) -> QuestionId {
+  if question.letter != @gone.id { return question }
+  QuestionId { letter: @kept.id, number: @new_number(question.number) }
 }
 
 fn Join.new_number(self, number: Int) -> Int { @first_number + @place_of(number) }
@@ -79,6 +95,19 @@ spec fn Join.says_as_much(self, letter: Letter, later: Letter) -> Bool {
 pub spec fn Join.redirects(self, before: Letter, after: Letter) -> Bool {
   identical(after, Letter { ..before, mentions: after.mentions, answers: after.answers })
     and @says_as_much(before, after)
+}
+
+// A tick goes with its question, to the number that `carries` gives that.
+pub spec fn Join.redirects_talk(self, before: Talk, after: Talk) -> Bool {
+  identical(after, Talk { ..before, ticks: after.ticks, told_of: after.told_of })
+    and (every id in before.told_of { after.told_of.has(@id_for(id)) })
+    and after.ticks.size == before.ticks.size
+    and every i, tick in before.ticks {
+      spec (asked, moved) = (tick.question, after.ticks[i].question)
+      after.ticks[i].answer == tick.answer
+        and moved.letter == @id_for(asked.letter)
+        and moved.number == @number_for(asked.letter, asked.number)
+    }
 }
 
 // Whether `later` stands for `letter` after the join, and has all that it had.

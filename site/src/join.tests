@@ -2,7 +2,7 @@
 import test_tabs { BrowserTab, css, open_tab, role }
 import ./calendar { Day, to_date }
 import ./draft { Draft, Problem }
-import ./helpers { begin_reply, choose, ours, question, start_own_log, theirs }
+import ./helpers { begin_reply, call, choose, log_with, ours, question, start_own_log, theirs }
 import ./letter { Arrival }
 import ./log { Log }
 
@@ -125,6 +125,19 @@ test "a question that's taken over doesn't get the answer to one that the same e
   _ = draft.save(edit log, today)
   expect log.letters
     == [theirs(2, 100, arrival: :dated(105), asks: ["Dog?"]), ours(3, 110, mentions: [2])]
+}
+
+test "a joined letter keeps what the records said of either" {
+  letters = [
+    theirs(1, 100, asks: ["Dog?", "Car?"]),
+    theirs(2, 101, arrival: :dated(105), asks: ["Mom?"]),
+  ]
+  talks = [call(102, ticks: [question(1, 1)], told_of: [1]), call(103, told_of: [1, 2])]
+  var log = log_with(letters, talks)
+  _ = Draft { ..Draft.of(letters[1], log), written: to_date(100) }.save(edit log, today)
+  expect log.talks.all(talk => talk.told_of == [2])
+  expect log.report(today).threads.map(it => "{it.text} {it.is_open()}")
+    == ["Mom? true", "Dog? false", "Car? true"]
 }
 
 // With so few days and letters, two often share a date.

@@ -5,7 +5,7 @@ import ./cards { DayOfMonth, Month, Occasion }
 import ./join { Join, Joining, carrying_loses_nothing }
 import ./letter { Letter, Question, QuestionId, is_read }
 import ./report { Report }
-import ./talk { Talk, as_heard }
+import ./talk { Talk, as_heard, drops_letter, keeps_up_with }
 import ./thread { spares_early_replies }
 import ./trip { is_acknowledged }
 
@@ -103,7 +103,7 @@ spec fn without(letters: [Letter], id: Int) -> [Letter] {
   letters.filter(letter => letter.id != id)
 }
 
-// Whether two logs differ in nothing but their letters.
+// Whether two logs differ in nothing but their letters and records.
 spec fn has_same_plans(before: Log, after: Log) -> Bool {
   after.name == before.name
     and after.visits == before.visits
@@ -114,7 +114,7 @@ spec fn has_same_plans(before: Log, after: Log) -> Bool {
 pub fn Log.add(edit self, letter: Letter) -> Int {
   require letter.is_well_numbered()
   claim @letters == old @letters + [Letter { ..letter, id: result }]
-  claim has_same_plans(old self, self)
+  claim has_same_plans(old self, self) and identical(@talks, old @talks)
 
   id = @next_id
   @next_id += 1
@@ -137,7 +137,7 @@ pub spec fn follows_revision(before: Letter, after: Letter, revised: Letter) -> 
 }
 
 // Replaces the letter that has the same id. Answers to questions that it no longer asks are
-// dropped.
+// dropped, from letters and from records.
 pub fn Log.revise(edit self, letter: Letter) {
   require letter.is_well_numbered()
   claim succeeds == any known in old @letters { known.id == letter.id }
@@ -154,10 +154,15 @@ pub fn Log.revise(edit self, letter: Letter) {
   }
 
   claim spares_others(old @letters, @letters, letter.id)
+  claim if succeeds {
+    @talks.size == old @talks.size
+      and every i, talk in old @talks { keeps_up_with(talk, @talks[i], letter) }
+  }
 
   position = @position_of(letter.id)
   for edit other in @letters { drop_stale_answers(edit other, letter) }
   @letters[position] = letter
+  for edit talk in @talks { talk.keep_up_with(letter) }
 }
 
 fn drop_stale_answers(edit reply: Letter, revised: Letter) {
@@ -189,8 +194,13 @@ pub fn Log.remove(edit self, id: Int) {
   }
 
   claim spares_others(old @letters, @letters, id)
+  claim if succeeds {
+    @talks.size == old @talks.size
+      and every i, talk in old @talks { drops_letter(talk, @talks[i], id) }
+  }
 
   position = @position_of(id)
+  for edit talk in @talks { talk.drop_letter(id) }
   for edit other in @letters { forget(edit other, id) }
   _ = @letters.remove(position)
   proof forgetting_spares_others(old @letters, @letters, id)
@@ -257,9 +267,18 @@ pub fn Log.join(edit self, edited: Int, twin: Int) -> Int {
     }
   }
 
+  // It keeps what the records said of either.
+  claim if succeeds {
+    (old self).letter(edited) is some(one)
+      and (old self).letter(twin) is some(other)
+      and @talks.size == old @talks.size
+      and every i, talk in old @talks { Join(one, other).redirects_talk(talk, @talks[i]) }
+  }
+
   (first, second) = (@position_of(edited), @position_of(twin))
   join = Join(@letters[first], @letters[second])
   (kept_at, gone_at) = if join.kept.id == edited { (first, second) } else { (second, first) }
+  for edit talk in @talks { join.redirect_talk(edit talk) }
   spec before = @letters
   @letters[kept_at] = join.letter()
   spec joined = @letters
@@ -293,6 +312,7 @@ pub fn Log.join(edit self, edited: Int, twin: Int) -> Int {
 // Whether nothing has changed but the arrival of the letter with this id.
 spec fn changes_only_arrival(before: Log, after: Log, id: Int) -> Bool {
   has_same_plans(before, after)
+    and identical(after.talks, before.talks)
     and after.letters.size == before.letters.size
     and every i in 0..before.letters.size {
       spec (earlier, later) = (before.letters[i], after.letters[i])
@@ -368,10 +388,20 @@ pub fn Log.set_settled(edit self, id: QuestionId, is_settled: Bool) {
       }
   }
 
+  // Reopening it takes it out of each record, and nothing else with it.
+  claim if succeeds {
+    @talks.size == old @talks.size and every i, talk in old @talks {
+      identical(@talks[i], Talk { ..talk, ticks: @talks[i].ticks })
+        and @talks[i].ticks == talk.ticks.filter(tick => is_settled or tick.question != id)
+    }
+  }
+
   edit letter = @letters[@position_of(id.letter)]
   letter.questions = letter.questions.map(question => {
     if question.number == id.number { Question { ..question, is_settled } } else { question }
   })
+
+  for edit talk in @talks { talk.ticks.retain(tick => is_settled or tick.question != id) }
 }
 
 pub fn Log.talk(self, id: Int) -> read Talk? { @talks.first_where(talk => talk.id == id) }

@@ -1,5 +1,6 @@
 import json
 import ./helpers { call, log_with, ours, question, theirs }
+import ./talk { Mark }
 
 // Letter 1 asks two questions, and letter 2 answers them both.
 fn asked_and_answered() -> Log {
@@ -105,4 +106,40 @@ test "records read back, unless two share an id, and a log from before them has 
   expect Log.from_backup(json.encode(log)) == log
   expect Log.from_backup(json.encode(log).replace(`"id":4`, `"id":3`)) is none
   expect Log.from_backup(`{"name":"Rosa","letters":[],"next_id":1}`) == Log("Rosa")
+}
+
+fn talked_over() -> Log {
+  letters = [ours(1, 100, asks: ["Boots?", "Books?"]), ours(2, 101), theirs(3, 104, asks: ["Mom?"])]
+  ticks = [question(1, 1), question(1, 2), question(3, 1)]
+  talk = call(110, had: [1], had_not: [2], ticks: ticks, told_of: [3])
+  log_with(letters, [talk, talk])
+}
+
+test "a deleted letter drops out of its records" {
+  var log = talked_over()
+  log.remove(1)
+  rest = call(110, had_not: [2], ticks: [question(3, 1)], told_of: [3])
+  expect log.talks == [Talk { ..rest, id: 4 }, Talk { ..rest, id: 5 }]
+  log.remove(3)
+  expect log.talks[1] == Talk { ..call(110, had_not: [2]), id: 5 }
+}
+
+test "so does a question that's reopened or taken out of its letter" {
+  var log = talked_over()
+  log.set_settled(question(1, 1), false)
+  expect log.talks.all(
+    talk => talk.ticks.map(it => it.question) == [question(1, 2), question(3, 1)]
+  )
+  log.revise(ours(1, 100, asks: ["Boots?"]))
+  expect log.talks.all(talk => talk.ticks.map(it => it.question) == [question(3, 1)])
+}
+
+test "a record gives an arrival date only for as long as the letter has it" {
+  letter = ours(1, 100, arrival: :dated(108))
+  var log =
+    log_with([letter], [Talk { ..call(110), marks: [Mark { letter: 1, word: :came_on(108) }] }])
+  log.revise(Letter { ..letter, about: "The garden" })
+  expect log.talks[0].marks[0].word == :came_on(108)
+  log.revise(Letter { ..letter, arrival: if each(true, false) { :dated(107) } else { :unknown } })
+  expect log.talks[0].marks[0].word == :had_come
 }

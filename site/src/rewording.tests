@@ -2,7 +2,9 @@
 import test_tabs { BrowserTab, css, open_tab }
 import ./calendar { to_date }
 import ./draft { Draft, Problem, Rewording }
-import ./helpers { begin_reply, choose, ours, question, send, start_own_log, theirs }
+import ./helpers {
+  begin_reply, call, choose, log_with, ours, question, send, start_own_log, theirs,
+}
 import ./log { Log }
 
 // Our letter of Feb 1 asks this, and Rosa has answered. Leaves its form open.
@@ -166,4 +168,16 @@ test "however questions are retyped, each is closed only by what was said of it"
     it => (it.text, it.is_settled, answers.has(question(1, it.number)))
   ) == kept + added
   expect answers.size == kept.count(it => it.2) and log.letters[1].mentions == [1]
+}
+
+test "a ticked question stays in its record if it's the same one, and leaves it for a new one" {
+  var log = log_with([ours(1, 100, asks: ["Boots?"])], [call(110, ticks: [question(1, 1)])])
+  var draft = Draft.of(log.letters[0], log)
+  draft.questions[0].text = "Books?"
+  expect draft.save(edit log, 120) fails Problem.same_or_new(_)
+  is_same = each(true, false)
+  draft.set_same_question(copy draft.questions[0], is_same)
+  _ = draft.save(edit log, 120)
+  expect log.talks[0].ticks.is_empty() == not is_same
+  expect log.report(120).threads[0].is_open() == not is_same
 }

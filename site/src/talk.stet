@@ -126,3 +126,50 @@ pub fn as_heard(talks: [Talk], letter: Letter) -> Letter {
 
   heard
 }
+
+// Whether `after` is `before`, less just what it said of the letter with this id.
+pub spec fn drops_letter(before: Talk, after: Talk, id: Int) -> Bool {
+  identical(after, Talk { ..before, marks: after.marks, ticks: after.ticks, told_of: after.told_of })
+    and after.marks == before.marks.filter(mark => mark.letter != id)
+    and after.ticks == before.ticks.filter(tick => tick.question.letter != id)
+    and after.told_of == before.told_of.filter(told => told != id)
+}
+
+pub fn Talk.drop_letter(edit self, id: Int) {
+  claim drops_letter(old self, self, id)
+
+  @marks.retain(mark => mark.letter != id)
+  @ticks.retain(tick => tick.question.letter != id)
+  @told_of.retain(told => told != id)
+}
+
+// Whether `after` is `before`, less just its ticks for questions that `revised` no longer asks, and
+// an arrival date that it no longer has.
+pub spec fn keeps_up_with(before: Talk, after: Talk, revised: Letter) -> Bool {
+  identical(after, Talk { ..before, marks: after.marks, ticks: after.ticks })
+    and after.ticks == before.ticks.filter(tick => tick.outlasts(revised))
+    and after.marks.size == before.marks.size
+    and every i, mark in before.marks {
+      spec is_corrected =
+        mark.letter == revised.id and mark.word is :came_on(day) and revised.arrival != :dated(day)
+      after.marks[i] == if is_corrected { Mark { ..mark, word: :had_come } } else { mark }
+    }
+}
+
+fn Tick.outlasts(self, revised: Letter) -> Bool {
+  claim result == (@question.letter != revised.id
+    or any asked in revised.questions { asked.number == @question.number })
+
+  @question.letter != revised.id or revised.asks(@question.number)
+}
+
+pub fn Talk.keep_up_with(edit self, revised: Letter) {
+  claim keeps_up_with(old self, self, revised)
+
+  @ticks.retain(tick => tick.outlasts(revised))
+  for edit mark in @marks {
+    if mark.letter == revised.id and mark.word is :came_on(day) and revised.arrival != :dated(day) {
+      mark.word = :had_come
+    }
+  }
+}
