@@ -2,6 +2,7 @@
 import time { Date }
 import unicode
 import ./calendar { Day, from_date, to_date }
+import ./clash { check_records, records_agree }
 import ./join { Joining }
 import ./letter { Arrival, CardFor, Direction, Letter, Question, QuestionId, number_after }
 import ./log { Log, NoSuchLetter, is_joining_of, spares_others }
@@ -233,6 +234,7 @@ spec fn Draft.entered(self, log: Log, today: Day) -> (Log, Int)? {
 // Enters the letter, and joins it to its twin if it has one. Returns its id.
 pub fn Draft.save(self, edit log: Log, today: Day) -> Int {
   claim if fails { identical(log, old log) }
+  claim if records_agree(old log) { records_agree(log) }
 
   // All that `enter` claims holds of a save. If there's a twin, one join follows it.
   claim if succeeds {
@@ -252,11 +254,14 @@ pub fn Draft.save(self, edit log: Log, today: Day) -> Int {
     }
   }
 
-  twin = @twin(log) else return @enter(edit log, today)
   var next = copy log
-  edited = @enter(edit next, today)
-  id = next.join(edited, twin.id)
-  check_order(next.letters, [id])
+  var id = @enter(edit next, today)
+  if @twin(log) is some(twin) {
+    id = next.join(id, twin.id)
+    check_order(next.letters, [id])
+  }
+
+  check_records(log, next)
   log = next
   id
 }

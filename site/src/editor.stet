@@ -4,6 +4,7 @@ import router
 import time
 import widgets/dialog
 import ./calendar { to_date }
+import ./clash { Clash }
 import ./clock
 import ./draft { Draft, Problem }
 import ./letter { Letter, Question }
@@ -51,6 +52,7 @@ view LetterForm(initial: Draft, on.close) {
       @problem = match refusal {
         NoSuchLetter(_) => "This letter has been deleted since you opened it."
         Problem(reason) => explain(reason)
+        Clash(clash) => words.contradiction(clash)
       }
 
       return

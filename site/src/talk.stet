@@ -46,6 +46,12 @@ pub fn Talk.settles(self, letter: Int, number: Int) -> Bool {
   @ticks.any(tick => tick.question == QuestionId { letter, number })
 }
 
+pub fn Talk.speaks_of(self, id: Int) -> Bool {
+  @marks.any(mark => mark.letter == id)
+    or @ticks.any(tick => tick.question.letter == id)
+    or @told_of.has(id)
+}
+
 pub fn is_settled(talks: [Talk], letter: Int, question: Question) -> Bool {
   question.is_settled or talks.any(talk => talk.settles(letter, question.number))
 }
