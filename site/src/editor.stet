@@ -1,12 +1,11 @@
 // The form for logging a letter, or correcting one.
 import icons { Icon }
-import router
 import time
-import widgets/dialog
 import ./calendar { to_date }
 import ./clash { Clash }
 import ./clock
 import ./draft { Draft, Problem }
+import ./form_dialog { FormDialog }
 import ./letter { Letter, Question }
 import ./log { NoSuchLetter }
 import ./mention_fields { AnswerFields, MentionFields }
@@ -41,12 +40,6 @@ view LetterForm(initial: Draft, on.close) {
   var draft = copy initial
   var problem: Text? = none
 
-  task guard_typing {
-    run while @draft != initial
-
-    await router.ask_before_leaving("Discard what you’ve entered?")
-  }
-
   fn save() {
     id = state.save_draft(@draft) catch refusal {
       @problem = match refusal {
@@ -62,45 +55,24 @@ view LetterForm(initial: Draft, on.close) {
     selection.show(id)
   }
 
-  action leave() {
-    skip if running
-
-    if @draft == initial
-        or await dialog.confirm(
-          "Discard what you’ve entered?",
-          accept: "Discard",
-          decline: "Keep writing",
-        ) {
-      await on.close()
-    }
-  }
-
-  <dialog.AlertDialog
-    class="letter-form {initial.direction.name}"
-    role="dialog"
-    aria-label={heading(initial)}
-    on.close={leave()}
+  <FormDialog
+    heading={heading(initial)}
+    ink={initial.direction.name}
+    save_label="Save letter"
+    has_typing={@draft != initial}
+    problem={@problem}
+    on.save={save()}
+    on.close={on.close()}
   >
-    <form on.submit={save()}>
-      <h2>{heading(initial)}</h2>
-      <DateFields draft={edit @draft}/>
-      <label>
-        "What it’s about"
-        <input maxlength="120" placeholder="A few words to know it by" value={edit @draft.about}/>
-      </label>
-      <QuestionFields draft={edit @draft}/>
-      <AnswerFields draft={edit @draft}/>
-      <MentionFields draft={edit @draft}/>
-      if state.is_example {
-        <p class="why">"This goes in the example, and won’t be saved."</p>
-      }
-      <footer>
-        if @problem is some(message) { <p class="alert danger" role="alert">{message}</p> }
-        <button type="button" on.click={leave()}>"Cancel"</button>
-        <button class="primary">"Save letter"</button>
-      </footer>
-    </form>
-  </dialog.AlertDialog>
+    <DateFields draft={edit @draft}/>
+    <label>
+      "What it’s about"
+      <input maxlength="120" placeholder="A few words to know it by" value={edit @draft.about}/>
+    </label>
+    <QuestionFields draft={edit @draft}/>
+    <AnswerFields draft={edit @draft}/>
+    <MentionFields draft={edit @draft}/>
+  </FormDialog>
 }
 
 fn heading(draft: Draft) -> Text {
