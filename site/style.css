@@ -18,6 +18,7 @@
 
 .outward { --ink: var(--outward); }
 .homeward { --ink: var(--homeward); }
+.together { --ink: var(--together); }
 
 html, body { background: var(--paper); }
 

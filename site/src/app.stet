@@ -15,6 +15,8 @@ import ./log_menu { LogMenu }
 import ./missing_panel { MissingPanel }
 import ./selection
 import ./state
+import ./talk_draft { TalkDraft }
+import ./talk_editor
 import ./visit_panel { VisitPanel }
 import ./welcome { Notices }
 
@@ -31,6 +33,9 @@ view Page() {
         </button>
         <button class="log homeward" on.click={editor.open(Draft(:homeward, clock.today))}>
           <Icon name={icons.mail_open}/>"A letter came"
+        </button>
+        <button class="log together" on.click={talk_editor.open(TalkDraft(clock.today))}>
+          <Icon name={icons.messages_square}/>"We talked"
         </button>
         <LogMenu/>
       </div>
@@ -50,6 +55,7 @@ view Page() {
       if not state.log.letters.is_empty() { <LetterTable/> }
     </main>
     <editor.Editor/>
+    <talk_editor.TalkEditor/>
     <dialog.ConfirmDialog/>
     <toasts.ToastList/>
     <tooltips.Tooltips/>

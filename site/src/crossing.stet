@@ -64,5 +64,7 @@ fn sets_out_first(trip: Trip, other: Trip) -> Bool {
 }
 
 fn surely_first(trip: Trip, other: Trip) -> Bool {
-  other.status is :arrived(_) or trip.letter.written <= other.letter.written or other.is_said_to_come_after(trip.letter.written)
+  other.status is :arrived(_)
+    or trip.letter.written <= other.letter.written
+    or other.is_said_to_come_after(trip.letter.written)
 }

@@ -6,7 +6,7 @@ import ./clash { check_records, records_agree }
 import ./join { Joining }
 import ./letter { Arrival, CardFor, Direction, Letter, Question, QuestionId, number_after }
 import ./log { Log, NoSuchLetter, is_joining_of, spares_others }
-import ./talk { Talk, is_settled }
+import ./talk { Talk, as_heard }
 import ./thread { answers, is_unresolved }
 import ./trip { is_acknowledged }
 
@@ -85,12 +85,11 @@ pub fn Draft.add_question(edit self) {
 pub fn Draft.typed_over(self, question: Question, log: Log) -> Question? {
   opened = try @original
   words = unicode.trim(question.text)
-  opened.questions.first_where(earlier => {
+  as_heard(log.talks, opened).questions.first_where(earlier => {
     earlier.number == question.number
       and not words.is_empty()
       and words != unicode.trim(earlier.text)
-      and (is_settled(log.talks, opened.id, earlier)
-        or log.letters.any(reply => answers(reply, opened, earlier)))
+      and (earlier.is_settled or log.letters.any(reply => answers(reply, opened, earlier)))
   })
 }
 

@@ -1,12 +1,7 @@
 import test_tabs { BrowserTab, css, open_tab, role, wait }
-import ./helpers { begin_reply, choose, drop_backup, pick, send, start_own_log }
+import ./helpers { begin_reply, choose, drop_backup, mention, pick, send, start_own_log }
 
 with test_tabs
-
-fn mention(tab: BrowserTab, search: Str, title: Str) {
-  tab.type("Letters it mentions", search)
-  tab.click(role(:option, title))
-}
 
 fn standing_in(tab: BrowserTab, title: Str) -> List<Text> {
   choose(tab, title)

@@ -32,7 +32,12 @@ pub view FormDialog(
     }
   }
 
-  <dialog.AlertDialog class="letter-form {ink}" role="dialog" aria-label={heading} on.close={leave()}>
+  <dialog.AlertDialog
+    class="letter-form {ink}"
+    role="dialog"
+    aria-label={heading}
+    on.close={leave()}
+  >
     <form on.submit={on.save()}>
       <h2>{heading}</h2>
       children()

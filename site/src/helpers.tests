@@ -1,5 +1,5 @@
 // Short ways to write letters, and to use the page, in tests.
-import test_tabs { BrowserTab, css, open_tab }
+import test_tabs { BrowserTab, css, open_tab, role }
 import time { Date }
 import ./calendar { Day, from_date }
 import ./letter { Arrival, Letter, Question, QuestionId }
@@ -83,6 +83,63 @@ pub fn begin_reply(tab: BrowserTab, written: Str, arrived: Str) {
   tab.click("A letter came")
   tab.type("Written on", written)
   tab.type("Arrived on (if you know)", arrived)
+}
+
+pub fn receive(tab: BrowserTab, written: Str, arrived: Str, asks: Str = "") {
+  begin_reply(tab, written, arrived)
+  tab.type("Question 1", asks)
+  tab.click("Save letter")
+}
+
+pub fn mention(tab: BrowserTab, search: Str, title: Str) {
+  tab.type("Letters it mentions", search)
+  tab.click(role(:option, title))
+}
+
+pub fn plan(tab: BrowserTab, date: Str) {
+  tab.type("Date of the visit", date)
+  tab.click("Set the date")
+}
+
+// Leaves the form open too.
+pub fn begin_talk(tab: BrowserTab, kind: Str, date: Str) {
+  tab.click("We talked")
+  tab.click(kind)
+  tab.type("We talked on", date)
+}
+
+pub fn missing(tab: BrowserTab) -> List<Text> { tab.texts(css("#missing h3")) }
+
+pub fn figures(tab: BrowserTab) -> List<Text> { tab.texts(css(".figure")) }
+
+// Three of ours have taken 8, 9 and 10 days.
+pub fn start_with_delay() -> BrowserTab {
+  tab = start_own_log()
+  for (written, arrived) in [("01", "09"), ("08", "17"), ("15", "25")] {
+    tab.click("We sent a letter")
+    tab.type("Written on", "2026-09-{written}")
+    tab.type("Arrived on (if you know)", "2026-09-{arrived}")
+    tab.click("Save letter")
+  }
+
+  tab
+}
+
+// Two of ours are missing, until a visit on Feb 21 clears them and settles two of three questions.
+pub fn start_with_visit() -> BrowserTab {
+  tab = start_own_log()
+  send(tab, "2027-01-04", asks: "Did the books come?")
+  send(tab, "2027-01-11", asks: "When is your hearing?")
+  receive(tab, "2027-02-01", "2027-02-06", asks: "How is Mom?")
+  expect missing(tab) == ["Your letter of Jan 4", "Your letter of Jan 11"]
+  begin_talk(tab, "A visit", "2027-02-21")
+  for label in ["All the unmarked ones had come", "Did the books come?", "How is Mom?"] {
+    tab.click(label)
+  }
+
+  tab.type("The answer to: Did the books come?", "Yes, all three")
+  tab.click("Save record")
+  tab
 }
 
 pub fn pick(tab: BrowserTab, item: Str) {

@@ -58,7 +58,11 @@ pub view AnswerFields(edit draft: Draft) {
             type="checkbox"
             aria-label={thread.text}
             checked={@draft.answers.has(thread.id)}
-            on.change={@draft.set_answered(state.as_logged(thread.asked_in), thread.id.number, checked)}
+            on.change={@draft.set_answered(
+              state.as_logged(thread.asked_in),
+              thread.id.number,
+              checked,
+            )}
           />
           <span>"{thread.text} " <small>"Asked {words.date(thread.asked_in.written)}"</small></span>
         </label>

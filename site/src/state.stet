@@ -3,7 +3,7 @@ import json
 import router
 import storage
 import widgets/toasts
-import ./agenda
+import ./agenda { Agenda }
 import ./calendar { Day }
 import ./cards { DayOfMonth, Month, plan_cards }
 import ./clock
@@ -11,6 +11,7 @@ import ./draft { Draft }
 import ./example { example_log }
 import ./letter { Letter, QuestionId }
 import ./log { Log, NoSuchLetter }
+import ./talk_draft { TalkDraft }
 
 const not_saved = "This browser couldn’t save that change."
 
@@ -26,6 +27,7 @@ pub live has_save_failed = @store.has_failed
 pub live log = @store.found else @example
 pub live report = @log.report(clock.today)
 pub live next_visit = agenda.next_visit(@log.visits, clock.today)
+pub live visit_list = Agenda(@report, @next_visit)
 pub live card_plans = plan_cards(@log.occasions, @report, clock.today)
 
 // A letter from the report has what the records say of it too, which a form mustn't save in it.
@@ -110,6 +112,12 @@ pub fn set_name(name: Str) {
 pub fn save_draft(draft: Draft) -> Int {
   today = clock.today
   change("Letter saved.", it => draft.save(edit it, today))
+}
+
+// Returns the record's id.
+pub fn save_talk(draft: TalkDraft) -> Int {
+  today = clock.today
+  change("Record saved.", it => draft.save(edit it, today))
 }
 
 pub fn confirm(id: Int) {

@@ -52,7 +52,7 @@ pub fn Talk.speaks_of(self, id: Int) -> Bool {
     or @told_of.has(id)
 }
 
-pub fn is_settled(talks: [Talk], letter: Int, question: Question) -> Bool {
+fn is_settled(talks: [Talk], letter: Int, question: Question) -> Bool {
   question.is_settled or talks.any(talk => talk.settles(letter, question.number))
 }
 
@@ -135,7 +135,12 @@ pub fn as_heard(talks: [Talk], letter: Letter) -> Letter {
 
 // Whether `after` is `before`, less just what it said of the letter with this id.
 pub spec fn drops_letter(before: Talk, after: Talk, id: Int) -> Bool {
-  identical(after, Talk { ..before, marks: after.marks, ticks: after.ticks, told_of: after.told_of })
+  identical(after, Talk {
+    ..before,
+    marks: after.marks,
+    ticks: after.ticks,
+    told_of: after.told_of,
+  })
     and after.marks == before.marks.filter(mark => mark.letter != id)
     and after.ticks == before.ticks.filter(tick => tick.question.letter != id)
     and after.told_of == before.told_of.filter(told => told != id)
@@ -163,8 +168,9 @@ pub spec fn keeps_up_with(before: Talk, after: Talk, revised: Letter) -> Bool {
 }
 
 fn Tick.outlasts(self, revised: Letter) -> Bool {
-  claim result == (@question.letter != revised.id
-    or any asked in revised.questions { asked.number == @question.number })
+  claim result
+    == (@question.letter != revised.id
+      or any asked in revised.questions { asked.number == @question.number })
 
   @question.letter != revised.id or revised.asks(@question.number)
 }

@@ -1,11 +1,15 @@
 // A record as it's being filled in, and the checks that it has to pass to go in the log.
 import time { Date }
 import unicode
+import ./agenda { Agenda }
 import ./calendar { Day, from_date, to_date }
 import ./clash { check_records, first_word, has_word_by, records_agree }
 import ./letter { Letter, QuestionId }
 import ./log { Log, NoSuchTalk }
+import ./report { Report }
 import ./talk { Kind, Mark, Talk, Tick, Word }
+import ./thread { Thread }
+import ./trip { Trip }
 
 // Each of these holds its letter as it was when it was chosen, since another tab may change it.
 pub data MarkField { letter: Letter, has_come: Bool, arrived: Date? = none }
@@ -68,6 +72,53 @@ pub fn TalkDraft.of(talk: Talk, log: Log) -> TalkDraft {
 
 pub fn TalkDraft.add_told(edit self) {
   @told.push(ToldField { number: (@told.last()?.number else 0) + 1 })
+}
+
+pub fn TalkDraft.find_mark(self, id: Int) -> Size? { @marks.find_where(it => it.letter.id == id) }
+
+// Choosing what's already chosen unmarks the letter.
+pub fn TalkDraft.toggle_mark(edit self, letter: Letter, has_come: Bool) {
+  was_chosen = @marks.any(it => it.letter.id == letter.id and it.has_come == has_come)
+  @marks.retain(it => it.letter.id != letter.id)
+  if not was_chosen { @marks.push(MarkField { letter, has_come }) }
+}
+
+pub fn TalkDraft.find_tick(self, id: QuestionId) -> Size? {
+  @ticks.find_where(it => it.question() == id)
+}
+
+pub fn TalkDraft.set_ticked(edit self, letter: Letter, number: Int, is_ticked: Bool) {
+  @ticks.retain(it => it.question() != QuestionId { letter: letter.id, number })
+  if is_ticked { @ticks.push(TickField { letter, number }) }
+}
+
+// Until the form has a date, nothing is too late for it.
+fn TalkDraft.is_by_then(self, day: Day) -> Bool { @date is not some(date) or to_date(day) <= date }
+
+// The letters that were in doubt on the record's day, and any that it marks or did mark.
+pub fn TalkDraft.letters_offered(self, report: Report) -> List<Trip> {
+  report.trips.filter(trip => {
+    id = trip.letter.id
+    is_in_doubt = match trip.status {
+      :arrived(_) | :given_up => false
+      :had_by(day) => not @is_by_then(day)
+      :in_the_mail | :awaiting_word | :missing(_) => true
+    }
+
+    (trip.letter.direction == :outward and is_in_doubt and @is_by_then(trip.letter.written))
+      or @find_mark(id) is not none
+      or (@original is some(opened) and opened.marks.any(mark => mark.letter == id))
+  })
+}
+
+// The questions on the visit's list that had been asked by then, and any that it ticks or did tick.
+pub fn TalkDraft.questions_offered(self, report: Report, agenda: Agenda) -> List<Thread> {
+  listed = Set.of((agenda.to_ask + agenda.to_answer).map(thread => thread.id))
+  report.threads.filter(thread => {
+    (listed.has(thread.id) and @is_by_then(thread.asked_in.written))
+      or @find_tick(thread.id) is not none
+      or (@original is some(opened) and opened.settles(thread.id.letter, thread.id.number))
+  })
 }
 
 // The letter that this field was opened with, unless it has been given another date since.

@@ -109,3 +109,30 @@ test "a form isn't saved if its record, or a letter that it speaks of, has chang
   log.remove_talk(4)
   expect saved(draft, log) fails NoSuchTalk {}
 }
+
+test "a letter is offered unless it's later, given up on, dated or known to have come by then" {
+  letters = [
+    ours(1, 110),
+    ours(2, 111),
+    ours(3, 100, arrival: :given_up),
+    ours(4, 100, arrival: :dated(115)),
+    ours(5, 100, arrival: :confirmed(110)),
+    ours(6, 100, arrival: :confirmed(111)),
+    ours(7, 100),
+    ours(8, 100),
+    theirs(9, 110, mentions: [7]),
+  ]
+
+  report = log_with(letters, [call(110, had: [8])]).report(today)
+  expect TalkDraft(110).letters_offered(report).map(it => it.letter.id) == [6, 1]
+  expect TalkDraft(109).letters_offered(report).map(it => it.letter.id) == [5, 6, 7, 8]
+}
+
+test "editing offers all that the record says, even once that's been unmarked" {
+  letters = [ours(1, 100, arrival: :given_up), ours(2, 100, arrival: :dated(105), asks: ["Boots?"])]
+  log = log_with(letters, [call(110, had: [2], had_not: [1], ticks: [question(2, 1)])])
+  draft = TalkDraft { ..TalkDraft.of(log.talks[0], log), marks: [], ticks: [] }
+  report = log.report(today)
+  expect draft.letters_offered(report).size == 2
+  expect draft.questions_offered(report, Agenda(report, none)).size == 1
+}

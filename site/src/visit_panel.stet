@@ -2,7 +2,6 @@
 import icons { Icon }
 import locale
 import time { Date }
-import ./agenda { Agenda }
 import ./calendar { from_date, to_date }
 import ./clock
 import ./details { StandingBadge }
@@ -12,7 +11,7 @@ import ./state
 import ./thread { Thread }
 import ./words
 
-live agenda = Agenda(state.report, state.next_visit)
+live agenda = state.visit_list
 
 pub view VisitPanel() {
   <section id="visit" class="sheet panel" tabindex="-1">

@@ -1,12 +1,7 @@
-import test_tabs { BrowserTab, css, open_tab, wait }
-import ./helpers { begin_reply, choose, send, start_own_log }
+import test_tabs { css, open_tab, wait }
+import ./helpers { begin_reply, choose, plan, send, start_own_log }
 
 with test_tabs
-
-fn plan(tab: BrowserTab, date: Str) {
-  tab.type("Date of the visit", date)
-  tab.click("Set the date")
-}
 
 test "the list has what the mail has left hanging" {
   tab = open_tab("/")

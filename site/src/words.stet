@@ -96,13 +96,13 @@ pub fn contradiction(clash: Clash) -> Text {
   (talk, letter) = (talk_name(clash.talk), name(clash.letter))
   match clash.fault {
     :not_yet_written => "The {talk} can’t speak of {letter}, which hadn’t been written yet."
-    :known_by(day) =>
-      "The {talk} says that {letter} hadn’t come, so it can’t have come by {known_by(clash.letter, day)}."
+    :known_by(day) => "The {talk} says that {letter} hadn’t come, so it can’t have come by {known_by(clash.letter, day)}."
   }
 }
 
 // A day by which a letter had come, or the record of that day if one says so.
 pub fn known_by(letter: Letter, day: Int) -> Text {
-  source = state.log.talks.first_where(talk => talk.day == day and talk.says_had_come(letter.id))
+  source: read Talk? =
+    state.log.talks.first_where(talk => talk.day == day and talk.says_had_come(letter.id))
   if source is some(talk) { "the {talk_name(talk)}" } else { date(day) }
 }

@@ -1,0 +1,105 @@
+// The form for recording a visit or a call, or correcting a record.
+import ./calendar { to_date }
+import ./clash { Clash }
+import ./clock
+import ./form_dialog { FormDialog }
+import ./log { NoSuchTalk }
+import ./state
+import ./talk { Kind }
+import ./talk_draft { Refusal, TalkDraft }
+import ./talk_fields { MarkFields, TickFields, ToldFields }
+import ./words
+
+var opened: TalkDraft? = none
+
+pub fn open(draft: TalkDraft) { @opened = draft }
+
+// A draft refers to letters by id, so one from the example mustn't reach the family's own log.
+task close_with_example {
+  restart on state.is_example
+
+  @opened = none
+}
+
+pub view TalkEditor() {
+  if @opened is some(initial) {
+    <TalkForm initial={initial} on.close={@opened = none}/>
+  }
+}
+
+view TalkForm(initial: TalkDraft, on.close) {
+  var draft = copy initial
+  var problem: Text? = none
+
+  fn save() {
+    _ = state.save_talk(@draft) catch refusal {
+      @problem = match refusal {
+        NoSuchTalk(_) => "This record has been deleted since you opened it."
+        Refusal(reason) => explain(reason)
+        Clash(clash) => words.contradiction(clash)
+      }
+
+      return
+    }
+
+    on.close()
+  }
+
+  <FormDialog
+    heading="We talked with {state.log.name}"
+    ink="together"
+    save_label="Save record"
+    has_typing={@draft != initial}
+    problem={@problem}
+    on.save={save()}
+    on.close={on.close()}
+  >
+    <div class="occasion">
+      <fieldset>
+        <legend>"It was"</legend>
+        <div class="kinds">
+          for kind in Kind.all {
+            <label>
+              <input
+                type="radio"
+                name="kind"
+                checked={@draft.kind == kind}
+                on.change={@draft.kind = kind}
+              />
+              "A {kind.name}"
+            </label>
+          }
+        </div>
+      </fieldset>
+      <label>
+        "We talked on"
+        <input type="date" max="{to_date(clock.today)}" value={edit @draft.date}/>
+      </label>
+    </div>
+    <MarkFields draft={edit @draft}/>
+    <TickFields draft={edit @draft}/>
+    <ToldFields draft={edit @draft}/>
+    <label>"A note (if you like)" <textarea value={edit @draft.note}></textarea></label>
+  </FormDialog>
+}
+
+fn explain(refusal: Refusal) -> Text {
+  match refusal {
+    :no_date => "Enter the day on which you talked."
+    :unlikely_year => "One of the dates is before 1970, or far in the future. Check its year."
+    :in_the_future => "The day on which you talked can’t be in the future."
+    :changed_meanwhile =>
+      "This record has been changed since you opened it. Cancel, and open it again."
+    :letter_changed(letter) => "{words.title(letter)} has changed since you chose it. Take out what this record says of it, and put that back if it’s still right."
+    :bad_arrival(talk, letter, day, why) => {
+      reason = match why {
+        :before_written => "that’s before it was written"
+        :after_talk => "that’s after the {talk.kind.name}"
+        :after_word(by) => "it had come by {words.known_by(letter, by)}"
+        :already_dated(known) => "it already has the date {words.date(known)}"
+      }
+
+      "The {words.talk_name(talk)} can’t say that {words.name(letter)} arrived on {words.date(day)}, since {reason}."
+    }
+  }
+}

@@ -1,0 +1,114 @@
+// Recording a visit or a call. Today is Monday, March 1, 2027.
+import test_tabs { BrowserTab, css, open_tab }
+import ./helpers {
+  begin_reply, begin_talk, choose, figures, mention, missing, plan, receive, send, start_own_log,
+  start_with_delay, start_with_visit,
+}
+
+with test_tabs
+
+test "a visit clears the letters and settles the questions, and one Undo brings them back" {
+  tab = start_with_visit()
+  expect missing(tab).is_empty()
+  for title in ["Your letter of Jan 4", "Your letter of Jan 11"] {
+    choose(tab, title)
+    expect tab.texts(css("#details .progress")) == ["Had arrived by Feb 21."]
+  }
+
+  expect tab.texts(css("#visit .quote")) == ["When is your hearing?"]
+  expect tab.texts(css("#visit .badge")) == ["Waiting"]
+  expect figures(tab)[0] == "7 days as a rule, 14 if it’s slow"
+  expect tab.texts(css(".basis"))[0].starts_with("A first guess.")
+  tab.click("Undo")
+  expect missing(tab) == ["Your letter of Jan 4", "Your letter of Jan 11"]
+  expect tab.count(css("#visit .quote")) == 3
+}
+
+test "of two letters that hadn't come, the overdue one is missing and the other is in the mail" {
+  tab = start_with_delay()
+  for written in ["2027-02-18", "2027-02-19"] {
+    send(tab, written)
+    expect tab.texts(css("#details .progress")) == ["Probably there, but no word yet."]
+  }
+
+  plan(tab, "2027-03-02")
+  begin_talk(tab, "A call", "2027-03-01")
+  tab.click("Hadn’t come: your letter of Feb 18")
+  tab.click("Hadn’t come: your letter of Feb 19")
+  tab.click("Save record")
+  tab.reload()
+  expect missing(tab) == ["Your letter of Feb 18"]
+  expect tab.texts(css("#missing .why"))
+    == ["Rosa said on the call of Mar 1 that it hadn’t come, and even a slow letter would have."]
+  choose(tab, "Your letter of Feb 19")
+  expect tab.texts(css("#details .progress")) == ["In the mail, due about Mar 2."]
+  expect tab.texts(css("#mail p")) == [
+    "Ask whether your letter of Feb 18 came.",
+    "Share the news from your letter of Feb 19, which probably won’t be there yet.",
+  ]
+  expect tab.texts(css(".when strong")) == ["Tuesday, March 2, 2027"]
+  expect figures(tab)[0] == "9 days as a rule, 10 if it’s slow"
+}
+
+// Our letter of Feb 1 seems to have come, until Rosa says on Feb 14 that it hasn't.
+fn start_with_denial() -> BrowserTab {
+  tab = start_with_delay()
+  send(tab, "2027-02-01", asks: "Do you need socks?")
+  receive(tab, "2027-02-11", "2027-02-16")
+  expect missing(tab).is_empty() and tab.count(css(".frame .crossing")) == 0
+  begin_talk(tab, "A call", "2027-02-14")
+  tab.click("Hadn’t come: your letter of Feb 1")
+  tab.click("Save record")
+  expect missing(tab) == ["Your letter of Feb 1"]
+  tab
+}
+
+test "a letter that turns up after all lands the day after the call, and certainly crossed" {
+  tab = start_with_denial()
+  begin_reply(tab, "2027-02-20", "2027-02-25")
+  mention(tab, "feb", "Your letter of Feb 1")
+  tab.click("Save letter")
+  choose(tab, "Your letter of Feb 1")
+  expect tab.texts(css("#details .progress")) == ["Had arrived by Feb 20."]
+  expect missing(tab).is_empty()
+  expect tab.attribute(css("[aria-label^='Your letter of Feb 1.'] .path"), "x2")
+    == tab.attribute(css(".tick", text: "Feb 15"), "x")
+  expect tab.texts(css(".connection"))
+    == ["Mentioned in Rosa’s letter of Feb 20", "Crossed Rosa’s letter of Feb 11"]
+  expect tab.texts(css("#details .question .why"))
+    == ["Overlooked Rosa’s letter of Feb 20 was written with this in hand, and doesn’t answer it."]
+}
+
+test "the form offers what was in doubt on its day, and keeps what's marked in sight" {
+  tab = open_tab("/")
+  tab.click("We talked")
+  expect tab.texts(css("#marks strong")) == ["Jan 16", "Feb 17", "Feb 27"]
+  expect tab.count(css("#ticks label")) == 4
+  tab.click("Hadn’t come: your letter of Feb 27")
+  tab.type("We talked on", "2027-01-31")
+  expect tab.texts(css("#ticks label")) == [
+    "How many photos can you keep? You asked Jan 16",
+    "Did you get to see the dentist? You asked Jan 31",
+  ]
+
+  tab.click("All the unmarked ones had come")
+  expect tab.texts(css("#marks strong")) == ["Jan 16", "Feb 27"]
+  expect tab.texts(css("#marks [aria-pressed=true]")) == ["Had come", "Hadn’t come"]
+  tab.click("Hadn’t come: your letter of Feb 27")
+  expect tab.texts(css("#marks strong")) == ["Jan 16"]
+}
+
+test "a letter that a record speaks of can still be answered and edited" {
+  tab = start_with_visit()
+  begin_reply(tab, "2027-02-22", "2027-02-26")
+  tab.click("When is your hearing?")
+  tab.click("Save letter")
+  expect tab.count(css("#visit .quote")) == 0
+  choose(tab, "Your letter of Jan 4")
+  tab.click("Edit")
+  tab.type("Question 1", "Did the boots come?")
+  expect tab.is_visible("This was “Did the books come?”, which has been settled.")
+  tab.click("It’s a new question")
+  tab.click("Save letter")
+  expect tab.texts(css("#visit .quote")) == ["Did the boots come?"]
+}
