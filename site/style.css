@@ -1,5 +1,6 @@
 @import "stet/look";
 @import "./marks.css";
+@import "./details.css";
 @import "./letter_form.css";
 
 @palette { color: #27549b; gray: warm }

@@ -15,6 +15,7 @@ import ./log_menu { LogMenu }
 import ./missing_panel { MissingPanel }
 import ./selection
 import ./state
+import ./talk_details { TalkDetails }
 import ./talk_draft { TalkDraft }
 import ./talk_editor
 import ./visit_panel { VisitPanel }
@@ -46,6 +47,7 @@ view Page() {
         <Chart/>
         <Legend/>
         if selection.trip is some(trip) { <Details trip={trip}/> }
+        if selection.talk is some(talk) { <TalkDetails talk={talk}/> }
         <DelayPanel/>
       </section>
       <div class="panels">

@@ -5,6 +5,7 @@ import ./editor
 import ./letter { Letter }
 import ./selection
 import ./state
+import ./talk_details { Answer }
 import ./thread { Thread }
 import ./trip { Trip }
 import ./words
@@ -19,7 +20,12 @@ pub view Details(trip: Trip) {
     selection.clear()
   }
 
-  <article id="details" class={@letter.direction.name} tabindex="-1" on.keydown.escape={close()}>
+  <article
+    id="details"
+    class="details {@letter.direction.name}"
+    tabindex="-1"
+    on.keydown.escape={close()}
+  >
     <div class="part">
       <h2>{words.title(@letter)}</h2>
       if not @letter.about.is_empty() { <p class="quote">{@letter.about}</p> }
@@ -71,6 +77,7 @@ view QuestionRow(thread: Thread) {
     <p class="quote">{thread.text}</p>
     <p class="why"><StandingBadge thread={thread}/>" {words.standing(thread)}"</p>
     if thread.standing is :settled {
+      for talk in state.log.talks_settling(thread.id) { <Answer talk={talk} question={thread.id}/> }
       <button class="link" on.click={state.set_settled(thread.id, false)}>"Reopen"</button>
     }
   </div>
@@ -89,6 +96,7 @@ pub view StandingBadge(thread: Thread) {
 
 view Connections(letter: Letter) {
   live links = links_of(letter)
+  live talks = state.log.talks.filter(talk => talk.speaks_of(letter.id)).sorted_by(talk => talk.day)
 
   <div class="part">
     <h3>"Other letters"</h3>
@@ -97,6 +105,15 @@ view Connections(letter: Letter) {
       <p class="connection">
         "{link.0} "
         <button class="link" on.click={selection.show(link.1.id)}>{words.name(link.1)}</button>
+      </p>
+    }
+    if not @talks.is_empty() { <h3>"Visits and calls"</h3> }
+    for talk in @talks {
+      <p class="said">
+        "{words.said_of(talk, letter.id) else "Talked over"}: "
+        <button class="link" on.click={selection.show_talk(talk.id)}>
+          "the {words.talk_name(talk)}"
+        </button>
       </p>
     }
   </div>

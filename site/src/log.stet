@@ -406,6 +406,10 @@ pub fn Log.set_settled(edit self, id: QuestionId, is_settled: Bool) {
 
 pub fn Log.talk(self, id: Int) -> read Talk? { @talks.first_where(talk => talk.id == id) }
 
+pub fn Log.talks_settling(self, id: QuestionId) -> List<Talk> {
+  @talks.filter(talk => talk.settles(id.letter, id.number))
+}
+
 // Adds the record under a new id, which it returns.
 pub fn Log.add_talk(edit self, talk: Talk) -> Int {
   claim @talks == old @talks + [Talk { ..talk, id: result }]

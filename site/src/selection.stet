@@ -1,24 +1,34 @@
-// The letter that's been picked out, in the drawing and below it.
+// The letter or the record that's been picked out, in the drawing and below it.
 import ./state
 
-var chosen_id: Int? = none
+type Choice = nothing | letter(Int) | talk(Int)
 
-// This is none once the letter has been deleted.
-pub live trip = if @chosen_id is some(id) { copy state.report.trip(id) } else { none }
+var choice = Choice.nothing
 
-pub fn is_chosen(id: Int) -> Bool { @chosen_id == id }
+// These are none once what was chosen has been deleted.
+pub live trip = if @choice is :letter(id) { copy state.report.trip(id) } else { none }
+pub live talk = if @choice is :talk(id) { copy state.log.talk(id) } else { none }
+
+pub fn is_chosen(id: Int) -> Bool { @choice == :letter(id) }
 
 pub fn toggle(id: Int) {
-  @chosen_id = if is_chosen(id) { none } else { id }
+  @choice = if is_chosen(id) { :nothing } else { :letter(id) }
 }
 
-pub fn clear() { @chosen_id = none }
+pub fn clear() { @choice = :nothing }
 
 // Picks a letter from elsewhere on the page, and takes the reader to it.
 pub fn show(id: Int) {
-  @chosen_id = id
+  @choice = :letter(id)
   Window.focus("details")
   Window.scroll_into_view("letter-{id}")
+  Window.scroll_into_view("details")
+}
+
+pub fn show_talk(id: Int) {
+  @choice = :talk(id)
+  Window.focus("details")
+  Window.scroll_into_view("talk-{id}")
   Window.scroll_into_view("details")
 }
 
@@ -26,7 +36,7 @@ pub fn show(id: Int) {
 pub fn step(id: Int, offset: Int) {
   position = state.report.trips.find_where(trip => trip.letter.id == id) else return
   next = state.report.trips.get(position + offset)?.letter.id else return
-  @chosen_id = next
+  @choice = :letter(next)
   Window.focus("letter-{next}")
 }
 

@@ -120,6 +120,8 @@ pub fn save_talk(draft: TalkDraft) -> Int {
   change("Record saved.", it => draft.save(edit it, today))
 }
 
+pub fn remove_talk(id: Int) { change("Record deleted.", it => it.remove_talk(id)) }
+
 pub fn confirm(id: Int) {
   today = clock.today
   change_letter("Noted that it got there.", it => it.confirm(id, today))

@@ -46,6 +46,10 @@ pub fn Talk.settles(self, letter: Int, number: Int) -> Bool {
   @ticks.any(tick => tick.question == QuestionId { letter, number })
 }
 
+pub fn Talk.tick_for(self, id: QuestionId) -> read Tick? {
+  @ticks.first_where(it => it.question == id)
+}
+
 pub fn Talk.speaks_of(self, id: Int) -> Bool {
   @marks.any(mark => mark.letter == id)
     or @ticks.any(tick => tick.question.letter == id)

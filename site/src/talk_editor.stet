@@ -4,6 +4,7 @@ import ./clash { Clash }
 import ./clock
 import ./form_dialog { FormDialog }
 import ./log { NoSuchTalk }
+import ./selection
 import ./state
 import ./talk { Kind }
 import ./talk_draft { Refusal, TalkDraft }
@@ -32,7 +33,7 @@ view TalkForm(initial: TalkDraft, on.close) {
   var problem: Text? = none
 
   fn save() {
-    _ = state.save_talk(@draft) catch refusal {
+    id = state.save_talk(@draft) catch refusal {
       @problem = match refusal {
         NoSuchTalk(_) => "This record has been deleted since you opened it."
         Refusal(reason) => explain(reason)
@@ -43,6 +44,7 @@ view TalkForm(initial: TalkDraft, on.close) {
     }
 
     on.close()
+    selection.show_talk(id)
   }
 
   <FormDialog

@@ -79,6 +79,34 @@ test "a letter that turns up after all lands the day after the call, and certain
     == ["Overlooked Rosa’s letter of Feb 20 was written with this in hand, and doesn’t answer it."]
 }
 
+test "a contradiction is refused by whichever form would cause it" {
+  tab = start_with_denial()
+  too_soon = "The call of Feb 14 says that your letter of Feb 1 hadn’t come, so it can’t have come by Feb 13."
+  begin_reply(tab, "2027-02-13", "2027-02-25")
+  mention(tab, "feb", "Your letter of Feb 1")
+  tab.click("Save letter")
+  expect tab.texts(css("form .alert")) == [too_soon]
+
+  for label in ["Cancel", "Discard", "Your letter of Feb 1", "Edit"] { tab.click(label) }
+  tab.type("Arrived on (if you know)", "2027-02-13")
+  tab.click("Save letter")
+  expect tab.texts(css("form .alert")) == [too_soon]
+  tab.type("Arrived on (if you know)", "2027-02-14")
+  tab.click("Save letter")
+  expect tab.texts(css("#details .progress")) == ["Arrived Feb 14, after 13 days."]
+
+  for label in ["the call of Feb 14", "Edit"] { tab.click(label) }
+  tab.type("We talked on", "2027-02-15")
+  tab.click("Save record")
+  expect tab.texts(css("form .alert")) == [
+    "The call of Feb 15 says that your letter of Feb 1 hadn’t come, so it can’t have come by Feb 14.",
+  ]
+  tab.type("We talked on", "2027-01-31")
+  tab.click("Save record")
+  expect tab.texts(css("form .alert"))
+    == ["The call of Jan 31 can’t speak of your letter of Feb 1, which hadn’t been written yet."]
+}
+
 test "the form offers what was in doubt on its day, and keeps what's marked in sight" {
   tab = open_tab("/")
   tab.click("We talked")
@@ -111,4 +139,63 @@ test "a letter that a record speaks of can still be answered and edited" {
   tab.click("It’s a new question")
   tab.click("Save letter")
   expect tab.texts(css("#visit .quote")) == ["Did the boots come?"]
+}
+
+test "leaving the form asks first, but only if something has been entered" {
+  tab = open_tab("/")
+  for label in ["We talked", "Cancel", "We talked", "Had come: your letter of Jan 16"] {
+    tab.click(label)
+  }
+
+  tab.press("escape")
+  tab.click("Keep writing")
+  expect tab.count(css("#marks [aria-pressed=true]")) == 1
+  tab.reload()
+  expect tab.browser_messages() == ["Leave site?"]
+}
+
+test "a draft in the example is dropped when another tab starts the family's log" {
+  tab = open_tab("/")
+  tab.click("We talked")
+  expect tab.is_visible("Save record")
+  _ = start_own_log()
+  expect not tab.is_visible("Save record")
+}
+
+test "two tabs can't record opposite things of one letter, or speak of one that has changed" {
+  first = start_own_log()
+  send(first, "2027-02-01")
+  second = open_tab("/")
+  begin_talk(first, "A visit", "2027-02-10")
+  begin_talk(second, "A call", "2027-02-14")
+  second.click("Hadn’t come: your letter of Feb 1")
+  for label in ["Had come: your letter of Feb 1", "Save record"] { first.click(label) }
+  second.click("Save record")
+  expect second.texts(css("form .alert")) == [
+    "The call of Feb 14 says that your letter of Feb 1 hadn’t come, so it can’t have come by the visit of Feb 10.",
+  ]
+
+  for label in ["your letter of Feb 1", "Undo", "Edit"] { first.click(label) }
+  first.type("Written on", "2027-02-02")
+  first.click("Save letter")
+  second.click("Save record")
+  expect second.has_text(css("form .alert"), "Your letter of Feb 1 has changed since you chose it.")
+  for _ in 0..2 { second.click("Hadn’t come: your letter of Feb 2") }
+  second.click("Save record")
+  expect first.texts(css(".said")) == ["Hadn’t come: the call of Feb 14"]
+}
+
+test "a record that another tab has changed or deleted isn't saved over, and the typing stays" {
+  first = start_with_visit()
+  first.click("Edit")
+  first.type("A note (if you like)", "She looked well.")
+  second = open_tab("/")
+  choose(second, "Your letter of Jan 4")
+  second.click("Reopen")
+  first.click("Save record")
+  expect first.has_text(css("form .alert"), "This record has been changed since you opened it.")
+  for label in ["the visit of Feb 21", "Delete"] { second.click(label) }
+  first.click("Save record")
+  expect first.texts(css("form .alert")) == ["This record has been deleted since you opened it."]
+  expect first.value("A note (if you like)") == "She looked well."
 }

@@ -47,7 +47,19 @@ pub fn summary(letter: Letter) -> Text {
 // A record's name, to go after "the".
 pub fn talk_name(talk: Talk) -> Text { "{talk.kind.name} of {date(talk.day)}" }
 
-pub fn during(talk: Talk) -> Text {
+pub fn talk_title(talk: Talk) -> Text { "The {talk_name(talk)}" }
+
+// What a record says of a letter's trip, if anything.
+pub fn said_of(talk: Talk, id: Int) -> Text? {
+  if talk.told_of.has(id) { return "Had been written" }
+  match try talk.marks.first_where(mark => mark.letter == id)?.word {
+    :had_come => "Had come"
+    :came_on(day) => "Had come, on {date(day)}"
+    :had_not_come => "Hadn’t come"
+  }
+}
+
+fn during(talk: Talk) -> Text {
   "{if talk.kind == :visit { "at" } else { "on" }} the {talk_name(talk)}"
 }
 
@@ -77,7 +89,14 @@ pub fn doubt(letter: Letter, reason: Doubt) -> Text {
 pub fn standing(thread: Thread) -> Text {
   match thread.standing {
     :answered(reply) => "The answer is in {name(reply)}."
-    :settled => "You’ve dealt with it."
+    :settled => {
+      times = state.log.talks_settling(thread.id).map(talk => during(talk))
+      if times.is_empty() {
+        "You’ve dealt with it."
+      } else {
+        "You dealt with it {times.join(" and ")}."
+      }
+    }
     :overlooked(reply) => "{title(reply)} was written with this in hand, and doesn’t answer it."
     :undelivered => "The letter that asks this may never have arrived."
     :crossed(crossing) => {
