@@ -13,3 +13,7 @@
 .marks .crossing { fill: var(--sheet); stroke: var(--foreground); stroke-width: 1.5; pointer-events: none; }
 .marks .asks circle { fill: #f3c64f; }
 .marks .asks text { font-size: 11px; font-weight: 700; fill: #3d2c00; }
+.marks .talk-seal { color: var(--together); }
+.marks .talk-seal > circle { fill: var(--sheet); stroke: var(--together); stroke-width: 1.5; }
+.marks .in-person { color: var(--sheet); }
+.marks .in-person > circle { fill: var(--together); }

@@ -42,6 +42,11 @@ svg { display: block; max-width: none; }
 .visit rect { fill: var(--together); opacity: 0.28; }
 .visit line { stroke: var(--together); opacity: 0.5; }
 .visit .flag { fill: var(--together); }
+.call rect { fill: var(--together); opacity: 0; }
+.call line { stroke: var(--together); stroke-width: 1.5; stroke-dasharray: 3 3; }
+.talk, .handle { cursor: pointer; outline: none; }
+.talk:is(:hover, [aria-pressed="true"]) rect { opacity: 0.5; }
+.talk:focus-visible rect { opacity: 0.7; stroke: var(--foreground); stroke-width: 2; }
 .card-route, .card-route .flag { fill: var(--festive); }
 .card-route line { stroke: var(--festive); stroke-width: 2; stroke-dasharray: 0.1 6; stroke-linecap: round; }
 

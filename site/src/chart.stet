@@ -4,15 +4,17 @@ import ./calendar { to_date }
 import ./cards { Plan }
 import ./clock
 import ./layout { Point, Span, home_y, outside, prison_y, share_traveled }
+import ./legend { TalkSeal }
 import ./selection
 import ./state
+import ./talk { Talk, is_visit_recorded }
 import ./trip { Trip }
 import ./words
 
 const widest_frame = 1180
 
 live upcoming = state.log.visits.map(day => Int(day)) + state.card_plans.map(plan => plan.day)
-live span = Span(state.report.trips, @upcoming, clock.today)
+live span = Span(state.report.trips, state.talks, @upcoming, clock.today)
 
 // Tab stops at one letter and the arrows reach the rest, since there may be hundreds.
 live tab_stop = if selection.trip is some(chosen) {
@@ -21,13 +23,19 @@ live tab_stop = if selection.trip is some(chosen) {
   state.report.trips.last()?.letter.id
 }
 
+live talk_tab_stop = if selection.talk is some(chosen) {
+  some(chosen.id)
+} else {
+  state.talks.last()?.id
+}
+
 pub view Chart() {
   // The drawing opens with today three quarters of the way across, and goes back there if its start
   // moves, as when a backup is opened.
   task show_today {
     restart on @span.first
 
-    if selection.trip is not none { return }
+    if selection.has_choice { return }
     frame = min(Window.size().0, widest_frame)
     Window.scroll("timelines", max(0, @span.x(clock.today) - frame * 74 / 100), 0)
   }
@@ -44,6 +52,10 @@ pub view Chart() {
     <div id="timelines" class="frame" role="group" aria-label="Timelines">
       <svg class="marks" width={@span.width()} height={layout.height}>
         <Calendar/>
+        for talk in state.talks { <TalkMark talk={talk}/> }
+        for i, day in state.log.visits key i {
+          if not is_visit_recorded(state.talks, day) { <Visit day={day}/> }
+        }
         if selection.trip is some(chosen) { <Mentions chosen={chosen}/> }
         for trip in state.report.trips key trip.letter.id { <Flight trip={trip}/> }
         for i, crossing in state.report.crossings key i {
@@ -51,6 +63,7 @@ pub view Chart() {
           is_faded = is_faded_out(crossing.outward) or is_faded_out(crossing.homeward)
           <circle class="crossing" class.faded={is_faded} cx={point.x} cy={point.y} r="5"/>
         }
+        for talk in state.talks { <TalkHandle talk={talk}/> }
       </svg>
     </div>
   </div>
@@ -69,7 +82,6 @@ view Calendar() {
     for y in [prison_y, home_y] {
       <line class="lane" x1="0" y1={y} x2={@span.width()} y2={y}/>
     }
-    for i, day in state.log.visits key i { <Visit day={day}/> }
     for plan in state.card_plans key plan.occasion.id {
       if plan.day < @span.last { <CardRoute plan={plan}/> }
     }
@@ -79,10 +91,62 @@ view Calendar() {
 }
 
 view Visit(day: Int) {
-  <g class="visit" transform="translate({@span.x(day)} 0)">
+  <g class="visit" transform="translate({@span.x(day)} 0)" aria-hidden="true">
     <rect x="-5" y={prison_y - 5} width="10" height={home_y - prison_y + 10} rx="5"/>
-    <text class="flag" y={prison_y - 32}>"Visit"</text>
-    <line y1={prison_y - 27} y2={prison_y - 5}/>
+    <VisitFlag/>
+  </g>
+}
+
+view VisitFlag() {
+  <text class="flag" y={prison_y - 32}>"Visit"</text>
+  <line y1={prison_y - 27} y2={prison_y - 5}/>
+}
+
+view TalkMark(talk: Talk) {
+  live line = @span.line_of_talk(state.talks, talk)
+
+  <g
+    class="talk {talk.kind.name}"
+    transform="translate({@span.x(talk.day)} 0)"
+    id="talk-{talk.id}"
+    role="button"
+    tabindex={if @talk_tab_stop == talk.id { 0 } else { -1 }}
+    aria-label="{words.talk_title(talk)}."
+    aria-pressed={selection.talk?.id == talk.id}
+    data-tip={words.talk_title(talk)}
+    on.click={selection.toggle_talk(talk.id)}
+    on.keydown.enter={selection.toggle_talk(talk.id)}
+    on.keydown.space.prevent={selection.toggle_talk(talk.id)}
+    on.keydown.left.prevent={selection.step_talk(talk.id, -1)}
+    on.keydown.right.prevent={selection.step_talk(talk.id, 1)}
+    on.keydown.escape={selection.clear()}
+  >
+    <rect
+      x="-5"
+      y={@line.from.y - 5.0}
+      width="10"
+      height={@line.to.y - @line.from.y + 10.0}
+      rx="5"
+    />
+    if talk.kind == :visit { <VisitFlag/> } else { <line y1={@line.from.y} y2={@line.to.y}/> }
+  </g>
+}
+
+// This goes over the letters, so that their lines can't take a click that's meant for it.
+view TalkHandle(talk: Talk) {
+  live middle = @span.line_of_talk(state.talks, talk).at(0.5)
+
+  // A seal is wider than a day, so those of neighboring days are at different heights.
+  live y = @middle.y + (if talk.day % 2 == 0 { -11.0 } else { 11.0 })
+
+  <g
+    class="handle"
+    transform="translate({@middle.x} {@y})"
+    aria-hidden="true"
+    data-tip={words.talk_title(talk)}
+    on.click={selection.toggle_talk(talk.id)}
+  >
+    <TalkSeal kind={talk.kind}/>
   </g>
 }
 
@@ -110,7 +174,7 @@ fn tick_label(day: Int) -> Text {
 }
 
 fn is_faded_out(trip: Trip) -> Bool {
-  selection.trip is not none and not selection.related_ids.has(trip.letter.id)
+  selection.has_choice and not selection.related_ids.has(trip.letter.id)
 }
 
 view Mentions(chosen: Trip) {

@@ -1,5 +1,5 @@
 import test_tabs { BrowserTab, css, open_tab, wait }
-import ./helpers { send, start_own_log }
+import ./helpers { begin_talk, send, start_own_log }
 
 with test_tabs
 
@@ -82,4 +82,35 @@ test "on a phone, the drawing opens at today, and scrolls to a letter that's jus
   send(tab, "2026-06-01")
   expect is_in_sight(tab, ".flight[aria-pressed='true'] .envelope")
   expect is_in_sight(tab, "#details h2") and not is_in_sight(tab, ".today")
+}
+
+test "the example's past visit is drawn once, and picks out the letters that it speaks of" {
+  tab = open_tab("/")
+  expect tab.count(css(".visit")) == 2
+  tab.click(css(".handle"))
+  expect tab.texts(css("#details .answer")) == ["Yes, now that he has a second blanket."]
+  expect tab.count(css(".flight:not(.faded)")) == 2
+}
+
+test "records that share a day are drawn apart, and the keys reach each, however old" {
+  tab = start_own_log()
+  for (kind, date) in [
+    ("A visit", "2027-02-21"), ("A call", "2027-02-21"), ("A call", "2026-11-13"),
+  ] {
+    begin_talk(tab, kind, date)
+    tab.click("Save record")
+  }
+
+  expect tab.attribute(css("#talk-3.call"), "transform") == "translate(132 0)"
+  expect tab.attribute(css("#talk-1.visit"), "transform") == "translate(1232 0)"
+  expect numbers(tab, "#talk-1 > rect", ["y", "height"]) == [67, 100]
+  expect numbers(tab, "#talk-2 > line", ["y1", "y2"]) == [162, 252]
+
+  tab.press("escape")
+  expect tab.is_focused("The call of Nov 13, 2026.") and tab.count(css("#details")) == 0
+  expect tab.count(css(".talk[tabindex='0']")) == 1
+  tab.press_in(css(".talk[tabindex='0']"), "enter")
+  expect tab.texts(css("#details h2")) == ["The call of Feb 21"]
+  tab.press("left")
+  expect tab.texts(css("#details h2")) == ["The visit of Feb 21"]
 }

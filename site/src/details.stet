@@ -96,7 +96,7 @@ pub view StandingBadge(thread: Thread) {
 
 view Connections(letter: Letter) {
   live links = links_of(letter)
-  live talks = state.log.talks.filter(talk => talk.speaks_of(letter.id)).sorted_by(talk => talk.day)
+  live talks = state.talks.filter(talk => talk.speaks_of(letter.id))
 
   <div class="part">
     <h3>"Other letters"</h3>

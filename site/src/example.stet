@@ -3,6 +3,7 @@
 import ./calendar { Day, to_date }
 import ./letter { Direction, Letter, Question, QuestionId }
 import ./log { Log }
+import ./talk { Mark, Talk, Tick }
 
 data Sample {
   direction: Direction,
@@ -21,7 +22,7 @@ const samples: List<Sample> = [
     days_ago: 72,
     took: 10,
     about: "Grandma’s move",
-    asks: ["Did the money reach your account?"],
+    asks: ["Did the money reach your account?", "Are you warm enough at night?"],
   },
   Sample {
     direction: :homeward,
@@ -100,7 +101,21 @@ pub fn example_log(today: Day) -> Log {
   log.add_occasion("Birthday", birthday.month, birthday.day)
   anniversary = to_date(today + 101)
   log.add_occasion("Anniversary", anniversary.month, anniversary.day)
+  _ = log.add_talk(past_visit(today))
   log
+}
+
+fn past_visit(today: Day) -> Talk {
+  warmth = QuestionId { letter: 1, number: 2 }
+  Talk {
+    id: 0,
+    kind: :visit,
+    day: today - 57,
+    note: "Danny looked well, and Maya beat him at cards.",
+    marks: [Mark { letter: 1, word: :came_on(today - 62) }],
+    ticks: [Tick { question: warmth, answer: "Yes, now that he has a second blanket." }],
+    told_of: [2],
+  }
 }
 
 fn Sample.letter(self, today: Day) -> Letter {

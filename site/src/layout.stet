@@ -3,6 +3,7 @@
 import ./calendar { Day, to_date }
 import ./crossing { Crossing }
 import ./letter { Direction }
+import ./talk { Talk }
 import ./trip { Trip }
 
 pub const day_width = 11
@@ -21,7 +22,7 @@ pub data Line { from: Point, to: Point }
 pub data Span { first: Int, last: Int }
 
 // It reaches to the visits and occasions in `upcoming`, unless they're far off.
-pub fn Span.new(trips: [Trip], upcoming: [Int], today: Day) -> Span {
+pub fn Span.new(trips: [Trip], talks: [Talk], upcoming: [Int], today: Day) -> Span {
   var span = Span { first: today - least_days_back, last: today + least_days_ahead }
   for trip in trips {
     // The first letter needs room for the timelines' names on its left.
@@ -29,6 +30,7 @@ pub fn Span.new(trips: [Trip], upcoming: [Int], today: Day) -> Span {
     span.last = max(span.last, trip.landing + 4)
   }
 
+  for talk in talks { span.first = min(span.first, talk.day - 12) }
   for day in upcoming {
     if day <= today + most_days_ahead { span.last = max(span.last, day + 4) }
   }
@@ -57,6 +59,14 @@ pub fn Span.line(self, direction: Direction, leaves: Int, lands: Int) -> Line {
 
 pub fn Span.line_of(self, trip: Trip) -> Line {
   @line(trip.letter.direction, trip.letter.written, trip.landing)
+}
+
+// A record runs straight across between the timelines. Those of one day each get a part of the way.
+pub fn Span.line_of_talk(self, talks: [Talk], talk: Talk) -> Line {
+  across = @line(:homeward, talk.day, talk.day)
+  before = F64(talks.count(other => other.day == talk.day and other.id < talk.id))
+  parts = before + 1.0 + F64(talks.count(other => other.day == talk.day and other.id > talk.id))
+  Line { from: across.at(before / parts), to: across.at((before + 1.0) / parts) }
 }
 
 pub fn Line.at(self, share: F64) -> Point {

@@ -1,4 +1,7 @@
 // The key to the drawing. Its marks are styled with the drawing's own, in marks.css.
+import icons { Icon }
+import ./talk { Kind }
+
 pub view Legend() {
   <ul class="legend outward" aria-label="Key">
     <Entry label="Arrival date known"><line class="path" x1="-11" y1="6" x2="11" y2="-6"/></Entry>
@@ -11,6 +14,8 @@ pub view Legend() {
       <g class="lost"><circle r="9"/><text y="4.5">"?"</text></g>
     </Entry>
     <Entry label="Open questions"><g class="asks"><circle r="8"/><text y="4">"1"</text></g></Entry>
+    <Entry label="Visit"><TalkSeal kind={:visit}/></Entry>
+    <Entry label="Call"><TalkSeal kind={:call}/></Entry>
     <li class="hint">"Choose a letter to follow it."</li>
   </ul>
 }
@@ -22,4 +27,14 @@ view Entry(label: Str, children: view()) {
     </svg>
     {label}
   </li>
+}
+
+// The mark of a visit or a call that has a record.
+pub view TalkSeal(kind: Kind) {
+  <g class="talk-seal" class.in-person={kind == :visit}>
+    <circle r="10"/>
+    <svg x="-6" y="-6" width="12" height="12" viewBox="0 0 24 24">
+      <Icon name={if kind == :visit { icons.users } else { icons.phone }}/>
+    </svg>
+  </g>
 }

@@ -56,6 +56,12 @@ pub fn Talk.speaks_of(self, id: Int) -> Bool {
     or @told_of.has(id)
 }
 
+pub fn is_visit_recorded(talks: [Talk], day: Day) -> Bool {
+  claim result == any talk in talks { talk.kind is :visit and talk.day == day }
+
+  talks.any(talk => talk.kind == :visit and talk.day == day)
+}
+
 fn is_settled(talks: [Talk], letter: Int, question: Question) -> Bool {
   question.is_settled or talks.any(talk => talk.settles(letter, question.number))
 }
