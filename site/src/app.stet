@@ -18,6 +18,7 @@ import ./state
 import ./talk_details { TalkDetails }
 import ./talk_draft { TalkDraft }
 import ./talk_editor
+import ./talk_table { TalkTable }
 import ./visit_panel { VisitPanel }
 import ./welcome { Notices }
 
@@ -54,6 +55,7 @@ view Page() {
         <VisitPanel/>
         <div class="side"><MissingPanel/><CardsPanel/></div>
       </div>
+      if not state.talks.is_empty() { <TalkTable/> }
       if not state.log.letters.is_empty() { <LetterTable/> }
     </main>
     <editor.Editor/>
