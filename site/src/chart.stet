@@ -132,7 +132,8 @@ view TalkMark(talk: Talk) {
   </g>
 }
 
-// This goes over the letters, so that their lines can't take a click that's meant for it.
+// This goes over the letters, so that their lines can't take a click that's meant for it. The
+// keys go to the TalkMark.
 view TalkHandle(talk: Talk) {
   live middle = @span.line_of_talk(state.talks, talk).at(0.5)
 
@@ -142,7 +143,7 @@ view TalkHandle(talk: Talk) {
   <g
     class="handle"
     transform="translate({@middle.x} {@y})"
-    aria-hidden="true"
+    role="presentation"
     data-tip={words.talk_title(talk)}
     on.click={selection.toggle_talk(talk.id)}
   >
