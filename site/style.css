@@ -75,6 +75,7 @@ h2 { font-family: var(--font-heading); }
 .panels { display: grid; grid-template-columns: minmax(0, 3fr) minmax(0, 2fr); gap: 1.25rem; }
 .panels .side { display: grid; grid-template: auto 1fr / minmax(0, 1fr); gap: inherit; }
 
+.unrecorded { justify-self: start; }
 .when { display: flex; flex-wrap: wrap; align-items: baseline; gap: 0.2rem 0.6rem; }
 .when strong { color: var(--together); }
 .inline-form { display: flex; flex-flow: row wrap; align-items: end; gap: 0.5rem; }

@@ -2,7 +2,7 @@
 import ./calendar { Day }
 import ./letter { Letter, Question, is_read }
 import ./report { Report }
-import ./talk { Talk }
+import ./talk { Talk, is_visit_recorded }
 import ./thread { Thread, is_answer, is_true_account }
 import ./trip { Trip }
 
@@ -23,13 +23,31 @@ spec fn Agenda.topics_from(self, letter: Letter) -> [Thread] {
   if letter.direction == :outward { @to_ask } else { @to_answer }
 }
 
-pub fn next_visit(visits: [Day], today: Day) -> Day? {
-  claim if result is some(next) { next >= today and visits.has(next) }
-  claim every day in visits {
-    if day >= today { result is some(next) and next <= day }
+pub fn next_visit(visits: [Day], talks: [Talk], today: Day) -> Day? {
+  claim if result is some(next) {
+    next >= today and visits.has(next) and not is_visit_recorded(talks, next)
   }
 
-  visits.filter(day => day >= today).min()
+  claim every day in visits {
+    if day >= today and not is_visit_recorded(talks, day) { result is some(next) and next <= day }
+  }
+
+  visits.filter(day => day >= today and not is_visit_recorded(talks, day)).min()
+}
+
+// The latest past visit, if it has no record. One that was recorded without being planned counts
+// too.
+pub fn visit_to_record(visits: [Day], talks: [Talk], today: Day) -> Day? {
+  claim every day: Day {
+    (result == day)
+      == (visits.has(day)
+        and day < today
+        and (every other in visits { other <= day or other >= today })
+        and every talk in talks { talk.kind is :call or talk.day < day })
+  }
+
+  latest = try visits.filter(day => day < today).max()
+  if talks.any(talk => talk.kind == :visit and talk.day >= latest) { none } else { latest }
 }
 
 // Whether a letter that nobody has heard of, and that isn't thought lost, is due too late.

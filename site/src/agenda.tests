@@ -1,4 +1,4 @@
-import ./helpers { ours, question, theirs }
+import ./helpers { call, ours, question, theirs }
 import ./letter { Letter }
 
 // Today is day 120, and an outward letter is guessed to take 7 days.
@@ -9,9 +9,22 @@ fn asked() -> Letter { theirs(1, 80, arrival: :dated(84), asks: ["How's Mom?"]) 
 fn answering(id: Int, written: Day) -> Letter { ours(id, written, answers: [question(1, 1)]) }
 
 test "the next visit is the first that isn't past" {
-  expect next_visit([140, 100, 125], 120) == 125
-  expect next_visit([140, 120], 120) == 120
-  expect next_visit([100], 120) is none
+  expect next_visit([140, 100, 125], [], 120) == 125
+  expect next_visit([140, 120], [], 120) == 120
+  expect next_visit([100], [], 120) is none
+}
+
+fn visit_on(day: Day) -> Talk { Talk { ..call(day), kind: :visit } }
+
+test "a recorded visit is no longer the next one, but a call leaves the plan alone" {
+  expect next_visit([120], [visit_on(120)], 120) is none
+  expect next_visit([120], [call(120), visit_on(119)], 120) == 120
+}
+
+test "only the latest past visit is offered for recording, and only if it has no record" {
+  expect visit_to_record([110, 100, 120], [call(110), visit_on(100)], 120) == 110
+  expect visit_to_record([110, 100], [visit_on(each(110, 115))], 120) is none
+  expect visit_to_record([120], [], 120) is none
 }
 
 test "overlooked questions come first, then lost ones, then the rest" {

@@ -27,7 +27,8 @@ pub live has_save_failed = @store.has_failed
 pub live log = @store.found else @example
 pub live report = @log.report(clock.today)
 pub live talks = @log.talks.sorted_by(talk => talk.day)
-pub live next_visit = agenda.next_visit(@log.visits, clock.today)
+pub live next_visit = agenda.next_visit(@log.visits, @log.talks, clock.today)
+pub live visit_to_record = agenda.visit_to_record(@log.visits, @log.talks, clock.today)
 pub live visit_list = Agenda(@report, @next_visit)
 pub live card_plans = plan_cards(@log.occasions, @report, clock.today)
 

@@ -8,6 +8,9 @@ import ./details { StandingBadge }
 import ./letter { Letter }
 import ./selection
 import ./state
+import ./talk { is_visit_recorded }
+import ./talk_draft { TalkDraft }
+import ./talk_editor
 import ./thread { Thread }
 import ./words
 
@@ -21,6 +24,11 @@ pub view VisitPanel() {
         <Icon name={icons.printer}/>"Print"
       </button>
     </header>
+    if state.visit_to_record is some(day) {
+      <button class="small unrecorded" on.click={talk_editor.open(TalkDraft(day))}>
+        "Record the visit of {words.date(day)}"
+      </button>
+    }
     <VisitDate/>
     if @agenda.size() == 0 {
       <p class="muted">"The letters have left nothing hanging."</p>
@@ -68,20 +76,25 @@ view VisitDate() {
 
 view VisitForm(on.done) {
   var date: Date? = state.next_visit.map(day => to_date(day))
-  var is_refused = false
+  var problem: Text? = none
 
   fn save() {
     if @date is some(entered) and from_date(entered) is some(day) and day >= clock.today {
+      if is_visit_recorded(state.talks, day) {
+        @problem = "That day’s visit has been recorded. Choose a day to come."
+        return
+      }
+
       state.plan_visit(day)
       on.done()
     } else {
-      @is_refused = true
+      @problem = "Choose today, or a day to come."
     }
   }
 
   fn call_off() {
     state.plan_visit(none)
-    (@date, @is_refused) = (none, false)
+    (@date, @problem) = (none, none)
     on.done()
   }
 
@@ -99,8 +112,8 @@ view VisitForm(on.done) {
     if state.next_visit is not none {
       <button type="button" class="ghost" on.click={call_off()}>"No visit planned"</button>
     }
-    if @is_refused {
-      <p class="danger" role="alert">"Choose today, or a day to come."</p>
+    if @problem is some(message) {
+      <p class="danger" role="alert">{message}</p>
     }
   </form>
 }

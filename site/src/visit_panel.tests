@@ -1,5 +1,5 @@
 import test_tabs { css, open_tab, wait }
-import ./helpers { begin_reply, choose, plan, send, start_own_log }
+import ./helpers { begin_reply, choose, drop_backup, figures, missing, plan, send, start_own_log }
 
 with test_tabs
 
@@ -75,4 +75,33 @@ test "a question is still to be asked if its answer is in a letter that hasn't c
   tab.click("It has come")
   tab.click("Save letter")
   expect tab.count(css("#ask li")) == 0
+}
+
+test "once today's visit is recorded the page asks for the next, and draws both" {
+  tab = start_own_log()
+  plan(tab, "2027-03-01")
+  for label in ["We talked", "Save record"] { tab.click(label) }
+  expect tab.value("Date of the visit") == "" and tab.count(css(".visit")) == 1
+  plan(tab, "2027-03-01")
+  expect tab.is_visible("That day’s visit has been recorded. Choose a day to come.")
+  plan(tab, "2027-03-28")
+  expect tab.count(css(".visit")) == 2
+  expect tab.attribute(css(".visit.talk"), "transform") == "translate(880 0)"
+  expect tab.attribute(css(".visit:not(.talk)"), "transform") == "translate(1177 0)"
+}
+
+// The page wrote this before it had records. Its visits were on Jan 17 and Feb 21.
+const old_backup: [u8] = embed "old_backup.json"
+
+test "an old backup opens as it did, and the panel offers to record its last visit" {
+  tab = open_tab("/")
+  drop_backup(tab, old_backup)
+  expect figures(tab) == ["9 days as a rule, 14 if it’s slow", "5 days as a rule, 14 if it’s slow"]
+  expect missing(tab) == ["Your letter of Jan 11"]
+  expect tab.texts(css("#visit .badge")) == ["Overlooked", "May be lost", "Waiting"]
+
+  tab.click("Record the visit of Feb 21")
+  expect tab.value("We talked on") == "2027-02-21" and tab.is_checked("A visit")
+  tab.click("Save record")
+  expect not tab.has_text(css("#visit"), "Record the visit") and tab.count(css(".visit")) == 2
 }
