@@ -1,7 +1,7 @@
 // Tests of the whole page, on the example family. Today is Monday, March 1, 2027.
 import json
 import test_tabs { css, open_tab, wait }
-import ./helpers { ours, question, send, start_own_log, theirs }
+import ./helpers { call, ours, question, send, start_own_log, theirs }
 import ./letter { Arrival }
 import ./log { Log }
 
@@ -87,4 +87,20 @@ test "ten years of weekly letters can be read and added to" {
   expect tab.count(css(".flight")) == 1041
   expect tab.texts(css(".figure strong")) == ["9 days", "4 days"]
   expect tab.texts(css("#ask .quote")) == ["How was week 0?"]
+}
+
+test "so can ten years of weekly calls beside them" {
+  set_time_limit(3m)
+  var log = weekly_log(520)
+  for letter in log.letters.filter(it => it.direction == :outward) {
+    (id, had) = (letter.id, if letter.id > 5 { List.filled(1, letter.id - 4) } else { [] })
+    _ = log.add_talk(call(letter.written + 3, had: had, had_not: [id], ticks: [question(id, 1)]))
+  }
+
+  tab = open_tab("/")
+  tab.store(:unsent, "log", json.encode(log))
+  tab.reload()
+  expect tab.count(css("#missing li")) == 1
+  for label in ["We talked", "All the unmarked ones had come", "Save record"] { tab.click(label) }
+  expect tab.count(css(".talk")) == 521 and tab.count(css("#missing li")) == 0
 }

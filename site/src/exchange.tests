@@ -1,4 +1,4 @@
-// A made-up family uses the form and the buttons, and tells the truth. The test knows when each
+// A made-up family uses the forms and the buttons, and tells the truth. The test knows when each
 // letter really arrived, and keeps a plain account of what the page has been told.
 import ./agenda { Agenda }
 import ./calendar { Day, to_date }
@@ -6,11 +6,12 @@ import ./draft { Draft, Mention }
 import ./helpers { question }
 import ./letter { Direction }
 import ./log { Log }
+import ./talk_draft { TalkDraft }
 
 type Days = Int where 0 <= it <= 20
 type Pick = Int where 0 <= it <= 5
 
-// What a new letter says of those that its writer has had.
+// What a new letter or record says of the letters that have been had.
 type Says = nothing | mentions | tells_arrival | answers
 
 type Step =
@@ -21,6 +22,10 @@ type Step =
   | give_up(Pick)
   | settle(Pick)
   | delete(Pick)
+  | talk(days_ago: Days, Says)
+  | add_note(Pick)
+  | delete_talk(Pick)
+  | reopen(Pick)
 
 type Steps = List<Step> where it.size <= 40
 
@@ -31,8 +36,9 @@ data Truth {
   arrives: Day,
   is_reported: Bool,
   is_settled: Bool = false,
-  mentioned_by: List<Int> = [],
+  mentioned_by: List<Int> = [],  // This has the records that say it had come, too.
   answered_by: List<Int> = [],
+  ticked_by: List<Int> = [],
 }
 
 type Family { log: Log = Log("Rosa"), truths: List<Truth> = [], today: Day = 100 }
@@ -64,6 +70,30 @@ fn Family.write(edit self, direction: Direction, takes: Days, says: Says) {
   @truths.push(Truth { id, direction, written, arrives: written + takes, is_reported })
 }
 
+// They go through each letter that the form offers, and say whether it had come.
+fn Family.talk(edit self, day: Day, says: Says) {
+  var draft = TalkDraft(day)
+  report = @log.report(@today)
+  offered = draft.letters_offered(report).map(trip => trip.letter.id)
+  asked = draft.questions_offered(report, Agenda(report, none)).map(thread => thread.id.letter)
+  for at, truth in @truths {
+    if says == :answers and asked.has(truth.id) { draft.set_ticked(@log.letters[at], 1, true) }
+    if says == :nothing or not offered.has(truth.id) { continue }
+    draft.toggle_mark(@log.letters[at], truth.arrives <= day)
+    if says == :tells_arrival {
+      draft.marks[draft.marks.size - 1].arrived = to_date(truth.arrives)
+    }
+  }
+
+  id = draft.save(edit @log, @today)
+  for edit truth in @truths {
+    if says == :answers and asked.has(truth.id) { truth.ticked_by.push(id) }
+    if says == :nothing or not offered.has(truth.id) or truth.arrives > day { continue }
+    truth.mentioned_by.push(id)
+    if says == :tells_arrival { truth.is_reported = true }
+  }
+}
+
 fn Family.take_step(edit self, step: Step) {
   match step {
     :write(direction, takes, says) => @write(direction, takes, says)
@@ -89,6 +119,24 @@ fn Family.take_step(edit self, step: Step) {
         other.answered_by.retain(reply => reply != id)
       }
     }
+    :talk(days_ago, says) => @talk(@today - days_ago, says)
+    :add_note(at) if at < @log.talks.size => {
+      draft = TalkDraft { ..TalkDraft.of(@log.talks[at], @log), note: "Day {@today}" }
+      _ = draft.save(edit @log, @today)
+    }
+    :delete_talk(at) if at < @log.talks.size => {
+      id = @log.talks[at].id
+      @log.remove_talk(id)
+      for edit truth in @truths {
+        truth.mentioned_by.retain(talk => talk != id)
+        truth.ticked_by.retain(talk => talk != id)
+      }
+    }
+    :reopen(at) if at < @truths.size => {
+      @log.set_settled(question(@truths[at].id, 1), false)
+      @truths[at].is_settled = false
+      @truths[at].ticked_by.clear()
+    }
     else => {}
   }
 }
@@ -108,7 +156,7 @@ test "a truthful form is never refused, and the lists agree with what happened" 
       topics = if truth.direction == :outward { agenda.to_ask } else { agenda.to_answer }
       topic = copy topics.first_where(it => it.id == question(truth.id, 1))
       expect (topic?.is_open() else false)
-        == (not truth.is_settled and truth.answered_by.is_empty())
+        == (not truth.is_settled and truth.answered_by.is_empty() and truth.ticked_by.is_empty())
       if topic?.standing is some(:overlooked(reply)) { expect reply.written >= truth.arrives }
     }
   }

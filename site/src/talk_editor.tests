@@ -1,9 +1,11 @@
 // Recording a visit or a call. Today is Monday, March 1, 2027.
+import json
 import test_tabs { BrowserTab, css, open_tab }
 import ./helpers {
-  begin_reply, begin_talk, choose, figures, mention, missing, plan, receive, send, start_own_log,
-  start_with_delay, start_with_visit,
+  begin_reply, begin_talk, choose, figures, log_with, mention, missing, ours, plan, receive, send,
+  start_own_log, start_with_delay, start_with_visit,
 }
+import ./letter { Letter }
 
 with test_tabs
 
@@ -198,4 +200,34 @@ test "a record that another tab has changed or deleted isn't saved over, and the
   first.click("Save record")
   expect first.texts(css("form .alert")) == ["This record has been deleted since you opened it."]
   expect first.value("A note (if you like)") == "She looked well."
+}
+
+fn open_twenty_on_a_phone() -> BrowserTab {
+  letters = List.filled_by(20, i => Letter {
+    ..ours(0, 20_800 + i * 4),
+    about: "All the news of week {i}, with photos",
+  })
+
+  tab = open_tab("/")
+  tab.resize(360, 740)
+  tab.store(:unsent, "log", json.encode(log_with(letters, [])))
+  tab.reload()
+  tab.click("We talked")
+  tab
+}
+
+test "on a phone, twenty letters take one press and a short row each, and Save stays in sight" {
+  set_time_limit(120s)
+  tab = open_twenty_on_a_phone()
+  for label in ["All the unmarked ones had come", "Save record"] {
+    box = tab.bounding_box(label)
+    expect 0.0 <= box.y and box.y + box.height <= 740.0
+  }
+
+  tab.click("All the unmarked ones had come")
+  expect tab.bounding_box("Had come: your letter of Feb 27").height >= 44.0
+  expect tab.bounding_box(css("#marks")).height < 2.0 * 740.0
+  expect not tab.overflows_horizontally(css("dialog"))
+  tab.click("Save record")
+  expect tab.count(css(".said")) == 20 and not tab.overflows_horizontally(css("html"))
 }

@@ -11,3 +11,7 @@
 
 .tick { padding-block: 0.3rem; }
 .answer { width: auto; margin-left: 1.6rem; }
+
+@media (max-width: 26rem) {
+  .choice { width: 3.9rem; padding: 0 0.5rem; line-height: 1.1; white-space: normal; overflow-wrap: normal; }
+}
