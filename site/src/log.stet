@@ -74,6 +74,11 @@ pub fn Log.report(self, today: Day) -> Report {
 
   claim every thread in result.threads { spares_early_replies(@talks, thread) }
 
+  // So that Report's own claims are about this log, it's of each letter as the records leave it.
+  claim result.trips.size == @letters.size and every letter in @letters {
+    any trip in result.trips { trip.letter == as_heard(@talks, letter) }
+  }
+
   Report(@letters.map(letter => as_heard(@talks, letter)), @talks, today)
 }
 

@@ -81,6 +81,18 @@ test "a letter that turns up after all lands the day after the call, and certain
     == ["Overlooked Rosa’s letter of Feb 20 was written with this in hand, and doesn’t answer it."]
 }
 
+test "an earlier reply was certainly written before ours came, even if its own arrival is a guess" {
+  tab = start_own_log()
+  send(tab, "2027-02-20", asks: "Boots?")
+  receive(tab, "2027-02-19", "")
+  expect tab.has_text(css("#ask"), "Feb 19 was probably written before this arrived.")
+  for label in ["We talked", "Hadn’t come: your letter of Feb 20", "Save record"] {
+    tab.click(label)
+  }
+
+  expect tab.has_text(css("#ask"), "Feb 19 was written before this arrived.")
+}
+
 test "a contradiction is refused by whichever form would cause it" {
   tab = start_with_denial()
   too_soon = "The call of Feb 14 says that your letter of Feb 1 hadn’t come, so it can’t have come by Feb 13."
