@@ -79,7 +79,16 @@ pub fn Log.report(self, today: Day) -> Report {
     any trip in result.trips { trip.letter == as_heard(@talks, letter) }
   }
 
-  Report(@letters.map(letter => as_heard(@talks, letter)), @talks, today)
+  heard = @letters.map(letter => as_heard(@talks, letter))
+
+  // This step only makes the proof quicker.
+  prove every letter in heard {
+    every talk in @talks {
+      if talk.says_had_come(letter.id) { letter.arrival is :dated(_) | :confirmed(_) }
+    }
+  }
+
+  Report(heard, @talks, today)
 }
 
 fn Log.position_of(self, id: Int) -> Size {
