@@ -29,8 +29,7 @@ pub view Details(trip: Trip) {
     <div class="part">
       <h2>{words.title(@letter)}</h2>
       if not @letter.about.is_empty() { <p class="quote">{@letter.about}</p> }
-      <p class="progress">"{words.progress(trip)}."</p>
-      if trip.status is :missing(doubt) { <p class="why">{words.doubt(@letter, doubt)}</p> }
+      <Progress trip={trip}/>
       <Actions trip={trip}/>
     </div>
     <div class="part">
@@ -45,6 +44,18 @@ pub view Details(trip: Trip) {
       <Icon name={icons.x}/>
     </button>
   </article>
+}
+
+view Progress(trip: Trip) {
+  if trip.letter.came_back is some(back) {
+    <p class="progress">"{words.progress(trip)}.{words.reason_for(back)}"</p>
+    if trip.is_received() {
+      <p class="why">"There’s also word that it got there, so it isn’t listed as missing."</p>
+    }
+  } else {
+    <p class="progress">"{words.progress(trip)}."</p>
+    if trip.status is :missing(doubt) { <p class="why">{words.doubt(trip.letter, doubt)}</p> }
+  }
 }
 
 view Actions(trip: Trip) {

@@ -106,7 +106,7 @@ fn Family.take_step(edit self, step: Step) {
       @log.confirm(@truths[at].id, @today)
       @truths[at].is_reported = true
     }
-    :give_up(at) if at < @truths.size => @log.give_up(@truths[at].id)
+    :give_up(at) if at < @truths.size => @log.give_up(@truths[at].id, @today)
     :settle(at) if at < @truths.size => {
       @log.set_settled(question(@truths[at].id, 1), true)
       @truths[at].is_settled = true

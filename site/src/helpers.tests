@@ -2,7 +2,7 @@
 import test_tabs { BrowserTab, css, open_tab, role }
 import time { Date }
 import ./calendar { Day, from_date }
-import ./letter { Arrival, Letter, Question, QuestionId }
+import ./letter { Arrival, Letter, Question, QuestionId, Return }
 import ./log { Log }
 import ./talk { Mark, Talk, Tick }
 
@@ -34,6 +34,10 @@ pub fn theirs(
     ..ours(id, written, arrival: arrival, mentions: mentions, answers: answers, asks: asks),
     direction: :homeward,
   }
+}
+
+pub fn returned(letter: Letter, day: Day, reason: Str = "") -> Letter {
+  Letter { ..letter, came_back: Return { day, reason } }
 }
 
 pub fn question(letter: Int, number: Int) -> QuestionId { QuestionId { letter, number } }

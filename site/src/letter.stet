@@ -32,6 +32,10 @@ pub data QuestionId { letter: Int, number: Int }
 // same.
 pub data CardFor { occasion: Int, day: Int }
 
+// The mailroom sent one of the family's letters back. It's kept apart from the arrival, and has its
+// own mark for "Stop looking", so that clearing it leaves the letter as it was.
+pub data Return { day: Day, reason: Text = "", is_given_up: Bool = false }
+
 pub data Letter {
   key id: Int,
   direction: Direction,
@@ -42,7 +46,8 @@ pub data Letter {
   mentions: List<Int> = [],
   answers: List<QuestionId> = [],
   card_for: CardFor? = none,
-} where is_in_order(written, arrival)
+  came_back: Return? = none,
+} where is_in_order(written, arrival) and is_sound_return(direction, written, came_back)
 
 pub Letter is Json
 
@@ -51,6 +56,10 @@ fn is_in_order(written: Day, arrival: Arrival) -> Bool {
     :dated(day) | :confirmed(day) => written <= day
     :unknown | :given_up => true
   }
+}
+
+fn is_sound_return(direction: Direction, written: Day, came_back: Return?) -> Bool {
+  came_back is not some(back) or (direction == :outward and written <= back.day)
 }
 
 // Whether this letter shows that its writer had read `other`. Mentioning your own letter shows

@@ -3,7 +3,7 @@ import json { Json }
 import ./calendar { Day }
 import ./cards { DayOfMonth, Month, Occasion }
 import ./join { Join, Joining, carrying_loses_nothing }
-import ./letter { Letter, Question, QuestionId, is_read }
+import ./letter { Letter, Question, QuestionId, Return, is_read }
 import ./report { Report }
 import ./talk { Talk, as_heard, drops_letter, keeps_up_with }
 import ./thread { spares_early_replies }
@@ -335,6 +335,20 @@ spec fn changes_only_arrival(before: Log, after: Log, id: Int) -> Bool {
     }
 }
 
+// The same, except that its return may have been given up on, or be looked for again.
+spec fn changes_only_search(before: Log, after: Log, id: Int, is_given_up: Bool) -> Bool {
+  has_same_plans(before, after)
+    and identical(after.talks, before.talks)
+    and after.letters.size == before.letters.size
+    and every i, earlier in before.letters {
+      spec later = after.letters[i]
+      identical(later, Letter { ..earlier, arrival: later.arrival, came_back: later.came_back })
+        and (earlier.id == id or identical(later, earlier))
+        and (earlier.id != id
+          or later.came_back == earlier.came_back.map(back => Return { ..back, is_given_up }))
+    }
+}
+
 // Notes that a letter had arrived by `today`. A known arrival date says more, and so is kept.
 pub fn Log.confirm(edit self, id: Int, today: Day) {
   claim changes_only_arrival(old self, self, id)
@@ -364,21 +378,34 @@ pub fn Log.date_arrival(edit self, id: Int, day: Day) {
   @letters[@position_of(id)].arrival = :dated(day)
 }
 
-pub fn Log.give_up(edit self, id: Int) {
-  claim changes_only_arrival(old self, self, id)
+// If a letter is only listed because it came back, just its return is given up on. Otherwise
+// clearing the return would leave it given up as lost, when it was never in doubt.
+pub fn Log.give_up(edit self, id: Int, today: Day) {
+  claim changes_only_search(old self, self, id, true)
   claim every i, letter in old @letters {
     if letter.id == id {
-      @letters[i].arrival == if letter.arrival is :unknown { :given_up } else { letter.arrival }
+      spec is_lost = letter.arrival is :unknown
+        and (letter.came_back is none or (old self).is_missing_anyway(id, today))
+      @letters[i].arrival == if is_lost { :given_up } else { letter.arrival }
     }
   }
 
-  edit letter = @letters[@position_of(id)]
-  if letter.arrival is :unknown { letter.arrival = :given_up }
+  position = @position_of(id)
+  is_in_doubt = @letters[position].came_back is none or @is_missing_anyway(id, today)
+  edit letter = @letters[position]
+  if edit letter.came_back is some(back) { back.is_given_up = true }
+  if is_in_doubt and letter.arrival is :unknown { letter.arrival = :given_up }
+}
+
+// Whether this letter would be on the missing list if it hadn't come back.
+fn Log.is_missing_anyway(self, id: Int, today: Day) -> Bool {
+  heard = @letters.map(letter => Letter { ..as_heard(@talks, letter), came_back: none })
+  Report(heard, @talks, today).missing.any(trip => trip.letter.id == id)
 }
 
 // Takes back `confirm` or `give_up`.
 pub fn Log.look_again(edit self, id: Int) {
-  claim changes_only_arrival(old self, self, id)
+  claim changes_only_search(old self, self, id, false)
   claim every i, letter in old @letters {
     if letter.id == id {
       @letters[i].arrival == if letter.arrival is :dated(_) { letter.arrival } else { :unknown }
@@ -386,6 +413,7 @@ pub fn Log.look_again(edit self, id: Int) {
   }
 
   edit letter = @letters[@position_of(id)]
+  if edit letter.came_back is some(back) { back.is_given_up = false }
   if letter.arrival is not :dated(_) { letter.arrival = :unknown }
 }
 

@@ -1,5 +1,6 @@
 import json
-import ./helpers { call, log_with, ours, question, theirs }
+import ./helpers { call, log_with, ours, question, returned, theirs }
+import ./letter { Arrival }
 import ./talk { Mark }
 
 // Letter 1 asks two questions, and letter 2 answers them both.
@@ -45,10 +46,10 @@ test "a reply whose only answer is dropped still acknowledges the letter" {
 
 test "a letter can be given up on, confirmed and looked for again" {
   var log = asked_and_answered()
-  log.give_up(1)
+  log.give_up(1, 130)
   expect log.letters[0].arrival == :given_up
   log.confirm(1, 130)
-  log.give_up(1)
+  log.give_up(1, 130)
   expect log.letters[0].arrival == :confirmed(130)
   log.look_again(1)
   expect log == asked_and_answered()
@@ -58,7 +59,7 @@ test "none of those loses a known arrival date" {
   var log = Log("Danny")
   id = log.add(ours(0, 100, arrival: :dated(108)))
   log.confirm(id, 130)
-  log.give_up(id)
+  log.give_up(id, 130)
   log.look_again(id)
   expect log.letters[0].arrival == :dated(108)
 }
@@ -142,4 +143,24 @@ test "a record gives an arrival date only for as long as the letter has it" {
   expect log.talks[0].marks[0].word == :came_on(108)
   log.revise(Letter { ..letter, arrival: if each(true, false) { :dated(107) } else { :unknown } })
   expect log.talks[0].marks[0].word == :had_come
+}
+
+// With the first guess, ours is missing after 14 + 7 + 14 days.
+test "giving up on a letter that came back outlasts the return only if it was missing anyway" {
+  (today, arrival) = each((135, Arrival.unknown), (136, Arrival.given_up))
+  before = log_with([returned(ours(0, 100), 104, reason: "No stickers")], [])
+  var log = copy before
+  log.give_up(1, today)
+  expect log.report(today).trips[0].status == :given_up
+  expect log.letters[0].arrival == arrival
+  log.look_again(1)
+  expect log == before
+}
+
+test "a backup keeps a return, unless it's from before the letter or on one of theirs" {
+  log = log_with([returned(ours(0, 100), 104, reason: "No stickers")], [])
+  backup = json.encode(log)
+  expect Log.from_backup(backup) == log
+  expect Log.from_backup(backup.replace("104", "99")) is none
+  expect Log.from_backup(backup.replace("outward", "homeward")) is none
 }

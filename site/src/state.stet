@@ -129,7 +129,16 @@ pub fn confirm(id: Int) {
   change_letter("Noted that it got there.", it => it.confirm(id, today))
 }
 
-pub fn give_up(id: Int) { change_letter("Given up as lost.", it => it.give_up(id)) }
+pub fn give_up(id: Int) {
+  today = clock.today
+  done = if @log.letter(id)?.came_back is none {
+    "Given up as lost."
+  } else {
+    "Taken off the list."
+  }
+
+  change_letter(done, it => it.give_up(id, today))
+}
 
 pub fn look_again(id: Int) {
   change_letter("Watching for word of it.", it => it.look_again(id))

@@ -1,7 +1,7 @@
 // Where each letter has got to, and which ones may have gone missing.
 import ./calendar { Day }
 import ./delay { Delays }
-import ./letter { Letter, is_read }
+import ./letter { Letter, Return, is_read }
 import ./receipt { had_by }
 import ./talk { Talk, is_denied_after, last_denial }
 
@@ -14,6 +14,7 @@ pub type Doubt =
   | passed_over(reply: Day)  // A reply that was written well after it was due doesn't mention it.
   | no_word                  // There's been time for a reply to come back, and none has.
   | had_not_come(Talk)       // They said that it hadn't come, when even a slow letter would have.
+  | came_back(Return)        // The mailroom sent it back.
 
 pub type Status =
   | arrived(Day)
@@ -45,6 +46,11 @@ pub spec fn is_acknowledged(letters: [Letter], letter: Letter) -> Bool {
   }
 }
 
+// Once a letter has come back, it doesn't count that the family had stopped looking before then.
+pub spec fn is_given_up(letter: Letter) -> Bool {
+  if letter.came_back is some(back) { back.is_given_up } else { letter.arrival is :given_up }
+}
+
 // README.md's rule for the missing list.
 pub spec fn may_be_missing(
   letters: [Letter],
@@ -63,9 +69,10 @@ pub spec fn may_be_missing(
   }
 
   spec is_denied = is_denied_after(talks, letter.id, letter.written + delays.outward.slow)
-  letter.arrival is :unknown and not is_acknowledged(letters, letter) and match letter.direction {
+  not is_given_up(letter) and not is_acknowledged(letters, letter) and match letter.direction {
     :homeward => age > delays.homeward.slow
-    :outward => ((is_passed_over or is_denied) and age > delays.outward.slow)
+    :outward => letter.came_back is not none
+      or ((is_passed_over or is_denied) and age > delays.outward.slow)
       or age > delays.outward.slow + 7 + delays.homeward.slow
   }
 }
@@ -81,16 +88,16 @@ pub fn follow(
   claim result.is_received() == is_acknowledged(letters, letter)
   claim (result.status is :missing(_)) == may_be_missing(letters, talks, letter, delays, today)
   claim (result.status is :given_up)
-    == (letter.arrival is :given_up and not is_acknowledged(letters, letter))
+    == (is_given_up(letter) and not is_acknowledged(letters, letter))
 
   // Nobody is made to worry about a letter that's no later than a slow one would be.
-  claim if result.status is :missing(_) {
+  claim if result.status is :missing(_) and letter.came_back is none {
     today > letter.written + delays.of(letter.direction).slow
   }
 
   // Nor does a letter drop out of sight: if nothing is ever heard of it, it's listed in the end.
   spec round_trip = delays.outward.slow + 7 + delays.homeward.slow
-  claim if not is_acknowledged(letters, letter) and letter.arrival is :unknown {
+  claim if not is_acknowledged(letters, letter) and not is_given_up(letter) {
     today <= letter.written + round_trip or result.status is :missing(_)
   }
 
@@ -105,10 +112,19 @@ pub fn follow(
     }
   }
 
-  // It isn't called probably there on that day. If it was overdue by then, that's the reason given.
+  // One that came back is never said to be on its way, or probably there.
+  claim if letter.came_back is not none { result.status is not :in_the_mail | :awaiting_word }
+
+  // Nor is one that hadn't come called probably there on that day. The reason that's given is its
+  // return, if it has one, or else that record, if it was overdue by then.
   claim if result.status is :awaiting_word { not is_denied_after(talks, letter.id, today - 1) }
   spec due = letter.written + delays.outward.slow
+  claim if result.status is :missing(doubt) {
+    (doubt is :came_back(_)) == (letter.came_back is not none)
+  }
+
   claim match result.status {
+    :missing(:came_back(back)) => letter.came_back == back
     :missing(:had_not_come(talk)) =>
       talks.has(talk) and talk.says_had_not_come(letter.id) and talk.day > due
     :missing(:passed_over(_) | :no_word) => not is_denied_after(talks, letter.id, due)
@@ -141,6 +157,10 @@ fn status_of(
 
   // Even a mention that's dated too early to be true keeps a letter from being listed as missing.
   if letters.any(reply => reply.acknowledges(letter)) { return :had_by(letter.written) }
+  if letter.came_back is some(back) {
+    return if back.is_given_up { :given_up } else { :missing(:came_back(back)) }
+  }
+
   if letter.arrival is :given_up { return :given_up }
 
   // The family sees its own mailbox, but hears of the prison's only from a reply.

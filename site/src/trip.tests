@@ -1,5 +1,5 @@
 import ./delay { Delay }
-import ./helpers { ours, question, theirs }
+import ./helpers { call, ours, question, returned, theirs }
 
 const delays = Delays {
   outward: Delay { usual: 10, slow: 15, basis: :learned, timings: [] },
@@ -53,4 +53,26 @@ test "a letter is guessed to land after the usual delay, unless it's known to ha
   expect first([ours(1, 100, arrival: :confirmed(125)), theirs(2, 106, mentions: [1])], 130).landing
     == 106
   expect first([theirs(1, 100)], 106).landing == 106
+}
+
+test "a letter that came back is missing at once, even if it had been given up on" {
+  back = Status.missing(:came_back(Return { day: 100 }))
+  expect first([returned(ours(1, 100), 100)], 100).status == back
+  expect first([returned(ours(1, 100, arrival: :given_up), 100)], 500).status == back
+}
+
+test "its return is the reason, whatever else puts it in doubt" {
+  letters = [
+    returned(ours(1, 100), 104, reason: "No stickers"),
+    theirs(2, 130, arrival: :dated(134)),
+  ]
+  expect follow(letters, [call(140, had_not: [1])], letters[0], delays, 500).status
+    == :missing(:came_back(Return { day: 104, reason: "No stickers" }))
+}
+
+test "one that came back isn't missing if it has been acknowledged" {
+  expect first([returned(ours(1, 100, arrival: :dated(103)), 106)], 110).status == :arrived(103)
+  expect first([returned(ours(1, 100, arrival: :confirmed(108)), 106)], 110).status == :had_by(108)
+  expect first([returned(ours(1, 100), 106), theirs(2, 107, mentions: [1])], 110).status
+    == :had_by(107)
 }

@@ -3,7 +3,7 @@ import locale
 import ./calendar { to_date }
 import ./clash { Clash }
 import ./clock
-import ./letter { Direction, Letter }
+import ./letter { Direction, Letter, Return }
 import ./state
 import ./talk { Talk }
 import ./thread { Thread }
@@ -64,6 +64,18 @@ fn during(talk: Talk) -> Text {
 }
 
 pub fn progress(trip: Trip) -> Text {
+  back = trip.letter.came_back else return whereabouts(trip)
+  if trip.is_received() { "{whereabouts(trip)}. {came_back(back)}" } else { came_back(back) }
+}
+
+fn came_back(back: Return) -> Text { "Came back {date(back.day)}" }
+
+// A sentence to put after another, or nothing if no reason was given.
+pub fn reason_for(back: Return) -> Text {
+  if back.reason.is_empty() { "" } else { " The reason was “{back.reason}”." }
+}
+
+fn whereabouts(trip: Trip) -> Text {
   match trip.status {
     :arrived(day) => "Arrived {date(day)}, after {days(day - trip.letter.written)}"
     :had_by(day) => "Had arrived by {date(day)}"
@@ -83,6 +95,7 @@ pub fn doubt(letter: Letter, reason: Doubt) -> Text {
     :no_word => "There’s been no word of it in {age}, which is time enough for a reply."
     :had_not_come(talk) =>
       "{state.log.name} said {during(talk)} that it hadn’t come, and even a slow letter would have."
+    :came_back(back) => "{came_back(back)}.{reason_for(back)}"
   }
 }
 
