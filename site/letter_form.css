@@ -7,7 +7,7 @@
 .letter-form .question { display: grid; grid-template-columns: minmax(0, 1fr) auto; gap: 0.3rem; }
 .letter-form .same-or-new { grid-column: 1 / -1; display: flex; flex-wrap: wrap; gap: 0.3rem 1.25rem; margin-bottom: 0.4rem; }
 .letter-form .same-or-new legend { margin-bottom: 0.3rem; font-size: 0.88rem; font-weight: 400; color: var(--muted-foreground); }
-.letter-form .questions .link { justify-self: start; }
+.letter-form .questions .link, .letter-form .came-back { justify-self: start; }
 .letter-form .mentions { display: grid; gap: 0.4rem; }
 .letter-form .answers small { margin-left: 0.3rem; white-space: nowrap; color: var(--muted-foreground); }
 

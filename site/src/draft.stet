@@ -4,7 +4,7 @@ import unicode
 import ./calendar { Day, from_date, to_date }
 import ./clash { check_records, records_agree }
 import ./join { Joining }
-import ./letter { Arrival, CardFor, Direction, Letter, Question, QuestionId, number_after }
+import ./letter { Arrival, CardFor, Direction, Letter, Question, QuestionId, Return, number_after }
 import ./log { Log, NoSuchLetter, is_joining_of, spares_others }
 import ./talk { Talk, as_heard }
 import ./thread { answers, is_unresolved }
@@ -32,6 +32,8 @@ pub data Draft {
   answers: List<QuestionId> = [],
   told_of: Date? = none,  // The date of an earlier letter of theirs that this one speaks of.
   card_for: CardFor? = none,
+  came_back: Date? = none,
+  return_reason: Text = "",
 }
 
 pub type Problem =
@@ -39,6 +41,7 @@ pub type Problem =
   | unlikely_year
   | in_the_future
   | arrives_before_written
+  | back_before_written
   | told_of_later_letter
   | changed_meanwhile
   | mention_changed(Letter)
@@ -70,6 +73,10 @@ pub fn Draft.of(letter: Letter, log: Log) -> Draft {
   }
 
   if letter.arrival is :dated(day) { draft.arrived = to_date(day) }
+  if letter.came_back is some(back) {
+    (draft.came_back, draft.return_reason) = (to_date(back.day), back.reason)
+  }
+
   if draft.questions.is_empty() { draft.add_question() }
   draft
 }
@@ -420,6 +427,17 @@ fn Draft.to_letter(self, log: Log, today: Day) -> Letter {
     }
   }
 
+  // One of the family's has a return just if a date was entered, which is from its writing to
+  // today.
+  claim if succeeds and @direction == :outward {
+    match result.came_back {
+      some(back) => is_entered(@came_back, back.day)
+        and result.written <= back.day <= today
+        and back.reason == unicode.trim(@return_reason)
+      none => @came_back is none
+    }
+  }
+
   written = past_day(@written else fail Problem.no_written_date, today)
   arrival: Arrival = match (@arrived, @original?.arrival) {
     (some(date), _) => arrival_on(past_day(date, today), written)
@@ -440,7 +458,17 @@ fn Draft.to_letter(self, log: Log, today: Day) -> Letter {
     mentions: @mentions.map(it => it.letter.id),
     answers: @answers,
     card_for: @card_for,
+    came_back: @return_to_save(written, today),
   }
+}
+
+// Correcting a return that has been given up on doesn't put it back on the missing list.
+fn Draft.return_to_save(self, written: Day, today: Day) -> Return? {
+  if @direction == :homeward { return none }
+  day = past_day(try @came_back, today)
+  if day < written { fail Problem.back_before_written }
+  is_given_up = @original?.came_back?.is_given_up else false
+  Return { day, reason: unicode.trim(@return_reason), is_given_up }
 }
 
 // One that's called a new question goes last, with a new number, as if it had just been added.

@@ -1,4 +1,4 @@
-import ./helpers { ours, question, theirs }
+import ./helpers { ours, question, returned, theirs }
 
 const today = 200
 
@@ -41,6 +41,29 @@ test "dates that can't be right are refused" {
   }) fails Problem.arrives_before_written
 
   expect saved(Draft { ..received(190), told_of: to_date(190) }) fails Problem.told_of_later_letter
+}
+
+test "a return is from the day the letter was written to today, and its reason goes with its date" {
+  letters = [returned(ours(1, 190), 195, reason: "No stickers")]
+  draft = opened(letters[0], letters)
+  for day in [190, 200] {
+    expect saved(
+      Draft { ..draft, came_back: to_date(day), return_reason: " Tape " },
+      letters: letters,
+    ) == [returned(ours(1, 190), day, reason: "Tape")]
+  }
+
+  expect saved(Draft { ..draft, came_back: none }, letters: letters) == [ours(1, 190)]
+  expect saved(
+    Draft { ..draft, came_back: to_date(201) },
+    letters: letters,
+  ) fails Problem.in_the_future
+  for early in [
+    Draft { ..draft, came_back: to_date(189) },
+    Draft { ..draft, written: to_date(196) },
+  ] {
+    expect saved(early, letters: letters) fails Problem.back_before_written
+  }
 }
 
 test "a reply can give the day on which our letter came, if that's possible" {
@@ -153,6 +176,7 @@ test "so is one with every part filled in" {
     about: "Birthday card",
     questions: [Question { number: 5, text: "Boots?", is_settled: true }],
     card_for: CardFor { occasion: 9, day: 185 },
+    came_back: Return { day: 182, reason: "No glitter", is_given_up: true },
   }
 
   letters = earlier.list() + [card, theirs(5, 190, mentions: [4], answers: [question(4, 5)])]

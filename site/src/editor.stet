@@ -1,6 +1,6 @@
 // The form for logging a letter, or correcting one.
 import icons { Icon }
-import time
+import time { Date }
 import ./calendar { to_date }
 import ./clash { Clash }
 import ./clock
@@ -65,6 +65,7 @@ view LetterForm(initial: Draft, on.close) {
     on.close={on.close()}
   >
     <DateFields draft={edit @draft}/>
+    if initial.direction == :outward { <ReturnFields draft={edit @draft}/> }
     <label>
       "What it’s about"
       <input maxlength="120" placeholder="A few words to know it by" value={edit @draft.about}/>
@@ -106,6 +107,43 @@ view DateFields(edit draft: Draft) {
     <p class="alert success" role="status">
       "{words.title(twin)} is already in the log. Saving will join the two into one letter."
     </p>
+  }
+}
+
+// Few letters come back, so these stay behind a link until they're wanted.
+view ReturnFields(edit draft: Draft) {
+  var is_wanted = @draft.came_back is not none
+
+  fn ask_for_date() {
+    @is_wanted = true
+    Window.focus("came-back")
+  }
+
+  fn set_date(date: Date?) {
+    @draft.came_back = date
+    if date is none { @draft.return_reason = "" }
+  }
+
+  if @is_wanted {
+    <div class="pair">
+      <label>
+        "Came back on"
+        // A date that's half retyped doesn't run on.input, so correcting one keeps its reason.
+        <input
+          id="came-back"
+          type="date"
+          max="{to_date(clock.today)}"
+          value={@draft.came_back}
+          on.input={set_date(value)}
+        />
+      </label>
+      <label>
+        "The reason (if you like)"
+        <input disabled={@draft.came_back is none} value={edit @draft.return_reason}/>
+      </label>
+    </div>
+  } else {
+    <button type="button" class="link came-back" on.click={ask_for_date()}>"It came back"</button>
   }
 }
 
@@ -168,6 +206,7 @@ fn explain(problem: Problem) -> Text {
     :unlikely_year => "One of the dates is before 1970. Check its year."
     :in_the_future => "One of the dates is in the future."
     :arrives_before_written => "A letter can’t arrive before it was written."
+    :back_before_written => "A letter can’t come back before it was written."
     :told_of_later_letter => "The earlier letter has to be dated before this one."
     :changed_meanwhile =>
       "This letter has been changed since you opened it. Cancel, and open it again."

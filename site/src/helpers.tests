@@ -95,6 +95,26 @@ pub fn receive(tab: BrowserTab, written: Str, arrived: Str, asks: Str = "") {
   tab.click("Save letter")
 }
 
+// Leaves the form open as well.
+pub fn begin_edit(tab: BrowserTab, title: Str) {
+  if tab.texts(css("#details h2")) != [title] { choose(tab, title) }
+  tab.click("Edit")
+}
+
+pub fn enter_return(tab: BrowserTab, title: Str, date: Str, reason: Str = "") {
+  begin_edit(tab, title)
+  tab.click("It came back")
+  tab.type("Came back on", date)
+  tab.type("The reason (if you like)", reason)
+  tab.click("Save letter")
+}
+
+pub fn clear_return(tab: BrowserTab, title: Str) {
+  begin_edit(tab, title)
+  tab.type("Came back on", "")
+  tab.click("Save letter")
+}
+
 pub fn mention(tab: BrowserTab, search: Str, title: Str) {
   tab.type("Letters it mentions", search)
   tab.click(role(:option, title))
