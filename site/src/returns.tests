@@ -1,7 +1,8 @@
 // Letters that the mailroom sent back. Today is Monday, March 1, 2027.
 import test_tabs { BrowserTab, css, open_tab, role }
 import ./helpers {
-  begin_edit, clear_return, enter_return, figures, missing, plan, receive, send, start_own_log,
+  begin_edit, begin_reply, begin_talk, choose, clear_return, drop_backup, enter_return, figures,
+  mention, missing, pick, plan, receive, send, start_own_log,
 }
 
 with test_tabs
@@ -28,6 +29,8 @@ test "a letter that came back is missing at once, and one Undo puts it back in t
   expect missing(tab) == [feb_24] and tab.texts(css("#missing .why")) == [too_many_photos]
   expect progress(tab) == [too_many_photos] and where_they_are(tab) == ["Came back Feb 27"]
   expect tab.texts(css("#ask .badge")) == ["May be lost"]
+  expect tab.texts(css("#mail li"))
+    == ["Tell Rosa that your letter of Feb 24 came back. The reason was “Too many photos”."]
   expect figures(tab) == [first_guess, first_guess]
   tab.click("Undo")
   expect missing(tab).is_empty() and progress(tab) == ["In the mail, due about Mar 3."]
@@ -45,6 +48,7 @@ test "a return is from the day the letter was written to today, and needs no rea
   tab.type("Came back on", date)
   tab.click("Save letter")
   expect tab.texts(css("#missing .why")) == [shown] and progress(tab) == [shown]
+  expect tab.texts(css("#mail li")) == ["Tell Rosa that your letter of Feb 24 came back."]
 }
 
 test "the return is behind a link, and only in the form for one of ours" {
@@ -132,4 +136,121 @@ test "a card that came back has to be mailed again" {
   tab.click("Log the card for Birthday")
   tab.click("Save letter")
   expect tab.texts(css(".verdict")) == ["Mailed Mar 1"]
+}
+
+test "We talked offers its question, but not the letter" {
+  tab = start_with_return()
+  send(tab, "2027-02-25")
+  tab.click("We talked")
+  expect tab.texts(css("#marks strong")) == ["Feb 25"]
+  expect tab.count(css("#ticks input")) == 1 and not tab.is_checked("Did the photos come?")
+  tab.click("Cancel")
+  expect missing(tab) == [feb_24]
+}
+
+test "a record that already speaks of it can still be corrected" {
+  tab = start_own_log()
+  send(tab, "2027-02-24")
+  begin_talk(tab, "A call", "2027-02-26")
+  tab.click("Hadn’t come: your letter of Feb 24")
+  tab.click("Save record")
+  enter_return(tab, feb_24, "2027-02-27")
+  begin_edit(tab, "The call of Feb 26")
+  expect tab.texts(css("#marks strong")) == ["Feb 24"]
+}
+
+test "Stop looking takes it off both lists, and its return is kept through a reload and a backup" {
+  tab = start_with_return()
+  tab.click("Stop looking")
+  expect missing(tab).is_empty() and tab.count(css("#mail li")) == 0
+  expect progress(tab) == [too_many_photos] and where_they_are(tab) == ["Came back Feb 27"]
+  tab.reload()
+  choose(tab, feb_24)
+  expect missing(tab).is_empty() and progress(tab) == [too_many_photos]
+
+  pick(tab, "Save a backup")
+  other = open_tab("/", browser: "other")
+  drop_backup(other, tab.downloads()[0].body)
+  choose(other, feb_24)
+  expect missing(other).is_empty() and progress(other) == [too_many_photos]
+  other.click("Keep looking")
+  expect other.texts(css("#missing .why")) == [too_many_photos]
+  expect other.count(css("#mail li")) == 1
+}
+
+test "after Stop looking, correcting the return doesn't list it, and clearing it undoes both" {
+  tab = start_with_return()
+  tab.click("Stop looking")
+  begin_edit(tab, feb_24)
+  tab.type("Came back on", "2027-02-26")
+  tab.click("Save letter")
+  expect missing(tab).is_empty()
+  clear_return(tab, feb_24)
+  expect progress(tab) == ["In the mail, due about Mar 3."]
+}
+
+// The page wrote this before it had returns. Ours of Jan 4 is given up on, and that of Jan 11
+// hadn't come at a visit today.
+const old_log = `{"name":"Rosa","letters":[{"id":1,"direction":"outward","written":20822,"arrival":"given_up","about":"","questions":[{"number":1,"text":"Boots?","is_settled":false}],"mentions":[],"answers":[]},{"id":2,"direction":"outward","written":20829,"arrival":"unknown","about":"","questions":[],"mentions":[],"answers":[]},{"id":3,"direction":"outward","written":20873,"arrival":"unknown","about":"","questions":[],"mentions":[],"answers":[]}],"visits":[],"occasions":[],"talks":[{"id":4,"kind":"visit","day":20878,"note":"","marks":[{"letter":2,"word":"had_not_come"}],"ticks":[],"told_of":[]}],"next_id":5}`
+
+test "an old log opens as it did, and a letter that was given up on is listed while it has a return" {
+  tab = open_tab("/")
+  tab.store(:unsent, "log", old_log)
+  tab.reload()
+  expect where_they_are(tab)
+    == ["In the mail, due about Mar 3", "May have gone missing", "Given up as lost"]
+  expect tab.texts(css("#mail li")) == ["Ask whether your letter of Jan 11 came."]
+  enter_return(tab, "Your letter of Jan 4", "2027-02-27")
+  expect missing(tab) == ["Your letter of Jan 4", "Your letter of Jan 11"]
+  clear_return(tab, "Your letter of Jan 4")
+  expect progress(tab) == ["Given up as lost."] and missing(tab) == ["Your letter of Jan 11"]
+}
+
+type Word = arrival_date | got_there | reply | record
+
+test "one that's acknowledged isn't listed, shows its return, and is timed as it was" {
+  tab = start_own_log()
+  send(tab, "2027-02-24")
+  heard = match each(Word.all) {
+    :arrival_date => {
+      begin_edit(tab, feb_24)
+      tab.type("Arrived on (if you know)", "2027-02-26")
+      tab.click("Save letter")
+      "Arrived Feb 26, after 2 days"
+    }
+    :got_there => {
+      tab.click("It got there")
+      "Had arrived by Mar 1"
+    }
+    :reply => {
+      begin_reply(tab, "2027-02-26", "2027-03-01")
+      mention(tab, "Feb 24", feb_24)
+      tab.click("Save letter")
+      "Had arrived by Feb 26"
+    }
+    :record => {
+      begin_talk(tab, "A call", "2027-02-28")
+      tab.click("Had come: your letter of Feb 24")
+      tab.click("Save record")
+      "Had arrived by Feb 28"
+    }
+  }
+
+  delays = tab.texts(css(".delays"))
+  enter_return(tab, feb_24, "2027-02-27", reason: "Too many photos")
+  expect missing(tab).is_empty() and tab.count(css("#mail li")) == 0
+  expect progress(tab) == ["{heard}. {too_many_photos}"]
+  expect tab.is_visible("There’s also word that it got there, so it isn’t listed as missing.")
+  expect tab.texts(css(".delays")) == delays
+}
+
+test "a form that was opened before another tab entered the return doesn't erase it" {
+  first = start_own_log()
+  send(first, "2027-02-24")
+  begin_edit(first, feb_24)
+  enter_return(open_tab("/"), feb_24, "2027-02-27")
+  first.click("Save letter")
+  expect first.texts(role(:alert))
+    == ["This letter has been changed since you opened it. Cancel, and open it again."]
+  expect missing(first) == [feb_24]
 }

@@ -39,12 +39,8 @@ pub view VisitPanel() {
       <h3 class="group">"About the mail"</h3>
       <ul id="mail" class="entries">
         for trip in @agenda.to_check key trip.letter.id {
-          is_ours = trip.letter.direction == :outward
-          <Errand
-            letter={trip.letter}
-            lead={if is_ours { "Ask whether " } else { "Ask what was in " }}
-            tail={if is_ours { " came." } else { ", which hasn’t come." }}
-          />
+          (lead, tail) = words_around(trip.letter)
+          <Errand letter={trip.letter} lead={lead} tail={tail}/>
         }
         for trip in @agenda.to_tell key trip.letter.id {
           <Errand
@@ -56,6 +52,17 @@ pub view VisitPanel() {
       </ul>
     }
   </section>
+}
+
+// What to say of a missing letter, before and after its name.
+fn words_around(letter: Letter) -> (Text, Text) {
+  if letter.came_back is some(back) {
+    ("Tell {state.log.name} that ", " came back.{words.reason_for(back)}")
+  } else if letter.direction == :outward {
+    ("Ask whether ", " came.")
+  } else {
+    ("Ask what was in ", ", which hasn’t come.")
+  }
 }
 
 view VisitDate() {
