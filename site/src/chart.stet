@@ -4,7 +4,7 @@ import ./calendar { to_date }
 import ./cards { Plan }
 import ./clock
 import ./layout { Point, Span, home_y, outside, prison_y, share_traveled }
-import ./legend { TalkSeal }
+import ./legend { ReturnSeal, TalkSeal }
 import ./selection
 import ./state
 import ./talk { Talk, is_visit_recorded }
@@ -221,6 +221,7 @@ view Flight(trip: Trip) {
       y2={@reached.y}
     />
     match trip.status {
+      _ if trip.back_on() is not none => <WayBack trip={trip} turn={@reached}/>
       :arrived(_) | :had_by(_) => <circle class="landed" cx={@reached.x} cy={@reached.y} r="4.5"/>
       :awaiting_word => <circle class="unheard" cx={@reached.x} cy={@reached.y} r="4.5"/>
       :in_the_mail => {
@@ -234,6 +235,15 @@ view Flight(trip: Trip) {
     if @open_questions > 0 {
       <Seal at={outside(@line.from, 20.0)} radius={8} class="asks">"{@open_questions}"</Seal>
     }
+  </g>
+}
+
+view WayBack(trip: Trip, turn: Point) {
+  live home_x = @span.line_of(trip).to.x
+
+  <g class.gone={trip.status is :given_up}>
+    <line class="way-back" x1={turn.x} y1={turn.y} x2={@home_x} y2={home_y}/>
+    <g transform="translate({turn.x} {turn.y})"><ReturnSeal/></g>
   </g>
 }
 

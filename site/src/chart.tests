@@ -1,5 +1,5 @@
 import test_tabs { BrowserTab, css, open_tab, wait }
-import ./helpers { begin_talk, send, start_own_log }
+import ./helpers { begin_talk, enter_return, send, start_own_log }
 
 with test_tabs
 
@@ -35,6 +35,21 @@ test "a letter in the mail has got as far as today, and a missing one stops shor
   expect line_of(tab, "Your letter of Feb 27", part: ".ahead") == [880, 216, 968, 72]
   expect line_of(tab, "Your letter of Jan 16") == [396, 252, 464, 140]
   expect tab.count(css(".flight .lost")) == 1
+}
+
+test "a letter that came back turns round, is home on that day, and has a mark that's in the key" {
+  tab = start_own_log()
+  for written in ["2027-01-04", "2027-02-23"] { send(tab, written) }
+  enter_return(tab, "Your letter of Feb 23", "2027-02-27")
+  expect line_of(tab, "Your letter of Feb 23") == [814, 252, 836, 162]
+  expect line_of(tab, "Your letter of Feb 23", part: ".way-back") == [836, 162, 858, 252]
+  expect tab.count(css(".flight .lost")) == 1 and tab.count(css(".flight .returned")) == 1
+  expect tab.texts(css(".legend li:has(.returned)")) == ["Came back"]
+
+  tab.click(css("#missing li:last-child button", text: "Stop looking"))
+  expect tab.count(css(".flight .gone .returned")) == 1
+  tab.click(css("#details button", text: "It got there"))
+  expect tab.count(css(".flight .returned")) == 0 and tab.count(css(".flight .landed")) == 1
 }
 
 test "a ring marks where two letters crossed" {

@@ -13,6 +13,7 @@ pub view Legend() {
     <Entry label="May be missing">
       <g class="lost"><circle r="9"/><text y="4.5">"?"</text></g>
     </Entry>
+    <Entry label="Came back"><ReturnSeal/></Entry>
     <Entry label="Open questions"><g class="asks"><circle r="8"/><text y="4">"1"</text></g></Entry>
     <Entry label="Visit"><TalkSeal kind={:visit}/></Entry>
     <Entry label="Call"><TalkSeal kind={:call}/></Entry>
@@ -27,6 +28,16 @@ view Entry(label: Str, children: view()) {
     </svg>
     {label}
   </li>
+}
+
+// The mark of a letter that the mailroom sent back.
+pub view ReturnSeal() {
+  <g class="returned">
+    <circle r="10"/>
+    <svg x="-6.5" y="-6.5" width="13" height="13" viewBox="0 0 24 24">
+      <Icon name={icons.undo_2}/>
+    </svg>
+  </g>
 }
 
 // The mark of a visit or a call that has a record.
