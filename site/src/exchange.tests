@@ -161,3 +161,74 @@ test "a truthful form is never refused, and the lists agree with what happened" 
     }
   }
 }
+
+type Move =
+  | send_back(Pick, Days)
+  | clear(Pick)
+  | stop_looking(Pick)
+  | keep_looking(Pick)
+  | other(Step)
+
+type Moves = List<Move> where it.size <= 20
+
+fn Family.set_return(edit self, at: Int, day: Day?) {
+  came_back = day.map(it => to_date(it))
+  draft = Draft { ..Draft.of(@log.letters[at], @log), came_back, return_reason: "No stickers" }
+  _ = draft.save(edit @log, @today)
+}
+
+fn Family.is_listed(self, id: Int) -> Bool {
+  @log.report(@today).missing.any(trip => trip.letter.id == id)
+}
+
+// Returns false if the page has no such button. "We talked" offers other letters once some have
+// come back, so the records are all made beforehand.
+fn Family.make_move(edit self, move: Move) -> Bool {
+  match move {
+    :stop_looking(at) if at < @truths.size and @is_listed(@truths[at].id) =>
+      @log.give_up(@truths[at].id, @today)
+    :keep_looking(at) if at < @truths.size => {
+      id = @truths[at].id
+      if @log.report(@today).trip(id)?.status != :given_up { return false }
+      @log.look_again(id)
+    }
+    :other(step) if step is not :talk(_, _) | :give_up(_) => @take_step(step)
+    else => return false
+  }
+
+  true
+}
+
+// Its twin does all that it can of what the family does, but never enters a return.
+test "returns change neither delay, and clearing them leaves the log that a twin has" (
+  steps: Steps,
+  moves: Moves,
+) {
+  var family = Family {}
+  for days in [30, 3] {
+    family.write(:outward, 9, :nothing)
+    family.today += days
+  }
+
+  for step in steps { family.take_step(step) }
+  var twin = copy family
+  for move in moves {
+    match move {
+      :send_back(at, days)
+          if at < family.truths.size and family.truths[at].direction == :outward => {
+        (id, was_back) = (family.truths[at].id, family.log.letters[at].came_back is not none)
+        family.set_return(at, min(family.today, family.truths[at].written + days))
+        is_acknowledged =
+          family.truths[at].is_reported or not family.truths[at].mentioned_by.is_empty()
+        expect was_back or family.is_listed(id) == not is_acknowledged
+      }
+      :clear(at) if at < family.truths.size => family.set_return(at, none)
+      else => if family.make_move(move) { _ = twin.make_move(move) }
+    }
+
+    expect family.log.report(family.today).delays == twin.log.report(twin.today).delays
+  }
+
+  for at in 0..family.truths.size { family.set_return(at, none) }
+  expect family.log == twin.log
+}
