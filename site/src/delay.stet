@@ -392,3 +392,61 @@ spec fn bearing_on(letters: [Letter], direction: Direction) -> [Letter] {
 proof fn keeps_direction(letters: [Letter], direction: Direction) {
   claim identical(going(bearing_on(letters, direction), direction), going(letters, direction))
 }
+
+// Entering, changing or clearing any number of returns changes neither delay, since both are what
+// they would be with none.
+pub proof fn returns_are_ignored(letters: [Letter]) {
+  spec cleared = letters.map(letter => letter.without_return())
+  claim learn(cleared) == learn(letters)
+
+  prove every letter in letters {
+    first_acknowledged(cleared, letter.without_return()) == first_acknowledged(letters, letter)
+  }
+
+  prove every letter in letters {
+    timing_of(cleared, letter.without_return()) == timing_of(letters, letter)
+  }
+
+  times_alike(letters, cleared, letters, :outward)
+  times_alike(letters, cleared, letters, :homeward)
+  prove every direction: Direction {
+    identical(timings_of(cleared, direction), timings_of(letters, direction))
+  }
+
+  prove every direction: Direction {
+    identical(exact_timings(cleared, direction), exact_timings(letters, direction))
+  } by {
+    times_each_dated(cleared, direction)
+    times_each_dated(letters, direction)
+  }
+
+  prove every direction: Direction { estimate(cleared, direction) == estimate(letters, direction) }
+}
+
+// By induction, the letters in `part` have the same timings with and without their returns.
+proof fn times_alike(letters: [Letter], cleared: [Letter], part: [Letter], direction: Direction) {
+  require every letter in part {
+    timing_of(cleared, letter.without_return()) == timing_of(letters, letter)
+  }
+
+  spec bare = part.map(letter => letter.without_return())
+  claim identical(
+    going(bare, direction).map(letter => timing_of(cleared, letter)),
+    going(part, direction).map(letter => timing_of(letters, letter)),
+  )
+  claim identical(
+    dated(bare, direction).map(letter => exact_timing(letter)),
+    dated(part, direction).map(letter => exact_timing(letter)),
+  )
+
+  if part.size > 0 {
+    times_alike(letters, cleared, part[..part.size - 1], direction)
+  }
+}
+
+proof fn times_each_dated(letters: [Letter], direction: Direction) {
+  claim identical(
+    exact_timings(letters, direction),
+    dated(letters, direction).map(letter => exact_timing(letter)).filter_map(timing => timing),
+  )
+}

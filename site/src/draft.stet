@@ -197,6 +197,7 @@ spec fn keeps_what_others_say(before: [Letter], after: [Letter], id: Int) -> Boo
     letter.id == id
       or (after[i].written == letter.written
         and after[i].questions == letter.questions
+        and after[i].came_back == letter.came_back
         and (every mentioned in letter.mentions { after[i].mentions.has(mentioned) })
         and every answer in letter.answers {
           after[i].answers.has(answer) or (answer.letter == id and not is_asked(after, answer))
@@ -436,6 +437,14 @@ fn Draft.to_letter(self, log: Log, today: Day) -> Letter {
         and back.reason == unicode.trim(@return_reason)
       none => @came_back is none
     }
+  }
+
+  // With or without a return, one that isn't redated keeps what had been heard of its arrival.
+  claim if succeeds and @original is some(opened) and result.written == opened.written {
+    @arrived is not none
+      or @is_in_hand
+      or opened.arrival is :dated(_)
+      or result.arrival == opened.arrival
   }
 
   written = past_day(@written else fail Problem.no_written_date, today)

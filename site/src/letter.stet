@@ -62,6 +62,8 @@ fn is_sound_return(direction: Direction, written: Day, came_back: Return?) -> Bo
   came_back is not some(back) or (direction == :outward and written <= back.day)
 }
 
+pub fn Letter.without_return(self) -> Letter { Letter { ..self, came_back: none } }
+
 // Whether this letter shows that its writer had read `other`. Mentioning your own letter shows
 // nothing about whether it arrived.
 pub fn Letter.acknowledges(self, other: Letter) -> Bool {

@@ -2,6 +2,7 @@
 import json { Json }
 import ./calendar { Day }
 import ./cards { DayOfMonth, Month, Occasion }
+import ./delay { learn, returns_are_ignored }
 import ./join { Join, Joining, carrying_loses_nothing }
 import ./letter { Letter, Question, QuestionId, Return, is_read }
 import ./report { Report }
@@ -79,7 +80,15 @@ pub fn Log.report(self, today: Day) -> Report {
     any trip in result.trips { trip.letter == as_heard(@talks, letter) }
   }
 
+  // Entering or clearing a return changes neither delay.
+  claim result.delays == learn(@letters.map(letter => as_heard(@talks, letter).without_return()))
+
   heard = @letters.map(letter => as_heard(@talks, letter))
+  proof returns_are_ignored(heard)
+  prove identical(
+    heard.map(letter => letter.without_return()),
+    @letters.map(letter => as_heard(@talks, letter).without_return()),
+  )
 
   // This step only makes the proof quicker.
   prove every letter in heard {
@@ -399,7 +408,7 @@ pub fn Log.give_up(edit self, id: Int, today: Day) {
 
 // Whether this letter would be on the missing list if it hadn't come back.
 fn Log.is_missing_anyway(self, id: Int, today: Day) -> Bool {
-  heard = @letters.map(letter => Letter { ..as_heard(@talks, letter), came_back: none })
+  heard = @letters.map(letter => as_heard(@talks, letter).without_return())
   Report(heard, @talks, today).missing.any(trip => trip.letter.id == id)
 }
 

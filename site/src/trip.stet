@@ -37,7 +37,9 @@ pub fn Trip.is_received(self) -> Bool { @status is :arrived(_) | :had_by(_) }
 pub fn Trip.may_be_lost(self) -> Bool { @status is :missing(_) | :given_up }
 
 // The day on which it came back, unless it's known to have got there.
-pub fn Trip.back_on(self) -> Day? { if @is_received() { none } else { @letter.came_back?.day } }
+pub fn Trip.back_on(self) -> Day? {
+  if @is_received() { none } else { @letter.came_back?.day }
+}
 
 // The brief's word, spelled out apart from the code that it judges: someone has said that the
 // letter arrived, or a letter going the other way mentions it or answers one of its questions.
