@@ -1,7 +1,7 @@
 // Tests of the whole page, on the example family. Today is Monday, March 1, 2027.
 import json
 import test_tabs { css, open_tab, wait }
-import ./helpers { call, ours, question, send, start_own_log, theirs }
+import ./helpers { call, enter_return, ours, question, send, start_own_log, theirs }
 import ./letter { Arrival }
 import ./log { Log }
 
@@ -103,4 +103,17 @@ test "so can ten years of weekly calls beside them" {
   expect tab.count(css("#missing li")) == 1
   for label in ["We talked", "All the unmarked ones had come", "Save record"] { tab.click(label) }
   expect tab.count(css(".talk")) == 521 and tab.count(css("#missing li")) == 0
+}
+
+test "in ten years of letters, one can come back and be given up on" {
+  set_time_limit(3m)
+  var log = weekly_log(520)
+  _ = log.add(ours(0, 20_877))
+  tab = open_tab("/")
+  tab.store(:unsent, "log", json.encode(log))
+  tab.reload()
+  enter_return(tab, "Your letter of Feb 28", "2027-03-01", reason: "No stickers")
+  expect tab.count(css("#missing li")) == 2 and tab.count(css(".flight .returned")) == 1
+  tab.click(css("#missing li:last-child button", text: "Stop looking"))
+  expect tab.count(css("#missing li")) == 1
 }
