@@ -1,5 +1,66 @@
 # Reviews
 
+## January 9, 2027, a second look
+
+**No bug was found.** There are eight more things for the owner to decide. The code hasn't changed since
+the review below, so its six are still open.
+
+### What was tried
+
+All of it was on the built page in Chromium, in places where the review below didn't look.
+
+- About 2,300 random steps through the forms and buttons. A reopened form had what was entered, and
+  saving it untouched changed nothing (700 times). The page matched a freshly loaded one (500), and Undo
+  put the log back (130). No refused form changed the log, and nothing panicked.
+- Logs and backups made by real builds of three earlier versions, which all opened with the same figures
+  and lists. An old tab left open across an upgrade isn't allowed to save, and says so.
+- Blocked storage, and a failed save followed by another tab's. Both show the warning.
+- A form left open over New Year's midnight, a tab left open for two days, and a clock set back.
+- Half-typed and impossible dates, odd days for an occasion, and the mention picker by keyboard.
+- Paging and searching the tables, five other browser languages, and printing a list of seven pages.
+- Five years of letters (1,560) with every question open. A form opens in about 2 seconds, and a key
+  takes a tenth of a second at most.
+
+### For the owner to decide
+
+The first three matter most. Today is March 1, 2027, and each starts from an empty log.
+
+1. **On a phone, the last change's Undo lies over the next form's Save.** At 390 by 664, with two open
+   questions of ours in the log, we save a letter and at once press "A letter came". "Letter saved."
+   covers most of "Cancel" and "Save letter" for up to 10 seconds. A tap on the lower right of "Save
+   letter" presses Undo. The earlier letter goes, behind the form, and nothing says so. Should the offer
+   go or move when a form opens?
+2. **A mention that's typed but not chosen is dropped without a word.** Our letter of Jan 4 is missing.
+   Logging Rosa's of Feb 24, we type "Jan 4" under "Letters it mentions", and press "Save letter". It's
+   saved, and ours stays missing, since Rosa "hasn't mentioned it". Typing "January 4" or "1/4" gives
+   "There's no such letter that its writer could have had", and Enter then saves the letter the same
+   way. Should the form stop and ask?
+3. **A visit that's recorded a day late doesn't offer all that was on its list.** A visit is planned for
+   Mar 7. Rosa's letter of Feb 1 came on Feb 6, and asks "How is Mom?". Ours of today answers it, so
+   it's on the list as "Not there yet". On Mar 7, "We talked" offers it to tick. On Mar 8, "Record the
+   visit of Mar 7" doesn't. If our letter is never heard of, the question is back on the list on Apr 6,
+   though we answered it in person. Should the form offer the list as it stood for that visit?
+4. **"Reopen" erases the answer that was written down.** README.md says that it takes the question out
+   of every record. We tick "Lawyer?" at a visit, with a name and a phone number as the answer, and
+   later press "Reopen" to ask more. The page says only "Question reopened.", and once Undo has gone,
+   10 seconds later, the number is nowhere in the log. Should the words be kept, or the page warn?
+5. **An awaited letter can stop being watched for.** README.md gives both rules. Rosa says that she wrote
+   on Feb 10, so that letter is missing. We log her letter of Feb 20 as Feb 10 by mistake, and correct
+   it. Nothing is missing now, and the record says that she told of the letter of Feb 20. Also, if she
+   says that she wrote twice on Feb 10 and one has come, the other isn't awaited. Should the correction
+   bring the awaited letter back, and should a date that's given twice mean two letters?
+6. **A visit that didn't happen can't be removed afterward.** One is planned for Mar 7, and a lockdown
+   stops it. From Mar 8 it stays in the drawing for good, and the panel offers "Record the visit of
+   Mar 7" until a later visit has passed. Should there be a way to say that it was called off?
+7. **Correcting an occasion's day forgets its card.** We add a birthday on Mar 24, and log its card. It's
+   really Mar 25, and the only way to change it is to remove it and add it again. The panel goes from
+   "Mailed Mar 1" to "Mail it by Tuesday, Mar 9", and no form can mark the logged letter as its card.
+   Should an occasion have Edit?
+8. **Putting an older version back on the site drops records and returns.** README.md says so. With the
+   version from before records, one saved letter dropped both, with no warning. The whole earlier log
+   is then kept in the browser's storage, where the page doesn't offer it, and it's still there after
+   "Erase the log". This goes with number 6 below.
+
 ## January 9, 2027, after returns were added
 
 **No bug was found.** There are six things below for the owner to decide.
