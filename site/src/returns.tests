@@ -254,3 +254,67 @@ test "a form that was opened before another tab entered the return doesn't erase
     == ["This letter has been changed since you opened it. Cancel, and open it again."]
   expect missing(first) == [feb_24]
 }
+
+const card = "Your letter of Feb 10"
+const tell_of_card = "Tell Rosa that your letter of Feb 10 came back. The reason was “No glitter”."
+const ten_days = "10 days as a rule, 14 if it’s slow"
+
+// Our birthday card answers Rosa's question and asks one, but comes back.
+fn start_with_returned_card() -> BrowserTab {
+  tab = start_own_log()
+  tab.click("Add a day")
+  tab.type("Month", "March")
+  tab.type("Day", "25")
+  tab.click("Add")
+  receive(tab, "2027-02-01", "2027-02-06", asks: "How is Mom?")
+  tab.click("Log the card for Birthday")
+  tab.type("Written on", "2027-02-10")
+  tab.type("Question 1", "Did the photos come?")
+  for label in ["How is Mom?", "Save letter"] { tab.click(label) }
+  enter_return(tab, card, "2027-02-15", reason: "No glitter")
+  tab
+}
+
+// Rosa writes that they sent it back.
+fn start_with_mentioned_card() -> BrowserTab {
+  tab = start_with_returned_card()
+  begin_reply(tab, "2027-02-20", "2027-02-25")
+  tab.type("Letters it mentions", "Feb 10")
+  tab.click(css("dialog [role=option]"))
+  tab.click("Save letter")
+  choose(tab, card)
+  tab
+}
+
+fn expect_undelivered_card(tab: BrowserTab) {
+  expect tab.texts(css(".verdict")) == ["Mail it by Tuesday, Mar 9"]
+  expect tab.texts(css("#visit .quote")) == ["Did the photos come?", "How is Mom?"]
+  expect tab.texts(css("#visit .badge")) == ["May be lost", "Not there yet"]
+  expect progress(tab) == ["Came back Feb 15. The reason was “No glitter”."]
+  expect missing(tab).is_empty() and figures(tab)[0] == ten_days
+}
+
+test "a card that came back isn't delivered just because a reply mentions it" {
+  tab = start_with_mentioned_card()
+  expect_undelivered_card(tab)
+  expect tab.texts(css("#mail li p:first-child")) == [tell_of_card]
+  expect where_they_are(tab)[1] == "Came back Feb 15"
+}
+
+test "a return that's entered after word that the letter had come lifts the blame" {
+  tab = start_own_log()
+  send(tab, "2027-02-10", asks: "Photos?")
+  begin_talk(tab, "A call", "2027-02-20")
+  for label in ["Had come: your letter of Feb 10", "Save record"] { tab.click(label) }
+  receive(tab, "2027-02-22", "2027-02-27")
+  expect tab.texts(css("#ask .badge")) == ["Overlooked"]
+
+  enter_return(tab, "Your letter of Feb 10", "2027-02-25")
+  expect missing(tab).is_empty() and tab.texts(css("#ask .badge")) == ["May be lost"]
+  expect tab.texts(css("#mail li")) == ["Tell Rosa that your letter of Feb 10 came back."]
+
+  begin_edit(tab, "Rosa’s letter of Feb 22")
+  for label in ["Photos?", "Save letter"] { tab.click(label) }
+  choose(tab, "Your letter of Feb 10")
+  expect tab.texts(css("#details .badge")) == ["Answered"] and tab.count(css("#ask li")) == 0
+}
