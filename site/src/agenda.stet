@@ -95,6 +95,21 @@ pub fn Agenda.new(report: Report, visit: Day?) -> Agenda {
     }
   }
 
+  // An answer that came back was never read, and they're told of a return until it's given up on.
+  claim every thread in report.threads {
+    spec is_undelivered = every trip in report.trips {
+      trip.letter.came_back is not none or not trip.letter.answers.has(thread.id)
+    }
+
+    if thread.standing is :answered(_) and is_undelivered {
+      result.topics_from(thread.asked_in).has(thread)
+    }
+  }
+
+  claim every trip in report.trips {
+    if trip.letter.came_back is some(back) { result.to_check.has(trip) == not back.is_given_up }
+  }
+
   claim result.to_tell
     == report.trips.filter(it => it.letter.direction == :outward and is_due_too_late(it, visit))
 

@@ -96,6 +96,11 @@ pub fn plan_cards(occasions: [Occasion], report: Report, today: Day) -> List<Pla
     if plan.advice is :mailed(trip) { is_nearest(plan.occasion, trip.letter.written, plan.day) }
   }
 
+  // Nor does one count while it has a return.
+  claim every plan in result {
+    if plan.advice is :mailed(trip) { trip.letter.came_back is none }
+  }
+
   plans = occasions.map(occasion => {
     day = occasion.next_day(today)
     Plan { occasion, day, advice: advise(report, occasion, day, today) }

@@ -44,6 +44,8 @@ pub fn find_crossings(trips: [Trip]) -> List<Crossing> {
     }
   }
 
+  claim every crossing in result { crossing.outward.letter.came_back is none }
+
   var crossings = List<Crossing>()
   for outward in trips {
     if outward.letter.direction != :outward or outward.may_be_lost() { continue }

@@ -5,7 +5,10 @@ import ./crossing { Crossing, find_crossings }
 import ./delay { Delays, learn }
 import ./letter { Letter, Question }
 import ./talk { Talk }
-import ./thread { Thread, is_fair_to_blame, is_true_account, spares_early_replies, trace_question }
+import ./thread {
+  Thread, is_fair_to_blame, is_true_account, spares_early_replies, spares_returned_letter,
+  trace_question,
+}
 import ./trip { Trip, follow, is_acknowledged, may_be_missing }
 
 // The lists are in the order in which the letters were written.
@@ -24,6 +27,7 @@ pub fn Report.new(letters: [Letter], talks: [Talk], today: Day) -> Report {
   }
 
   claim every thread in result.threads { spares_early_replies(talks, thread) }
+  claim every thread in result.threads { spares_returned_letter(thread) }
   claim every trip in result.missing { not is_acknowledged(letters, trip.letter) }
   claim result.delays == learn(letters)
 
@@ -86,6 +90,7 @@ fn trace_questions(
   }
 
   claim every thread in result { spares_early_replies(talks, thread) }
+  claim every thread in result { spares_returned_letter(thread) }
   claim every trip in trips {
     every question in trip.letter.questions {
       any thread in result {

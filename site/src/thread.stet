@@ -57,6 +57,12 @@ pub spec fn spares_early_replies(talks: [Talk], thread: Thread) -> Bool {
   }
 }
 
+// While a letter has a return, nobody is blamed for overlooking its questions. An open one may be
+// lost.
+pub spec fn spares_returned_letter(thread: Thread) -> Bool {
+  thread.asked_in.came_back is none or thread.standing is :settled | :answered(_) | :undelivered
+}
+
 // Whether the log shows, in so many words, that the letter had arrived by this day. An arrival date
 // wins over anything else.
 spec fn is_known_by(letters: [Letter], letter: Letter, day: Int) -> Bool {
@@ -129,6 +135,7 @@ pub fn trace_question(
   claim result.is_open() == is_unresolved(letters, trip.letter, question)
   claim if result.standing is :overlooked(reply) { is_fair_to_blame(letters, trip.letter, reply) }
   claim spares_early_replies(talks, result)
+  claim spares_returned_letter(result)
 
   // When nobody is to blame, the excuse that's given is a true one, and is given if there is one.
   spec is_lost = trip.status is :missing(_) | :given_up

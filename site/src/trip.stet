@@ -26,7 +26,18 @@ pub type Status =
 
 // `landing` is the day on which the letter arrived, or else the best guess at it. `not_before`
 // is the last day on which it's said not to have come.
-pub data Trip { letter: Letter, status: Status, landing: Int, not_before: Day? }
+pub type Trip {
+  pub readonly letter: Letter,
+  pub readonly status: Status,
+  pub readonly landing: Int,
+  pub readonly not_before: Day?,
+}
+  // The views and the other rules go by the status, so that's never one of a letter that got there,
+  // or still may, while the letter has a return.
+  claim if @letter.came_back is some(back) {
+    @status is not :arrived(_) | :had_by(_) | :in_the_mail | :awaiting_word
+      and (@status is :given_up) == back.is_given_up
+  }
 
 pub fn Trip.is_said_to_come_after(self, day: Day) -> Bool {
   @not_before is some(said) and said > day
