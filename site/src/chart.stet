@@ -180,13 +180,20 @@ fn is_faded_out(trip: Trip) -> Bool {
 
 view Mentions(chosen: Trip) {
   for other in state.report.trips key other.letter.id {
-    if chosen.letter.acknowledges(other.letter) and other.landing < chosen.letter.written {
+    if has_arc(other, chosen) {
       <path class="mention" d={@span.mention_arc(other, chosen)}/>
     }
-    if other.letter.acknowledges(chosen.letter) and chosen.landing < other.letter.written {
+    if has_arc(chosen, other) {
       <path class="mention" d={@span.mention_arc(chosen, other)}/>
     }
   }
+}
+
+// An arc starts where the mentioned letter landed, so one that came back has none.
+fn has_arc(mentioned: Trip, reply: Trip) -> Bool {
+  reply.letter.acknowledges(mentioned.letter)
+    and mentioned.letter.came_back is none
+    and mentioned.landing < reply.letter.written
 }
 
 view Flight(trip: Trip) {
@@ -221,14 +228,14 @@ view Flight(trip: Trip) {
       y2={@reached.y}
     />
     match trip.status {
-      _ if trip.back_on() is not none => <WayBack trip={trip} turn={@reached}/>
+      _ if trip.letter.came_back is not none => <WayBack trip={trip} turn={@reached}/>
       :arrived(_) | :had_by(_) => <circle class="landed" cx={@reached.x} cy={@reached.y} r="4.5"/>
       :awaiting_word => <circle class="unheard" cx={@reached.x} cy={@reached.y} r="4.5"/>
       :in_the_mail => {
         <line class="ahead" x1={@reached.x} y1={@reached.y} x2={@line.to.x} y2={@line.to.y}/>
         <circle class="moving" cx={@reached.x} cy={@reached.y} r="5"/>
       }
-      :missing(_) => <Seal at={@reached} class="lost">"?"</Seal>
+      :missing(_) | :disputed => <Seal at={@reached} class="lost">"?"</Seal>
       :given_up => <Seal at={@reached} class="gone">"×"</Seal>
     }
     <Envelope at={@line.from}/>

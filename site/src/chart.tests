@@ -1,5 +1,5 @@
 import test_tabs { BrowserTab, css, open_tab, wait }
-import ./helpers { begin_talk, enter_return, send, start_own_log }
+import ./helpers { begin_reply, begin_talk, choose, enter_return, mention, send, start_own_log }
 
 with test_tabs
 
@@ -48,8 +48,23 @@ test "a letter that came back turns round, is home on that day, and has a mark t
 
   tab.click(css("#missing li:last-child button", text: "Stop looking"))
   expect tab.count(css(".flight .gone .returned")) == 1
-  tab.click(css("#details button", text: "It got there"))
-  expect tab.count(css(".flight .returned")) == 0 and tab.count(css(".flight .landed")) == 1
+}
+
+test "it's drawn the same once a reply says that it came, and no arc leads from it to that reply" {
+  tab = start_own_log()
+  send(tab, "2027-02-10")
+  begin_reply(tab, "2027-02-20", "2027-02-25")
+  mention(tab, "Feb 10", "Your letter of Feb 10")
+  tab.type("If it says when your letter of Feb 10 arrived", "2027-02-12")
+  tab.click("Save letter")
+  expect tab.count(css(".frame .mention")) == 1 and tab.count(css(".flight .guessed")) == 0
+  enter_return(tab, "Your letter of Feb 10", "2027-02-16")
+  expect line_of(tab, "Your letter of Feb 10", part: ".guessed") == [671, 252, 704, 162]
+  expect line_of(tab, "Your letter of Feb 10", part: ".way-back") == [704, 162, 737, 252]
+  expect tab.count(css(".flight .returned")) == 1 and tab.count(css(".outward .landed")) == 0
+  expect tab.count(css(".frame .mention")) == 0
+  choose(tab, "Rosa’s letter of Feb 20")
+  expect tab.count(css(".frame .mention")) == 0
 }
 
 test "a ring marks where two letters crossed" {

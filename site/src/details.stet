@@ -49,7 +49,7 @@ pub view Details(trip: Trip) {
 view Progress(trip: Trip) {
   if trip.letter.came_back is some(back) {
     <p class="progress">"{words.progress(trip)}.{words.reason_for(back)}"</p>
-    if trip.is_received() {
+    if trip.has_word {
       <p class="why">"There’s also word that it got there, so it isn’t listed as missing."</p>
     }
   } else {
@@ -63,7 +63,7 @@ view Actions(trip: Trip) {
   live logged = state.as_logged(trip.letter)
 
   <div class="row">
-    if not trip.is_received() { <ArrivedButton letter={trip.letter}/> }
+    if not trip.has_word { <ArrivedButton letter={trip.letter}/> }
     if @logged.direction == :outward and @logged.arrival is :confirmed(_) {
       <button class="small" on.click={state.look_again(@id)}>"Not sure it got there"</button>
     } else if trip.status is :given_up {

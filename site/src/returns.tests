@@ -208,7 +208,7 @@ test "an old log opens as it did, and a letter that was given up on is listed wh
 
 type Word = arrival_date | got_there | reply | record
 
-test "one that's acknowledged isn't listed, shows its return, and is timed as it was" {
+test "one that's acknowledged isn't listed, reads as any return does, and is timed as it was" {
   tab = start_own_log()
   send(tab, "2027-02-24")
   heard = match each(Word.all) {
@@ -238,10 +238,12 @@ test "one that's acknowledged isn't listed, shows its return, and is timed as it
 
   delays = tab.texts(css(".delays"))
   enter_return(tab, feb_24, "2027-02-27", reason: "Too many photos")
-  expect missing(tab).is_empty() and tab.count(css("#mail li")) == 0
-  expect progress(tab) == ["{heard}. {too_many_photos}"]
+  expect missing(tab).is_empty() and tab.count(css("#mail li")) == 1
+  expect progress(tab) == [too_many_photos]
   expect tab.is_visible("There’s also word that it got there, so it isn’t listed as missing.")
   expect tab.texts(css(".delays")) == delays
+  clear_return(tab, feb_24)
+  expect progress(tab) == ["{heard}."] and tab.count(css("#mail li")) == 0
 }
 
 test "a form that was opened before another tab entered the return doesn't erase it" {

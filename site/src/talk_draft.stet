@@ -100,7 +100,7 @@ pub fn TalkDraft.letters_offered(self, report: Report) -> List<Trip> {
   report.trips.filter(trip => {
     id = trip.letter.id
     is_in_doubt = trip.letter.came_back is none and match trip.status {
-      :arrived(_) | :given_up => false
+      :arrived(_) | :disputed | :given_up => false
       :had_by(day) => not @is_by_then(day)
       :in_the_mail | :awaiting_word | :missing(_) => true
     }

@@ -80,6 +80,7 @@ spec fn is_known_by(letters: [Letter], letter: Letter, day: Int) -> Bool {
 // Whether this is a reply that has been read, and whose writer is known to have had the letter.
 spec fn was_written_with(letters: [Letter], talks: [Talk], letter: Letter, reply: Letter) -> Bool {
   reply.direction != letter.direction
+    and letter.came_back is none
     and is_read(reply)
     and not is_denied_after(talks, letter.id, reply.written)
     and (is_known_by(letters, letter, reply.written - 1)
@@ -138,7 +139,7 @@ pub fn trace_question(
   claim spares_returned_letter(result)
 
   // When nobody is to blame, the excuse that's given is a true one, and is given if there is one.
-  spec is_lost = trip.status is :missing(_) | :given_up
+  spec is_lost = trip.status is :missing(_) | :disputed | :given_up
   claim match result.standing {
     :undelivered => is_lost
     :crossed(crossing) =>
@@ -187,6 +188,7 @@ fn is_read_reply(reply: Letter, letter: Letter) -> Bool {
 // The first reply whose writer is known to have had the letter. A likely arrival isn't enough. Nor
 // is being written on the day that it came, since the mail may have come later that day.
 fn first_written_with(letters: [Letter], talks: [Talk], letter: Letter) -> read Letter? {
+  if letter.came_back is not none { return none }
   day = try had_by(letters, letter)
 
   // The forms refuse a log in which this makes a difference, but a backup may be one.

@@ -22,15 +22,17 @@ pub type Status =
   | in_the_mail
   | awaiting_word  // It's probably there, but it's too soon to have heard.
   | missing(Doubt)
+  | disputed  // It came back, but has been acknowledged too, so it isn't listed as missing.
   | given_up
 
 // `landing` is the day on which the letter arrived, or else the best guess at it. `not_before`
-// is the last day on which it's said not to have come.
+// is the last day on which it's said not to have come. `has_word` is whether it's acknowledged.
 pub type Trip {
   pub readonly letter: Letter,
   pub readonly status: Status,
   pub readonly landing: Int,
   pub readonly not_before: Day?,
+  pub readonly has_word: Bool,
 }
   // The views and the other rules go by the status, so that's never one of a letter that got there,
   // or still may, while the letter has a return.
@@ -43,14 +45,7 @@ pub fn Trip.is_said_to_come_after(self, day: Day) -> Bool {
   @not_before is some(said) and said > day
 }
 
-pub fn Trip.is_received(self) -> Bool { @status is :arrived(_) | :had_by(_) }
-
-pub fn Trip.may_be_lost(self) -> Bool { @status is :missing(_) | :given_up }
-
-// The day on which it came back, unless it's known to have got there.
-pub fn Trip.back_on(self) -> Day? {
-  if @is_received() { none } else { @letter.came_back?.day }
-}
+pub fn Trip.may_be_lost(self) -> Bool { @status is :missing(_) | :disputed | :given_up }
 
 // The brief's word, spelled out apart from the code that it judges: someone has said that the
 // letter arrived, or a letter going the other way mentions it or answers one of its questions.
@@ -60,6 +55,10 @@ pub spec fn is_acknowledged(letters: [Letter], letter: Letter) -> Bool {
       and (reply.mentions.has(letter.id)
         or any answer in reply.answers { answer.letter == letter.id })
   }
+}
+
+fn has_word_of(letters: [Letter], letter: Letter) -> Bool {
+  letter.arrival is :dated(_) | :confirmed(_) or letters.any(reply => reply.acknowledges(letter))
 }
 
 // Once a letter has come back, it doesn't count that the family had stopped looking before then.
@@ -101,10 +100,17 @@ pub fn follow(
   today: Day,
 ) -> Trip {
   claim identical(result.letter, letter)
-  claim result.is_received() == is_acknowledged(letters, letter)
+  claim result.has_word == is_acknowledged(letters, letter)
+  claim (result.status is :arrived(_) | :had_by(_))
+    == (is_acknowledged(letters, letter) and letter.came_back is none)
   claim (result.status is :missing(_)) == may_be_missing(letters, talks, letter, delays, today)
   claim (result.status is :given_up)
-    == (is_given_up(letter) and not is_acknowledged(letters, letter))
+    == (is_given_up(letter)
+      and (letter.came_back is not none or not is_acknowledged(letters, letter)))
+  claim (result.status is :disputed)
+    == (letter.came_back is not none
+      and not is_given_up(letter)
+      and is_acknowledged(letters, letter))
 
   // Nobody is made to worry about a letter that's no later than a slow one would be.
   claim if result.status is :missing(_) and letter.came_back is none {
@@ -117,9 +123,10 @@ pub fn follow(
     today <= letter.written + round_trip or result.status is :missing(_)
   }
 
-  // No line is drawn backward in time, and one that has an arrival date ends on it.
+  // No line is drawn backward in time, and one that has an arrival date ends on it, unless it came
+  // back.
   claim result.landing >= letter.written
-  claim if letter.arrival is :dated(day) { result.landing == day }
+  claim if letter.arrival is :dated(day) and letter.came_back is none { result.landing == day }
 
   // One that hadn't come lands after that day, unless it's known to have been there by then.
   claim every talk in talks {
@@ -128,10 +135,7 @@ pub fn follow(
     }
   }
 
-  // One that came back is never said to be on its way, or probably there.
-  claim if letter.came_back is not none { result.status is not :in_the_mail | :awaiting_word }
-
-  // Nor is one that hadn't come called probably there on that day. The reason that's given is its
+  // One that hadn't come isn't called probably there on that day. The reason that's given is its
   // return, if it has one, or else that record, if it was overdue by then.
   claim if result.status is :awaiting_word { not is_denied_after(talks, letter.id, today - 1) }
   spec due = letter.written + delays.outward.slow
@@ -158,7 +162,7 @@ pub fn follow(
     else => guess
   }
 
-  Trip { letter, status, landing, not_before: denial?.day }
+  Trip { letter, status, landing, not_before: denial?.day, has_word: has_word_of(letters, letter) }
 }
 
 fn status_of(
@@ -168,15 +172,17 @@ fn status_of(
   delays: Delays,
   today: Day,
 ) -> Status {
+  // A return comes first, since a reply may mention a letter only to say that it was sent back.
+  if letter.came_back is some(back) {
+    if back.is_given_up { return :given_up }
+    return if has_word_of(letters, letter) { :disputed } else { :missing(:came_back(back)) }
+  }
+
   if letter.arrival is :dated(day) { return :arrived(day) }
   if had_by(letters, letter) is some(day) { return :had_by(day) }
 
   // Even a mention that's dated too early to be true keeps a letter from being listed as missing.
   if letters.any(reply => reply.acknowledges(letter)) { return :had_by(letter.written) }
-  if letter.came_back is some(back) {
-    return if back.is_given_up { :given_up } else { :missing(:came_back(back)) }
-  }
-
   if letter.arrival is :given_up { return :given_up }
 
   // The family sees its own mailbox, but hears of the prison's only from a reply.

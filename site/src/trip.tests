@@ -70,9 +70,9 @@ test "its return is the reason, whatever else puts it in doubt" {
     == :missing(:came_back(Return { day: 104, reason: "No stickers" }))
 }
 
-test "one that came back isn't missing if it has been acknowledged" {
-  expect first([returned(ours(1, 100, arrival: :dated(103)), 106)], 110).status == :arrived(103)
-  expect first([returned(ours(1, 100, arrival: :confirmed(108)), 106)], 110).status == :had_by(108)
+test "one that came back is neither missing nor there if it has been acknowledged" {
+  expect first([returned(ours(1, 100, arrival: :dated(103)), 106)], 110).status == :disputed
+  expect first([returned(ours(1, 100, arrival: :confirmed(108)), 106)], 110).status == :disputed
   expect first([returned(ours(1, 100), 106), theirs(2, 107, mentions: [1])], 110).status
-    == :had_by(107)
+    == :disputed
 }

@@ -54,7 +54,7 @@ pub view VisitPanel() {
   </section>
 }
 
-// What to say of a missing letter, before and after its name.
+// What to say of a letter that's missing or came back, before and after its name.
 fn words_around(letter: Letter) -> (Text, Text) {
   if letter.came_back is some(back) {
     ("Tell {state.log.name} that ", " came back.{words.reason_for(back)}")

@@ -64,8 +64,15 @@ fn during(talk: Talk) -> Text {
 }
 
 pub fn progress(trip: Trip) -> Text {
-  back = trip.letter.came_back else return whereabouts(trip)
-  if trip.is_received() { "{whereabouts(trip)}. {came_back(back)}" } else { came_back(back) }
+  if trip.letter.came_back is some(back) { return came_back(back) }
+  match trip.status {
+    :arrived(day) => "Arrived {date(day)}, after {days(day - trip.letter.written)}"
+    :had_by(day) => "Had arrived by {date(day)}"
+    :in_the_mail => "In the mail, due about {date(trip.landing)}"
+    :awaiting_word => "Probably there, but no word yet"
+    :missing(_) | :disputed => "May have gone missing"
+    :given_up => "Given up as lost"
+  }
 }
 
 fn came_back(back: Return) -> Text { "Came back {date(back.day)}" }
@@ -73,17 +80,6 @@ fn came_back(back: Return) -> Text { "Came back {date(back.day)}" }
 // A sentence to put after another, or nothing if no reason was given.
 pub fn reason_for(back: Return) -> Text {
   if back.reason.is_empty() { "" } else { " The reason was “{back.reason}”." }
-}
-
-fn whereabouts(trip: Trip) -> Text {
-  match trip.status {
-    :arrived(day) => "Arrived {date(day)}, after {days(day - trip.letter.written)}"
-    :had_by(day) => "Had arrived by {date(day)}"
-    :in_the_mail => "In the mail, due about {date(trip.landing)}"
-    :awaiting_word => "Probably there, but no word yet"
-    :missing(_) => "May have gone missing"
-    :given_up => "Given up as lost"
-  }
 }
 
 pub fn doubt(letter: Letter, reason: Doubt) -> Text {
