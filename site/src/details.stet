@@ -65,7 +65,12 @@ view Actions(trip: Trip) {
   <div class="row">
     if not trip.has_word { <ArrivedButton letter={trip.letter}/> }
     if @logged.direction == :outward and @logged.arrival is :confirmed(_) {
-      <button class="small" on.click={state.look_again(@id)}>"Not sure it got there"</button>
+      <button class="small" on.click={state.unconfirm(@id)}>"Not sure it got there"</button>
+    }
+
+    // The missing list has this button for the others.
+    if trip.status is :disputed {
+      <button class="small" on.click={state.give_up(@id)}>"Stop looking"</button>
     } else if trip.status is :given_up {
       <button class="small" on.click={state.look_again(@id)}>"Keep looking"</button>
     }
@@ -74,12 +79,13 @@ view Actions(trip: Trip) {
   </div>
 }
 
-// One of theirs has to be read before it can count as a reply, so it goes by way of the form.
+// One of theirs has to be read before it can count as a reply, so it goes by way of the form. If
+// one that came back got there after all, the family clears its return.
 pub view ArrivedButton(letter: Letter) {
-  if letter.direction == :outward {
-    <button class="small" on.click={state.confirm(letter.id)}>"It got there"</button>
-  } else {
+  if letter.direction == :homeward {
     <button class="small" on.click={editor.receive(letter)}>"It has come"</button>
+  } else if letter.came_back is none {
+    <button class="small" on.click={state.confirm(letter.id)}>"It got there"</button>
   }
 }
 

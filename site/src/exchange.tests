@@ -181,11 +181,15 @@ fn Family.is_listed(self, id: Int) -> Bool {
   @log.report(@today).missing.any(trip => trip.letter.id == id)
 }
 
+fn Family.is_to_be_checked(self, id: Int) -> Bool {
+  Agenda(@log.report(@today), none).to_check.any(trip => trip.letter.id == id)
+}
+
 // Returns false if the page has no such button. "We talked" offers other letters once some have
 // come back, so the records are all made beforehand.
 fn Family.make_move(edit self, move: Move) -> Bool {
   match move {
-    :stop_looking(at) if at < @truths.size and @is_listed(@truths[at].id) =>
+    :stop_looking(at) if at < @truths.size and @is_to_be_checked(@truths[at].id) =>
       @log.give_up(@truths[at].id, @today)
     :keep_looking(at) if at < @truths.size => {
       id = @truths[at].id
@@ -221,6 +225,7 @@ test "returns change neither delay, and clearing them leaves the log that a twin
         is_acknowledged =
           family.truths[at].is_reported or not family.truths[at].mentioned_by.is_empty()
         expect was_back or family.is_listed(id) == not is_acknowledged
+        expect was_back or family.is_to_be_checked(id)
       }
       :clear(at) if at < family.truths.size => family.set_return(at, none)
       else => if family.make_move(move) { _ = twin.make_move(move) }

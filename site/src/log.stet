@@ -8,7 +8,7 @@ import ./letter { Letter, Question, QuestionId, Return, is_read }
 import ./report { Report }
 import ./talk { Talk, as_heard, drops_letter, keeps_up_with }
 import ./thread { spares_early_replies }
-import ./trip { is_acknowledged }
+import ./trip { has_word_of, is_acknowledged }
 
 pub type Log {
   pub name: Text,
@@ -378,6 +378,19 @@ pub fn Log.confirm(edit self, id: Int, today: Day) {
   }
 }
 
+// Takes back `confirm`.
+pub fn Log.unconfirm(edit self, id: Int) {
+  claim changes_only_arrival(old self, self, id)
+  claim every i, letter in old @letters {
+    if letter.id == id {
+      @letters[i].arrival == if letter.arrival is :confirmed(_) { :unknown } else { letter.arrival }
+    }
+  }
+
+  edit letter = @letters[@position_of(id)]
+  if letter.arrival is :confirmed(_) { letter.arrival = :unknown }
+}
+
 pub fn Log.date_arrival(edit self, id: Int, day: Day) {
   claim changes_only_arrival(old self, self, id)
   claim every letter in @letters {
@@ -412,18 +425,23 @@ fn Log.is_missing_anyway(self, id: Int, today: Day) -> Bool {
   Report(heard, @talks, today).missing.any(trip => trip.letter.id == id)
 }
 
-// Takes back `confirm` or `give_up`.
+// Takes back `give_up`. If the letter is acknowledged, that's only for its return, since without
+// one it couldn't be looked for.
 pub fn Log.look_again(edit self, id: Int) {
   claim changes_only_search(old self, self, id, false)
   claim every i, letter in old @letters {
     if letter.id == id {
-      @letters[i].arrival == if letter.arrival is :dated(_) { letter.arrival } else { :unknown }
+      spec is_sought = letter.arrival is :given_up
+        and not is_acknowledged(old @letters, as_heard(old @talks, letter))
+      @letters[i].arrival == if is_sought { :unknown } else { letter.arrival }
     }
   }
 
-  edit letter = @letters[@position_of(id)]
+  position = @position_of(id)
+  has_word = has_word_of(@letters, as_heard(@talks, @letters[position]))
+  edit letter = @letters[position]
   if edit letter.came_back is some(back) { back.is_given_up = false }
-  if letter.arrival is not :dated(_) { letter.arrival = :unknown }
+  if not has_word and letter.arrival is :given_up { letter.arrival = :unknown }
 }
 
 pub fn Log.set_settled(edit self, id: QuestionId, is_settled: Bool) {

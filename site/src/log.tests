@@ -50,8 +50,9 @@ test "a letter can be given up on, confirmed and looked for again" {
   expect log.letters[0].arrival == :given_up
   log.confirm(1, 130)
   log.give_up(1, 130)
-  expect log.letters[0].arrival == :confirmed(130)
   log.look_again(1)
+  expect log.letters[0].arrival == :confirmed(130)
+  log.unconfirm(1)
   expect log == asked_and_answered()
 }
 
@@ -61,6 +62,7 @@ test "none of those loses a known arrival date" {
   log.confirm(id, 130)
   log.give_up(id, 130)
   log.look_again(id)
+  log.unconfirm(id)
   expect log.letters[0].arrival == :dated(108)
 }
 
@@ -153,6 +155,20 @@ test "giving up on a letter that came back outlasts the return only if it was mi
   log.give_up(1, today)
   expect log.report(today).trips[0].status == :given_up
   expect log.letters[0].arrival == arrival
+  log.look_again(1)
+  expect log == before
+}
+
+test "if it's acknowledged, giving up and looking again touch only its return" {
+  letter = returned(ours(1, 100, arrival: each(Arrival.unknown, Arrival.given_up)), 104)
+  before = each(
+    log_with([letter, theirs(2, 110, mentions: [1])], []),
+    log_with([letter], [call(110, had: [1])]),
+  )
+
+  var log = copy before
+  log.give_up(1, 200)
+  expect log.report(200).trips[0].status == :given_up and log.letters[0].arrival == letter.arrival
   log.look_again(1)
   expect log == before
 }

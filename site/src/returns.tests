@@ -303,6 +303,45 @@ test "a card that came back isn't delivered just because a reply mentions it" {
   expect where_they_are(tab)[1] == "Came back Feb 15"
 }
 
+test "Stop looking takes such a card off the visit's list, and clearing its return delivers it" {
+  tab = start_with_mentioned_card()
+  tab.click("Stop looking")
+  expect tab.count(css("#mail li")) == 0
+  expect_undelivered_card(tab)
+
+  clear_return(tab, card)
+  expect progress(tab) == ["Had arrived by Feb 20."]
+  expect tab.texts(css(".verdict")) == ["Mailed Feb 10"]
+  expect tab.texts(css("#visit .quote")) == ["Did the photos come?"]
+  expect tab.texts(css("#visit .badge")) == ["Overlooked"] and figures(tab)[0] == ten_days
+}
+
+fn buttons(tab: BrowserTab) -> List<Text> { tab.texts(css("#details .row button")) }
+
+test "a letter that came back doesn't offer It got there" {
+  tab = start_with_return()
+  expect buttons(tab) == ["Edit", "Delete"]
+  expect tab.texts(css("#missing .row button")) == ["Stop looking"]
+  tab.click("Stop looking")
+  expect buttons(tab) == ["Keep looking", "Edit", "Delete"]
+  clear_return(tab, feb_24)
+  expect buttons(tab) == ["It got there", "Edit", "Delete"]
+}
+
+test "Keep looking and Not sure it got there each leave alone what the other takes back" {
+  tab = start_own_log()
+  send(tab, "2027-02-24")
+  tab.click("It got there")
+  enter_return(tab, feb_24, "2027-02-27")
+  for label in ["Stop looking", "Keep looking"] { tab.click(label) }
+  expect missing(tab).is_empty() and tab.count(css("#mail li")) == 1
+  expect buttons(tab) == ["Not sure it got there", "Stop looking", "Edit", "Delete"]
+  for label in ["Stop looking", "Not sure it got there"] { tab.click(label) }
+  expect missing(tab).is_empty() and tab.count(css("#mail li")) == 0
+  tab.click("Keep looking")
+  expect missing(tab) == [feb_24]
+}
+
 test "a return that's entered after word that the letter had come lifts the blame" {
   tab = start_own_log()
   send(tab, "2027-02-10", asks: "Photos?")

@@ -57,7 +57,7 @@ pub spec fn is_acknowledged(letters: [Letter], letter: Letter) -> Bool {
   }
 }
 
-fn has_word_of(letters: [Letter], letter: Letter) -> Bool {
+pub fn has_word_of(letters: [Letter], letter: Letter) -> Bool {
   letter.arrival is :dated(_) | :confirmed(_) or letters.any(reply => reply.acknowledges(letter))
 }
 
