@@ -57,6 +57,7 @@ pub view AnswerFields(edit draft: Draft) {
           <input
             type="checkbox"
             aria-label={thread.text}
+            aria-description={words.return_note(thread.asked_in)}
             checked={@draft.answers.has(thread.id)}
             on.change={@draft.set_answered(
               state.as_logged(thread.asked_in),
@@ -64,15 +65,27 @@ pub view AnswerFields(edit draft: Draft) {
               checked,
             )}
           />
-          <span>"{thread.text} " <small>"Asked {words.date(thread.asked_in.written)}"</small></span>
+          <span>
+            "{thread.text} "
+            <small>"Asked {words.date(thread.asked_in.written)}"</small>
+            <ReturnBadge letter={thread.asked_in}/>
+          </span>
         </label>
       }
     </fieldset>
   }
 }
 
+pub view ReturnBadge(letter: Letter) {
+  if words.return_note(letter) is some(note) {
+    " "
+    <span class="badge danger">{note}</span>
+  }
+}
+
 fn option_for(letter: Letter) -> Option {
-  Option { value: "{letter.id}", label: words.summary(letter) }
+  note = if letter.came_back is none { "" } else { " (came back)" }
+  Option { value: "{letter.id}", label: "{words.summary(letter)}{note}" }
 }
 
 fn letter_for(option: Option) -> Letter? { state.log.letter(try option.value.to_int()) }

@@ -157,6 +157,7 @@ test "a record that already speaks of it can still be corrected" {
   enter_return(tab, feb_24, "2027-02-27")
   begin_edit(tab, "The call of Feb 26")
   expect tab.texts(css("#marks strong")) == ["Feb 24"]
+  expect tab.texts(css("#marks .badge")) == ["Letter came back"]
 }
 
 test "Stop looking takes it off both lists, and its return is kept through a reload and a backup" {
@@ -281,8 +282,7 @@ fn start_with_returned_card() -> BrowserTab {
 fn start_with_mentioned_card() -> BrowserTab {
   tab = start_with_returned_card()
   begin_reply(tab, "2027-02-20", "2027-02-25")
-  tab.type("Letters it mentions", "Feb 10")
-  tab.click(css("dialog [role=option]"))
+  mention(tab, "Feb 10", "Your letter of Feb 10: Birthday card (came back)")
   tab.click("Save letter")
   choose(tab, card)
   tab
@@ -314,6 +314,27 @@ test "Stop looking takes such a card off the visit's list, and clearing its retu
   expect tab.texts(css(".verdict")) == ["Mailed Feb 10"]
   expect tab.texts(css("#visit .quote")) == ["Did the photos come?"]
   expect tab.texts(css("#visit .badge")) == ["Overlooked"] and figures(tab)[0] == ten_days
+}
+
+test "both forms tell a letter that came back, and its question, from one that was sent again" {
+  tab = start_with_returned_card()
+  send(tab, "2027-02-16", asks: "Did the photos come?")
+  begin_reply(tab, "2027-02-20", "2027-02-25")
+  expect tab.texts(css(".answers label"))
+    == ["Did the photos come? Asked Feb 10 Letter came back", "Did the photos come? Asked Feb 16"]
+
+  marked = "Your letter of Feb 10: Birthday card (came back)"
+  tab.type("Letters it mentions", "Feb")
+  expect tab.texts(css("dialog [role=option]")) == ["Your letter of Feb 16", marked]
+  tab.click(role(:option, marked))
+  expect tab.is_visible("Remove: {marked}")
+
+  for label in ["Cancel", "Discard", "We talked"] { tab.click(label) }
+  expect tab.texts(css("#ticks label")) == [
+    "How is Mom? Rosa asked Feb 1",
+    "Did the photos come? You asked Feb 10 Letter came back",
+    "Did the photos come? You asked Feb 16",
+  ]
 }
 
 fn buttons(tab: BrowserTab) -> List<Text> { tab.texts(css("#details .row button")) }

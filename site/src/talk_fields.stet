@@ -1,6 +1,7 @@
 // The parts of a record's form that speak of letters.
 import icons { Icon }
 import ./letter { Letter }
+import ./mention_fields { ReturnBadge }
 import ./state
 import ./talk_draft { TalkDraft }
 import ./thread { Thread }
@@ -50,6 +51,7 @@ view MarkRow(edit draft: TalkDraft, letter: Letter) {
         </button>
       }
       if not letter.about.is_empty() { <small>{letter.about}</small> }
+      <ReturnBadge letter={letter}/>
     </div>
     for choice in [true, false] {
       label = if choice { "Had come" } else { "Hadn’t come" }
@@ -96,12 +98,14 @@ view TickRow(edit draft: TalkDraft, thread: Thread) {
     <input
       type="checkbox"
       aria-label={thread.text}
+      aria-description={words.return_note(thread.asked_in)}
       checked={@draft.find_tick(thread.id) is not none}
       on.change={@draft.set_ticked(state.as_logged(thread.asked_in), thread.id.number, checked)}
     />
     <span>
       "{thread.text} "
       <small>"{@asker} asked {words.date(thread.asked_in.written)}"</small>
+      <ReturnBadge letter={thread.asked_in}/>
     </span>
   </label>
   if @draft.find_tick(thread.id) is some(at) {

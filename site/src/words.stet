@@ -44,6 +44,9 @@ pub fn summary(letter: Letter) -> Text {
   if letter.about.is_empty() { title(letter) } else { "{title(letter)}: {letter.about}" }
 }
 
+// What a form says beside a letter that it offers, or one of its questions.
+pub fn return_note(letter: Letter) -> Text? { letter.came_back.map(_ => "Letter came back") }
+
 // A record's name, to go after "the".
 pub fn talk_name(talk: Talk) -> Text { "{talk.kind.name} of {date(talk.day)}" }
 
