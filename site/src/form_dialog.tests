@@ -1,6 +1,7 @@
 // What holds of both forms. Today is Monday, March 1, 2027.
-import test_tabs { BrowserTab, css }
-import ./helpers { send, start_own_log }
+import json
+import test_tabs { BrowserTab, css, open_tab }
+import ./helpers { call, choose, day_of, log_with, ours, send, start_own_log, theirs }
 
 with test_tabs
 
@@ -27,4 +28,44 @@ test "on a phone, no Undo lies over the next form's buttons" {
   expect tab.is_visible("Undo")
   tab.click("We talked")
   expect tab.count(css(".toast")) == 0
+}
+
+table Opener  | label: Str                   | chosen: Str {
+  sent        | "We sent a letter"           | ""
+  came        | "A letter came"              | ""
+  talked      | "We talked"                  | ""
+  awaited     | "It has come"                | ""
+  card        | "Log the card for Birthday"  | ""
+  past_visit  | "Record the visit of Feb 21" | ""
+  edit_letter | "Edit"                       | "Your letter of Feb 20"
+  edit_record | "Edit"                       | "The call of Feb 22"
+}
+
+// A log that has a button for each way of opening a form.
+fn start_with_every_opener() -> BrowserTab {
+  letters = [theirs(1, day_of("2027-01-04")), ours(2, day_of("2027-02-20"), asks: ["Boots?"])]
+  var log = log_with(letters, [call(day_of("2027-02-22"))])
+  log.plan_visit(day_of("2027-02-21"), day_of("2027-02-01"))
+  log.add_occasion("Birthday", 3, 25)
+  tab = open_tab("/")
+  tab.store(:unsent, "log", json.encode(log))
+  tab.reload()
+  tab
+}
+
+test "however a form is opened, no change can be undone from it, and one that's unsaved is warned of" {
+  set_time_limit(3m)
+  (opener, is_by_key, is_full) = (each(Opener.all), each(true, false), each(true, false))
+  tab = start_with_every_opener()
+  if not opener.chosen.is_empty() { choose(tab, opener.chosen) }
+  tab.set_storage_full(is_full)
+  tab.click("Mark settled: Boots?")
+  expect tab.is_visible("Undo")
+  if is_by_key { tab.press_in(opener.label, "enter") } else { tab.click(opener.label) }
+  expect tab.count(css(".toast")) == 0
+  expect tab.has_text(css(".letter-form"), "couldn’t save your last change") == is_full
+
+  tab.click("Cancel")
+  expect not tab.is_visible("Undo") and tab.count(css("#ask li")) == 0
+  expect tab.has_text(css("main"), "couldn’t save your last change") == is_full
 }
