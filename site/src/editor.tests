@@ -1,5 +1,5 @@
 import test_tabs { BrowserTab, css, open_tab, role, wait }
-import ./helpers { begin_reply, choose, drop_backup, mention, pick, send, start_own_log }
+import ./helpers { begin_edit, begin_reply, choose, drop_backup, mention, pick, send, start_own_log }
 
 with test_tabs
 
@@ -264,10 +264,11 @@ test "a form that was left open for days doesn't say that its letter had come wh
 
 test "what's typed stays in the form if its letter has gone" {
   tab = start_own_log()
-  send(tab, "2027-02-26")
-  tab.click("Edit")
+  other = open_tab("/")
+  send(other, "2027-02-26")
+  begin_edit(tab, "Your letter of Feb 26")
   tab.type("Question 1", "Did the books come?")
-  tab.click("Undo")
+  other.click("Undo")
   tab.click("Save letter")
   expect tab.is_visible("Save letter") and tab.value("Question 1") == "Did the books come?"
 }

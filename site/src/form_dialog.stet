@@ -2,6 +2,7 @@
 import router
 import widgets/dialog
 import ./state
+import ./welcome { UnsavedWarning }
 
 pub view FormDialog(
   heading: Str,
@@ -13,6 +14,9 @@ pub view FormDialog(
   on.save,
   on.close,
 ) {
+  // On a phone the offer would lie over the buttons, and take a tap that's meant for them.
+  task withdraw_undo { state.withdraw_undo() }
+
   task guard_typing {
     run while has_typing
 
@@ -45,6 +49,7 @@ pub view FormDialog(
         <p class="why">"This goes in the example, and won’t be saved."</p>
       }
       <footer>
+        <UnsavedWarning/>
         if problem is some(message) { <p class="alert danger" role="alert">{message}</p> }
         <button type="button" on.click={leave()}>"Cancel"</button>
         <button class="primary">{save_label}</button>

@@ -88,6 +88,8 @@ action offer_undo(done: Text, before: Log, after: Log) {
   }
 }
 
+pub fn withdraw_undo() { offer_undo.stop() }
+
 // A log that can't be read is given as it was saved, so that someone can mend it.
 pub fn backup_text() -> Text {
   if @is_example and Storage.get(:unsent, "log") is some(saved) { return saved }

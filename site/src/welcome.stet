@@ -7,11 +7,7 @@ import ./state
 pub view Notices() {
   var is_naming = false
 
-  if state.has_save_failed {
-    <p class="alert danger" role="alert">
-      "This browser couldn’t save your last change. Save a backup before you close the page."
-    </p>
-  }
+  <UnsavedWarning/>
   if state.is_unreadable {
     <p class="alert danger" role="alert">
       "The log that was saved here can’t be read. Save a backup of it from the menu before you go on, in case it can be mended. If you have an older backup, you can then open that."
@@ -27,6 +23,14 @@ pub view Notices() {
     </aside>
   }
   if @is_naming { <NameDialog on.close={@is_naming = false}/> }
+}
+
+pub view UnsavedWarning() {
+  if state.has_save_failed {
+    <p class="alert danger" role="alert">
+      "This browser couldn’t save your last change. Save a backup before you close the page."
+    </p>
+  }
 }
 
 pub view NameDialog(on.close) {
