@@ -1,0 +1,49 @@
+// Tying a letter to those that it answers and mentions. Today is Monday, March 1, 2027.
+import test_tabs { BrowserTab, css }
+import ./helpers { begin_reply, figures, mention, missing, start_own_log }
+
+with test_tabs
+
+const jan_4 = "Your letter of Jan 4"
+
+// Ours of Jan 4 is missing, and the form is open for Rosa's of Feb 24.
+fn start_reply() -> BrowserTab {
+  tab = start_own_log()
+  tab.click("We sent a letter")
+  tab.type("Written on", "2027-01-04")
+  tab.type("Question 1", "Books?")
+  tab.click("Add a question")
+  tab.type("Question 2", "Socks?")
+  tab.click("Save letter")
+  begin_reply(tab, "2027-02-24", "2027-03-01")
+  tab
+}
+
+fn is_mentioned(tab: BrowserTab) -> Bool { tab.is_visible("Remove: {jan_4}") }
+
+test "the mention that a tick added goes with the last tick for that letter" {
+  tab = start_reply()
+  for label in ["Books?", "Socks?", "Books?"] { tab.click(label) }
+  expect is_mentioned(tab)
+  tab.click("Socks?")
+  expect not is_mentioned(tab)
+  tab.click("Save letter")
+  expect missing(tab) == [jan_4]
+  expect tab.texts(css("#ask .badge")) == ["May be lost", "May be lost"]
+  expect figures(tab)[0] == "7 days as a rule, 14 if it’s slow"
+}
+
+test "one that was chosen, or has been given an arrival date, stays" {
+  tab = start_reply()
+  is_chosen = each(true, false)
+  if is_chosen { mention(tab, "Jan 4", jan_4) }
+  tab.click("Books?")
+  if not is_chosen {
+    tab.type("If it says when your letter of Jan 4 arrived", "2027-01-12")
+  }
+
+  tab.click("Books?")
+  expect is_mentioned(tab)
+  tab.click("Save letter")
+  expect missing(tab).is_empty()
+}
