@@ -135,7 +135,7 @@ test "an answer brings its mention, and goes with it" {
   var draft = received(190)
   draft.set_answered(ours(1, 180), 1, true)
   draft.set_answered(ours(1, 180), 2, true)
-  expect draft.mentions == [Mention { letter: ours(1, 180) }]
+  expect draft.mentions == [Mention { letter: ours(1, 180), is_from_tick: true }]
   draft.set_mentions([])
   expect draft.answers.is_empty()
 }

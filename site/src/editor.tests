@@ -1,5 +1,7 @@
 import test_tabs { BrowserTab, css, open_tab, role, wait }
-import ./helpers { begin_edit, begin_reply, choose, drop_backup, mention, pick, send, start_own_log }
+import ./helpers {
+  begin_edit, begin_reply, choose, drop_backup, mention, pick, send, start_own_log,
+}
 
 with test_tabs
 

@@ -131,7 +131,9 @@ pub fn confirm(id: Int) {
   change_letter("Noted that it got there.", it => it.confirm(id, today))
 }
 
-pub fn unconfirm(id: Int) { change_letter("Watching for word of it.", it => it.unconfirm(id)) }
+pub fn unconfirm(id: Int) {
+  change_letter("Watching for word of it.", it => it.unconfirm(id))
+}
 
 pub fn give_up(id: Int) {
   today = clock.today
