@@ -47,3 +47,33 @@ test "one that was chosen, or has been given an arrival date, stays" {
   tab.click("Save letter")
   expect missing(tab).is_empty()
 }
+
+const box = "Letters it mentions"
+const choose_or_clear = "Choose a letter under “Letters it mentions”, or clear that box."
+
+fn offered(tab: BrowserTab) -> List<Text> { tab.texts(css("dialog [role=option]")) }
+
+test "a mention that's typed has to be chosen or cleared before the letter is saved" {
+  tab = start_reply()
+  tab.type("What it’s about", "The library")
+  tab.type(box, "Jan 4")
+  tab.click("Save letter")
+  expect tab.count(css(".flight")) == 1 and tab.texts(css("form .alert")) == [choose_or_clear]
+  expect tab.value(box) == "Jan 4" and tab.value("What it’s about") == "The library"
+
+  tab.type(box, "1/4")
+  expect offered(tab).is_empty() and tab.is_visible("No matches. Write a date like “Mar 1”.")
+  tab.press("enter")
+  expect tab.count(css(".flight")) == 1 and tab.value(box) == "1/4"
+
+  is_chosen = each(true, false)
+  if is_chosen { mention(tab, "January 4", jan_4) } else { tab.type(box, "") }
+  tab.click("Save letter")
+  expect tab.count(css(".flight")) == 2 and missing(tab).is_empty() == is_chosen
+}
+
+test "the month in full finds a letter" {
+  tab = start_reply()
+  tab.type(box, "January 4")
+  expect offered(tab) == [jan_4]
+}
