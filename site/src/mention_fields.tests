@@ -1,6 +1,10 @@
 // Tying a letter to those that it answers and mentions. Today is Monday, March 1, 2027.
-import test_tabs { BrowserTab, css }
-import ./helpers { begin_reply, figures, mention, missing, start_own_log }
+import json
+import test_tabs { BrowserTab, css, open_tab }
+import ./helpers {
+  begin_edit, begin_reply, day_of, figures, log_with, mention, missing, ours, receive, send,
+  start_own_log,
+}
 
 with test_tabs
 
@@ -76,4 +80,62 @@ test "the month in full finds a letter" {
   tab = start_reply()
   tab.type(box, "January 4")
   expect offered(tab) == [jan_4]
+}
+
+type Form = new_reply | our_letter
+type Saving = button | enter_in_box | enter_elsewhere
+
+test "however a form is saved, it's refused just if the box has more than spaces in it" {
+  set_time_limit(3m)
+  (typed, is_blank) = each(("jan 4", false), (" ? ", false), ("  ", true), ("\u{a0}", true))
+  tab = start_own_log()
+  send(tab, "2027-01-04")
+  receive(tab, "2027-01-04", "2027-01-09")
+  match each(Form.all) {
+    :new_reply => begin_reply(tab, "2027-02-24", "2027-03-01")
+    :our_letter => begin_edit(tab, jan_4)
+  }
+
+  tab.type(box, typed)
+  tab.press("escape")
+  match each(Saving.all) {
+    :button => tab.click("Save letter")
+    :enter_in_box => tab.press_in(box, "enter")
+    :enter_elsewhere => tab.press_in("What it’s about", "enter")
+  }
+
+  expect tab.is_visible("Letter saved.") == is_blank
+  if not is_blank {
+    expect tab.value(box) == typed and tab.texts(css("form .alert")) == [choose_or_clear]
+  }
+}
+
+const months = [
+  "January", "February", "March", "April", "May", "June", "July", "August", "September", "October",
+  "November", "December",
+]
+
+test "each month finds the same letters at every length from its short name to its full one" {
+  set_time_limit(3m)
+  letters = List.filled_by(12, i => Letter {
+    ..ours(0, day_of("2026-{(i + 1).zero_pad(2)}-04")),
+    about: "Plans for {months[(i + 1) % 12]}",
+  })
+
+  tab = open_tab("/")
+  tab.store(:unsent, "log", json.encode(log_with(letters, [])))
+  tab.reload()
+  tab.click("A letter came")
+  for i, month in months {
+    label = "Your letter of {month.first_bytes(3)} 4, 2026: Plans for {months[(i + 1) % 12]}"
+    for size in 3..=month.size {
+      name = month.first_bytes(size)
+      tab.type(box, "{name} 4, 2026")
+      expect offered(tab) == [label]
+
+      // The letter before has the month in its words.
+      tab.type(box, name.lower_ascii())
+      expect offered(tab).size == 2 and offered(tab).has(label)
+    }
+  }
 }
