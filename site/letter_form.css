@@ -24,4 +24,5 @@
 
 /* The buttons, and any refusal, stay in sight while a long form scrolls. */
 .letter-form footer { position: sticky; bottom: 0; flex-wrap: wrap; margin: 0; padding-block: 0.75rem 1.25rem; background: var(--popover); }
+.letter-form #mentions { scroll-margin-bottom: 14rem; }
 .letter-form footer .alert { flex-basis: 100%; }

@@ -30,6 +30,7 @@ pub data Draft {
   next_number: Int = 1,
   rewordings: List<Rewording> = [],
   mentions: List<Mention> = [],
+  search: Text = "",  // What has been typed to find a letter to mention.
   answers: List<QuestionId> = [],
   told_of: Date? = none,  // The date of an earlier letter of theirs that this one speaks of.
   card_for: CardFor? = none,
@@ -45,6 +46,7 @@ pub type Problem =
   | back_before_written
   | told_of_later_letter
   | changed_meanwhile
+  | mention_not_chosen
   | mention_changed(Letter)
   | same_or_new(Text)
   | read_too_soon(reply: Letter, mentioned: Letter)
@@ -308,6 +310,9 @@ pub fn Draft.save(self, edit log: Log, today: Day) -> Int {
   claim if fails { identical(log, old log) }
   claim if records_agree(old log) { records_agree(log) }
 
+  // A mention that has been typed is never dropped for not having been chosen.
+  claim if succeeds { unicode.trim(@search).is_empty() }
+
   // All that `enter` claims holds of a save. If there's a twin, one join follows it.
   claim if succeeds {
     @entered(old log, today) is some((entered, edited)) and match @twin(old log) {
@@ -326,6 +331,7 @@ pub fn Draft.save(self, edit log: Log, today: Day) -> Int {
     }
   }
 
+  if not unicode.trim(@search).is_empty() { fail Problem.mention_not_chosen }
   var next = copy log
   var id = @enter(edit next, today)
   if @twin(log) is some(twin) {

@@ -48,6 +48,7 @@ view LetterForm(initial: Draft, on.close) {
         Clash(clash) => words.contradiction(clash)
       }
 
+      if refusal is Problem(:mention_not_chosen) { Window.scroll_into_view("mentions") }
       return
     }
 
@@ -59,7 +60,7 @@ view LetterForm(initial: Draft, on.close) {
     heading={heading(initial)}
     ink={initial.direction.name}
     save_label="Save letter"
-    has_typing={@draft != initial}
+    has_typing={Draft { ..@draft, search: "" } != initial}
     problem={@problem}
     on.save={save()}
     on.close={on.close()}
@@ -210,6 +211,7 @@ fn explain(problem: Problem) -> Text {
     :told_of_later_letter => "The earlier letter has to be dated before this one."
     :changed_meanwhile =>
       "This letter has been changed since you opened it. Cancel, and open it again."
+    :mention_not_chosen => "Choose a letter under “Letters it mentions”, or clear that box."
     :mention_changed(letter) => "{words.title(letter)} has changed since you chose it. Take it out of the letters that this one mentions, and choose it again if it’s still the one."
     :same_or_new(text) => "Say whether “{text}” is the same question or a new one."
     :read_too_soon(reply, mentioned) => {

@@ -1,7 +1,9 @@
 // The parts of the letter form that tie it to other letters.
+import locale
 import text_search
 import widgets/combobox { MultiSelect, Option }
 import ./calendar { to_date }
+import ./clock
 import ./draft { Draft }
 import ./letter { Letter }
 import ./state
@@ -11,9 +13,8 @@ import ./words
 const most_offered = 30
 
 pub view MentionFields(edit draft: Draft) {
-  var search = ""
   live chosen = @draft.mentions.filter(it => is_in_log(it.letter)).map(it => option_for(it.letter))
-  live offered = matching(@draft, @search)
+  live offered = matching(@draft)
 
   <div class="mentions">
     <label for="mentions">"Letters it mentions"</label>
@@ -22,8 +23,8 @@ pub view MentionFields(edit draft: Draft) {
       placeholder="Choose, or search"
       chosen={@chosen}
       options={@offered}
-      no_options="There’s no such letter that its writer could have had."
-      on.search={@search = value}
+      no_options="No matches. Write a date like “{words.date(clock.today)}”."
+      on.search={@draft.search = value}
       on.change={@draft.set_mentions(value.filter_map(option => letter_for(option)))}
     />
   </div>
@@ -93,16 +94,34 @@ fn letter_for(option: Option) -> Letter? { state.log.letter(try option.value.to_
 fn is_in_log(letter: Letter) -> Bool { state.log.letter(letter.id) is not none }
 
 // The newest come first.
-fn matching(draft: Draft, search: Str) -> List<Option> {
+fn matching(draft: Draft) -> List<Option> {
+  searches = [
+    copy draft.search,
+    draft.search.words().list().map(word => shorten_month(word)).join(" "),
+  ]
   var options = List<Option>()
   for trip in reverse state.report.trips {
     if options.size == most_offered { break }
     if not can_mention(draft, trip.letter) { continue }
     option = option_for(trip.letter)
-    if text_search.contains(option.label, search) { options.push(option) }
+    if searches.any(search => text_search.contains(option.label, search)) { options.push(option) }
   }
 
   options
+}
+
+// Letters are named with the short month. Part of the full one counts too, or a letter would drop
+// out of the list while that's being typed.
+fn shorten_month(word: Str) -> Text {
+  typed = text_search.fold(word)
+  for month in 1..=12 {
+    short = locale.month_name(month, short: true)
+    if word.size > short.size and text_search.fold(locale.month_name(month)).starts_with(typed) {
+      return short
+    }
+  }
+
+  word
 }
 
 fn can_mention(draft: Draft, letter: Letter) -> Bool {

@@ -87,27 +87,39 @@ type Saving = button | enter_in_box | enter_elsewhere
 
 test "however a form is saved, it's refused just if the box has more than spaces in it" {
   set_time_limit(3m)
-  (typed, is_blank) = each(("jan 4", false), (" ? ", false), ("  ", true), ("\u{a0}", true))
+  (form, saving) = (each(Form.all), each(Saving.all))
   tab = start_own_log()
   send(tab, "2027-01-04")
   receive(tab, "2027-01-04", "2027-01-09")
-  match each(Form.all) {
+  match form {
     :new_reply => begin_reply(tab, "2027-02-24", "2027-03-01")
     :our_letter => begin_edit(tab, jan_4)
   }
 
-  tab.type(box, typed)
-  tab.press("escape")
-  match each(Saving.all) {
-    :button => tab.click("Save letter")
-    :enter_in_box => tab.press_in(box, "enter")
-    :enter_elsewhere => tab.press_in("What it’s about", "enter")
-  }
+  for (typed, is_blank) in [("jan 4", false), (" ? ", false), (" \u{a0} ", true)] {
+    tab.type(box, typed)
+    tab.press("escape")
+    match saving {
+      :button => tab.click("Save letter")
+      :enter_in_box => tab.press_in(box, "enter")
+      :enter_elsewhere => tab.press_in("What it’s about", "enter")
+    }
 
-  expect tab.is_visible("Letter saved.") == is_blank
-  if not is_blank {
-    expect tab.value(box) == typed and tab.texts(css("form .alert")) == [choose_or_clear]
+    expect tab.is_visible("Letter saved.") == is_blank
+    if not is_blank {
+      expect tab.value(box) == typed and tab.texts(css("form .alert")) == [choose_or_clear]
+    }
   }
+}
+
+test "on a phone, the refusal brings the box into sight" {
+  set_time_limit(120s)
+  tab = start_reply()
+  tab.resize(390, 664)
+  tab.type(box, "1/4")
+  tab.press_in("What it’s about", "enter")
+  field = tab.bounding_box(box)
+  expect 0.0 <= field.y and field.y + field.height <= tab.bounding_box(css(".letter-form footer")).y
 }
 
 const months = [
