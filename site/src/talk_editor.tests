@@ -1,6 +1,6 @@
 // Recording a visit or a call. Today is Monday, March 1, 2027.
 import json
-import test_tabs { BrowserTab, css, open_tab }
+import test_tabs { BrowserTab, css, open_tab, wait }
 import ./helpers {
   begin_reply, begin_talk, choose, figures, log_with, mention, missing, ours, plan, receive, send,
   start_own_log, start_with_delay, start_with_visit,
@@ -242,4 +242,36 @@ test "on a phone, twenty letters take one press and a short row each, and Save s
   expect not tab.overflows_horizontally(css("dialog"))
   tab.click("Save record")
   expect tab.count(css(".said")) == 20 and not tab.overflows_horizontally(css("html"))
+}
+
+// Ours of this day answers the question in Rosa's letter of Feb 1.
+fn answer_on(tab: BrowserTab, written: Str) {
+  receive(tab, "2027-02-01", "2027-02-06", asks: "How is Mom?")
+  tab.click("We sent a letter")
+  tab.type("Written on", written)
+  for label in ["How is Mom?", "Save letter"] { tab.click(label) }
+}
+
+test "a visit that's recorded a day late offers the question whose answer wasn't there yet" {
+  set_time_limit(120s)
+  tab = start_own_log()
+  plan(tab, "2027-03-07")
+  answer_on(tab, "2027-03-01")
+  expect tab.texts(css("#answer .badge")) == ["Not there yet"]
+  wait(24h * 7)
+  tab.click("Record the visit of Mar 7")
+  expect tab.texts(css("#ticks label")) == ["How is Mom? Rosa asked Feb 1"]
+  for label in ["How is Mom?", "Save record"] { tab.click(label) }
+  wait(24h * 30)
+  expect missing(tab) == ["Your letter of Mar 1"] and tab.count(css("#answer li")) == 0
+}
+
+test "a call offers it from the day it was asked to the day its answer is guessed to land" {
+  tab = start_own_log()
+  answer_on(tab, "2027-02-10")
+  begin_talk(tab, "A call", "2027-03-01")
+  for (date, count) in [("02-17", 1), ("02-18", 0), ("02-01", 1), ("01-31", 0)] {
+    tab.type("We talked on", "2027-{date}")
+    expect tab.count(css("#ticks label")) == count
+  }
 }
