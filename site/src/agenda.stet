@@ -1,6 +1,6 @@
 // What to raise at the next visit.
 import ./calendar { Day }
-import ./letter { Letter, Question, is_read }
+import ./letter { Letter, Question, QuestionId, is_read }
 import ./report { Report }
 import ./talk { Talk, is_visit_recorded }
 import ./thread { Thread, is_answer, is_true_account }
@@ -17,6 +17,10 @@ pub data Agenda {
 
 pub fn Agenda.size(self) -> Int {
   @to_ask.size + @to_answer.size + @to_check.size + @to_tell.size
+}
+
+pub spec fn Agenda.lists(self, id: QuestionId) -> Bool {
+  (any thread in @to_ask { thread.id == id }) or any thread in @to_answer { thread.id == id }
 }
 
 // The family asks its own questions again, and answers the other side's.

@@ -113,12 +113,26 @@ pub fn TalkDraft.letters_offered(self, report: Report) -> List<Trip> {
 
 // The questions on the visit's list that had been asked by then, and any that it ticks or did tick.
 pub fn TalkDraft.questions_offered(self, report: Report, agenda: Agenda) -> List<Thread> {
+  // Whatever the list would have for a visit on the record's day can be ticked, as can what it has
+  // now. Nothing else is offered unless it's ticked or was.
+  claim every day: Day {
+    if @date is some(date) and time.epoch_day(date) == day {
+      every thread in report.threads {
+        spec is_listed = Agenda(report, day).lists(thread.id) or agenda.lists(thread.id)
+        result.has(thread)
+          == ((is_listed and thread.asked_in.written <= day) or @has_ticked(thread.id))
+      }
+    }
+  }
+
   listed = Set.of((agenda.to_ask + agenda.to_answer).map(thread => thread.id))
   report.threads.filter(thread => {
-    (listed.has(thread.id) and @is_by_then(thread.asked_in.written))
-      or @find_tick(thread.id) is not none
-      or (@original is some(opened) and opened.settles(thread.id.letter, thread.id.number))
+    (listed.has(thread.id) and @is_by_then(thread.asked_in.written)) or @has_ticked(thread.id)
   })
+}
+
+fn TalkDraft.has_ticked(self, id: QuestionId) -> Bool {
+  @find_tick(id) is not none or (@original is some(opened) and opened.settles(id.letter, id.number))
 }
 
 // The letter that this field was opened with, unless it has been given another date since.
