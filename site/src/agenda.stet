@@ -23,6 +23,12 @@ pub spec fn Agenda.lists(self, id: QuestionId) -> Bool {
   (any thread in @to_ask { thread.id == id }) or any thread in @to_answer { thread.id == id }
 }
 
+pub fn Agenda.question_ids(self) -> List<QuestionId> {
+  claim every id: QuestionId { result.has(id) == @lists(id) }
+
+  @to_ask.map(thread => thread.id) + @to_answer.map(thread => thread.id)
+}
+
 // The family asks its own questions again, and answers the other side's.
 spec fn Agenda.topics_from(self, letter: Letter) -> [Thread] {
   if letter.direction == :outward { @to_ask } else { @to_answer }

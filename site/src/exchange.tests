@@ -6,7 +6,7 @@ import ./draft { Draft, Mention }
 import ./helpers { question }
 import ./letter { Direction }
 import ./log { Log }
-import ./talk_draft { TalkDraft }
+import ./talk_draft { TalkDraft, questions_listed }
 
 type Days = Int where 0 <= it <= 20
 type Pick = Int where 0 <= it <= 5
@@ -75,7 +75,8 @@ fn Family.talk(edit self, day: Day, says: Says) {
   var draft = TalkDraft(day)
   report = @log.report(@today)
   offered = draft.letters_offered(report).map(trip => trip.letter.id)
-  asked = draft.questions_offered(report, Agenda(report, none)).map(thread => thread.id.letter)
+  listed = questions_listed(report, Agenda(report, none), draft.date)
+  asked = draft.questions_offered(report, listed).map(thread => thread.id.letter)
   for at, truth in @truths {
     if says == :answers and asked.has(truth.id) { draft.set_ticked(@log.letters[at], 1, true) }
     if says == :nothing or not offered.has(truth.id) { continue }

@@ -111,21 +111,29 @@ pub fn TalkDraft.letters_offered(self, report: Report) -> List<Trip> {
   })
 }
 
-// The questions on the visit's list that had been asked by then, and any that it ticks or did tick.
-pub fn TalkDraft.questions_offered(self, report: Report, agenda: Agenda) -> List<Thread> {
-  // Whatever the list would have for a visit on the record's day can be ticked, as can what it has
-  // now. Nothing else is offered unless it's ticked or was.
+// The questions on the next visit's list, and those that it would have for a visit on this date.
+pub fn questions_listed(report: Report, agenda: Agenda, date: Date?) -> Set<QuestionId> {
   claim every day: Day {
-    if @date is some(date) and time.epoch_day(date) == day {
-      every thread in report.threads {
-        spec is_listed = Agenda(report, day).lists(thread.id) or agenda.lists(thread.id)
-        result.has(thread)
-          == ((is_listed and thread.asked_in.written <= day) or @has_ticked(thread.id))
+    if date is some(entered) and time.epoch_day(entered) == day {
+      every id: QuestionId {
+        result.has(id) == (agenda.lists(id) or Agenda(report, day).lists(id))
       }
     }
   }
 
-  listed = Set.of((agenda.to_ask + agenda.to_answer).map(thread => thread.id))
+  visit = if date is some(entered) { from_date(entered) } else { none }
+  Set.of(agenda.question_ids() + Agenda(report, visit).question_ids())
+}
+
+// Those of the listed questions that had been asked by then, and any that it ticks or did tick.
+pub fn TalkDraft.questions_offered(self, report: Report, listed: Set<QuestionId>) -> List<Thread> {
+  claim if @date is some(date) {
+    every thread in report.threads {
+      spec was_asked = thread.asked_in.written <= time.epoch_day(date)
+      result.has(thread) == ((listed.has(thread.id) and was_asked) or @has_ticked(thread.id))
+    }
+  }
+
   report.threads.filter(thread => {
     (listed.has(thread.id) and @is_by_then(thread.asked_in.written)) or @has_ticked(thread.id)
   })

@@ -134,5 +134,14 @@ test "editing offers all that the record says, even once that's been unmarked" {
   draft = TalkDraft { ..TalkDraft.of(log.talks[0], log), marks: [], ticks: [] }
   report = log.report(today)
   expect draft.letters_offered(report).size == 2
-  expect draft.questions_offered(report, Agenda(report, none)).size == 1
+  expect draft.questions_offered(report, Set()).size == 1
+}
+
+// Our answer is guessed to land on day 202, so it's on the list for a visit up to that day.
+test "a question is offered if it's listed for the next visit or for the record's day" {
+  answer = ours(2, 195, answers: [question(1, 1)])
+  report = log_with([theirs(1, 190, arrival: :dated(194), asks: ["Mom?"]), answer], []).report(205)
+  (next_visit, day, count) = each((210, 202, 1), (210, 203, 0), (202, 203, 1), (202, 189, 0))
+  listed = questions_listed(report, Agenda(report, next_visit), to_date(day))
+  expect TalkDraft(day).questions_offered(report, listed).size == count
 }

@@ -3,7 +3,7 @@ import icons { Icon }
 import ./letter { Letter }
 import ./mention_fields { ReturnBadge }
 import ./state
-import ./talk_draft { TalkDraft }
+import ./talk_draft { TalkDraft, questions_listed }
 import ./thread { Thread }
 import ./words
 
@@ -81,7 +81,10 @@ view MarkRow(edit draft: TalkDraft, letter: Letter) {
 }
 
 pub view TickFields(edit draft: TalkDraft) {
-  live threads = @draft.questions_offered(state.report, state.visit_list)
+  // A list takes a while to work out, so this follows the date, and not each key in the form.
+  live date = @draft.date
+  live listed = questions_listed(state.report, state.visit_list, @date)
+  live threads = @draft.questions_offered(state.report, @listed)
 
   if not @threads.is_empty() {
     <fieldset id="ticks" class="answers" tabindex="-1">
