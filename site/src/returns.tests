@@ -207,6 +207,17 @@ test "an old log opens as it did, and a letter that was given up on is listed wh
   expect progress(tab) == ["Given up as lost."] and missing(tab) == ["Your letter of Jan 11"]
 }
 
+// The page wrote this while a return still offered "It got there", which was pressed for both
+// letters. "Stop looking" had been pressed for the first.
+const log_with_got_there = `{"name":"Rosa","letters":[{"id":1,"direction":"outward","written":20872,"arrival":{"confirmed":20878},"about":"","questions":[],"mentions":[],"answers":[],"came_back":{"day":20876,"reason":"","is_given_up":true}},{"id":2,"direction":"outward","written":20873,"arrival":{"confirmed":20878},"about":"","questions":[],"mentions":[],"answers":[],"came_back":{"day":20876,"reason":"","is_given_up":false}}],"visits":[],"occasions":[],"talks":[],"next_id":3}`
+
+test "in an old backup, a return wins over It got there" {
+  tab = open_tab("/")
+  drop_backup(tab, log_with_got_there)
+  expect where_they_are(tab) == ["Came back Feb 27", "Came back Feb 27"] and missing(tab).is_empty()
+  expect tab.texts(css("#mail li")) == ["Tell Rosa that your letter of Feb 24 came back."]
+}
+
 type Word = arrival_date | got_there | reply | record
 
 test "one that's acknowledged isn't listed, reads as any return does, and is timed as it was" {
