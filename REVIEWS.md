@@ -1,5 +1,8 @@
 # Reviews
 
+Numbers 1 to 3 of the second look have since been mended, and so have numbers 1 and 2 of the review
+before it. The owner has decided that the rest stay as they are, and README.md gives them as limits.
+
 ## January 9, 2027, a second look
 
 **No bug was found.** There are eight more things for the owner to decide. The code hasn't changed since
