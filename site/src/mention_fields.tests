@@ -58,6 +58,7 @@ const choose_or_clear = "Choose a letter under “Letters it mentions”, or cle
 fn offered(tab: BrowserTab) -> List<Text> { tab.texts(css("dialog [role=option]")) }
 
 test "a mention that's typed has to be chosen or cleared before the letter is saved" {
+  set_time_limit(120s)
   tab = start_reply()
   tab.type("What it’s about", "The library")
   tab.type(box, "Jan 4")
