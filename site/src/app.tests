@@ -1,7 +1,8 @@
 // Tests of the whole page, on the example family. Today is Monday, March 1, 2027.
-import json
 import test_tabs { css, open_tab, wait }
-import ./helpers { call, enter_return, ours, question, send, start_own_log, theirs }
+import ./helpers {
+  call, enter_return, figures, missing, open_log, ours, question, send, start_own_log, theirs,
+}
 import ./letter { Arrival }
 import ./log { Log }
 
@@ -10,8 +11,7 @@ with test_tabs
 test "the delay each way is shown, with the letters that it came from" {
   tab = open_tab("/")
   expect tab.texts(css(".delay h2")) == ["Home to Danny", "Danny to home"]
-  expect tab.texts(css(".figure"))
-    == ["10 days as a rule, 12 if it’s slow", "5 days as a rule, 9 if it’s slow"]
+  expect figures(tab) == ["10 days as a rule, 12 if it’s slow", "5 days as a rule, 9 if it’s slow"]
   expect tab.texts(css(".basis")) == ["Learned from 3 letters.", "Learned from 6 letters."]
   expect tab.count(css(".delay.homeward circle")) == 6
 
@@ -21,14 +21,14 @@ test "the delay each way is shown, with the letters that it came from" {
 
 test "a missing letter leaves the list once it's acknowledged, and Undo brings it back" {
   tab = open_tab("/")
-  expect tab.texts(css("#missing h3")) == ["Your letter of Jan 16"]
+  expect missing(tab) == ["Your letter of Jan 16"]
   expect tab.texts(css("#missing .why"))
     == ["Danny wrote on Feb 20, after it was due, and hasn’t mentioned it."]
   tab.click("It got there")
   expect tab.is_visible("Nothing seems to be missing.")
   expect tab.count(css(".flight .lost")) == 0
   tab.click("Undo")
-  expect tab.texts(css("#missing h3")) == ["Your letter of Jan 16"]
+  expect missing(tab) == ["Your letter of Jan 16"]
 }
 
 test "a letter that's given up on is still drawn" {
@@ -45,7 +45,7 @@ test "a letter joins the missing list overnight, and not a day early" {
   send(tab, "2027-01-25")
   expect tab.count(css("#missing li")) == 0
   wait(24h)
-  expect tab.texts(css("#missing h3")) == ["Your letter of Jan 25"]
+  expect missing(tab) == ["Your letter of Jan 25"]
 }
 
 test "the page fits a phone, with a letter open" {
@@ -80,9 +80,7 @@ fn weekly_log(weeks: Int) -> Log {
 
 test "ten years of weekly letters can be read and added to" {
   set_time_limit(120s)
-  tab = open_tab("/")
-  tab.store(:unsent, "log", json.encode(weekly_log(520)))
-  tab.reload()
+  tab = open_log(weekly_log(520))
   send(tab, "2027-03-01")
   expect tab.count(css(".flight")) == 1041
   expect tab.texts(css(".figure strong")) == ["9 days", "4 days"]
@@ -97,9 +95,7 @@ test "so can ten years of weekly calls beside them" {
     _ = log.add_talk(call(letter.written + 3, had: had, had_not: [id], ticks: [question(id, 1)]))
   }
 
-  tab = open_tab("/")
-  tab.store(:unsent, "log", json.encode(log))
-  tab.reload()
+  tab = open_log(log)
   expect tab.count(css("#missing li")) == 1
   for label in ["We talked", "All the unmarked ones had come", "Save record"] { tab.click(label) }
   expect tab.count(css(".talk")) == 521 and tab.count(css("#missing li")) == 0
@@ -109,9 +105,7 @@ test "in ten years of letters, one can come back and be given up on" {
   set_time_limit(3m)
   var log = weekly_log(520)
   _ = log.add(ours(0, 20_877))
-  tab = open_tab("/")
-  tab.store(:unsent, "log", json.encode(log))
-  tab.reload()
+  tab = open_log(log)
   enter_return(tab, "Your letter of Feb 28", "2027-03-01", reason: "No stickers")
   expect tab.count(css("#missing li")) == 2 and tab.count(css(".flight .returned")) == 1
   tab.click(css("#missing li:last-child button", text: "Stop looking"))

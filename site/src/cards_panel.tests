@@ -1,15 +1,7 @@
 import test_tabs { BrowserTab, css, open_tab }
-import ./helpers { drop_backup, start_own_log }
+import ./helpers { add_occasion, drop_backup, start_own_log }
 
 with test_tabs
-
-fn add(tab: BrowserTab, name: Str, month: Str, day: Str) {
-  if tab.is_visible("Add a day") { tab.click("Add a day") }
-  tab.type("Occasion", name)
-  tab.type("Month", month)
-  tab.type("Day", day)
-  tab.click("Add")
-}
 
 test "the birthday card's date is given and drawn, until the card is logged" {
   tab = open_tab("/")
@@ -29,9 +21,9 @@ test "the birthday card's date is given and drawn, until the card is logged" {
 
 test "occasions are listed soonest first, each with its own advice" {
   tab = start_own_log()
-  add(tab, "Birthday", "February", "29")
-  add(tab, "Anniversary", "March", "10")
-  add(tab, "Graduation", "March", "5")
+  add_occasion(tab, "Birthday", "February", "29")
+  add_occasion(tab, "Anniversary", "March", "10")
+  add_occasion(tab, "Graduation", "March", "5")
   expect tab.texts(css(".advice h3")) == ["Graduation", "Anniversary", "Birthday"]
   expect tab.texts(css(".verdict"))
     == ["A card is likely to be late", "Mail it today", "Mail it by Saturday, Feb 12, 2028"]
@@ -41,12 +33,20 @@ test "occasions are listed soonest first, each with its own advice" {
   expect tab.texts(css(".advice h3")) == ["Graduation", "Birthday"]
 }
 
+test "the first occasion is a birthday in January, unless the form is told otherwise" {
+  tab = start_own_log()
+  tab.click("Add a day")
+  tab.type("Day", "5")
+  tab.click("Add")
+  expect tab.texts(css(".advice h3")) == ["Birthday"] and tab.texts(css(".stamp")) == ["Jan 5"]
+}
+
 test "an occasion needs a name and a real day" {
   tab = start_own_log()
-  add(tab, " ", "April", "3")
+  add_occasion(tab, " ", "April", "3")
   expect tab.is_visible("Say what the occasion is.")
   for day in ["31", ""] {
-    add(tab, "Birthday", "April", day)
+    add_occasion(tab, "Birthday", "April", day)
     expect tab.is_visible("Enter a day that April has.")
   }
 
@@ -55,7 +55,7 @@ test "an occasion needs a name and a real day" {
 
 fn log_birthday_card(month: Str, day: Str) -> BrowserTab {
   tab = start_own_log()
-  add(tab, "Birthday", month, day)
+  add_occasion(tab, "Birthday", month, day)
   tab.click("Log the card for Birthday")
   tab.click("Save letter")
   tab

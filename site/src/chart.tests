@@ -1,5 +1,7 @@
 import test_tabs { BrowserTab, css, open_tab, wait }
-import ./helpers { begin_reply, begin_talk, choose, enter_return, mention, send, start_own_log }
+import ./helpers {
+  begin_reply, begin_talk, choose, enter_return, mention, plan, send, start_own_log,
+}
 
 with test_tabs
 
@@ -82,8 +84,7 @@ test "the drawing moves on overnight" {
 test "the drawing reaches to a visit that's some way off" {
   tab = start_own_log()
   expect tab.is_visible("No letters yet.")
-  tab.type("Date of the visit", "2027-04-30")
-  tab.click("Set the date")
+  plan(tab, "2027-04-30")
   expect tab.attribute(css(".visit"), "transform") == "translate(1540 0)"
   expect numbers(tab, ".frame svg", ["width"]) == [1584]
 }

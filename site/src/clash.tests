@@ -10,7 +10,7 @@ fn refusal(draft: Draft, log: Log) -> Fault? {
   none
 }
 
-fn reply(written: Day, mention: Mention) -> Draft {
+fn reply_draft(written: Day, mention: Mention) -> Draft {
   Draft { ..Draft(:homeward, today), written: to_date(written), mentions: [mention] }
 }
 
@@ -21,8 +21,8 @@ test "the letter form can't say that a letter came before a day when it hadn't" 
   draft = each(
     Draft { ..Draft.of(letter, log), arrived: to_date(day) },
     Draft { ..Draft.of(log.letters[1], log), written: to_date(day) },
-    reply(day, Mention { letter }),
-    reply(115, Mention { letter, arrived: to_date(day) }),
+    reply_draft(day, Mention { letter }),
+    reply_draft(115, Mention { letter, arrived: to_date(day) }),
   )
 
   expect refusal(draft, log) == if day == 109 { some(Fault.known_by(109)) } else { none }

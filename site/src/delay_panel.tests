@@ -1,6 +1,5 @@
-import json
-import test_tabs { BrowserTab, css, open_tab }
-import ./helpers { day_of, ours, theirs }
+import test_tabs { BrowserTab, css }
+import ./helpers { day_of, figures, open_log, ours, theirs }
 import ./log { Log }
 
 with test_tabs
@@ -24,22 +23,18 @@ fn open_after_silence(first: Str, days: [Int]) -> BrowserTab {
   )
   log.add_occasion("Birthday", 4, 1)
 
-  tab = open_tab("/")
-  tab.store(:unsent, "log", json.encode(log))
-  tab.reload()
-  tab
+  open_log(log)
 }
 
 test "a reply that mentions ten undated letters doesn't make the page forget the delay" {
   tab = open_after_silence("2026-09-01", [8, 9, 10])
-  expect tab.texts(css(".figure"))
-    == ["9 days as a rule, 10 if it’s slow", "5 days as a rule, 14 if it’s slow"]
+  expect figures(tab) == ["9 days as a rule, 10 if it’s slow", "5 days as a rule, 14 if it’s slow"]
   expect tab.texts(css(".basis"))[0] == "Learned from 3 letters."
   expect tab.texts(css(".verdict")) == ["Mail it by Saturday, Mar 20"]
 }
 
 test "the delay comes from the last twelve letters with arrival dates, however old" {
   tab = open_after_silence("2026-06-01", List.filled(2, 30) + List.filled(12, 9))
-  expect tab.texts(css(".figure"))[0] == "9 days as a rule, 9 if it’s slow"
+  expect figures(tab)[0] == "9 days as a rule, 9 if it’s slow"
   expect tab.texts(css(".basis"))[0] == "Learned from 12 letters."
 }

@@ -1,12 +1,12 @@
 import test_tabs { css, open_tab }
-import ./helpers { choose }
+import ./helpers { choose, progress }
 
 with test_tabs
 
 test "a chosen letter shows its questions and its ties, and the rest fade" {
   tab = open_tab("/")
   choose(tab, "Your letter of Jan 31")
-  expect tab.texts(css("#details .progress")) == ["Arrived Feb 9, after 9 days."]
+  expect progress(tab) == ["Arrived Feb 9, after 9 days."]
   expect tab.texts(css("#details .question .why")) == [
     "Overlooked Danny’s letter of Feb 11 was written with this in hand, and doesn’t answer it.",
     "Answered The answer is in Danny’s letter of Feb 11.",
@@ -54,7 +54,7 @@ test "word that a letter got there can be taken back" {
   tab = open_tab("/")
   tab.click("Your letter of Jan 16")
   tab.click(css("#details button", text: "It got there"))
-  expect tab.texts(css("#details .progress")) == ["Had arrived by Mar 1."]
+  expect progress(tab) == ["Had arrived by Mar 1."]
   tab.click("Not sure it got there")
-  expect tab.texts(css("#details .progress")) == ["May have gone missing."]
+  expect progress(tab) == ["May have gone missing."]
 }

@@ -1,18 +1,12 @@
-import ./helpers { ours, question, returned, theirs }
+import ./helpers { log_with, ours, question, returned, theirs }
 
 const today = 200
-
-fn log_of(letters: [Letter]) -> Log {
-  var log = Log("Rosa")
-  for letter in letters { _ = log.add(letter) }
-  log
-}
 
 fn received(written: Day) -> Draft {
   Draft { ..Draft(:homeward, today), written: to_date(written) }
 }
 
-fn opened(letter: Letter, letters: [Letter]) -> Draft { Draft.of(letter, log_of(letters)) }
+fn opened(letter: Letter, letters: [Letter]) -> Draft { Draft.of(letter, log_with(letters, [])) }
 
 // A letter of theirs that says which day one of ours came.
 fn telling(written: Day, letter: Letter, arrived: Day) -> Draft {
@@ -20,7 +14,7 @@ fn telling(written: Day, letter: Letter, arrived: Day) -> Draft {
 }
 
 fn saved(draft: Draft, letters: [Letter] = []) -> List<Letter> {
-  var log = log_of(letters)
+  var log = log_with(letters, [])
   _ = draft.save(edit log, today)
   log.letters
 }
@@ -212,10 +206,8 @@ type Move = add | remove(Place) | blank(Place) | save_and_reopen
 test "however its questions are edited, a letter saves them, and only the answered one is answered" (
   moves: List<Move>,
 ) {
-  var log = log_of([
-    ours(1, 180, asks: ["Mom?", "Boots?"]),
-    theirs(2, 190, mentions: [1], answers: [question(1, 2)]),
-  ])
+  answering = theirs(2, 190, mentions: [1], answers: [question(1, 2)])
+  var log = log_with([ours(1, 180, asks: ["Mom?", "Boots?"]), answering], [])
   var draft = Draft.of(log.letters[0], log)
   for i, move in moves + [Move.save_and_reopen] {
     match move {
@@ -246,14 +238,14 @@ type Touch = toggle(Asker, Number) | choose_or_remove(Asker) | date(Asker, is_en
 type Opened = nothing | mention | answer | bare_answer
 
 fn open_reply(start: Opened, askers: [Letter]) -> Draft {
-  reply = theirs(
+  letter = theirs(
     3,
     190,
     mentions: if start is :mention | :answer { [1] } else { [] },
     answers: if start is :answer | :bare_answer { [question(1, 1)] } else { [] },
   )
 
-  opened(reply, askers + [reply])
+  opened(letter, askers + [letter])
 }
 
 test "a form mentions what's ticked and what the family wanted, and a tick can always be taken back" (

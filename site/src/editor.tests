@@ -1,6 +1,7 @@
 import test_tabs { BrowserTab, css, open_tab, role, wait }
 import ./helpers {
-  begin_edit, begin_reply, choose, drop_backup, mention, pick, send, start_own_log,
+  begin_edit, begin_reply, choose, drop_backup, erase_log, mention, missing, pick, progress, send,
+  start_own_log,
 }
 
 with test_tabs
@@ -36,7 +37,7 @@ test "a letter that's spoken of is missing until it comes" {
   begin_reply(tab, "2027-02-20", "2027-02-24")
   tab.type("If it speaks of an earlier letter from Rosa, that one’s date", "2027-02-01")
   tab.click("Save letter")
-  expect tab.texts(css("#missing h3")) == ["Rosa’s letter of Feb 1"]
+  expect missing(tab) == ["Rosa’s letter of Feb 1"]
   expect tab.texts(css("#missing .why"))
     == ["It was written 28 days ago, and even a slow letter should have come by now."]
   expect tab.texts(css("#mail p")) == ["Ask what was in Rosa’s letter of Feb 1, which hasn’t come."]
@@ -50,7 +51,7 @@ test "a letter that's spoken of is missing until it comes" {
 
   tab.click("It has come")
   tab.click("Save letter")
-  expect tab.texts(css("#details .progress")) == ["Arrived Mar 1, after 28 days."]
+  expect progress(tab) == ["Arrived Mar 1, after 28 days."]
   expect tab.is_visible("Nothing seems to be missing.")
 
   tab.click("Undo")
@@ -146,7 +147,7 @@ test "a mention of a letter that's been undone doesn't pass to the next one" {
   first.click("Undo")
   send(first, "2027-01-12")
   second.click("Save letter")
-  expect second.texts(css("#missing h3")) == ["Your letter of Jan 12"]
+  expect missing(second) == ["Your letter of Jan 12"]
 }
 
 test "nor does a mention of one that's been erased with the log" {
@@ -155,10 +156,10 @@ test "nor does a mention of one that's been erased with the log" {
   second = open_tab("/")
   begin_reply(second, "2027-02-20", "2027-02-24")
   mention(second, "jan", "Your letter of Jan 10")
-  for label in ["More", "Erase the log", "Erase"] { first.click(label) }
+  erase_log(first)
   send(first, "2027-01-12")
   second.click("Save letter")
-  expect second.texts(css("#missing h3")) == ["Your letter of Jan 12"]
+  expect missing(second) == ["Your letter of Jan 12"]
 }
 
 test "nor does it pass to the letter that has its id in a backup" {
@@ -209,7 +210,7 @@ test "an arrival day that the form no longer shows isn't saved over another tab'
   first.type("Arrived on (if you know)", "2027-02-18")
   first.click("Save letter")
   second.click("Save letter")
-  expect first.texts(css("#details .progress")) == ["Arrived Feb 18, after 8 days."]
+  expect progress(first) == ["Arrived Feb 18, after 8 days."]
 }
 
 test "a form that was left open doesn't erase word from another tab that its letter came" {
@@ -261,7 +262,7 @@ test "a form that was left open for days doesn't say that its letter had come wh
   tab.type("Question 1", "How is Mom?")
   tab.click("Save letter")
   expect tab.texts(css("#details .badge")) == ["Crossed"]
-  expect tab.texts(css("#details .progress")) == ["Had arrived by Mar 3."]
+  expect progress(tab) == ["Had arrived by Mar 3."]
 }
 
 test "what's typed stays in the form if its letter has gone" {
@@ -306,7 +307,7 @@ test "whatever happens, typing is saved, or still there, or given up after a war
     :confirm => other.click(css("#details button", text: "It got there"))
     :delete => other.click("Delete")
     :undo => other.click("Undo")
-    :erase => for label in ["More", "Erase the log", "Erase"] { other.click(label) }
+    :erase => erase_log(other)
     :open_backup => {
       drop_backup(other, other.downloads()[0].body)
       other.click("Replace")

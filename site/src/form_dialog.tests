@@ -1,7 +1,6 @@
 // What holds of both forms. Today is Monday, March 1, 2027.
-import json
-import test_tabs { BrowserTab, css, open_tab }
-import ./helpers { call, choose, day_of, log_with, ours, send, start_own_log, theirs }
+import test_tabs { BrowserTab, css }
+import ./helpers { call, choose, day_of, log_with, open_log, ours, send, start_own_log, theirs }
 
 with test_tabs
 
@@ -47,10 +46,7 @@ fn start_with_every_opener() -> BrowserTab {
   var log = log_with(letters, [call(day_of("2027-02-22"))])
   log.plan_visit(day_of("2027-02-21"), day_of("2027-02-01"))
   log.add_occasion("Birthday", 3, 25)
-  tab = open_tab("/")
-  tab.store(:unsent, "log", json.encode(log))
-  tab.reload()
-  tab
+  open_log(log)
 }
 
 test "however a form is opened, no change can be undone from it, and one that's unsaved is warned of" {

@@ -1,4 +1,5 @@
 // Short ways to write letters, and to use the page, in tests.
+import json
 import test_tabs { BrowserTab, css, open_tab, role }
 import time { Date }
 import ./calendar { Day, from_date }
@@ -36,6 +37,11 @@ pub fn theirs(
   }
 }
 
+// One of theirs that took four days to come.
+pub fn reply(id: Int, written: Day, mentions: List<Int> = []) -> Letter {
+  theirs(id, written, arrival: :dated(written + 4), mentions: mentions)
+}
+
 pub fn returned(letter: Letter, day: Day, reason: Str = "") -> Letter {
   Letter { ..letter, came_back: Return { day, reason } }
 }
@@ -71,6 +77,19 @@ pub fn start_own_log() -> BrowserTab {
   tab
 }
 
+// Writes to the browser's storage, as another tab would.
+pub fn store_log(tab: BrowserTab, text: Str) { tab.store(:unsent, "log", text) }
+
+// Opens the page in a browser that has this text as its saved log.
+pub fn open_saved(text: Str, browser: Str = "tab") -> BrowserTab {
+  tab = open_tab("/", browser: browser)
+  store_log(tab, text)
+  tab.reload()
+  tab
+}
+
+pub fn open_log(log: Log) -> BrowserTab { open_saved(json.encode(log)) }
+
 pub fn choose(tab: BrowserTab, title: Str) {
   tab.press_in(css("g[aria-label^='{title}.']"), "enter")
 }
@@ -95,7 +114,7 @@ pub fn receive(tab: BrowserTab, written: Str, arrived: Str, asks: Str = "") {
   tab.click("Save letter")
 }
 
-// Leaves the form open as well.
+// Leaves the form open.
 pub fn begin_edit(tab: BrowserTab, title: Str) {
   if tab.texts(css("#details h2")) != [title] { choose(tab, title) }
   tab.click("Edit")
@@ -125,7 +144,16 @@ pub fn plan(tab: BrowserTab, date: Str) {
   tab.click("Set the date")
 }
 
-// Leaves the form open too.
+// If the last try was refused, its form is still open.
+pub fn add_occasion(tab: BrowserTab, name: Str, month: Str, day: Str) {
+  if tab.is_visible("Add a day") { tab.click("Add a day") }
+  tab.type("Occasion", name)
+  tab.type("Month", month)
+  tab.type("Day", day)
+  tab.click("Add")
+}
+
+// Leaves the form open.
 pub fn begin_talk(tab: BrowserTab, kind: Str, date: Str) {
   tab.click("We talked")
   tab.click(kind)
@@ -135,6 +163,9 @@ pub fn begin_talk(tab: BrowserTab, kind: Str, date: Str) {
 pub fn missing(tab: BrowserTab) -> List<Text> { tab.texts(css("#missing h3")) }
 
 pub fn figures(tab: BrowserTab) -> List<Text> { tab.texts(css(".figure")) }
+
+// Where the chosen letter has got to.
+pub fn progress(tab: BrowserTab) -> List<Text> { tab.texts(css("#details .progress")) }
 
 // Three of ours have taken 8, 9 and 10 days.
 pub fn start_with_delay() -> BrowserTab {
@@ -169,6 +200,11 @@ pub fn start_with_visit() -> BrowserTab {
 pub fn pick(tab: BrowserTab, item: Str) {
   tab.click("More")
   tab.click(item)
+}
+
+pub fn erase_log(tab: BrowserTab) {
+  pick(tab, "Erase the log")
+  tab.click("Erase")
 }
 
 pub fn drop_backup(tab: BrowserTab, contents: [u8]) {

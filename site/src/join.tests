@@ -2,9 +2,10 @@
 import test_tabs { BrowserTab, css, open_tab, role }
 import ./calendar { Day, to_date }
 import ./draft { Draft, Problem }
-import ./helpers { begin_reply, call, choose, log_with, ours, question, start_own_log, theirs }
+import ./helpers {
+  begin_reply, call, choose, log_with, missing, ours, progress, question, start_own_log, theirs,
+}
 import ./letter { Arrival }
-import ./log { Log }
 
 // Rosa's letter of Jan 10 is awaited. It has come, but was logged as Jan 11, and we've answered it.
 fn start_with_mistyped_letter() -> BrowserTab {
@@ -28,10 +29,10 @@ fn redate(tab: BrowserTab, title: Str, written: Str) {
   tab.type("Written on", written)
 }
 
-fn expect_one_letter(tab: BrowserTab, title: Str, progress: Str) {
+fn expect_one_letter(tab: BrowserTab, title: Str, arrival: Str) {
   expect tab.count(css(".flight.homeward")) == 2 and tab.is_visible("Nothing seems to be missing.")
   expect tab.texts(css("#details h2")) == [title]
-  expect tab.texts(css("#details .progress")) == [progress]
+  expect progress(tab) == [arrival]
   expect tab.texts(css("#details .connection"))
     == ["Mentioned in Rosa’s letter of Jan 20", "Mentioned in your letter of Feb 1"]
   expect tab.texts(css("#details .question .quote")) == ["How is Mom?"]
@@ -49,7 +50,7 @@ test "a letter that's corrected to an awaited one's date is that letter, until U
 
   tab.click("Undo")
   expect tab.count(css(".flight.homeward")) == 3
-  expect tab.texts(css("#missing h3")) == ["Rosa’s letter of Jan 10"]
+  expect missing(tab) == ["Rosa’s letter of Jan 10"]
 }
 
 test "so is an awaited letter that's corrected to the date of one that has come" with test_tabs {
@@ -92,8 +93,7 @@ test "a form in another tab doesn't lose its answer to a letter that's been join
 }
 
 fn redated(letters: [Letter], at: Int, written: Day) -> List<Letter> {
-  var log = Log("Rosa")
-  for letter in letters { _ = log.add(letter) }
+  var log = log_with(letters, [])
   _ = Draft { ..Draft.of(letters[at], log), written: to_date(written) }.save(edit log, today)
   log.letters
 }
@@ -117,10 +117,13 @@ test "a question that both letters ask is kept twice, each with its own answers"
 }
 
 test "a question that's taken over doesn't get the answer to one that the same edit removes" {
-  var log = Log("Rosa")
-  _ = log.add(theirs(1, 100, asks: ["Dog?"]))
-  _ = log.add(theirs(2, 101, arrival: :dated(105), asks: ["Mom?"]))
-  _ = log.add(ours(3, 110, mentions: [2], answers: [question(2, 1)]))
+  letters = [
+    theirs(1, 100, asks: ["Dog?"]),
+    theirs(2, 101, arrival: :dated(105), asks: ["Mom?"]),
+    ours(3, 110, mentions: [2], answers: [question(2, 1)]),
+  ]
+
+  var log = log_with(letters, [])
   draft = Draft { ..Draft.of(log.letters[1], log), written: to_date(100), questions: [] }
   _ = draft.save(edit log, today)
   expect log.letters
@@ -228,8 +231,8 @@ test "redating one of their letters joins it just as the rule says, and loses no
   links: List<Link>,
 ) {
   (at, day, is_received) = (each(0..3), each(100..103), each(false, true))
-  var letters = made_up_letters([a, b, c], links), log = Log("Rosa")
-  for letter in letters { _ = log.add(letter) }
+  var letters = made_up_letters([a, b, c], links)
+  var log = log_with(letters, [])
 
   // The form is opened by Edit, or by "It has come".
   var draft = Draft { ..Draft.of(letters[at], log), written: to_date(day) }

@@ -5,10 +5,8 @@ import ./talk { Mark }
 
 // Letter 1 asks two questions, and letter 2 answers them both.
 fn asked_and_answered() -> Log {
-  var log = Log("Danny")
-  _ = log.add(ours(0, 100, asks: ["Boots?", "Books?"]))
-  _ = log.add(theirs(0, 110, mentions: [1], answers: [question(1, 1), question(1, 2)]))
-  log
+  answering = theirs(2, 110, mentions: [1], answers: [question(1, 1), question(1, 2)])
+  log_with([ours(1, 100, asks: ["Boots?", "Books?"]), answering], [])
 }
 
 test "deleting a letter removes what refers to it, and its id isn't used again" {
@@ -37,9 +35,8 @@ test "taking a question out of a letter drops only the answer to that one" {
 }
 
 test "a reply whose only answer is dropped still acknowledges the letter" {
-  var log = Log("Danny")
-  _ = log.add(ours(0, 100, asks: ["Boots?"]))
-  _ = log.add(theirs(0, 110, answers: [question(1, 1)]))
+  letters = [ours(1, 100, asks: ["Boots?"]), theirs(2, 110, answers: [question(1, 1)])]
+  var log = log_with(letters, [])
   log.revise(ours(1, 100))
   expect log.letters[1] == theirs(2, 110, mentions: [1])
 }

@@ -1,5 +1,8 @@
 import test_tabs { BrowserTab, css, open_tab }
-import ./helpers { choose, drop_backup, pick, send, start_own_log }
+import ./helpers {
+  add_occasion, choose, drop_backup, erase_log, open_saved, pick, plan, send, start_own_log,
+  store_log,
+}
 
 with test_tabs
 
@@ -72,7 +75,7 @@ test "Undo doesn't erase what another tab has done since" {
   first = adopt_example()
   second = open_tab("/")
   first.click("Stop looking")
-  second.press_in(css("g[aria-label^='Your letter of Feb 27.']"), "enter")
+  choose(second, "Your letter of Feb 27")
   second.click("Delete")
   first.click("Undo")
   expect first.is_visible("The log has changed in another tab since then.")
@@ -85,9 +88,7 @@ test "the page says when it can't save, or can't read what was saved" {
   tab.click("Stop looking")
   expect tab.has_text(css(".alert"), "couldn’t save")
   tab.set_storage_full(false)
-  other = open_tab("/", browser: "other")
-  other.store(:unsent, "log", "not a log")
-  other.reload()
+  other = open_saved("not a log", browser: "other")
   expect other.has_text(css(".alert"), "can’t be read")
 }
 
@@ -115,21 +116,14 @@ test "a reload either keeps a change or asks first, and asks only if it couldn't
     :letter => send(tab, "2027-02-10")
     :confirm => tab.click(css("#missing button", text: "It got there"))
     :settle => tab.click("Mark settled: Boots?")
-    :visit => {
-      tab.type("Date of the visit", "2027-03-10")
-      tab.click("Set the date")
-    }
-    :occasion => {
-      tab.click("Add a day")
-      tab.type("Day", "5")
-      tab.click("Add")
-    }
+    :visit => plan(tab, "2027-03-10")
+    :occasion => add_occasion(tab, "Birthday", "January", "5")
     :name => {
       pick(tab, "Change the name")
       tab.type("Their first name", "Rose")
       tab.click("Save")
     }
-    :erase => for label in ["More", "Erase the log", "Erase"] { tab.click(label) }
+    :erase => erase_log(tab)
     :backup => {
       drop_backup(tab, tab.downloads()[0].body)
       tab.click("Replace")
@@ -145,7 +139,7 @@ test "a reload either keeps a change or asks first, and asks only if it couldn't
 
 test "a backup of a log that can't be read has what was saved, and not the example" {
   tab = start_own_log()
-  tab.store(:unsent, "log", `{"name":"Rosa","letters":[`)
+  store_log(tab, `{"name":"Rosa","letters":[`)
   tab.reload()
   pick(tab, "Save a backup")
   expect tab.downloads()[0].text() == `{"name":"Rosa","letters":[`
@@ -163,7 +157,7 @@ test "whatever is saved, sound or damaged, the backup is the family's own" {
     "[]",
   )
 
-  tab.store(:unsent, "log", saved)
+  store_log(tab, saved)
 
   // Until it's reloaded, the page still has the last log that it could read.
   pick(tab, "Save a backup")
@@ -177,7 +171,7 @@ test "a backup that has used up every id is refused, so letters can still be log
   tab = start_own_log()
   drop_backup(tab, `{"name":"Rosa","letters":[],"next_id":9223372036854775807}`)
   if tab.is_visible("Replace") { tab.click("Replace") }
-  for label in ["More", "Erase the log", "Erase"] { tab.click(label) }
+  erase_log(tab)
   send(tab, "2027-02-10")
   expect tab.count(css(".flight")) == 1
 }

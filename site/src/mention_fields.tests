@@ -1,9 +1,8 @@
 // Tying a letter to those that it answers and mentions. Today is Monday, March 1, 2027.
-import json
-import test_tabs { BrowserTab, css, open_tab }
+import test_tabs { BrowserTab, css }
 import ./helpers {
-  begin_edit, begin_reply, day_of, figures, log_with, mention, missing, ours, receive, send,
-  start_own_log,
+  begin_edit, begin_reply, day_of, figures, log_with, mention, missing, open_log, ours, receive,
+  send, start_own_log,
 }
 
 with test_tabs
@@ -135,9 +134,7 @@ test "each month finds the same letters at every length from its short name to i
     about: "Plans for {months[(i + 1) % 12]}",
   })
 
-  tab = open_tab("/")
-  tab.store(:unsent, "log", json.encode(log_with(letters, [])))
-  tab.reload()
+  tab = open_log(log_with(letters, []))
   tab.click("A letter came")
   for i, month in months {
     label = "Your letter of {month.first_bytes(3)} 4, 2026: Plans for {months[(i + 1) % 12]}"

@@ -1,4 +1,4 @@
-import ./helpers { ours, question, theirs }
+import ./helpers { ours, question, reply, theirs }
 import ./letter { Arrival, Question }
 
 // Says what became of the first question, and names the reply concerned. Unless a test gives
@@ -6,8 +6,8 @@ import ./letter { Arrival, Question }
 fn outcome(letters: [Letter], today: Day = 120) -> Text {
   thread = Report(letters, [], today).threads[0]
   match thread.standing {
-    :answered(reply) => "answered by {reply.id}"
-    :overlooked(reply) => "overlooked by {reply.id}"
+    :answered(letter) => "answered by {letter.id}"
+    :overlooked(letter) => "overlooked by {letter.id}"
     :crossed(crossing) => {
       how = if crossing.is_certain { "crossed" } else { "probably crossed" }
       "{how} by {crossing.other_than(thread.asked_in.id).id}"
@@ -22,51 +22,47 @@ fn asking(arrival: Arrival = :unknown) -> Letter {
   ours(1, 100, arrival: arrival, asks: ["Boots?"])
 }
 
-fn reply(written: Day, id: Int = 2, mentions: List<Int> = []) -> Letter {
-  theirs(id, written, arrival: :dated(written + 4), mentions: mentions)
-}
-
 test "a reply overlooks a question only from the day after that arrived" {
-  expect outcome([asking(arrival: :dated(110)), reply(109)]) == "crossed by 2"
-  expect outcome([asking(arrival: :dated(110)), reply(110)]) == "waiting"
-  expect outcome([asking(arrival: :dated(110)), reply(111)]) == "overlooked by 2"
+  expect outcome([asking(arrival: :dated(110)), reply(2, 109)]) == "crossed by 2"
+  expect outcome([asking(arrival: :dated(110)), reply(2, 110)]) == "waiting"
+  expect outcome([asking(arrival: :dated(110)), reply(2, 111)]) == "overlooked by 2"
 }
 
 test "a reply that mentions the letter had the question in hand, however soon" {
-  expect outcome([asking(), reply(103, mentions: [1])]) == "overlooked by 2"
+  expect outcome([asking(), reply(2, 103, mentions: [1])]) == "overlooked by 2"
 }
 
 test "a likely arrival is never enough to blame a reply" {
-  expect outcome([asking(), reply(106)]) == "probably crossed by 2"
-  expect outcome([asking(), reply(113)]) == "waiting"
-  expect outcome([asking(), reply(115)]) == "undelivered"
+  expect outcome([asking(), reply(2, 106)]) == "probably crossed by 2"
+  expect outcome([asking(), reply(2, 113)]) == "waiting"
+  expect outcome([asking(), reply(2, 115)]) == "undelivered"
 }
 
 test "word at a visit doesn't blame the replies from before it" {
-  expect outcome([asking(arrival: :confirmed(116)), reply(115)]) == "waiting"
-  expect outcome([asking(arrival: :confirmed(114)), reply(115)]) == "overlooked by 2"
+  expect outcome([asking(arrival: :confirmed(116)), reply(2, 115)]) == "waiting"
+  expect outcome([asking(arrival: :confirmed(114)), reply(2, 115)]) == "overlooked by 2"
 }
 
 test "replies count by when they were written, and not by when they came or were logged" {
   straggler = theirs(3, 104, arrival: :dated(119))
-  expect outcome([asking(), reply(114, id: 4), reply(108, mentions: [1]), straggler])
+  expect outcome([asking(), reply(4, 114), reply(2, 108, mentions: [1]), straggler])
     == "overlooked by 2"
 }
 
 test "an arrival date outweighs a mention that's too early to be true" {
-  expect outcome([asking(arrival: :dated(110)), reply(105, mentions: [1])]) == "waiting"
+  expect outcome([asking(arrival: :dated(110)), reply(2, 105, mentions: [1])]) == "waiting"
 }
 
 test "a mention from before the letter was written blames nobody" {
-  misdated = reply(90, id: 3, mentions: [1])
-  expect outcome([asking(), misdated, reply(101)]) == "waiting"
-  expect outcome([asking(), misdated, reply(101), reply(108, id: 4, mentions: [1])])
+  misdated = reply(3, 90, mentions: [1])
+  expect outcome([asking(), misdated, reply(2, 101)]) == "waiting"
+  expect outcome([asking(), misdated, reply(2, 101), reply(4, 108, mentions: [1])])
     == "overlooked by 4"
 }
 
 test "a letter that set out before ours, and came after, crossed it" {
-  expect outcome([asking(), reply(97)], today: 102) == "crossed by 2"
-  expect outcome([asking(), reply(96)], today: 102) == "waiting"
+  expect outcome([asking(), reply(2, 97)], today: 102) == "crossed by 2"
+  expect outcome([asking(), reply(2, 96)], today: 102) == "waiting"
 }
 
 test "a letter that hasn't come neither crosses nor overlooks" {
@@ -75,9 +71,9 @@ test "a letter that hasn't come neither crosses nor overlooks" {
 
 test "a later answer, or a talk, closes an overlooked question" {
   answer = theirs(3, 115, arrival: :dated(119), answers: [question(1, 1)])
-  expect outcome([asking(), reply(108, mentions: [1]), answer]) == "answered by 3"
+  expect outcome([asking(), reply(2, 108, mentions: [1]), answer]) == "answered by 3"
   settled = Letter { ..asking(), questions: [Question { number: 1, text: "?", is_settled: true }] }
-  expect outcome([settled, reply(108, mentions: [1])]) == "settled"
+  expect outcome([settled, reply(2, 108, mentions: [1])]) == "settled"
 }
 
 test "their questions are followed in the same way" {

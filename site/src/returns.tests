@@ -1,8 +1,9 @@
 // Letters that the mailroom sent back. Today is Monday, March 1, 2027.
 import test_tabs { BrowserTab, css, open_tab, role }
 import ./helpers {
-  begin_edit, begin_reply, begin_talk, choose, clear_return, drop_backup, enter_return, figures,
-  mention, missing, pick, plan, receive, send, start_own_log,
+  add_occasion, begin_edit, begin_reply, begin_talk, choose, clear_return, drop_backup,
+  enter_return, figures, mention, missing, open_saved, pick, plan, progress, receive, send,
+  start_own_log,
 }
 
 with test_tabs
@@ -10,8 +11,6 @@ with test_tabs
 const feb_24 = "Your letter of Feb 24"
 const first_guess = "7 days as a rule, 14 if it’s slow"
 const too_many_photos = "Came back Feb 27. The reason was “Too many photos”."
-
-fn progress(tab: BrowserTab) -> List<Text> { tab.texts(css("#details .progress")) }
 
 fn where_they_are(tab: BrowserTab) -> List<Text> { tab.texts(css("#letters td:last-child")) }
 
@@ -123,10 +122,7 @@ test "a question whose answer came back is on the visit's list again" {
 
 test "a card that came back has to be mailed again" {
   tab = start_own_log()
-  tab.click("Add a day")
-  tab.type("Month", "March")
-  tab.type("Day", "25")
-  tab.click("Add")
+  add_occasion(tab, "Birthday", "March", "25")
   tab.click("Log the card for Birthday")
   tab.type("Written on", "2027-02-22")
   tab.click("Save letter")
@@ -195,9 +191,7 @@ test "after Stop looking, correcting the return doesn't list it, and clearing it
 const old_log = `{"name":"Rosa","letters":[{"id":1,"direction":"outward","written":20822,"arrival":"given_up","about":"","questions":[{"number":1,"text":"Boots?","is_settled":false}],"mentions":[],"answers":[]},{"id":2,"direction":"outward","written":20829,"arrival":"unknown","about":"","questions":[],"mentions":[],"answers":[]},{"id":3,"direction":"outward","written":20873,"arrival":"unknown","about":"","questions":[],"mentions":[],"answers":[]}],"visits":[],"occasions":[],"talks":[{"id":4,"kind":"visit","day":20878,"note":"","marks":[{"letter":2,"word":"had_not_come"}],"ticks":[],"told_of":[]}],"next_id":5}`
 
 test "an old log opens as it did, and a letter that was given up on is listed while it has a return" {
-  tab = open_tab("/")
-  tab.store(:unsent, "log", old_log)
-  tab.reload()
+  tab = open_saved(old_log)
   expect where_they_are(tab)
     == ["In the mail, due about Mar 3", "May have gone missing", "Given up as lost"]
   expect tab.texts(css("#mail li")) == ["Ask whether your letter of Jan 11 came."]
@@ -276,10 +270,7 @@ const ten_days = "10 days as a rule, 14 if it’s slow"
 // Our birthday card answers Rosa's question and asks one, but comes back.
 fn start_with_returned_card() -> BrowserTab {
   tab = start_own_log()
-  tab.click("Add a day")
-  tab.type("Month", "March")
-  tab.type("Day", "25")
-  tab.click("Add")
+  add_occasion(tab, "Birthday", "March", "25")
   receive(tab, "2027-02-01", "2027-02-06", asks: "How is Mom?")
   tab.click("Log the card for Birthday")
   tab.type("Written on", "2027-02-10")

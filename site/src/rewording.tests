@@ -3,9 +3,8 @@ import test_tabs { BrowserTab, css, open_tab }
 import ./calendar { to_date }
 import ./draft { Draft, Problem, Rewording }
 import ./helpers {
-  begin_reply, call, choose, log_with, ours, question, send, start_own_log, theirs,
+  begin_reply, call, choose, log_with, ours, progress, question, send, start_own_log, theirs,
 }
-import ./log { Log }
 
 // Our letter of Feb 1 asks this, and Rosa has answered. Leaves its form open.
 fn edit_answered(asks: Str) -> BrowserTab {
@@ -46,7 +45,7 @@ test "a new question that's typed over an answered one is raised at the visit" w
   expect tab.texts(css("#visit h3")) == ["Ask Rosa"]
   expect tab.texts(css("#ask .quote")) == ["When is your hearing?"]
   expect tab.texts(css("#ask .badge")) == ["Overlooked"]
-  expect tab.texts(css("#details .progress")) == ["Had arrived by Feb 12."]
+  expect progress(tab) == ["Had arrived by Feb 12."]
   expect tab.is_visible("Nothing seems to be missing.")
 }
 
@@ -94,10 +93,13 @@ test "and of one that another tab has answered since the form was opened" with t
 }
 
 test "a question can be called new in the same edit that joins its letter to another" {
-  var log = Log("Rosa")
-  _ = log.add(theirs(1, 100, arrival: :dated(105), asks: ["Dog?"]))
-  _ = log.add(theirs(2, 101, asks: ["Mom?"]))
-  _ = log.add(ours(3, 110, mentions: [1, 2], answers: [question(1, 1), question(2, 1)]))
+  letters = [
+    theirs(1, 100, arrival: :dated(105), asks: ["Dog?"]),
+    theirs(2, 101, asks: ["Mom?"]),
+    ours(3, 110, mentions: [1, 2], answers: [question(1, 1), question(2, 1)]),
+  ]
+
+  var log = log_with(letters, [])
   var draft = Draft { ..Draft.of(log.letters[1], log), written: to_date(100) }
   draft.questions[0].text = "Car?"
   draft.set_same_question(copy draft.questions[0], false)
@@ -127,8 +129,7 @@ test "however questions are retyped, each is closed only by what was said of it"
     if row.is_answered { reply.answers.push(question(1, i + 1)) }
   }
 
-  var log = Log("Rosa")
-  for letter in [asking, reply] { _ = log.add(letter) }
+  var log = log_with([asking, reply], [])
   var draft = Draft.of(asking, log)
 
   // Each question that should be saved, with whether it's settled and whether it's answered.

@@ -1,12 +1,8 @@
 // What a record means for the report. Unless a test gives arrival dates, the outward delay is the
 // first guess of 7 days, and 14 for a slow letter.
-import ./helpers { call, log_with, ours, question, theirs }
+import ./helpers { call, log_with, ours, question, reply }
 import ./letter { Arrival }
 import ./trip { Trip }
-
-fn reply(id: Int, written: Day, mentions: List<Int> = []) -> Letter {
-  theirs(id, written, arrival: :dated(written + 4), mentions: mentions)
-}
 
 type Days = Int where 0 <= it <= 20
 

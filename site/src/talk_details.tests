@@ -1,8 +1,8 @@
 // Reading, correcting and deleting a record. Today is Monday, March 1, 2027.
 import test_tabs { css }
 import ./helpers {
-  begin_reply, begin_talk, choose, figures, mention, missing, receive, send, start_own_log,
-  start_with_visit,
+  begin_reply, begin_talk, choose, figures, mention, missing, progress, receive, send,
+  start_own_log, start_with_visit,
 }
 
 with test_tabs
@@ -58,7 +58,7 @@ test "the lists follow a record's date, and deleting it leaves what another reco
 
   for label in ["the visit of Feb 23", "Delete"] { tab.click(label) }
   choose(tab, "Your letter of Jan 4")
-  expect tab.texts(css("#details .progress")) == ["Had arrived by Feb 14."]
+  expect progress(tab) == ["Had arrived by Feb 14."]
   expect missing(tab) == ["Your letter of Jan 11"]
   expect tab.texts(css("#visit .quote"))
     == ["Did the books come?", "When is your hearing?", "How is Mom?"]
@@ -74,7 +74,7 @@ test "letters that they tell of are awaited, can be joined, and outlast the reco
   tab.click("Save record")
   expect missing(tab) == ["Rosa’s letter of Feb 10"]
   choose(tab, "Rosa’s letter of Feb 25")
-  expect tab.texts(css("#details .progress")) == ["In the mail, due about Mar 4."]
+  expect progress(tab) == ["In the mail, due about Mar 4."]
 
   receive(tab, "2027-02-11", "2027-02-28")
   tab.click("Edit")

@@ -1,9 +1,8 @@
 // Recording a visit or a call. Today is Monday, March 1, 2027.
-import json
 import test_tabs { BrowserTab, css, open_tab, wait }
 import ./helpers {
-  begin_reply, begin_talk, choose, figures, log_with, mention, missing, ours, plan, receive, send,
-  start_own_log, start_with_delay, start_with_visit,
+  begin_reply, begin_talk, choose, figures, log_with, mention, missing, open_log, ours, plan,
+  progress, receive, send, start_own_log, start_with_delay, start_with_visit,
 }
 import ./letter { Letter }
 
@@ -14,7 +13,7 @@ test "a visit clears the letters and settles the questions, and one Undo brings 
   expect missing(tab).is_empty()
   for title in ["Your letter of Jan 4", "Your letter of Jan 11"] {
     choose(tab, title)
-    expect tab.texts(css("#details .progress")) == ["Had arrived by Feb 21."]
+    expect progress(tab) == ["Had arrived by Feb 21."]
   }
 
   expect tab.texts(css("#visit .quote")) == ["When is your hearing?"]
@@ -30,7 +29,7 @@ test "of two letters that hadn't come, the overdue one is missing and the other 
   tab = start_with_delay()
   for written in ["2027-02-18", "2027-02-19"] {
     send(tab, written)
-    expect tab.texts(css("#details .progress")) == ["Probably there, but no word yet."]
+    expect progress(tab) == ["Probably there, but no word yet."]
   }
 
   plan(tab, "2027-03-02")
@@ -43,7 +42,7 @@ test "of two letters that hadn't come, the overdue one is missing and the other 
   expect tab.texts(css("#missing .why"))
     == ["Rosa said on the call of Mar 1 that it hadn’t come, and even a slow letter would have."]
   choose(tab, "Your letter of Feb 19")
-  expect tab.texts(css("#details .progress")) == ["In the mail, due about Mar 2."]
+  expect progress(tab) == ["In the mail, due about Mar 2."]
   expect tab.texts(css("#mail p")) == [
     "Ask whether your letter of Feb 18 came.",
     "Share the news from your letter of Feb 19, which probably won’t be there yet.",
@@ -71,7 +70,7 @@ test "a letter that turns up after all lands the day after the call, and certain
   mention(tab, "feb", "Your letter of Feb 1")
   tab.click("Save letter")
   choose(tab, "Your letter of Feb 1")
-  expect tab.texts(css("#details .progress")) == ["Had arrived by Feb 20."]
+  expect progress(tab) == ["Had arrived by Feb 20."]
   expect missing(tab).is_empty()
   expect tab.attribute(css("[aria-label^='Your letter of Feb 1.'] .path"), "x2")
     == tab.attribute(css(".tick", text: "Feb 15"), "x")
@@ -107,7 +106,7 @@ test "a contradiction is refused by whichever form would cause it" {
   expect tab.texts(css("form .alert")) == [too_soon]
   tab.type("Arrived on (if you know)", "2027-02-14")
   tab.click("Save letter")
-  expect tab.texts(css("#details .progress")) == ["Arrived Feb 14, after 13 days."]
+  expect progress(tab) == ["Arrived Feb 14, after 13 days."]
 
   for label in ["the call of Feb 14", "Edit"] { tab.click(label) }
   tab.type("We talked on", "2027-02-15")
@@ -220,9 +219,8 @@ fn open_twenty_on_a_phone() -> BrowserTab {
     about: "All the news of week {i}, with photos",
   })
 
-  tab = open_tab("/")
+  tab = open_log(log_with(letters, []))
   tab.resize(360, 740)
-  tab.store(:unsent, "log", json.encode(log_with(letters, [])))
   tab.reload()
   tab.click("We talked")
   tab
