@@ -45,7 +45,7 @@ test "an answer is brought along only if its letter won't be there before the vi
   expect agenda_for(letters, none).size() == 0
 }
 
-test "so is one in a missing letter, unless it's been sent again" {
+test "an answer in a missing letter is brought to the visit, unless it's been sent again" {
   expect agenda_for([asked(), answering(2, 84)], 130).to_answer.size == 1
   expect agenda_for([asked(), answering(2, 84), answering(3, 118)], 130).to_answer.size == 0
 }

@@ -87,7 +87,7 @@ test "ten years of weekly letters can be read and added to" {
   expect tab.texts(css("#ask .quote")) == ["How was week 0?"]
 }
 
-test "so can ten years of weekly calls beside them" {
+test "ten years of weekly letters and calls can be read and added to" {
   set_time_limit(3m)
   var log = weekly_log(520)
   for letter in log.letters.filter(it => it.direction == :outward) {

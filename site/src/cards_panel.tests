@@ -68,7 +68,7 @@ test "a belated card doesn't cancel next year's" {
 }
 
 // This card was written on March 1, 2027, and saved as being for February 27, 2028.
-test "nor does one in a backup from before that rule" {
+test "a belated card that an old backup has down for next year doesn't cancel next year's" {
   tab = start_own_log()
   backup = `{"name":"Rosa","letters":[{"id":2,"direction":"outward","written":20878,`
     + `"arrival":"unknown","about":"Birthday card","questions":[],"mentions":[],"answers":[],`

@@ -52,7 +52,7 @@ test "a letter that came back turns round, is home on that day, and has a mark t
   expect tab.count(css(".flight .gone .returned")) == 1
 }
 
-test "it's drawn the same once a reply says that it came, and no arc leads from it to that reply" {
+test "a letter that came back still turns round once a reply mentions it, and has no arc to that reply" {
   tab = start_own_log()
   send(tab, "2027-02-10")
   begin_reply(tab, "2027-02-20", "2027-02-25")

@@ -28,7 +28,7 @@ test "the letter form can't say that a letter came before a day when it hadn't" 
   expect refusal(draft, log) == if day == 109 { some(Fault.known_by(109)) } else { none }
 }
 
-test "nor move a letter to after a record that speaks of it in any way" {
+test "the letter form can't move a letter to after a record that refers to it in any way" {
   letters = [ours(1, 100), ours(2, 100), ours(3, 100, asks: ["Boots?"]), theirs(4, 100)]
   talk = call(110, had: [1], had_not: [2], ticks: [question(3, 1)], told_of: [4])
   log = log_with(letters, [talk])
@@ -42,7 +42,7 @@ test "an arrival date wins over a record that it had come sooner, as over “It 
   expect refusal(Draft { ..Draft.of(log.letters[0], log), arrived: to_date(115) }, log) is none
 }
 
-test "but it doesn't hide that two records contradict each other" {
+test "an arrival date doesn't hide that two records contradict each other" {
   log = log_with(
     [ours(1, 100, arrival: :dated(115))],
     [call(110, had: [1]), call(112, had_not: [1])],

@@ -67,7 +67,7 @@ test "a reply can give the day on which our letter came, if that's possible" {
   expect saved(telling(189, sooner, 190), letters: [sooner]) fails Problem.read_too_soon(_, _)
 }
 
-test "nor can that day be after another reply that mentions the letter" {
+test "a reply can't say that our letter came after another reply that mentions it" {
   letters = [ours(1, 180), theirs(2, 185, arrival: :dated(187), mentions: [1])]
   expect saved(telling(190, letters[0], 188), letters: letters) fails Problem.read_too_soon(_, _)
 }
@@ -163,7 +163,7 @@ test "a letter that's opened and saved is unchanged" {
   }
 }
 
-test "so is one with every part filled in" {
+test "a letter with every part filled in is unchanged if it's opened and saved" {
   earlier = [1, 2, 3].map(id => theirs(id, 150 + id, arrival: :dated(160), asks: ["Mom?"]))
   card = Letter {
     ..ours(4, 170, arrival: :dated(180), mentions: [3, 1, 2], answers: [question(2, 1)]),
@@ -188,7 +188,7 @@ test "a mention of a letter that has gone is dropped, so it can't acknowledge a 
   expect saved(draft) == [theirs(1, 190, arrival: :dated(200))]
 }
 
-test "nor is the day on which it came given to the letter that takes its id" {
+test "the arrival date of a letter that has gone isn't given to the letter that takes its id" {
   expect saved(telling(190, ours(1, 180), 192)) == [theirs(1, 190, arrival: :dated(200))]
 }
 

@@ -150,7 +150,7 @@ test "a mention of a letter that's been undone doesn't pass to the next one" {
   expect missing(second) == ["Your letter of Jan 12"]
 }
 
-test "nor does a mention of one that's been erased with the log" {
+test "a mention of a letter that's been erased with the log doesn't pass to the next one" {
   first = start_own_log()
   send(first, "2027-01-10")
   second = open_tab("/")
@@ -162,7 +162,7 @@ test "nor does a mention of one that's been erased with the log" {
   expect missing(second) == ["Your letter of Jan 12"]
 }
 
-test "nor does it pass to the letter that has its id in a backup" {
+test "a mention in an open form doesn't pass to the letter that has the same id in a backup" {
   phone = open_tab("/", browser: "phone")
   pick(phone, "Save a backup")
   first = start_own_log()

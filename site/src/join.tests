@@ -53,7 +53,8 @@ test "a letter that's corrected to an awaited one's date is that letter, until U
   expect missing(tab) == ["Rosa’s letter of Jan 10"]
 }
 
-test "so is an awaited letter that's corrected to the date of one that has come" with test_tabs {
+test "an awaited letter that's corrected to the date of one that has come is joined to it"
+    with test_tabs {
   tab = start_with_mistyped_letter()
   redate(tab, "Rosa’s letter of Jan 10", "2027-01-11")
   tab.click("Save letter")
@@ -98,7 +99,7 @@ fn redated(letters: [Letter], at: Int, written: Day) -> List<Letter> {
   log.letters
 }
 
-test "one of ours is never joined, to ours or to theirs" {
+test "a letter of ours is never joined to another, of ours or of theirs" {
   letters = [ours(1, 100), ours(2, 101), theirs(3, 100), theirs(4, 102)]
   expect redated(letters, 1, 100).size == 4
   expect redated(letters, 3, 101).size == 4

@@ -18,7 +18,7 @@ test "deleting a letter removes what refers to it, and its id isn't used again" 
   expect log.remove(2) fails NoSuchLetter {}
 }
 
-test "nor is an id used again after the log has been put back, or erased" {
+test "an id isn't used again after the log has been put back, or erased" {
   var log = asked_and_answered()
   _ = log.add(ours(0, 120))
   log.replace_with(asked_and_answered())
@@ -53,7 +53,7 @@ test "a letter can be given up on, confirmed and looked for again" {
   expect log == asked_and_answered()
 }
 
-test "none of those loses a known arrival date" {
+test "confirming a letter, giving up on it and taking either back all keep its arrival date" {
   var log = Log("Danny")
   id = log.add(ours(0, 100, arrival: :dated(108)))
   log.confirm(id, 130)
@@ -82,7 +82,7 @@ test "a backup is refused if two questions in a letter share a number" {
   expect json.try_decode<Log>(saved.replace(`"number":2,"text"`, `"number":1,"text"`)) is none
 }
 
-test "or if two occasions share an id, or would when the next is added" {
+test "a backup is refused if two occasions share an id, or would when the next is added" {
   var log = Log("Danny")
   log.add_occasion("Birthday", 3, 25)
   log.add_occasion("Anniversary", 6, 10)
@@ -124,7 +124,7 @@ test "a deleted letter drops out of its records" {
   expect log.talks[1] == Talk { ..call(110, had_not: [2]), id: 5 }
 }
 
-test "so does a question that's reopened or taken out of its letter" {
+test "a question that's reopened or taken out of its letter drops out of its records" {
   var log = talked_over()
   log.set_settled(question(1, 1), false)
   expect log.talks.all(
@@ -156,7 +156,7 @@ test "giving up on a letter that came back outlasts the return only if it was mi
   expect log == before
 }
 
-test "if it's acknowledged, giving up and looking again touch only its return" {
+test "giving up on an acknowledged letter that came back, and looking again, touch only its return" {
   letter = returned(ours(1, 100, arrival: each(Arrival.unknown, Arrival.given_up)), 104)
   before = each(
     log_with([letter, theirs(2, 110, mentions: [1])], []),

@@ -63,7 +63,7 @@ test "a file that isn't a backup changes nothing" {
   expect tab.count(css(".flight")) == 12
 }
 
-test "nor does a backup in which two questions share a number" {
+test "a backup in which two questions share a number changes nothing" {
   tab = adopt_example()
   backup = tab.downloads()[0].body
   drop_backup(tab, backup.replace(`"number":2,"text"`, `"number":1,"text"`))

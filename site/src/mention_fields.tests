@@ -36,7 +36,7 @@ test "the mention that a tick added goes with the last tick for that letter" {
   expect figures(tab)[0] == "7 days as a rule, 14 if it’s slow"
 }
 
-test "one that was chosen, or has been given an arrival date, stays" {
+test "a mention that was chosen, or has been given an arrival date, outlasts its last tick" {
   tab = start_reply()
   is_chosen = each(true, false)
   if is_chosen { mention(tab, "Jan 4", jan_4) }
@@ -112,7 +112,7 @@ test "however a form is saved, it's refused just if the box has more than spaces
   }
 }
 
-test "on a phone, the refusal brings the box into sight" {
+test "on a phone, refusing a mention that wasn't chosen brings its box into sight" {
   set_time_limit(120s)
   tab = start_reply()
   tab.resize(390, 664)

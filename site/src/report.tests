@@ -76,7 +76,7 @@ test "a later answer, or a talk, closes an overlooked question" {
   expect outcome([settled, reply(2, 108, mentions: [1])]) == "settled"
 }
 
-test "their questions are followed in the same way" {
+test "their questions can be crossed or overlooked by our letters" {
   asked = theirs(1, 100, arrival: :dated(105), asks: ["How's Mom?"])
   expect outcome([asked, ours(2, 104)], today: 106) == "crossed by 2"
   expect outcome([asked, ours(2, 106)], today: 106) == "overlooked by 2"

@@ -134,7 +134,7 @@ test "a card that came back has to be mailed again" {
   expect tab.texts(css(".verdict")) == ["Mailed Mar 1"]
 }
 
-test "We talked offers its question, but not the letter" {
+test "We talked offers the question in a letter that came back, but not the letter" {
   tab = start_with_return()
   send(tab, "2027-02-25")
   tab.click("We talked")
@@ -144,7 +144,7 @@ test "We talked offers its question, but not the letter" {
   expect missing(tab) == [feb_24]
 }
 
-test "a record that already speaks of it can still be corrected" {
+test "a record that marks a letter can still be corrected once that letter has come back" {
   tab = start_own_log()
   send(tab, "2027-02-24")
   begin_talk(tab, "A call", "2027-02-26")
@@ -156,7 +156,7 @@ test "a record that already speaks of it can still be corrected" {
   expect tab.texts(css("#marks .badge")) == ["Letter came back"]
 }
 
-test "Stop looking takes it off both lists, and its return is kept through a reload and a backup" {
+test "Stop looking takes a returned letter off both lists, and a reload and a backup keep its return" {
   tab = start_with_return()
   tab.click("Stop looking")
   expect missing(tab).is_empty() and tab.count(css("#mail li")) == 0
@@ -214,7 +214,7 @@ test "in an old backup, a return wins over It got there" {
 
 type Word = arrival_date | got_there | reply | record
 
-test "one that's acknowledged isn't listed, reads as any return does, and is timed as it was" {
+test "an acknowledged letter that came back isn't missing, reads as any return does, and is timed as it was" {
   tab = start_own_log()
   send(tab, "2027-02-24")
   heard = match each(Word.all) {
@@ -305,7 +305,7 @@ test "a card that came back isn't delivered just because a reply mentions it" {
   expect where_they_are(tab)[1] == "Came back Feb 15"
 }
 
-test "Stop looking takes such a card off the visit's list, and clearing its return delivers it" {
+test "Stop looking takes a returned card that's mentioned off the visit's list, and clearing its return delivers it" {
   tab = start_with_mentioned_card()
   tab.click("Stop looking")
   expect tab.count(css("#mail li")) == 0

@@ -66,7 +66,7 @@ test "the form asks again if the words are changed after it's been told" with te
   expect tab.texts(css("#details .question .quote")) == ["Did the bokos come?"]
 }
 
-test "it asks of a settled question too" with test_tabs {
+test "the form asks whether a settled question that's retyped is the same or new" with test_tabs {
   tab = start_own_log()
   send(tab, "2027-02-27", asks: "Boots?")
   for label in ["Mark settled: Boots?", "Edit"] { tab.click(label) }
@@ -76,7 +76,8 @@ test "it asks of a settled question too" with test_tabs {
   expect tab.texts(css("#ask .quote")) == ["Books?"]
 }
 
-test "and of one that another tab has answered since the form was opened" with test_tabs {
+test "the form asks about a retyped question that another tab has answered since it was opened"
+    with test_tabs {
   tab = start_own_log()
   send(tab, "2027-02-01", asks: "Boots?")
   tab.click("Edit")

@@ -51,13 +51,13 @@ test "a letter that hadn't come is missing at once only if it was older than the
   expect denied([115], 120, arrival: :confirmed(118)).status == :had_by(118)
 }
 
-test "otherwise the old rules decide" {
+test "a letter that hadn't come before it was overdue is missing only once a reply has had time to come" {
   expect denied([114], 115).status == :awaiting_word
   expect denied([114], 135).status == :awaiting_word
   expect denied([114], 136).status == :missing(:no_word)
 }
 
-test "it lands no sooner than the next day, unless it's known to have come that very day" {
+test "a letter that hadn't come lands no sooner than the next day, unless it's known to have come that very day" {
   expect denied([103], 120).landing == 107
   expect denied([112, 107], 120).landing == 113
   expect denied([112], 120, arrival: :confirmed(118)).landing == 113
@@ -65,7 +65,7 @@ test "it lands no sooner than the next day, unless it's known to have come that 
   expect denied([112], 120, arrival: :dated(112)).landing == 112
 }
 
-test "a reply from before that day certainly crossed it, and one from the day itself probably did" {
+test "a reply certainly crossed a letter that still hadn't come on a later day, and probably did if it's that day" {
   letters = [ours(1, 100), reply(2, 111), reply(3, 112), reply(4, 113)]
   report = log_with(letters, [call(112, had_not: [1])]).report(120)
   expect report.crossings.map(it => (it.homeward.letter.id, it.is_certain))
@@ -73,7 +73,7 @@ test "a reply from before that day certainly crossed it, and one from the day it
   expect report.delays == log_with(letters, []).report(120).delays
 }
 
-test "an earlier reply isn't blamed, even in a backup that says that it had the letter" {
+test "a reply from before a day when a letter hadn't come isn't blamed, even if a backup has it mention the letter" {
   letters = [ours(1, 100, asks: ["Boots?"]), reply(2, 105, mentions: [1]), reply(3, 112)]
   report = log_with(letters, [call(112, had_not: [1])]).report(120)
   expect report.threads[0].standing == :overlooked(letters[2])

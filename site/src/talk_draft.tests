@@ -45,7 +45,7 @@ test "an arrival is from the letter's day to the record's" {
   expect saved(dating(TalkDraft(110), log, day), log).letters[0].arrival == :dated(day)
 }
 
-test "and isn't after anything else says that the letter had come" {
+test "a record can't give an arrival after anything else says that the letter had come" {
   log = each(
     log_with([ours(1, 100, arrival: :confirmed(105))], []),
     log_with([ours(1, 100), theirs(2, 105, mentions: [1])], []),

@@ -264,7 +264,7 @@ test "a visit that's recorded a day late offers the question whose answer wasn't
   expect missing(tab) == ["Your letter of Mar 1"] and tab.count(css("#answer li")) == 0
 }
 
-test "a call offers it from the day it was asked to the day its answer is guessed to land" {
+test "a call offers a question from the day it was asked to the day its answer is guessed to land" {
   tab = start_own_log()
   answer_on(tab, "2027-02-10")
   begin_talk(tab, "A call", "2027-03-01")

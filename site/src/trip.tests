@@ -16,7 +16,7 @@ test "with no word, our letter is missing only once a reply has had time to come
   expect first(letters, 129).status == :missing(:no_word)
 }
 
-test "a reply that says nothing of it counts only if it was written after the letter was due" {
+test "a reply that says nothing of our letter casts doubt only if it was written after ours was due" {
   expect first([ours(1, 100), theirs(2, 115, arrival: :dated(119))], 120).status == :awaiting_word
   expect first([ours(1, 100), theirs(2, 116, arrival: :dated(119))], 120).status
     == :missing(:passed_over(116))
@@ -38,11 +38,11 @@ test "a mention or an answer acknowledges a letter, even one that was given up o
   expect first([lost, theirs(2, 130, answers: [question(1, 1)])], 500).status == :had_by(130)
 }
 
-test "so does one that's dated too early to be true" {
+test "a mention that's dated too early to be true still acknowledges a letter" {
   expect first([ours(1, 100), theirs(2, 90, mentions: [1])], 500).status == :had_by(100)
 }
 
-test "mentioning our own letter doesn't" {
+test "mentioning our own letter doesn't acknowledge it" {
   expect first([ours(1, 100), ours(2, 130, mentions: [1])], 500).status == :missing(:no_word)
 }
 
@@ -61,7 +61,7 @@ test "a letter that came back is missing at once, even if it had been given up o
   expect first([returned(ours(1, 100, arrival: :given_up), 100)], 500).status == back
 }
 
-test "its return is the reason, whatever else puts it in doubt" {
+test "a letter that came back is listed for its return, whatever else puts it in doubt" {
   letters = [
     returned(ours(1, 100), 104, reason: "No stickers"),
     theirs(2, 130, arrival: :dated(134)),
@@ -70,7 +70,7 @@ test "its return is the reason, whatever else puts it in doubt" {
     == :missing(:came_back(Return { day: 104, reason: "No stickers" }))
 }
 
-test "one that came back is neither missing nor there if it has been acknowledged" {
+test "a letter that came back is neither missing nor there if it has been acknowledged" {
   expect first([returned(ours(1, 100, arrival: :dated(103)), 106)], 110).status == :disputed
   expect first([returned(ours(1, 100, arrival: :confirmed(108)), 106)], 110).status == :disputed
   expect first([returned(ours(1, 100), 106), theirs(2, 107, mentions: [1])], 110).status
