@@ -1,6 +1,8 @@
 // What holds of both forms. Today is Monday, March 1, 2027.
 import test_tabs { BrowserTab, css }
-import ./helpers { call, choose, day_of, log_with, open_log, ours, send, start_own_log, theirs }
+import ./helpers {
+  begin_talk, call, choose, day_of, log_with, open_log, ours, send, start_own_log, theirs,
+}
 
 with test_tabs
 
@@ -64,4 +66,21 @@ test "however a form is opened, no change can be undone from it, and one that's 
   tab.click("Cancel")
   expect not tab.is_visible("Undo") and tab.count(css("#ask li")) == 0
   expect tab.has_text(css("main"), "couldn’t save your last change") == is_full
+}
+
+test "each form has its own words for a date that it can't take" {
+  tab = start_own_log()
+  send(tab, "1969-12-31")
+  expect tab.texts(css("form .alert")) == ["One of the dates is before 1970. Check its year."]
+
+  for label in ["Cancel", "Discard"] { tab.click(label) }
+  begin_talk(tab, "A call", "2027-02-20")
+  tab.type("Date of letter 1", "2200-01-01")
+  tab.click("Save record")
+  expect tab.texts(css("form .alert"))
+    == ["One of the dates is before 1970, or far in the future. Check its year."]
+  tab.type("Date of letter 1", "2027-03-05")
+  tab.click("Save record")
+  expect tab.texts(css("form .alert"))
+    == ["The call of Feb 20 can’t speak of Rosa’s letter of Mar 5, which hadn’t been written yet."]
 }

@@ -114,6 +114,14 @@ pub fn receive(tab: BrowserTab, written: Str, arrived: Str, asks: Str = "") {
   tab.click("Save letter")
 }
 
+// Rosa's letter of Feb 1 asks a question, and ours of this day answers it.
+pub fn answer_on(tab: BrowserTab, written: Str) {
+  receive(tab, "2027-02-01", "2027-02-06", asks: "How is Mom?")
+  tab.click("We sent a letter")
+  tab.type("Written on", written)
+  for label in ["How is Mom?", "Save letter"] { tab.click(label) }
+}
+
 // Leaves the form open.
 pub fn begin_edit(tab: BrowserTab, title: Str) {
   if tab.texts(css("#details h2")) != [title] { choose(tab, title) }

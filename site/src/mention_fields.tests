@@ -149,3 +149,12 @@ test "each month finds the same letters at every length from its short name to i
     }
   }
 }
+
+test "words that are only in the box for mentions don't make Cancel ask" {
+  tab = start_own_log()
+  send(tab, "2027-01-04")
+  tab.click("A letter came")
+  tab.type(box, "Jan")
+  tab.click("Cancel")
+  expect not tab.is_visible("Keep writing") and not tab.is_visible("Save letter")
+}

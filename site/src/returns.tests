@@ -1,7 +1,7 @@
 // Letters that the mailroom sent back. Today is Monday, March 1, 2027.
 import test_tabs { BrowserTab, css, open_tab, role }
 import ./helpers {
-  add_occasion, begin_edit, begin_reply, begin_talk, choose, clear_return, drop_backup,
+  add_occasion, answer_on, begin_edit, begin_reply, begin_talk, choose, clear_return, drop_backup,
   enter_return, figures, mention, missing, open_saved, pick, plan, progress, receive, send,
   start_own_log,
 }
@@ -381,4 +381,67 @@ test "a return that's entered after word that the letter had come lifts the blam
   for label in ["Photos?", "Save letter"] { tab.click(label) }
   choose(tab, "Your letter of Feb 10")
   expect tab.texts(css("#details .badge")) == ["Answered"] and tab.count(css("#ask li")) == 0
+}
+
+const feb_10 = "Your letter of Feb 10"
+const tell_of_feb_10 = "Tell Rosa that your letter of Feb 10 came back."
+
+// Ours of Feb 10 came back on Feb 15, and Rosa's of Feb 20 mentions it.
+fn start_with_mentioned_return() -> BrowserTab {
+  tab = start_own_log()
+  send(tab, "2027-02-10")
+  enter_return(tab, feb_10, "2027-02-15")
+  begin_reply(tab, "2027-02-20", "2027-02-25")
+  mention(tab, "Feb 10", "{feb_10} (came back)")
+  tab.click("Save letter")
+  tab
+}
+
+test "a letter that came back is missing once the reply that mentions it is deleted, until Undo" {
+  tab = start_with_mentioned_return()
+  expect missing(tab).is_empty()
+  tab.click("Delete")
+  expect missing(tab) == [feb_10] and figures(tab)[0] == first_guess
+  tab.click("Undo")
+  expect missing(tab).is_empty() and figures(tab)[0] == ten_days
+  expect tab.texts(css("#mail li")) == [tell_of_feb_10]
+}
+
+test "Stop looking for a return outlasts the reply that mentions the letter, but not the return" {
+  tab = start_with_mentioned_return()
+  choose(tab, feb_10)
+  tab.click("Stop looking")
+  expect tab.is_visible("Taken off the list.")
+  choose(tab, "Rosa’s letter of Feb 20")
+  tab.click("Delete")
+  expect missing(tab).is_empty() and tab.count(css("#mail li")) == 0
+  clear_return(tab, feb_10)
+  expect progress(tab) == ["Probably there, but no word yet."] and missing(tab).is_empty()
+}
+
+test "a question whose answer came back can be answered again, once its letter is mentioned" {
+  tab = start_own_log()
+  answer_on(tab, "2027-02-10")
+  enter_return(tab, feb_10, "2027-02-15")
+  tab.click("We sent a letter")
+  expect tab.count(css(".answers label")) == 0
+  mention(tab, "Feb 1", "Rosa’s letter of Feb 1")
+  for label in ["How is Mom?", "Save letter"] { tab.click(label) }
+  expect tab.count(css("#answer li")) == 0 and missing(tab) == [feb_10]
+  expect tab.texts(css("#mail li")) == [tell_of_feb_10]
+}
+
+test "a reply can't mention a letter that came back, if a later call says that it hadn't come" {
+  tab = start_own_log()
+  send(tab, "2027-02-10")
+  begin_talk(tab, "A call", "2027-02-22")
+  for label in ["Hadn’t come: your letter of Feb 10", "Save record"] { tab.click(label) }
+  enter_return(tab, feb_10, "2027-02-15")
+  begin_reply(tab, "2027-02-20", "2027-02-25")
+  mention(tab, "Feb 10", "{feb_10} (came back)")
+  tab.click("Save letter")
+  expect tab.texts(css("form .alert")) == [
+    "The call of Feb 22 says that your letter of Feb 10 hadn’t come, so it can’t have come by Feb 20.",
+  ]
+  expect tab.count(css(".flight")) == 1
 }

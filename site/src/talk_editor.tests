@@ -1,8 +1,8 @@
 // Recording a visit or a call. Today is Monday, March 1, 2027.
 import test_tabs { BrowserTab, css, open_tab, wait }
 import ./helpers {
-  begin_reply, begin_talk, choose, figures, log_with, mention, missing, open_log, ours, plan,
-  progress, receive, send, start_own_log, start_with_delay, start_with_visit,
+  answer_on, begin_reply, begin_talk, choose, figures, log_with, mention, missing, open_log, ours,
+  plan, progress, receive, send, start_own_log, start_with_delay, start_with_visit,
 }
 import ./letter { Letter }
 
@@ -240,14 +240,6 @@ test "on a phone, twenty letters take one press and a short row each, and Save s
   expect not tab.overflows_horizontally(css("dialog"))
   tab.click("Save record")
   expect tab.count(css(".said")) == 20 and not tab.overflows_horizontally(css("html"))
-}
-
-// Ours of this day answers the question in Rosa's letter of Feb 1.
-fn answer_on(tab: BrowserTab, written: Str) {
-  receive(tab, "2027-02-01", "2027-02-06", asks: "How is Mom?")
-  tab.click("We sent a letter")
-  tab.type("Written on", written)
-  for label in ["How is Mom?", "Save letter"] { tab.click(label) }
 }
 
 test "a visit that's recorded a day late offers the question whose answer wasn't there yet" {
