@@ -63,7 +63,7 @@ pub fn visit_to_record(visits: [Day], talks: [Talk], today: Day) -> Day? {
 
 // Whether a letter that nobody has heard of, and that isn't thought lost, is due too late.
 spec fn is_due_too_late(trip: Trip, visit: Day?) -> Bool {
-  trip.status is not :arrived(_) | :had_by(_) | :missing(_) | :disputed | :given_up
+  trip.status is not :arrived(_) | :had_by(_) | :missing(_) | :given_up | :came_back(_)
     and visit is some(day)
     and trip.landing >= day
 }
@@ -74,8 +74,8 @@ spec fn brings_answer(trip: Trip, thread: Thread, visit: Day?) -> Bool {
     and trip.letter.answers.has(thread.id)
     and match trip.letter.direction {
       :homeward => is_read(trip.letter)
-      :outward =>
-        trip.status is not :missing(_) | :disputed | :given_up and not is_due_too_late(trip, visit)
+      :outward => trip.status is not :missing(_) | :given_up | :came_back(_)
+        and not is_due_too_late(trip, visit)
     }
 }
 
@@ -97,7 +97,9 @@ pub fn Agenda.new(report: Report, visit: Day?) -> Agenda {
       and thread.standing is not :settled
   }
 
-  claim result.to_check == report.trips.filter(trip => trip.status is :missing(_) | :disputed)
+  claim result.to_check == report.trips.filter(trip => {
+    trip.status is :missing(_) or (trip.status is :came_back(back) and not back.is_given_up)
+  })
 
   // Whatever the mail won't have brought by then is on the list too.
   claim every thread in report.threads {
@@ -129,7 +131,7 @@ pub fn Agenda.new(report: Report, visit: Day?) -> Agenda {
   Agenda {
     to_ask: topics.filter(it => it.asked_in.direction == :outward).sorted_by(urgency),
     to_answer: topics.filter(it => it.asked_in.direction == :homeward).sorted_by(urgency),
-    to_check: report.trips.filter(it => it.status is :missing(_) | :disputed),
+    to_check: report.trips.filter(it => it.is_looked_for()),
     to_tell: report.trips.filter(it => it.letter.direction == :outward and comes_after(it, visit)),
   }
 }

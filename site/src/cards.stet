@@ -54,7 +54,7 @@ spec fn is_nearest(occasion: Occasion, written: Int, day: Int) -> Bool {
 spec fn is_card_on_its_way(trip: Trip, occasion: Occasion, day: Int) -> Bool {
   trip.letter.card_for?.occasion == occasion.id
     and is_nearest(occasion, trip.letter.written, day)
-    and trip.status is not :missing(_) | :disputed | :given_up
+    and trip.status is not :missing(_) | :given_up | :came_back(_)
 }
 
 spec fn is_good_advice(

@@ -192,7 +192,7 @@ view Mentions(chosen: Trip) {
 // An arc starts where the mentioned letter landed, so one that came back has none.
 fn has_arc(mentioned: Trip, reply: Trip) -> Bool {
   reply.letter.acknowledges(mentioned.letter)
-    and mentioned.letter.came_back is none
+    and mentioned.status is not :came_back(_)
     and mentioned.landing < reply.letter.written
 }
 
@@ -228,15 +228,15 @@ view Flight(trip: Trip) {
       y2={@reached.y}
     />
     match trip.status {
-      _ if trip.letter.came_back is not none => <WayBack trip={trip} turn={@reached}/>
       :arrived(_) | :had_by(_) => <circle class="landed" cx={@reached.x} cy={@reached.y} r="4.5"/>
       :awaiting_word => <circle class="unheard" cx={@reached.x} cy={@reached.y} r="4.5"/>
       :in_the_mail => {
         <line class="ahead" x1={@reached.x} y1={@reached.y} x2={@line.to.x} y2={@line.to.y}/>
         <circle class="moving" cx={@reached.x} cy={@reached.y} r="5"/>
       }
-      :missing(_) | :disputed => <Seal at={@reached} class="lost">"?"</Seal>
+      :missing(_) => <Seal at={@reached} class="lost">"?"</Seal>
       :given_up => <Seal at={@reached} class="gone">"×"</Seal>
+      :came_back(_) => <WayBack trip={trip} turn={@reached}/>
     }
     <Envelope at={@line.from}/>
     if @open_questions > 0 {
@@ -248,7 +248,7 @@ view Flight(trip: Trip) {
 view WayBack(trip: Trip, turn: Point) {
   live home_x = @span.line_of(trip).to.x
 
-  <g class.gone={trip.status is :given_up}>
+  <g class.gone={trip.is_given_up()}>
     <line class="way-back" x1={turn.x} y1={turn.y} x2={@home_x} y2={home_y}/>
     <g transform="translate({turn.x} {turn.y})"><ReturnSeal/></g>
   </g>

@@ -19,7 +19,7 @@ pub fn Crossing.other_than(self, id: Int) -> read Letter {
 pub spec fn have_crossed(outward: Trip, homeward: Trip) -> Bool {
   outward.letter.direction == :outward
     and homeward.letter.direction == :homeward
-    and outward.status is not :missing(_) | :disputed | :given_up
+    and outward.status is not :missing(_) | :given_up | :came_back(_)
     and is_read(homeward.letter)
     and outward.letter.written < homeward.landing
     and homeward.letter.written < outward.landing

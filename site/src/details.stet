@@ -47,14 +47,11 @@ pub view Details(trip: Trip) {
 }
 
 view Progress(trip: Trip) {
-  if trip.letter.came_back is some(back) {
-    <p class="progress">"{words.progress(trip)}.{words.reason_for(back)}"</p>
-    if trip.has_word {
-      <p class="why">"There’s also word that it got there, so it isn’t listed as missing."</p>
-    }
-  } else {
-    <p class="progress">"{words.progress(trip)}."</p>
-    if trip.status is :missing(doubt) { <p class="why">{words.doubt(trip.letter, doubt)}</p> }
+  <p class="progress">{words.progress_in_full(trip)}</p>
+  if trip.status is :missing(doubt) {
+    <p class="why">{words.doubt(trip.letter, doubt)}</p>
+  } else if trip.status is :came_back(_) and trip.has_word {
+    <p class="why">"There’s also word that it got there, so it isn’t listed as missing."</p>
   }
 }
 
@@ -69,9 +66,9 @@ view Actions(trip: Trip) {
     }
 
     // The missing list has this button for the others.
-    if trip.status is :disputed {
+    if trip.is_looked_for() and not trip.is_on_missing_list() {
       <button class="small" on.click={state.give_up(@id)}>"Stop looking"</button>
-    } else if trip.status is :given_up {
+    } else if trip.is_given_up() {
       <button class="small" on.click={state.look_again(@id)}>"Keep looking"</button>
     }
     <button class="small" on.click={editor.open(Draft.of(@logged, state.log))}>"Edit"</button>

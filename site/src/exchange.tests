@@ -194,7 +194,7 @@ fn Family.make_move(edit self, move: Move) -> Bool {
       @log.give_up(@truths[at].id, @today)
     :keep_looking(at) if at < @truths.size => {
       id = @truths[at].id
-      if @log.report(@today).trip(id)?.status != :given_up { return false }
+      if @log.report(@today).trip(id)?.is_given_up() != true { return false }
       @log.look_again(id)
     }
     :other(step) if step is not :talk(_, _) | :give_up(_) => @take_step(step)

@@ -59,7 +59,8 @@ pub fn Span.line(self, direction: Direction, leaves: Int, lands: Int) -> Line {
 
 // One that came back turns halfway along this line, so that it's home again on that day.
 pub fn Span.line_of(self, trip: Trip) -> Line {
-  @line(trip.letter.direction, trip.letter.written, trip.letter.came_back?.day else trip.landing)
+  end = if trip.status is :came_back(back) { Int(back.day) } else { trip.landing }
+  @line(trip.letter.direction, trip.letter.written, end)
 }
 
 // A record runs straight across between the timelines. Those of one day each get a part of the way.
@@ -76,11 +77,13 @@ pub fn Line.at(self, share: F64) -> Point {
 
 // How far along its line a letter has got. One that may be lost is left short of the far side.
 pub fn share_traveled(trip: Trip, today: Day) -> F64 {
-  if trip.letter.came_back is not none { return 0.5 }
-  if trip.may_be_lost() { return 0.62 }
-  if trip.status is not :in_the_mail { return 1.0 }
   written = trip.letter.written
-  (F64(today - written) / F64(max(1, trip.landing - written))).clamp(0.0, 0.9)
+  match trip.status {
+    :arrived(_) | :had_by(_) | :awaiting_word => 1.0
+    :in_the_mail => (F64(today - written) / F64(max(1, trip.landing - written))).clamp(0.0, 0.9)
+    :missing(_) | :given_up => 0.62
+    :came_back(_) => 0.5
+  }
 }
 
 // Each of the two letters left before the other landed, so both gaps are more than zero.

@@ -150,7 +150,7 @@ test "giving up on a letter that came back outlasts the return only if it was mi
   before = log_with([returned(ours(0, 100), 104, reason: "No stickers")], [])
   var log = copy before
   log.give_up(1, today)
-  expect log.report(today).trips[0].status == :given_up
+  expect log.report(today).trips[0].is_given_up()
   expect log.letters[0].arrival == arrival
   log.look_again(1)
   expect log == before
@@ -165,7 +165,7 @@ test "giving up on an acknowledged letter that came back, and looking again, tou
 
   var log = copy before
   log.give_up(1, 200)
-  expect log.report(200).trips[0].status == :given_up and log.letters[0].arrival == letter.arrival
+  expect log.report(200).trips[0].is_given_up() and log.letters[0].arrival == letter.arrival
   log.look_again(1)
   expect log == before
 }

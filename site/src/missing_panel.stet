@@ -3,6 +3,7 @@ import icons { Icon }
 import ./details { ArrivedButton }
 import ./selection
 import ./state
+import ./trip { Trip }
 import ./words
 
 pub view MissingPanel() {
@@ -17,7 +18,7 @@ pub view MissingPanel() {
             <button class="link" on.click={selection.show(letter.id)}>{words.title(letter)}</button>
           </h3>
           if not letter.about.is_empty() { <p class="quote">{letter.about}</p> }
-          if trip.status is :missing(doubt) { <p class="why">{words.doubt(letter, doubt)}</p> }
+          <p class="why">{why_listed(trip)}</p>
           <div class="row">
             <ArrivedButton letter={letter}/>
             <button class="small ghost" on.click={state.give_up(letter.id)}>"Stop looking"</button>
@@ -26,4 +27,9 @@ pub view MissingPanel() {
       }
     </ul>
   </section>
+}
+
+fn why_listed(trip: Trip) -> Text {
+  :missing(doubt) = trip.status else return words.progress_in_full(trip)
+  words.doubt(trip.letter, doubt)
 }

@@ -37,7 +37,7 @@ pub fn Report.new(letters: [Letter], talks: [Talk], today: Day) -> Report {
     result.trips[i - 1].letter.written <= result.trips[i].letter.written
   }
 
-  claim result.missing == result.trips.filter(trip => trip.status is :missing(_))
+  claim result.missing == result.trips.filter(trip => trip.is_on_missing_list())
   claim every letter in letters {
     may_be_missing(letters, talks, letter, result.delays, today)
       == any trip in result.missing { identical(trip.letter, letter) }
@@ -63,7 +63,7 @@ pub fn Report.new(letters: [Letter], talks: [Talk], today: Day) -> Report {
   in_order = letters.sorted_by(letter => letter.written)
   delays = learn(letters)
   trips = in_order.map(letter => follow(letters, talks, letter, delays, today))
-  missing = trips.filter(trip => trip.status is :missing(_))
+  missing = trips.filter(trip => trip.is_on_missing_list())
   crossings = find_crossings(trips)
   threads = trace_questions(in_order, talks, crossings, trips)
   proof order_is_ignored(in_order, letters, talks)
@@ -73,7 +73,7 @@ pub fn Report.new(letters: [Letter], talks: [Talk], today: Day) -> Report {
   }
 
   prove every trip in trips {
-    (trip.status is :missing(_)) == may_be_missing(letters, talks, trip.letter, delays, today)
+    trip.is_on_missing_list() == may_be_missing(letters, talks, trip.letter, delays, today)
   }
 
   Report { delays, trips, missing, crossings, threads }

@@ -99,8 +99,8 @@ fn TalkDraft.is_by_then(self, day: Day) -> Bool { @date is not some(date) or to_
 pub fn TalkDraft.letters_offered(self, report: Report) -> List<Trip> {
   report.trips.filter(trip => {
     id = trip.letter.id
-    is_in_doubt = trip.letter.came_back is none and match trip.status {
-      :arrived(_) | :disputed | :given_up => false
+    is_in_doubt = match trip.status {
+      :arrived(_) | :given_up | :came_back(_) => false
       :had_by(day) => not @is_by_then(day)
       :in_the_mail | :awaiting_word | :missing(_) => true
     }

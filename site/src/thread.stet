@@ -139,7 +139,7 @@ pub fn trace_question(
   claim spares_returned_letter(result)
 
   // When nobody is to blame, the excuse that's given is a true one, and is given if there is one.
-  spec is_lost = trip.status is :missing(_) | :disputed | :given_up
+  spec is_lost = trip.status is :missing(_) | :given_up | :came_back(_)
   claim match result.standing {
     :undelivered => is_lost
     :crossed(crossing) =>

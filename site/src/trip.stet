@@ -8,13 +8,12 @@ import ./talk { Talk, is_denied_after, last_denial }
 // How long to allow someone to sit down and write back.
 const days_to_reply = 7
 
-// Why a letter may be missing.
+// Why a letter that nobody has heard of may be missing.
 pub type Doubt =
   | overdue                  // It should have come home by now.
   | passed_over(reply: Day)  // A reply that was written well after it was due doesn't mention it.
   | no_word                  // There's been time for a reply to come back, and none has.
   | had_not_come(Talk)       // They said that it hadn't come, when even a slow letter would have.
-  | came_back(Return)        // The mailroom sent it back.
 
 pub type Status =
   | arrived(Day)
@@ -22,8 +21,8 @@ pub type Status =
   | in_the_mail
   | awaiting_word  // It's probably there, but it's too soon to have heard.
   | missing(Doubt)
-  | disputed  // It came back, but has been acknowledged too, so it isn't listed as missing.
   | given_up
+  | came_back(Return)  // The mailroom sent it back, and that wins over anything else that's said.
 
 // `landing` is the day on which the letter arrived, or else the best guess at it. `not_before`
 // is the last day on which it's said not to have come. `has_word` is whether it's acknowledged.
@@ -34,18 +33,28 @@ pub type Trip {
   pub readonly not_before: Day?,
   pub readonly has_word: Bool,
 }
-  // The views and the other rules go by the status, so that's never one of a letter that got there,
-  // or still may, while the letter has a return.
-  claim if @letter.came_back is some(back) {
-    @status is not :arrived(_) | :had_by(_) | :in_the_mail | :awaiting_word
-      and (@status is :given_up) == back.is_given_up
+  // The views and the other rules go by the status, so that always tells of the letter's return.
+  claim match @letter.came_back {
+    some(back) => @status == :came_back(back)
+    none => @status is not :came_back(_)
   }
 
 pub fn Trip.is_said_to_come_after(self, day: Day) -> Bool {
   @not_before is some(said) and said > day
 }
 
-pub fn Trip.may_be_lost(self) -> Bool { @status is :missing(_) | :disputed | :given_up }
+pub fn Trip.may_be_lost(self) -> Bool { @status is :missing(_) | :given_up | :came_back(_) }
+
+// Whether it's missing or came back, and "Stop looking" hasn't been pressed for that.
+pub fn Trip.is_looked_for(self) -> Bool {
+  @status is :missing(_) or (@status is :came_back(back) and not back.is_given_up)
+}
+
+// Whether that button has been pressed, and "Keep looking" would take it back.
+pub fn Trip.is_given_up(self) -> Bool { @may_be_lost() and not @is_looked_for() }
+
+// A letter that came back can be acknowledged too, and is then never listed as missing.
+pub fn Trip.is_on_missing_list(self) -> Bool { @is_looked_for() and not @has_word }
 
 // The brief's word, spelled out apart from the code that it judges: someone has said that the
 // letter arrived, or a letter going the other way mentions it or answers one of its questions.
@@ -62,7 +71,7 @@ pub fn has_word_of(letters: [Letter], letter: Letter) -> Bool {
 }
 
 // Once a letter has come back, it doesn't count that the family had stopped looking before then.
-pub spec fn is_given_up(letter: Letter) -> Bool {
+spec fn is_given_up(letter: Letter) -> Bool {
   if letter.came_back is some(back) { back.is_given_up } else { letter.arrival is :given_up }
 }
 
@@ -103,24 +112,20 @@ pub fn follow(
   claim result.has_word == is_acknowledged(letters, letter)
   claim (result.status is :arrived(_) | :had_by(_))
     == (is_acknowledged(letters, letter) and letter.came_back is none)
-  claim (result.status is :missing(_)) == may_be_missing(letters, talks, letter, delays, today)
+  claim result.is_on_missing_list() == may_be_missing(letters, talks, letter, delays, today)
+  claim (result.status is :missing(_)) == (result.is_on_missing_list() and letter.came_back is none)
   claim (result.status is :given_up)
-    == (is_given_up(letter)
-      and (letter.came_back is not none or not is_acknowledged(letters, letter)))
-  claim (result.status is :disputed)
-    == (letter.came_back is not none
-      and not is_given_up(letter)
-      and is_acknowledged(letters, letter))
+    == (is_given_up(letter) and letter.came_back is none and not is_acknowledged(letters, letter))
 
   // Nobody is made to worry about a letter that's no later than a slow one would be.
-  claim if result.status is :missing(_) and letter.came_back is none {
+  claim if result.is_on_missing_list() and letter.came_back is none {
     today > letter.written + delays.of(letter.direction).slow
   }
 
   // Nor does a letter drop out of sight: if nothing is ever heard of it, it's listed in the end.
   spec round_trip = delays.outward.slow + 7 + delays.homeward.slow
   claim if not is_acknowledged(letters, letter) and not is_given_up(letter) {
-    today <= letter.written + round_trip or result.status is :missing(_)
+    today <= letter.written + round_trip or result.is_on_missing_list()
   }
 
   // No line is drawn backward in time, and one that has an arrival date ends on it, unless it came
@@ -135,16 +140,11 @@ pub fn follow(
     }
   }
 
-  // One that hadn't come isn't called probably there on that day. The reason that's given is its
-  // return, if it has one, or else that record, if it was overdue by then.
+  // One that hadn't come isn't called probably there on that day. If it was overdue by then,
+  // that record is the reason that's given.
   claim if result.status is :awaiting_word { not is_denied_after(talks, letter.id, today - 1) }
   spec due = letter.written + delays.outward.slow
-  claim if result.status is :missing(doubt) {
-    (doubt is :came_back(_)) == (letter.came_back is not none)
-  }
-
   claim match result.status {
-    :missing(:came_back(back)) => letter.came_back == back
     :missing(:had_not_come(talk)) =>
       talks.has(talk) and talk.says_had_not_come(letter.id) and talk.day > due
     :missing(:passed_over(_) | :no_word) => not is_denied_after(talks, letter.id, due)
@@ -173,11 +173,7 @@ fn status_of(
   today: Day,
 ) -> Status {
   // A return comes first, since a reply may mention a letter only to say that it was sent back.
-  if letter.came_back is some(back) {
-    if back.is_given_up { return :given_up }
-    return if has_word_of(letters, letter) { :disputed } else { :missing(:came_back(back)) }
-  }
-
+  if letter.came_back is some(back) { return :came_back(back) }
   if letter.arrival is :dated(day) { return :arrived(day) }
   if had_by(letters, letter) is some(day) { return :had_by(day) }
 

@@ -56,9 +56,12 @@ test "a letter is guessed to land after the usual delay, unless it's known to ha
 }
 
 test "a letter that came back is missing at once, even if it had been given up on" {
-  back = Status.missing(:came_back(Return { day: 100 }))
-  expect first([returned(ours(1, 100), 100)], 100).status == back
-  expect first([returned(ours(1, 100, arrival: :given_up), 100)], 500).status == back
+  for trip in [
+    first([returned(ours(1, 100), 100)], 100),
+    first([returned(ours(1, 100, arrival: :given_up), 100)], 500),
+  ] {
+    expect trip.status == :came_back(Return { day: 100 }) and trip.is_on_missing_list()
+  }
 }
 
 test "a letter that came back is listed for its return, whatever else puts it in doubt" {
@@ -66,13 +69,18 @@ test "a letter that came back is listed for its return, whatever else puts it in
     returned(ours(1, 100), 104, reason: "No stickers"),
     theirs(2, 130, arrival: :dated(134)),
   ]
-  expect follow(letters, [call(140, had_not: [1])], letters[0], delays, 500).status
-    == :missing(:came_back(Return { day: 104, reason: "No stickers" }))
+  trip = follow(letters, [call(140, had_not: [1])], letters[0], delays, 500)
+  expect trip.status == :came_back(Return { day: 104, reason: "No stickers" })
+  expect trip.is_on_missing_list()
 }
 
 test "a letter that came back is neither missing nor there if it has been acknowledged" {
-  expect first([returned(ours(1, 100, arrival: :dated(103)), 106)], 110).status == :disputed
-  expect first([returned(ours(1, 100, arrival: :confirmed(108)), 106)], 110).status == :disputed
-  expect first([returned(ours(1, 100), 106), theirs(2, 107, mentions: [1])], 110).status
-    == :disputed
+  for trip in [
+    first([returned(ours(1, 100, arrival: :dated(103)), 106)], 110),
+    first([returned(ours(1, 100, arrival: :confirmed(108)), 106)], 110),
+    first([returned(ours(1, 100), 106), theirs(2, 107, mentions: [1])], 110),
+  ] {
+    expect trip.status == :came_back(Return { day: 106 })
+    expect trip.is_looked_for() and not trip.is_on_missing_list()
+  }
 }

@@ -67,18 +67,21 @@ fn during(talk: Talk) -> Text {
 }
 
 pub fn progress(trip: Trip) -> Text {
-  if trip.letter.came_back is some(back) { return came_back(back) }
   match trip.status {
     :arrived(day) => "Arrived {date(day)}, after {days(day - trip.letter.written)}"
     :had_by(day) => "Had arrived by {date(day)}"
     :in_the_mail => "In the mail, due about {date(trip.landing)}"
     :awaiting_word => "Probably there, but no word yet"
-    :missing(_) | :disputed => "May have gone missing"
+    :missing(_) => "May have gone missing"
     :given_up => "Given up as lost"
+    :came_back(back) => "Came back {date(back.day)}"
   }
 }
 
-fn came_back(back: Return) -> Text { "Came back {date(back.day)}" }
+// The same as a sentence, and then the mailroom's reason if the letter came back.
+pub fn progress_in_full(trip: Trip) -> Text {
+  "{progress(trip)}.{if trip.status is :came_back(back) { reason_for(back) } else { "" }}"
+}
 
 // A sentence to put after another, or nothing if no reason was given.
 pub fn reason_for(back: Return) -> Text {
@@ -94,7 +97,6 @@ pub fn doubt(letter: Letter, reason: Doubt) -> Text {
     :no_word => "There’s been no word of it in {age}, which is time enough for a reply."
     :had_not_come(talk) =>
       "{state.log.name} said {during(talk)} that it hadn’t come, and even a slow letter would have."
-    :came_back(back) => "{came_back(back)}.{reason_for(back)}"
   }
 }
 
