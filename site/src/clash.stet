@@ -1,6 +1,6 @@
 // Contradictions between a record and a letter, which both forms refuse.
 import ./calendar { Day }
-import ./letter { Letter, speaks_of }
+import ./letter { Letter, is_acknowledgment_of }
 import ./log { Log }
 import ./receipt { first_acknowledged }
 import ./talk { Talk, first_confirmed }
@@ -9,19 +9,27 @@ pub type Fault = not_yet_written | known_by(Day)
 
 pub data Clash { talk: Talk, letter: Letter, fault: Fault }
 
-// Whether "It got there", a reply or a record says that the letter had come by this day.
-pub spec fn has_word_by(letters: [Letter], talks: [Talk], letter: Letter, day: Int) -> Bool {
+// Whether "It got there", a reply or a record says that the letter had come by this day. Its
+// arrival date doesn't count.
+pub spec fn is_confirmed_or_mentioned_by(
+  letters: [Letter],
+  talks: [Talk],
+  letter: Letter,
+  day: Int,
+) -> Bool {
   (letter.arrival is :confirmed(by) and by <= day)
     or (any reply in letters {
-      speaks_of(reply, letter) and letter.written <= reply.written <= day
+      is_acknowledgment_of(reply, letter) and letter.written <= reply.written <= day
     })
     or any talk in talks { talk.says_had_come(letter.id) and talk.day <= day }
 }
 
-// Unlike `had_by`, this doesn't let an arrival date hide word that the letter was there sooner.
-pub fn first_word(letters: [Letter], talks: [Talk], letter: Letter) -> Day? {
+// The first such day. Unlike `had_by`, this doesn't let an arrival date hide word that the letter
+// was there sooner.
+pub fn first_confirmed_or_mentioned(letters: [Letter], talks: [Talk], letter: Letter) -> Day? {
   claim every day: Int {
-    has_word_by(letters, talks, letter, day) == (result is some(first) and first <= day)
+    is_confirmed_or_mentioned_by(letters, talks, letter, day)
+      == (result is some(first) and first <= day)
   }
 
   first = sooner(first_acknowledged(letters, letter), first_confirmed(talks, letter.id))
@@ -36,8 +44,8 @@ spec fn contradicts(log: Log, talk: Talk, letter: Letter) -> Bool {
   opaque
 
   spec came_before = (letter.arrival is :dated(day) and day < talk.day)
-    or has_word_by(log.letters, log.talks, letter, talk.day - 1)
-  (talk.speaks_of(letter.id) and letter.written > talk.day)
+    or is_confirmed_or_mentioned_by(log.letters, log.talks, letter, talk.day - 1)
+  (talk.refers_to(letter.id) and letter.written > talk.day)
     or (talk.says_had_not_come(letter.id) and came_before)
 }
 
@@ -52,10 +60,10 @@ pub spec fn records_agree(log: Log) -> Bool {
 fn find_fault(log: Log, talk: Talk, letter: Letter) -> Fault? {
   claim (result is not none) == contradicts(log, talk, letter)
 
-  if letter.written > talk.day and talk.speaks_of(letter.id) { return :not_yet_written }
+  if letter.written > talk.day and talk.refers_to(letter.id) { return :not_yet_written }
   if not talk.says_had_not_come(letter.id) { return none }
   if letter.arrival is :dated(day) and day < talk.day { return :known_by(day) }
-  first = try first_word(log.letters, log.talks, letter)
+  first = try first_confirmed_or_mentioned(log.letters, log.talks, letter)
   if first < talk.day { :known_by(first) } else { none }
 }
 

@@ -1,5 +1,5 @@
 // Two letters cross when each is written before the other arrives.
-import ./letter { Letter, is_read, speaks_of }
+import ./letter { Letter, is_read, is_acknowledgment_of }
 import ./trip { Trip }
 
 // `is_certain` is false if the crossing rests on a guessed arrival date.
@@ -23,8 +23,8 @@ pub spec fn have_crossed(outward: Trip, homeward: Trip) -> Bool {
     and is_read(homeward.letter)
     and outward.letter.written < homeward.landing
     and homeward.letter.written < outward.landing
-    and not (speaks_of(outward.letter, homeward.letter)
-      or speaks_of(homeward.letter, outward.letter))
+    and not (is_acknowledgment_of(outward.letter, homeward.letter)
+      or is_acknowledgment_of(homeward.letter, outward.letter))
 }
 
 pub fn find_crossings(trips: [Trip]) -> List<Crossing> {

@@ -1,6 +1,6 @@
 // Learns how long the mail takes, one direction at a time.
 import ./calendar { Day }
-import ./letter { Direction, Letter, speaks_of }
+import ./letter { Direction, Letter, is_acknowledgment_of }
 import ./receipt { first_acknowledged }
 import ./thread { may_have_arrived_on }
 
@@ -94,8 +94,9 @@ spec fn is_used_if_recent(letters: [Letter], letter: Letter, delay: Delay) -> Bo
 }
 
 spec fn can_be_timed(letters: [Letter], letter: Letter) -> Bool {
-  letter.arrival is :dated(_)
-    or any reply in letters { speaks_of(reply, letter) and reply.written >= letter.written }
+  letter.arrival is :dated(_) or any reply in letters {
+    is_acknowledgment_of(reply, letter) and reply.written >= letter.written
+  }
 }
 
 spec fn letters_timed_since(letters: [Letter], direction: Direction, day: Int) -> Int {
@@ -128,7 +129,7 @@ spec fn is_timing_of(letters: [Letter], letter: Letter, timing: Timing) -> Bool 
       timing.is_exact
     } else {
       not timing.is_exact and any reply in letters {
-        speaks_of(reply, letter)
+        is_acknowledgment_of(reply, letter)
           and (reply.written == end or (letter.arrival is :confirmed(by) and by == end))
       }
     }
@@ -329,8 +330,10 @@ spec fn going(letters: [Letter], direction: Direction) -> [Letter] {
 // Whether `other` has each mention of this letter that `letters` has, from the same day.
 spec fn has_mentions_of(letter: Letter, letters: [Letter], other: [Letter]) -> Bool {
   every reply in letters {
-    if speaks_of(reply, letter) {
-      any twin in other { speaks_of(twin, letter) and twin.written == reply.written }
+    if is_acknowledgment_of(reply, letter) {
+      any twin in other {
+        is_acknowledgment_of(twin, letter) and twin.written == reply.written
+      }
     }
   }
 }

@@ -50,7 +50,7 @@ view Progress(trip: Trip) {
   <p class="progress">{words.progress_in_full(trip)}</p>
   if trip.status is :missing(doubt) {
     <p class="why">{words.doubt(trip.letter, doubt)}</p>
-  } else if trip.status is :came_back(_) and trip.has_word {
+  } else if trip.status is :came_back(_) and trip.is_acknowledged {
     <p class="why">"There’s also word that it got there, so it isn’t listed as missing."</p>
   }
 }
@@ -60,7 +60,7 @@ view Actions(trip: Trip) {
   live logged = state.as_logged(trip.letter)
 
   <div class="row">
-    if not trip.has_word { <ArrivedButton letter={trip.letter}/> }
+    if not trip.is_acknowledged { <ArrivedButton letter={trip.letter}/> }
     if @logged.direction == :outward and @logged.arrival is :confirmed(_) {
       <button class="small" on.click={state.unconfirm(@id)}>"Not sure it got there"</button>
     }
@@ -110,7 +110,7 @@ pub view StandingBadge(thread: Thread) {
 
 view Connections(letter: Letter) {
   live links = links_of(letter)
-  live talks = state.talks.filter(talk => talk.speaks_of(letter.id))
+  live talks = state.talks.filter(talk => talk.refers_to(letter.id))
 
   <div class="part">
     <h3>"Other letters"</h3>

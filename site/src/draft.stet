@@ -6,9 +6,9 @@ import ./clash { check_records, records_agree }
 import ./join { Joining }
 import ./letter { Arrival, CardFor, Direction, Letter, Question, QuestionId, Return, number_after }
 import ./log { Log, NoSuchLetter, is_joining_of, spares_others }
+import ./receipt { is_acknowledged }
 import ./talk { Talk, as_heard }
 import ./thread { answers, is_unresolved }
-import ./trip { is_acknowledged }
 
 pub data Mention {
   letter: Letter,  // As it was when it was chosen, since its id may have passed to another by now.

@@ -151,7 +151,7 @@ test "a truthful form is never refused, and the lists agree with what happened" 
     expect report.trips.size == family.truths.size
     for truth in family.truths {
       is_acknowledged = truth.is_reported or not truth.mentioned_by.is_empty()
-      expect report.trip(truth.id)?.has_word == is_acknowledged
+      expect report.trip(truth.id)?.is_acknowledged == is_acknowledged
       expect not (is_acknowledged and agenda.to_check.any(it => it.letter.id == truth.id))
 
       topics = if truth.direction == :outward { agenda.to_ask } else { agenda.to_answer }

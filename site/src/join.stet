@@ -1,9 +1,9 @@
 // Two entries in the log that turn out to be one letter. One is kept, and takes over from the
 // other.
-import ./letter { Letter, Question, QuestionId, number_after, speaks_of }
+import ./letter { Letter, Question, QuestionId, number_after, is_acknowledgment_of }
+import ./receipt { is_acknowledged }
 import ./talk { Talk, Tick }
 import ./thread { is_answer }
-import ./trip { is_acknowledged }
 
 // The questions that are taken over are numbered from `first_number`.
 pub type Join { pub readonly kept: Letter, pub readonly gone: Letter, first_number: Int }

@@ -73,7 +73,7 @@ pub fn Letter.acknowledges(self, other: Letter) -> Bool {
 
 // The same in README.md's words, for claims, so that they don't lean on the code that they judge: a
 // letter going the other way mentions this one, or answers one of its questions.
-pub spec fn speaks_of(reply: Letter, letter: Letter) -> Bool {
+pub spec fn is_acknowledgment_of(reply: Letter, letter: Letter) -> Bool {
   reply.direction != letter.direction
     and (reply.mentions.has(letter.id)
       or any answer in reply.answers { answer.letter == letter.id })

@@ -5,10 +5,10 @@ import ./cards { DayOfMonth, Month, Occasion }
 import ./delay { learn, returns_are_ignored }
 import ./join { Join, Joining, carrying_loses_nothing }
 import ./letter { Letter, Question, QuestionId, Return, is_read }
+import ./receipt { has_acknowledgment, is_acknowledged }
 import ./report { Report }
 import ./talk { Talk, as_heard, drops_letter, keeps_up_with }
 import ./thread { spares_early_replies }
-import ./trip { has_word_of, is_acknowledged }
 
 pub type Log {
   pub name: Text,
@@ -438,10 +438,10 @@ pub fn Log.look_again(edit self, id: Int) {
   }
 
   position = @position_of(id)
-  has_word = has_word_of(@letters, as_heard(@talks, @letters[position]))
+  was_acknowledged = has_acknowledgment(@letters, as_heard(@talks, @letters[position]))
   edit letter = @letters[position]
   if edit letter.came_back is some(back) { back.is_given_up = false }
-  if not has_word and letter.arrival is :given_up { letter.arrival = :unknown }
+  if not was_acknowledged and letter.arrival is :given_up { letter.arrival = :unknown }
 }
 
 pub fn Log.set_settled(edit self, id: QuestionId, is_settled: Bool) {

@@ -1,11 +1,26 @@
 // What's known for certain about whether, and when, a letter reached its reader. No estimate is
 // used here.
 import ./calendar { Day }
-import ./letter { Letter, speaks_of }
+import ./letter { Letter, is_acknowledgment_of }
+
+// The brief's word, spelled out apart from the code that it judges: someone has said that the
+// letter arrived, or a letter going the other way mentions it or answers one of its questions.
+pub spec fn is_acknowledged(letters: [Letter], letter: Letter) -> Bool {
+  letter.arrival is :dated(_) | :confirmed(_) or any reply in letters {
+    reply.direction != letter.direction
+      and (reply.mentions.has(letter.id)
+        or any answer in reply.answers { answer.letter == letter.id })
+  }
+}
+
+// The code's own test of that.
+pub fn has_acknowledgment(letters: [Letter], letter: Letter) -> Bool {
+  letter.arrival is :dated(_) | :confirmed(_) or letters.any(reply => reply.acknowledges(letter))
+}
 
 // A reply that's dated before the letter was written says that it arrived, but nothing of when.
 spec fn dates_arrival(reply: Letter, letter: Letter) -> Bool {
-  speaks_of(reply, letter) and reply.written >= letter.written
+  is_acknowledgment_of(reply, letter) and reply.written >= letter.written
 }
 
 // The day on which the first reply to acknowledge this letter was written. Its writer had the

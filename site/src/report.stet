@@ -4,12 +4,13 @@ import ./calendar { Day }
 import ./crossing { Crossing, find_crossings }
 import ./delay { Delays, learn }
 import ./letter { Letter, Question }
+import ./receipt { is_acknowledged }
 import ./talk { Talk }
 import ./thread {
   Thread, is_fair_to_blame, is_true_account, spares_early_replies, spares_returned_letter,
   trace_question,
 }
-import ./trip { Trip, follow, is_acknowledged, may_be_missing }
+import ./trip { Trip, follow, may_be_missing }
 
 // The lists are in the order in which the letters were written.
 pub data Report {

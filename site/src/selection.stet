@@ -62,7 +62,7 @@ pub live related_ids: List<Int> = {
     ids += state.log.letters.filter(letter => letter.mentions.has(id)).map(letter => letter.id)
     ids += state.report.crossings_of(id).map(crossing => crossing.other_than(id).id)
   } else if @talk is some(chosen) {
-    ids = state.log.letters.map(letter => letter.id).filter(id => chosen.speaks_of(id))
+    ids = state.log.letters.map(letter => letter.id).filter(id => chosen.refers_to(id))
   }
 
   ids

@@ -50,7 +50,8 @@ pub fn Talk.tick_for(self, id: QuestionId) -> read Tick? {
   @ticks.first_where(it => it.question == id)
 }
 
-pub fn Talk.speaks_of(self, id: Int) -> Bool {
+// Whether it says anything at all of this letter, or of one of its questions.
+pub fn Talk.refers_to(self, id: Int) -> Bool {
   @marks.any(mark => mark.letter == id)
     or @ticks.any(tick => tick.question.letter == id)
     or @told_of.has(id)

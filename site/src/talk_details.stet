@@ -9,7 +9,7 @@ import ./talk_editor
 import ./words
 
 pub view TalkDetails(talk: Talk) {
-  live trips = state.report.trips.filter(trip => talk.speaks_of(trip.letter.id))
+  live trips = state.report.trips.filter(trip => talk.refers_to(trip.letter.id))
 
   fn close() {
     Window.focus("talk-{talk.id}")

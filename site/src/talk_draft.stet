@@ -3,7 +3,9 @@ import time { Date }
 import unicode
 import ./agenda { Agenda }
 import ./calendar { Day, from_date, to_date }
-import ./clash { check_records, first_word, has_word_by, records_agree }
+import ./clash {
+  check_records, first_confirmed_or_mentioned, is_confirmed_or_mentioned_by, records_agree,
+}
 import ./letter { Letter, QuestionId }
 import ./log { Log, NoSuchTalk }
 import ./report { Report }
@@ -166,7 +168,7 @@ spec fn TalkDraft.may_date(self, log: Log, letter: Letter, day: Day) -> Bool {
 
   spec others = log.talks.filter(talk => talk.id != @original?.id)
   (letter.arrival is not :dated(known) or @gave_date(letter.id, known))
-    and not has_word_by(log.letters, others, letter, day - 1)
+    and not is_confirmed_or_mentioned_by(log.letters, others, letter, day - 1)
 }
 
 // Puts the record in the log, with its arrival dates and awaited letters. Returns its id.
@@ -287,7 +289,7 @@ fn TalkDraft.fault_in(self, log: Log, talk: Talk, letter: Letter, day: Day) -> B
   }
 
   others = log.talks.filter(other => other.id != @original?.id)
-  first = try first_word(log.letters, others, letter)
+  first = try first_confirmed_or_mentioned(log.letters, others, letter)
   if first < day { :after_word(first) } else { none }
 }
 

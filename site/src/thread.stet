@@ -1,6 +1,6 @@
 // What has become of each question.
 import ./crossing { Crossing }
-import ./letter { Letter, Question, QuestionId, is_read, speaks_of }
+import ./letter { Letter, Question, QuestionId, is_read, is_acknowledgment_of }
 import ./receipt { had_by }
 import ./talk { Talk, is_denied_after, last_denial }
 import ./trip { Trip }
@@ -21,7 +21,9 @@ pub fn Thread.is_open(self) -> Bool { @standing is not :settled | :answered(_) }
 // that it arrived, that's any day from its writing on. A mention from before then is misdated.
 pub spec fn may_have_arrived_on(letters: [Letter], letter: Letter, day: Int) -> Bool {
   spec is_before_replies = every reply in letters {
-    if speaks_of(reply, letter) and reply.written >= letter.written { day <= reply.written }
+    if is_acknowledgment_of(reply, letter) and reply.written >= letter.written {
+      day <= reply.written
+    }
   }
 
   day >= letter.written and match letter.arrival {
@@ -44,7 +46,7 @@ pub proof fn some_day_is_allowed(letters: [Letter], letter: Letter) {
 pub spec fn is_fair_to_blame(letters: [Letter], asked_in: Letter, reply: Letter) -> Bool {
   reply.direction != asked_in.direction and reply.written >= asked_in.written and every day: Int {
     if may_have_arrived_on(letters, asked_in, day) {
-      day < reply.written or (day == reply.written and speaks_of(reply, asked_in))
+      day < reply.written or (day == reply.written and is_acknowledgment_of(reply, asked_in))
     }
   }
 }
@@ -67,7 +69,7 @@ pub spec fn spares_returned_letter(thread: Thread) -> Bool {
 // wins over anything else.
 spec fn is_known_by(letters: [Letter], letter: Letter, day: Int) -> Bool {
   spec is_mentioned = any reply in letters {
-    speaks_of(reply, letter) and letter.written <= reply.written <= day
+    is_acknowledgment_of(reply, letter) and letter.written <= reply.written <= day
   }
 
   match letter.arrival {
@@ -84,7 +86,7 @@ spec fn was_written_with(letters: [Letter], talks: [Talk], letter: Letter, reply
     and is_read(reply)
     and not is_denied_after(talks, letter.id, reply.written)
     and (is_known_by(letters, letter, reply.written - 1)
-      or (is_known_by(letters, letter, reply.written) and speaks_of(reply, letter)))
+      or (is_known_by(letters, letter, reply.written) and is_acknowledgment_of(reply, letter)))
 }
 
 pub spec fn is_answer(reply: Letter, letter: Letter, question: Question) -> Bool {

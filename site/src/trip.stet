@@ -2,7 +2,7 @@
 import ./calendar { Day }
 import ./delay { Delays }
 import ./letter { Letter, Return, is_read }
-import ./receipt { had_by }
+import ./receipt { had_by, has_acknowledgment, is_acknowledged }
 import ./talk { Talk, is_denied_after, last_denial }
 
 // How long to allow someone to sit down and write back.
@@ -25,13 +25,13 @@ pub type Status =
   | came_back(Return)  // The mailroom sent it back, and that wins over anything else that's said.
 
 // `landing` is the day on which the letter arrived, or else the best guess at it. `not_before`
-// is the last day on which it's said not to have come. `has_word` is whether it's acknowledged.
+// is the last day on which it's said not to have come.
 pub type Trip {
   pub readonly letter: Letter,
   pub readonly status: Status,
   pub readonly landing: Int,
   pub readonly not_before: Day?,
-  pub readonly has_word: Bool,
+  pub readonly is_acknowledged: Bool,
 }
   // The views and the other rules go by the status, so that always tells of the letter's return.
   claim match @letter.came_back {
@@ -54,21 +54,7 @@ pub fn Trip.is_looked_for(self) -> Bool {
 pub fn Trip.is_given_up(self) -> Bool { @may_be_lost() and not @is_looked_for() }
 
 // A letter that came back can be acknowledged too, and is then never listed as missing.
-pub fn Trip.is_on_missing_list(self) -> Bool { @is_looked_for() and not @has_word }
-
-// The brief's word, spelled out apart from the code that it judges: someone has said that the
-// letter arrived, or a letter going the other way mentions it or answers one of its questions.
-pub spec fn is_acknowledged(letters: [Letter], letter: Letter) -> Bool {
-  letter.arrival is :dated(_) | :confirmed(_) or any reply in letters {
-    reply.direction != letter.direction
-      and (reply.mentions.has(letter.id)
-        or any answer in reply.answers { answer.letter == letter.id })
-  }
-}
-
-pub fn has_word_of(letters: [Letter], letter: Letter) -> Bool {
-  letter.arrival is :dated(_) | :confirmed(_) or letters.any(reply => reply.acknowledges(letter))
-}
+pub fn Trip.is_on_missing_list(self) -> Bool { @is_looked_for() and not @is_acknowledged }
 
 // Once a letter has come back, it doesn't count that the family had stopped looking before then.
 spec fn is_given_up(letter: Letter) -> Bool {
@@ -109,7 +95,7 @@ pub fn follow(
   today: Day,
 ) -> Trip {
   claim identical(result.letter, letter)
-  claim result.has_word == is_acknowledged(letters, letter)
+  claim result.is_acknowledged == is_acknowledged(letters, letter)
   claim (result.status is :arrived(_) | :had_by(_))
     == (is_acknowledged(letters, letter) and letter.came_back is none)
   claim result.is_on_missing_list() == may_be_missing(letters, talks, letter, delays, today)
@@ -162,7 +148,13 @@ pub fn follow(
     else => guess
   }
 
-  Trip { letter, status, landing, not_before: denial?.day, has_word: has_word_of(letters, letter) }
+  Trip {
+    letter,
+    status,
+    landing,
+    not_before: denial?.day,
+    is_acknowledged: has_acknowledgment(letters, letter),
+  }
 }
 
 fn status_of(
