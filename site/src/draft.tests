@@ -96,66 +96,6 @@ test "redating a letter doesn't say that it arrived on the day it was written" {
     == :confirmed(200)
 }
 
-test "a letter that's spoken of is awaited once, and filled in when it comes" {
-  first = saved(Draft { ..received(190), told_of: to_date(180) })
-  expect first == [theirs(1, 180), theirs(2, 190, arrival: :dated(200), mentions: [1])]
-  expect saved(Draft { ..received(195), told_of: to_date(180) }, letters: first).size == 3
-  expect saved(received(180), letters: first) == [theirs(1, 180, arrival: :dated(200)), first[1]]
-}
-
-test "a letter that was given the date of the one it speaks of can be put right" {
-  letters = [theirs(1, 180, arrival: :dated(200))]
-  draft = Draft { ..opened(letters[0], letters), written: to_date(190), told_of: to_date(180) }
-  expect saved(draft, letters: letters)
-    == [theirs(1, 190, arrival: :dated(200), mentions: [2]), theirs(2, 180)]
-}
-
-test "what had been heard of an awaited letter is kept when it comes" {
-  heard = theirs(3, 180, mentions: [1], answers: [question(1, 1)], asks: ["Mom?", "Dog?"])
-  letters = [ours(1, 100, asks: ["Boots?"]), ours(2, 110), Letter { ..heard, about: "News" }]
-  var draft = received(180)
-  draft.set_mentions([letters[1], letters[0]])
-  draft.questions[0].text = "Car?"
-  draft.add_question()
-  draft.questions[1].text = "Dog?"
-  whole = theirs(3, 180, arrival: :dated(200), mentions: [1, 2], answers: [question(1, 1)], asks: [
-    "Mom?", "Dog?", "Car?",
-  ])
-
-  expect saved(draft, letters: letters) == letters[..2] + [Letter { ..whole, about: "News" }]
-}
-
-test "an answer brings its mention, and goes with it" {
-  var draft = received(190)
-  draft.set_answered(ours(1, 180), 1, true)
-  draft.set_answered(ours(1, 180), 2, true)
-  expect draft.mentions == [Mention { letter: ours(1, 180), is_from_tick: true }]
-  draft.set_mentions([])
-  expect draft.answers.is_empty()
-}
-
-test "taking out one mention keeps the answers to the other letters" {
-  var draft = received(190)
-  draft.set_answered(ours(1, 180), 1, true)
-  draft.set_answered(ours(2, 180), 1, true)
-  draft.set_mentions([ours(2, 180)])
-  expect draft.answers == [question(2, 1)]
-}
-
-test "a question put in place of an answered one isn't answered" {
-  letters = [
-    ours(1, 180, asks: ["Boots?"]),
-    theirs(2, 190, mentions: [1], answers: [question(1, 1)]),
-  ]
-  var draft = opened(letters[0], letters)
-  draft.questions.clear()
-  draft.add_question()
-  draft.questions[0].text = " Books? "
-  after = saved(draft, letters: letters)
-  expect after[0].questions == [Question { number: 2, text: "Books?" }]
-  expect after[1] == theirs(2, 190, mentions: [1])
-}
-
 test "a letter that's opened and saved is unchanged" {
   for arrival in [Arrival.unknown, :dated(185), :confirmed(195), :given_up] {
     letters = [theirs(1, 180, arrival: arrival, asks: ["Boots?"]), ours(2, 150)]
@@ -198,94 +138,4 @@ test "an answer to a question that has gone is dropped, so it can't close a late
   draft.set_answered(asking, 1, true)
   draft.set_answered(asking, 2, true)
   expect saved(draft, letters: [asking])[1].answers == [question(1, 1)]
-}
-
-type Place = Int where 0 <= it <= 3
-type Move = add | remove(Place) | blank(Place) | save_and_reopen
-
-test "however its questions are edited, a letter saves them, and only the answered one is answered" (
-  moves: List<Move>,
-) {
-  answering = theirs(2, 190, mentions: [1], answers: [question(1, 2)])
-  var log = log_with([ours(1, 180, asks: ["Mom?", "Boots?"]), answering], [])
-  var draft = Draft.of(log.letters[0], log)
-  for i, move in moves + [Move.save_and_reopen] {
-    match move {
-      :add => {
-        draft.add_question()
-        draft.questions[draft.questions.size - 1].text = "Question {i}?"
-      }
-      :remove(at) if at < draft.questions.size => _ = draft.questions.remove(at)
-      :blank(at) if at < draft.questions.size => draft.questions[at].text = " "
-      :save_and_reopen => {
-        _ = draft.save(edit log, today)
-        questions = log.letters[0].questions
-        expect questions == draft.questions.filter(it => not it.text.is_blank())
-        expect log.letters[1].answers
-          == questions.filter(it => it.text == "Boots?").map(it => question(1, it.number))
-        draft = Draft.of(log.letters[0], log)
-      }
-      else => {}
-    }
-  }
-}
-
-type Asker = Int where 1 <= it <= 2
-type Number = Int where 1 <= it <= 2
-type Touch = toggle(Asker, Number) | choose_or_remove(Asker) | date(Asker, is_entered: Bool)
-
-// What the reply says of letter 1 when its form opens. Only a backup has an answer and no mention.
-type Opened = nothing | mention | answer | bare_answer
-
-fn open_reply(start: Opened, askers: [Letter]) -> Draft {
-  letter = theirs(
-    3,
-    190,
-    mentions: if start is :mention | :answer { [1] } else { [] },
-    answers: if start is :answer | :bare_answer { [question(1, 1)] } else { [] },
-  )
-
-  opened(letter, askers + [letter])
-}
-
-test "a form mentions what's ticked and what the family wanted, and a tick can always be taken back" (
-  start: Opened,
-  touches: List<Touch>,
-) {
-  askers = [1, 2].map(id => ours(id, 180, asks: ["Books?", "Socks?"]))
-  var draft = open_reply(start, askers)
-  var wanted = Set.of(draft.mentions.map(it => it.letter.id))
-  for touch in touches {
-    match touch {
-      :toggle(id, number) => {
-        is_dated = draft.mentions.any(it => it.letter.id == id and it.arrived is not none)
-        draft.set_answered(askers[id - 1], number, not draft.answers.has(question(id, number)))
-        if is_dated and not draft.answers.any(it => it.letter == id) { wanted.add(id) }
-      }
-      :choose_or_remove(id) => {
-        others = draft.mentions.map(it => it.letter).filter(it => it.id != id)
-        if draft.does_mention(id) { _ = wanted.swap_remove(id) } else { wanted.add(id) }
-        draft.set_mentions(if wanted.has(id) { others + [askers[id - 1]] } else { others })
-      }
-      :date(id, is_entered) => for edit mention in draft.mentions {
-        if mention.letter.id == id {
-          mention.arrived = if is_entered { to_date(185) } else { none }
-        }
-      }
-    }
-
-    for asker in askers {
-      is_ticked = draft.answers.any(it => it.letter == asker.id)
-      if not (is_ticked and start == :bare_answer) {
-        expect draft.does_mention(asker.id) == (is_ticked or wanted.has(asker.id))
-      }
-
-      for number in 1..=2 {
-        if draft.answers.has(question(asker.id, number)) { continue }
-        var tried = copy draft
-        for is_answered in [true, false] { tried.set_answered(asker, number, is_answered) }
-        expect tried == draft
-      }
-    }
-  }
 }

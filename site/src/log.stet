@@ -3,6 +3,7 @@ import json { Json }
 import ./calendar { Day }
 import ./cards { DayOfMonth, Month, Occasion }
 import ./delay { learn, returns_are_ignored }
+import ./evidence { spares_others }
 import ./join { Join, Joining, carrying_loses_nothing }
 import ./letter { Letter, Question, QuestionId, Return, is_read }
 import ./receipt { has_acknowledgment, is_acknowledged }
@@ -107,23 +108,6 @@ fn Log.position_of(self, id: Int) -> Size {
   }
 
   @letters.find_where(letter => letter.id == id) else fail NoSuchLetter {}
-}
-
-// A change to one letter does no harm to the rest. Each is still there, and if it was acknowledged
-// by anything but that letter, it still is.
-pub spec fn spares_others(before: [Letter], after: [Letter], id: Int) -> Bool {
-  every letter in before {
-    if letter.id != id {
-      any later in after {
-        later.id == letter.id
-          and (is_acknowledged(after, later) or not is_acknowledged(without(before, id), letter))
-      }
-    }
-  }
-}
-
-spec fn without(letters: [Letter], id: Int) -> [Letter] {
-  letters.filter(letter => letter.id != id)
 }
 
 // Whether two logs differ in nothing but their letters and records.

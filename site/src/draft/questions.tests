@@ -1,8 +1,6 @@
-// Changing the words of a question that's been answered or settled. Today is March 1, 2027.
+// Changing a letter's questions, and rewording answered ones. Today is March 1, 2027.
 import test_tabs { BrowserTab, css, open_tab }
-import ./calendar { to_date }
-import ./draft { Draft, Problem, Rewording }
-import ./helpers {
+import ../helpers {
   begin_reply, call, choose, log_with, ours, progress, question, send, start_own_log, theirs,
 }
 
@@ -182,4 +180,48 @@ test "a ticked question stays in its record if it's the same one, and leaves it 
   _ = draft.save(edit log, 120)
   expect log.talks[0].ticks.is_empty() == not is_same
   expect log.report(120).threads[0].is_open() == not is_same
+}
+
+test "a question put in place of an answered one isn't answered" {
+  letters = [
+    ours(1, 180, asks: ["Boots?"]),
+    theirs(2, 190, mentions: [1], answers: [question(1, 1)]),
+  ]
+  var draft = opened(letters[0], letters)
+  draft.questions.clear()
+  draft.add_question()
+  draft.questions[0].text = " Books? "
+  after = saved(draft, letters: letters)
+  expect after[0].questions == [Question { number: 2, text: "Books?" }]
+  expect after[1] == theirs(2, 190, mentions: [1])
+}
+
+type Place = Int where 0 <= it <= 3
+type Move = add | remove(Place) | blank(Place) | save_and_reopen
+
+test "however its questions are edited, a letter saves them, and only the answered one is answered" (
+  moves: List<Move>,
+) {
+  answering = theirs(2, 190, mentions: [1], answers: [question(1, 2)])
+  var log = log_with([ours(1, 180, asks: ["Mom?", "Boots?"]), answering], [])
+  var draft = Draft.of(log.letters[0], log)
+  for i, move in moves + [Move.save_and_reopen] {
+    match move {
+      :add => {
+        draft.add_question()
+        draft.questions[draft.questions.size - 1].text = "Question {i}?"
+      }
+      :remove(at) if at < draft.questions.size => _ = draft.questions.remove(at)
+      :blank(at) if at < draft.questions.size => draft.questions[at].text = " "
+      :save_and_reopen => {
+        _ = draft.save(edit log, today)
+        questions = log.letters[0].questions
+        expect questions == draft.questions.filter(it => not it.text.is_blank())
+        expect log.letters[1].answers
+          == questions.filter(it => it.text == "Boots?").map(it => question(1, it.number))
+        draft = Draft.of(log.letters[0], log)
+      }
+      else => {}
+    }
+  }
 }

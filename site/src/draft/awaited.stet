@@ -1,0 +1,86 @@
+// The letters of theirs that the family has heard of, but hasn't had.
+part of draft
+
+spec fn Draft.is_earlier_letter(self, letter: Letter) -> Bool {
+  letter.direction == :homeward
+    and letter.id != @original?.id
+    and is_entered(@told_of, letter.written)
+    and not is_entered(@written, letter.written)
+}
+
+// Returns the id of their letter of that day, and adds it as awaited if the log doesn't have it.
+// The letter that's being corrected doesn't count, though the log may still give it that date.
+fn Draft.note_earlier_letter(self, edit log: Log, written: Day, later: Letter) -> Int {
+  proved require @original is none or any known in log.letters { known.id == @original?.id }
+  claim if succeeds {
+    written < later.written and any earlier in log.letters {
+      earlier.id != @original?.id and earlier.direction == :homeward and earlier.written == written
+    }
+  }
+
+  if written >= later.written { fail Problem.told_of_later_letter }
+  known = log.letters.first_where(
+    it => it.direction == :homeward and it.written == written and it.id != @original?.id
+  )?.id
+  known else log.add(Letter { id: 0, direction: :homeward, written })
+}
+
+// The letter that this draft stands for. A new one may be a letter that's been awaited.
+pub fn Draft.replaces(self, log: Log) -> Int? {
+  if @original is not none or @direction == :outward { return @original?.id }
+  log.letters.first_where(it => it.is_awaited() and to_date(it.written) == @written)?.id
+}
+
+// README.md's rule for joining, with the edited letter as the form now has it.
+spec fn Draft.may_join(self, other: Letter) -> Bool {
+  @original is some(opened)
+    and opened.id != other.id
+    and @direction == :homeward
+    and other.direction == :homeward
+    and is_entered(@written, other.written)
+    and opened.written != other.written
+    and (other.arrival is :unknown | :given_up or (@arrived is none and not @is_in_hand))
+    and not other.mentions.has(opened.id)
+    and every mention in @mentions { mention.letter.id != other.id }
+}
+
+// The letter of theirs that this one turns out to be, now that its date has been corrected.
+pub fn Draft.twin(self, log: Log) -> Letter? {
+  claim if result is some(twin) { log.letters.has(twin) and @may_join(twin) }
+  claim every other in log.letters {
+    if @may_join(other) { result is some(twin) and twin.id <= other.id }
+  }
+
+  opened = try @original
+  if @direction == :outward or to_date(opened.written) == @written { return none }
+  has_come = @is_in_hand or @arrived is not none
+  log.letters.first_where(other => {
+    other.id != opened.id
+      and other.direction == :homeward
+      and to_date(other.written) == @written
+      and (other.is_awaited() or not has_come)
+      and not @does_mention(other.id)
+      and not other.mentions.has(opened.id)
+  })
+}
+
+// The form for a new letter doesn't show what had been heard of the awaited one, so that's kept.
+fn fill_in(awaited: Letter, letter: Letter) -> Letter {
+  claim every id in awaited.mentions { result.mentions.has(id) }
+  claim every id in letter.mentions { result.mentions.has(id) }
+  claim every answer in awaited.answers { result.answers.has(answer) }
+
+  var questions = copy awaited.questions
+  for asked in letter.questions {
+    if awaited.questions.any(it => it.text == asked.text) { continue }
+    questions.push(Question { ..asked, number: number_after(questions) })
+  }
+
+  Letter {
+    ..letter,
+    about: if letter.about.is_empty() { awaited.about } else { letter.about },
+    questions,
+    mentions: awaited.mentions + letter.mentions.filter(id => not awaited.mentions.has(id)),
+    answers: awaited.answers + letter.answers.filter(answer => not awaited.answers.has(answer)),
+  }
+}
