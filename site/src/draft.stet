@@ -2,7 +2,7 @@
 // them, check them and save them.
 import time { Date }
 import unicode
-import ./calendar { Day, from_date, to_date }
+import ./calendar { Day, to_date }
 import ./clash { check_records, records_agree }
 import ./evidence {
   evidence_is_enough, keeps_evidence, keeps_what_others_say, shows_as_much, spares_others,
@@ -12,6 +12,7 @@ import ./letter { Arrival, CardFor, Direction, Letter, Question, QuestionId, Ret
 import ./log { Log, NoSuchLetter, is_joining_of }
 import ./order { check_order }
 import ./receipt { is_acknowledged }
+import ./refusal { Refusal, check_chosen, to_day }
 import ./talk { Talk, as_heard }
 import ./thread { answers, is_unresolved }
 
@@ -44,19 +45,6 @@ pub data Draft {
   came_back: Date? = none,
   return_reason: Text = "",
 }
-
-pub type Problem =
-  | no_written_date
-  | unlikely_year
-  | in_the_future
-  | arrives_before_written
-  | back_before_written
-  | told_of_later_letter
-  | changed_meanwhile
-  | mention_not_chosen
-  | mention_changed(Letter)
-  | same_or_new(Text)
-  | read_too_soon(reply: Letter, mentioned: Letter)
 
 pub fn Draft.new(direction: Direction, today: Day) -> Draft {
   claim result.mentions.is_empty()

@@ -25,16 +25,16 @@ test "a received letter is in hand, even if its arrival date is left blank" {
 }
 
 test "dates that can't be right are refused" {
-  expect saved(Draft(:homeward, today)) fails Problem.no_written_date
-  expect saved(received(201)) fails Problem.in_the_future
-  expect saved(Draft { ..received(190), arrived: to_date(201) }) fails Problem.in_the_future
-  expect saved(Draft { ..received(190), written: Date.of(27, 1, 1) }) fails Problem.unlikely_year
+  expect saved(Draft(:homeward, today)) fails Refusal.no_date
+  expect saved(received(201)) fails Refusal.in_the_future
+  expect saved(Draft { ..received(190), arrived: to_date(201) }) fails Refusal.in_the_future
+  expect saved(Draft { ..received(190), written: Date.of(27, 1, 1) }) fails Refusal.unlikely_year
   expect saved(Draft {
     ..received(190),
     arrived: to_date(189),
-  }) fails Problem.arrives_before_written
+  }) fails Refusal.arrives_before_written
 
-  expect saved(Draft { ..received(190), told_of: to_date(190) }) fails Problem.told_of_later_letter
+  expect saved(Draft { ..received(190), told_of: to_date(190) }) fails Refusal.told_of_later_letter
 }
 
 test "a return is from the day the letter was written to today, and its reason goes with its date" {
@@ -51,25 +51,25 @@ test "a return is from the day the letter was written to today, and its reason g
   expect saved(
     Draft { ..draft, came_back: to_date(201) },
     letters: letters,
-  ) fails Problem.in_the_future
+  ) fails Refusal.in_the_future
   for early in [
     Draft { ..draft, came_back: to_date(189) },
     Draft { ..draft, written: to_date(196) },
   ] {
-    expect saved(early, letters: letters) fails Problem.back_before_written
+    expect saved(early, letters: letters) fails Refusal.back_before_written
   }
 }
 
 test "a reply can give the day on which our letter came, if that's possible" {
   (sooner, later) = (ours(1, 180), ours(1, 191))
   expect saved(telling(190, sooner, 190), letters: [sooner])[0].arrival == :dated(190)
-  expect saved(telling(190, later, 190), letters: [later]) fails Problem.arrives_before_written
-  expect saved(telling(189, sooner, 190), letters: [sooner]) fails Problem.read_too_soon(_, _)
+  expect saved(telling(190, later, 190), letters: [later]) fails Refusal.arrives_before_written
+  expect saved(telling(189, sooner, 190), letters: [sooner]) fails Refusal.read_too_soon(_, _)
 }
 
 test "a reply can't say that our letter came after another reply that mentions it" {
   letters = [ours(1, 180), theirs(2, 185, arrival: :dated(187), mentions: [1])]
-  expect saved(telling(190, letters[0], 188), letters: letters) fails Problem.read_too_soon(_, _)
+  expect saved(telling(190, letters[0], 188), letters: letters) fails Refusal.read_too_soon(_, _)
 }
 
 test "clearing a wrong arrival date leaves their letter in hand, and ours unheard of" {
@@ -84,7 +84,7 @@ test "a letter can't be moved to after the reply that mentions it" {
   expect saved(
     Draft { ..opened(letters[0], letters), written: to_date(191) },
     letters: letters,
-  ) fails Problem.read_too_soon(_, _)
+  ) fails Refusal.read_too_soon(_, _)
 }
 
 test "redating a letter doesn't say that it arrived on the day it was written" {

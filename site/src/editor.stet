@@ -4,11 +4,13 @@ import time { Date }
 import ./calendar { to_date }
 import ./clash { Clash }
 import ./clock
-import ./draft { Draft, Problem }
+import ./draft { Draft }
 import ./form_dialog { FormDialog }
 import ./letter { Letter, Question }
 import ./log { NoSuchLetter }
 import ./mention_fields { AnswerFields, MentionFields }
+import ./refusal { Refusal }
+import ./refusal_words { explain }
 import ./selection
 import ./state
 import ./words
@@ -44,11 +46,11 @@ view LetterForm(initial: Draft, on.close) {
     id = state.save_draft(@draft) catch refusal {
       @problem = match refusal {
         NoSuchLetter(_) => "This letter has been deleted since you opened it."
-        Problem(reason) => explain(reason)
+        Refusal(reason) => explain(reason, :letter)
         Clash(clash) => words.contradiction(clash)
       }
 
-      if refusal is Problem(:mention_not_chosen) { Window.scroll_into_view("mentions") }
+      if refusal is Refusal(:mention_not_chosen) { Window.scroll_into_view("mentions") }
       return
     }
 
@@ -199,29 +201,4 @@ view SameOrNew(edit draft: Draft, question: Question, earlier: Question) {
       </label>
     }
   </fieldset>
-}
-
-fn explain(problem: Problem) -> Text {
-  match problem {
-    :no_written_date => "Enter the day it was written. If it has no date, use the postmark."
-    :unlikely_year => "One of the dates is before 1970. Check its year."
-    :in_the_future => "One of the dates is in the future."
-    :arrives_before_written => "A letter can’t arrive before it was written."
-    :back_before_written => "A letter can’t come back before it was written."
-    :told_of_later_letter => "The earlier letter has to be dated before this one."
-    :changed_meanwhile =>
-      "This letter has been changed since you opened it. Cancel, and open it again."
-    :mention_not_chosen => "Choose a letter under “Letters it mentions”, or clear that box."
-    :mention_changed(letter) => "{words.title(letter)} has changed since you chose it. Take it out of the letters that this one mentions, and choose it again if it’s still the one."
-    :same_or_new(text) => "Say whether “{text}” is the same question or a new one."
-    :read_too_soon(reply, mentioned) => {
-      reason = if mentioned.written <= reply.written and mentioned.arrival is :dated(day) {
-        "didn’t arrive until {words.date(day)}"
-      } else {
-        "hadn’t been written yet"
-      }
-
-      "{words.title(reply)} can’t mention {words.name(mentioned)}, which {reason}."
-    }
-  }
 }

@@ -1,11 +1,12 @@
 // Correcting a date can show that two letters of theirs are one. Today is March 1, 2027.
 import test_tabs { BrowserTab, css, open_tab, role }
 import ./calendar { Day, to_date }
-import ./draft { Draft, Problem }
+import ./draft { Draft }
 import ./helpers {
   begin_reply, call, choose, log_with, missing, ours, progress, question, start_own_log, theirs,
 }
 import ./letter { Arrival }
+import ./refusal { Refusal }
 
 // Rosa's letter of Jan 10 is awaited. It has come, but was logged as Jan 11, and we've answered it.
 fn start_with_mistyped_letter() -> BrowserTab {
@@ -269,7 +270,7 @@ test "redating one of their letters joins it just as the rule says, and loses no
 
   if is_contradictory {
     before = copy log
-    expect draft.save(edit log, today) fails Problem.read_too_soon(_, _)
+    expect draft.save(edit log, today) fails Refusal.read_too_soon(_, _)
     expect log == before
     return
   }

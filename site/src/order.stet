@@ -1,14 +1,14 @@
 // Contradictions between the dates of two letters, which the letter form refuses.
-import ./draft { Problem }
 import ./letter { Letter }
+import ./refusal { Refusal }
 
 // Refuses a mention of a letter that its writer couldn't yet have seen, since some date is wrong.
 pub fn check_order(letters: [Letter], changed: [Int]) {
   for letter in letters {
     if not changed.has(letter.id) { continue }
     for other in letters {
-      if mentions_too_soon(letter, other) { fail Problem.read_too_soon(letter, other) }
-      if mentions_too_soon(other, letter) { fail Problem.read_too_soon(other, letter) }
+      if mentions_too_soon(letter, other) { fail Refusal.read_too_soon(letter, other) }
+      if mentions_too_soon(other, letter) { fail Refusal.read_too_soon(other, letter) }
     }
   }
 }

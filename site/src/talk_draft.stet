@@ -8,6 +8,7 @@ import ./clash {
 }
 import ./letter { Letter, QuestionId }
 import ./log { Log, NoSuchTalk }
+import ./refusal { BadArrival, Refusal, check_chosen, to_day }
 import ./report { Report }
 import ./talk { Kind, Mark, Talk, Tick, Word }
 import ./thread { Thread }
@@ -27,16 +28,6 @@ pub data TalkDraft {
   ticks: List<TickField> = [],
   told: List<ToldField> = [],
 }
-
-pub type BadArrival = before_written | after_talk | after_word(Day) | already_dated(Day)
-
-pub type Refusal =
-  | no_date
-  | unlikely_year
-  | in_the_future
-  | changed_meanwhile
-  | letter_changed(Letter)
-  | bad_arrival(talk: Talk, letter: Letter, day: Day, why: BadArrival)
 
 pub fn TalkDraft.new(day: Day) -> TalkDraft {
   var draft = TalkDraft { date: to_date(day) }
@@ -211,15 +202,9 @@ fn TalkDraft.check_unchanged(self, log: Log) {
     if current != opened { fail Refusal.changed_meanwhile }
   }
 
-  for mark in @marks { check_letter(log, mark.letter) }
-  for tick in @ticks_still_asked(log) { check_letter(log, tick.letter) }
-  for field in @told { check_letter(log, field.kept() else continue) }
-}
-
-fn check_letter(log: Log, chosen: Letter) {
-  if log.letter(chosen.id) is some(current) and current != chosen {
-    fail Refusal.letter_changed(chosen)
-  }
+  for mark in @marks { check_chosen(log, mark.letter) }
+  for tick in @ticks_still_asked(log) { check_chosen(log, tick.letter) }
+  for field in @told { check_chosen(log, field.kept() else continue) }
 }
 
 fn TalkDraft.ticks_still_asked(self, log: Log) -> List<TickField> {
@@ -253,8 +238,6 @@ fn MarkField.word(self) -> Word {
 }
 
 fn TickField.question(self) -> QuestionId { QuestionId { letter: @letter.id, number: @number } }
-
-fn to_day(date: Date) -> Day { from_date(date) else fail Refusal.unlikely_year }
 
 // Gives the letters in `next` the days on which they're said to have come.
 fn TalkDraft.note_arrivals(self, edit next: Log, log: Log, talk: Talk) {

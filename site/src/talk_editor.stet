@@ -4,10 +4,12 @@ import ./clash { Clash }
 import ./clock
 import ./form_dialog { FormDialog }
 import ./log { NoSuchTalk }
+import ./refusal { Refusal }
+import ./refusal_words { explain }
 import ./selection
 import ./state
 import ./talk { Kind }
-import ./talk_draft { Refusal, TalkDraft }
+import ./talk_draft { TalkDraft }
 import ./talk_fields { MarkFields, TickFields, ToldFields }
 import ./words
 
@@ -36,7 +38,7 @@ view TalkForm(initial: TalkDraft, on.close) {
     id = state.save_talk(@draft) catch refusal {
       @problem = match refusal {
         NoSuchTalk(_) => "This record has been deleted since you opened it."
-        Refusal(reason) => explain(reason)
+        Refusal(reason) => explain(reason, :record)
         Clash(clash) => words.contradiction(clash)
       }
 
@@ -83,25 +85,4 @@ view TalkForm(initial: TalkDraft, on.close) {
     <ToldFields draft={edit @draft}/>
     <label>"A note (if you like)" <textarea value={edit @draft.note}></textarea></label>
   </FormDialog>
-}
-
-fn explain(refusal: Refusal) -> Text {
-  match refusal {
-    :no_date => "Enter the day on which you talked."
-    :unlikely_year => "One of the dates is before 1970, or far in the future. Check its year."
-    :in_the_future => "The day on which you talked can’t be in the future."
-    :changed_meanwhile =>
-      "This record has been changed since you opened it. Cancel, and open it again."
-    :letter_changed(letter) => "{words.title(letter)} has changed since you chose it. Take out what this record says of it, and put that back if it’s still right."
-    :bad_arrival(talk, letter, day, why) => {
-      reason = match why {
-        :before_written => "that’s before it was written"
-        :after_talk => "that’s after the {talk.kind.name}"
-        :after_word(by) => "it had come by {words.known_by(letter, by)}"
-        :already_dated(known) => "it already has the date {words.date(known)}"
-      }
-
-      "The {words.talk_name(talk)} can’t say that {words.name(letter)} arrived on {words.date(day)}, since {reason}."
-    }
-  }
 }

@@ -18,7 +18,7 @@ fn Draft.note_earlier_letter(self, edit log: Log, written: Day, later: Letter) -
     }
   }
 
-  if written >= later.written { fail Problem.told_of_later_letter }
+  if written >= later.written { fail Refusal.told_of_later_letter }
   known = log.letters.first_where(
     it => it.direction == :homeward and it.written == written and it.id != @original?.id
   )?.id

@@ -64,7 +64,7 @@ fn Draft.questions_to_save(self, log: Log) -> List<Question> {
       @is_same_question(question)
     }
 
-    if is_same is none { fail Problem.same_or_new(text) }
+    if is_same is none { fail Refusal.same_or_new(text) }
     if is_same == true {
       kept.push(Question { ..question, text })
     } else {

@@ -158,7 +158,7 @@ test "however questions are retyped, each is closed only by what was said of it"
   }
 
   if is_refused {
-    expect draft.save(edit log, 120) fails Problem.same_or_new(_)
+    expect draft.save(edit log, 120) fails Refusal.same_or_new(_)
     return
   }
 
@@ -174,7 +174,7 @@ test "a ticked question stays in its record if it's the same one, and leaves it 
   var log = log_with([ours(1, 100, asks: ["Boots?"])], [call(110, ticks: [question(1, 1)])])
   var draft = Draft.of(log.letters[0], log)
   draft.questions[0].text = "Books?"
-  expect draft.save(edit log, 120) fails Problem.same_or_new(_)
+  expect draft.save(edit log, 120) fails Refusal.same_or_new(_)
   is_same = each(true, false)
   draft.set_same_question(copy draft.questions[0], is_same)
   _ = draft.save(edit log, 120)

@@ -35,7 +35,7 @@ fn Draft.to_letter(self, log: Log, today: Day) -> Letter {
       or result.arrival == opened.arrival
   }
 
-  written = past_day(@written else fail Problem.no_written_date, today)
+  written = past_day(@written else fail Refusal.no_date, today)
   arrival: Arrival = match (@arrived, @original?.arrival) {
     (some(date), _) => arrival_on(past_day(date, today), written)
     // If it's been redated to after that word came, all that's sure is that it's there by now.
@@ -63,17 +63,17 @@ fn Draft.to_letter(self, log: Log, today: Day) -> Letter {
 fn Draft.return_to_save(self, written: Day, today: Day) -> Return? {
   if @direction == :homeward { return none }
   day = past_day(try @came_back, today)
-  if day < written { fail Problem.back_before_written }
+  if day < written { fail Refusal.back_before_written }
   is_given_up = @original?.came_back?.is_given_up else false
   Return { day, reason: unicode.trim(@return_reason), is_given_up }
 }
 
 fn past_day(date: Date, today: Day) -> Day {
-  if date > to_date(today) { fail Problem.in_the_future }
-  from_date(date) else fail Problem.unlikely_year
+  if date > to_date(today) { fail Refusal.in_the_future }
+  to_day(date)
 }
 
 fn arrival_on(day: Day, written: Day) -> Arrival {
-  if day < written { fail Problem.arrives_before_written }
+  if day < written { fail Refusal.arrives_before_written }
   :dated(day)
 }

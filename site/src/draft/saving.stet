@@ -34,7 +34,7 @@ pub fn Draft.save(self, edit log: Log, today: Day) -> Int {
     }
   }
 
-  if not unicode.trim(@search).is_empty() { fail Problem.mention_not_chosen }
+  if not unicode.trim(@search).is_empty() { fail Refusal.mention_not_chosen }
   var next = copy log
   var id = @enter(edit next, today)
   if @twin(log) is some(twin) {
@@ -98,14 +98,10 @@ fn Draft.enter(self, edit log: Log, today: Day) -> Int {
   // Saving over another tab's change could erase the word that a letter had arrived.
   if @original is some(opened) {
     current = log.letter(opened.id) else fail NoSuchLetter {}
-    if current != opened { fail Problem.changed_meanwhile }
+    if current != opened { fail Refusal.changed_meanwhile }
   }
 
-  for mention in @mentions {
-    if log.letter(mention.letter.id) is some(current) and current != mention.letter {
-      fail Problem.mention_changed(mention.letter)
-    }
-  }
+  for mention in @mentions { check_chosen(log, mention.letter) }
 
   var next = copy log
   var letter = @to_letter(log, today)
@@ -193,7 +189,7 @@ fn note_arrivals(edit log: Log, mentions: [Mention], today: Day) -> List<Int> {
   for mention in mentions {
     day = past_day(mention.arrived else continue, today)
     if day < (log.letter(mention.letter.id)?.written else continue) {
-      fail Problem.arrives_before_written
+      fail Refusal.arrives_before_written
     }
 
     log.date_arrival(mention.letter.id, day)
