@@ -82,3 +82,9 @@ pub fn Draft.of(letter: Letter, log: Log) -> Draft {
   if draft.questions.is_empty() { draft.add_question() }
   draft
 }
+
+// Whether leaving the form would lose anything. Words in the search box aren't part of the letter,
+// and are never saved, so they aren't worth asking about.
+pub fn Draft.has_typing_since(self, initial: Draft) -> Bool {
+  Draft { ..self, search: "" } != initial
+}

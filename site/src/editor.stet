@@ -62,7 +62,7 @@ view LetterForm(initial: Draft, on.close) {
     heading={heading(initial)}
     ink={initial.direction.name}
     save_label="Save letter"
-    has_typing={Draft { ..@draft, search: "" } != initial}
+    has_typing={@draft.has_typing_since(initial)}
     problem={@problem}
     on.save={save()}
     on.close={on.close()}

@@ -129,6 +129,15 @@ pub fn Log.add(edit self, letter: Letter) -> Int {
   id
 }
 
+// Returns the id of their letter of that day, and adds it as awaited if the log doesn't have it.
+// The letter with the id `apart_from` doesn't count.
+pub fn Log.find_or_await(edit self, written: Day, apart_from: Int? = none) -> Int {
+  known = @letters.first_where(
+    it => it.direction == :homeward and it.written == written and it.id != apart_from
+  )?.id
+  known else @add(Letter { id: 0, direction: :homeward, written })
+}
+
 // Whether `after` is `before`, less just its answers to questions that `revised` no longer asks. It
 // was still written with that letter in hand, so a mention stands in for them.
 pub spec fn follows_revision(before: Letter, after: Letter, revised: Letter) -> Bool {

@@ -285,13 +285,12 @@ fn TalkDraft.note_told_letters(self, edit log: Log) -> List<Int> {
   var ids = List<Int>()
   for field in @told {
     written = to_day(field.written else continue)
-    known = if field.kept() is some(kept) {
-      some(log.letter(kept.id)?.id else continue)
+    id = if field.kept() is some(kept) {
+      log.letter(kept.id)?.id else continue
     } else {
-      log.letters.first_where(it => it.direction == :homeward and it.written == written)?.id
+      log.find_or_await(written)
     }
 
-    id = known else log.add(Letter { id: 0, direction: :homeward, written })
     if not ids.has(id) { ids.push(id) }
   }
 

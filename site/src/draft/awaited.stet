@@ -8,8 +8,8 @@ spec fn Draft.is_earlier_letter(self, letter: Letter) -> Bool {
     and not is_entered(@written, letter.written)
 }
 
-// Returns the id of their letter of that day, and adds it as awaited if the log doesn't have it.
-// The letter that's being corrected doesn't count, though the log may still give it that date.
+// Returns the id of the earlier letter that `later` speaks of, which is awaited if it's new. The
+// letter that's being corrected doesn't count, though the log may still give it that date.
 fn Draft.note_earlier_letter(self, edit log: Log, written: Day, later: Letter) -> Int {
   proved require @original is none or any known in log.letters { known.id == @original?.id }
   claim if succeeds {
@@ -19,10 +19,7 @@ fn Draft.note_earlier_letter(self, edit log: Log, written: Day, later: Letter) -
   }
 
   if written >= later.written { fail Refusal.told_of_later_letter }
-  known = log.letters.first_where(
-    it => it.direction == :homeward and it.written == written and it.id != @original?.id
-  )?.id
-  known else log.add(Letter { id: 0, direction: :homeward, written })
+  log.find_or_await(written, apart_from: @original?.id)
 }
 
 // The letter that this draft stands for. A new one may be a letter that's been awaited.
