@@ -103,10 +103,10 @@ view DateFields(edit draft: Draft) {
       "That’s {words.days(time.days_between(written, arrived))} in the mail."
     </p>
   }
-  if @draft.original is none and @draft.replaces(state.log) is not none {
+  if @draft.letter_to_fill_in(state.log) is not none {
     <p class="alert success">"This is a letter that you’ve been waiting for."</p>
   }
-  if @draft.twin(state.log) is some(twin) {
+  if @draft.letter_to_join(state.log) is some(twin) {
     <p class="alert success" role="status">
       "{words.title(twin)} is already in the log. Saving will join the two into one letter."
     </p>

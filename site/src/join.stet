@@ -20,7 +20,9 @@ pub fn Join.new(edited: Letter, twin: Letter) -> Join {
   Join { kept, gone, first_number: number_after(kept.questions) }
 }
 
-pub fn Join.letter(self) -> Letter {
+// Unlike `fill_in` for a new letter, this keeps a repeated question twice, each with its own
+// answers.
+pub fn Join.joined_letter(self) -> Letter {
   proved require @kept.is_well_numbered() and @gone.is_well_numbered()
   claim result.is_well_numbered()
 

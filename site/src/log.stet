@@ -68,6 +68,10 @@ pub fn Log.letter(self, id: Int) -> read Letter? {
   @letters.first_where(letter => letter.id == id)
 }
 
+pub fn Log.still_asks(self, question: QuestionId) -> Bool {
+  @letter(question.letter) is some(asker) and asker.asks(question.number)
+}
+
 pub fn Log.report(self, today: Day) -> Report {
   // A letter that any record says had come is never listed as missing.
   claim every trip in result.missing {
@@ -296,7 +300,7 @@ pub fn Log.join(edit self, edited: Int, twin: Int) -> Int {
   (kept_at, gone_at) = if join.kept.id == edited { (first, second) } else { (second, first) }
   for edit talk in @talks { join.redirect_talk(edit talk) }
   spec before = @letters
-  @letters[kept_at] = join.letter()
+  @letters[kept_at] = join.joined_letter()
   spec joined = @letters
   for at, edit letter in @letters {
     invariant @letters.size == joined.size

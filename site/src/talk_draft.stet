@@ -208,7 +208,7 @@ fn TalkDraft.check_unchanged(self, log: Log) {
 }
 
 fn TalkDraft.ticks_still_asked(self, log: Log) -> List<TickField> {
-  @ticks.filter(tick => log.letter(tick.letter.id) is some(asker) and asker.asks(tick.number))
+  @ticks.filter(tick => log.still_asks(tick.question()))
 }
 
 // What the form says of a letter or a question that has been deleted meanwhile is dropped.

@@ -52,11 +52,21 @@ fn Draft.to_letter(self, log: Log, today: Day) -> Letter {
     arrival,
     about: unicode.trim(@about),
     questions: @questions_to_save(log),
-    mentions: @mentions.map(it => it.letter.id),
-    answers: @answers,
+    mentions: @mentions_still_logged(log).map(it => it.letter.id),
+    answers: @answers_still_asked(log),
     card_for: @card_for,
     came_back: @return_to_save(written, today),
   }
+}
+
+// A letter may have been deleted or undone while the form was open, and what the draft says of it
+// goes too.
+fn Draft.mentions_still_logged(self, log: Log) -> List<Mention> {
+  @mentions.filter(it => log.letter(it.letter.id) is not none)
+}
+
+fn Draft.answers_still_asked(self, log: Log) -> List<QuestionId> {
+  @answers.filter(answer => log.still_asks(answer))
 }
 
 // Correcting a return that has been given up on doesn't put it back on the missing list.

@@ -8,7 +8,8 @@ spec fn Draft.entered(self, log: Log, today: Day) -> (Log, Int)? {
   (next, id)
 }
 
-// Enters the letter, and joins it to its twin if it has one. Returns its id.
+// Enters the letter, and joins it to another if it turns out to be that one, its twin. Returns its
+// id.
 pub fn Draft.save(self, edit log: Log, today: Day) -> Int {
   claim if fails { identical(log, old log) }
   claim if records_agree(old log) { records_agree(log) }
@@ -18,7 +19,7 @@ pub fn Draft.save(self, edit log: Log, today: Day) -> Int {
 
   // All that `enter` claims holds of a save. If there's a twin, one join follows it.
   claim if succeeds {
-    @entered(old log, today) is some((entered, edited)) and match @twin(old log) {
+    @entered(old log, today) is some((entered, edited)) and match @letter_to_join(old log) {
       none => identical(log, entered) and result == edited
       some(twin) => log.letters.size == entered.letters.size - 1
         and Joining {
@@ -37,7 +38,7 @@ pub fn Draft.save(self, edit log: Log, today: Day) -> Int {
   if not unicode.trim(@search).is_empty() { fail Refusal.mention_not_chosen }
   var next = copy log
   var id = @enter(edit next, today)
-  if @twin(log) is some(twin) {
+  if @letter_to_join(log) is some(twin) {
     id = next.join(id, twin.id)
     check_order(next.letters, [id])
   }
@@ -95,29 +96,10 @@ fn Draft.enter(self, edit log: Log, today: Day) -> Int {
     any earlier in log.letters { earlier.id != result and @is_earlier_letter(earlier) }
   }
 
-  // Saving over another tab's change could erase the word that a letter had arrived.
-  if @original is some(opened) {
-    current = log.letter(opened.id) else fail NoSuchLetter {}
-    if current != opened { fail Refusal.changed_meanwhile }
-  }
-
-  for mention in @mentions { check_chosen(log, mention.letter) }
-
+  @check_unchanged(log)
   var next = copy log
   var letter = @to_letter(log, today)
-
-  // A letter may have been deleted or undone while the form was open, and what the draft says of it
-  // goes too.
-  mentions = @mentions.filter(it => log.letter(it.letter.id) is not none)
-  letter.mentions = mentions.map(it => it.letter.id)
-  letter.answers.retain(answer => {
-    log.letter(answer.letter) is some(asker) and asker.asks(answer.number)
-  })
-
-  if @told_of is some(date) {
-    earlier = @note_earlier_letter(edit next, past_day(date, today), letter)
-    if not letter.mentions.has(earlier) { letter.mentions.push(earlier) }
-  }
+  @note_earlier_letter(edit next, edit letter, today)
 
   // This step only makes the proof quicker.
   prove every mention in @mentions {
@@ -126,7 +108,7 @@ fn Draft.enter(self, edit log: Log, today: Day) -> Int {
   }
 
   id = @put(edit next, letter)
-  changed = [id] + note_arrivals(edit next, mentions, today)
+  changed = [id] + note_arrivals(edit next, @mentions_still_logged(log), today)
   check_order(next.letters, changed)
 
   // No acknowledgment is lost, since each other letter still shows all that it did.
@@ -134,6 +116,16 @@ fn Draft.enter(self, edit log: Log, today: Day) -> Int {
   proof evidence_is_enough(log.letters, next.letters, @original?.id)
   log = next
   id
+}
+
+// Saving over another tab's change could erase the word that a letter had arrived.
+fn Draft.check_unchanged(self, log: Log) {
+  if @original is some(opened) {
+    current = log.letter(opened.id) else fail NoSuchLetter {}
+    if current != opened { fail Refusal.changed_meanwhile }
+  }
+
+  for mention in @mentions { check_chosen(log, mention.letter) }
 }
 
 // Puts the letter in place of the one that it corrects or fills in, or else adds it.
@@ -156,22 +148,20 @@ fn Draft.put(self, edit log: Log, letter: Letter) -> Int {
     }
   }
 
-  // allow(slow-guard): It checks the numbers of one letter's few questions.
-  id = @replaces(log) else return log.add(letter)
-  whole = if @original is none and log.letter(id) is some(awaited) {
-    fill_in(awaited, letter)
-  } else {
-    letter
+  if @original is some(opened) {
+    // allow(slow-guard): It checks the numbers of one letter's few questions.
+    log.revise(Letter { ..letter, id: opened.id })
+    return opened.id
   }
 
-  prove if @original is none {
-    every known in log.letters {
-      if known.id == id { shows_as_much(known, Letter { ..whole, id }) }
-    }
+  awaited = copy @letter_to_fill_in(log) else return log.add(letter)
+  filled_in = fill_in(awaited, letter)
+  prove every known in log.letters {
+    if known.id == filled_in.id { shows_as_much(known, filled_in) }
   }
 
-  log.revise(Letter { ..whole, id })
-  id
+  log.revise(filled_in)
+  filled_in.id
 }
 
 spec fn only_dates_arrivals(before: [Letter], after: [Letter]) -> Bool {
