@@ -1,12 +1,11 @@
 // Correcting a date can show that two letters of theirs are one. Today is March 1, 2027.
 import test_tabs { BrowserTab, css, open_tab, role }
-import ./calendar { Day, to_date }
-import ./draft { Draft }
-import ./helpers {
+import ../calendar { to_date }
+import ../draft { Draft }
+import ../helpers {
   begin_reply, call, choose, log_with, missing, ours, progress, question, start_own_log, theirs,
 }
-import ./letter { Arrival }
-import ./refusal { Refusal }
+import ../refusal { Refusal }
 
 // Rosa's letter of Jan 10 is awaited. It has come, but was logged as Jan 11, and we've answered it.
 fn start_with_mistyped_letter() -> BrowserTab {
@@ -158,7 +157,7 @@ const today = 120
 fn made_up_letters(sketches: [Theirs], links: [Link]) -> List<Letter> {
   var letters = List.filled_by(3, i => {
     written = 100 + sketches[i].day
-    arrival: Arrival = match sketches[i].fate {
+    arrival: letter.Arrival = match sketches[i].fate {
       :awaited => :unknown
       :given_up => :given_up
       :came(after) => :dated(written + after)
