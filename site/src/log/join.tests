@@ -5,6 +5,7 @@ import ../draft { Draft }
 import ../helpers {
   begin_reply, call, choose, log_with, missing, ours, progress, question, start_own_log, theirs,
 }
+import ../letter { Arrival }
 import ../refusal { Refusal }
 
 // Rosa's letter of Jan 10 is awaited. It has come, but was logged as Jan 11, and we've answered it.
@@ -157,7 +158,7 @@ const today = 120
 fn made_up_letters(sketches: [Theirs], links: [Link]) -> List<Letter> {
   var letters = List.filled_by(3, i => {
     written = 100 + sketches[i].day
-    arrival: letter.Arrival = match sketches[i].fate {
+    arrival: Arrival = match sketches[i].fate {
       :awaited => :unknown
       :given_up => :given_up
       :came(after) => :dated(written + after)

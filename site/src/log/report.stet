@@ -36,6 +36,6 @@ pub fn Log.report(self, today: Day) -> Report {
 
 // Whether this letter would be on the missing list if it hadn't come back.
 fn Log.is_missing_anyway(self, id: Int, today: Day) -> Bool {
-  heard = @letters.map(letter => as_heard(@talks, letter).without_return())
-  Report(heard, @talks, today).missing.any(trip => trip.letter.id == id)
+  cleared = Log { ..self, letters: @letters.map(letter => letter.without_return()) }
+  cleared.report(today).missing.any(trip => trip.letter.id == id)
 }
