@@ -1,8 +1,7 @@
 // Learns how long the mail takes, one direction at a time.
 import ./calendar { Day }
 import ./letter { Direction, Letter, is_acknowledgment_of }
-import ./receipt { first_acknowledged }
-import ./thread { may_have_arrived_on }
+import ./receipt { first_acknowledged, may_have_arrived_on }
 
 // Mailrooms change, so only the latest letters count.
 pub const letters_remembered = 12
@@ -109,10 +108,6 @@ spec fn letters_dated_since(letters: [Letter], direction: Direction, day: Int) -
 
 spec fn count_since(timings: [Timing], day: Int) -> Int { timings.count(it => it.written >= day) }
 
-spec fn timings_since(found: [Timing?], day: Int) -> Int {
-  found.count(entry => entry is some(timing) and timing.written >= day)
-}
-
 spec fn some_letter_took(letters: [Letter], direction: Direction, days: Int) -> Bool {
   any letter in letters {
     letter.direction == direction and letter.arrival is :dated(day) and day - letter.written == days
@@ -200,23 +195,17 @@ fn exact_timing(letter: Letter) -> Timing? {
   Timing { written: letter.written, days: day - letter.written, is_exact: true }
 }
 
-spec fn count_exact(found: [Timing?]) -> Int {
-  found.count(entry => entry is some(timing) and timing.is_exact)
-}
-
-fn timings_of(letters: [Letter], direction: Direction) -> List<Timing?> {
-  claim count_exact(result)
+fn timings_of(letters: [Letter], direction: Direction) -> List<Timing> {
+  claim result.count(it => it.is_exact)
     == letters.count(letter => letter.direction == direction and letter.arrival is :dated(_))
-  claim every entry in result {
-    if entry is some(timing) {
-      any letter in letters {
-        letter.direction == direction and is_timing_of(letters, letter, timing)
-      }
+  claim every timing in result {
+    any letter in letters {
+      letter.direction == direction and is_timing_of(letters, letter, timing)
     }
   }
 
   claim every day: Int {
-    timings_since(result, day) == letters_timed_since(letters, direction, day)
+    count_since(result, day) == letters_timed_since(letters, direction, day)
   }
 
   claim every letter in letters {
@@ -225,7 +214,27 @@ fn timings_of(letters: [Letter], direction: Direction) -> List<Timing?> {
     }
   }
 
-  letters.filter(letter => letter.direction == direction).map(letter => timing_of(letters, letter))
+  prove every day: Int {
+    count_since(timed(letters, going(letters, direction)), day)
+      == letters_timed_since(letters, direction, day)
+  } by {
+    counts_alike(letters, letters, direction, day)
+  }
+
+  letters.filter(it => it.direction == direction).filter_map(it => timing_of(letters, it))
+}
+
+spec fn timed(letters: [Letter], part: [Letter]) -> [Timing] {
+  part.filter_map(it => timing_of(letters, it))
+}
+
+// By induction, each letter in `part` that can be timed has one timing, from its own day.
+proof fn counts_alike(letters: [Letter], part: [Letter], direction: Direction, day: Int) {
+  claim count_since(timed(letters, going(part, direction)), day) == part.count(
+    it => it.direction == direction and it.written >= day and can_be_timed(letters, it)
+  )
+
+  if part.size > 0 { counts_alike(letters, part[..part.size - 1], direction, day) }
 }
 
 // Being told at a visit that a letter came says too little about when to be a timing by itself, but
@@ -242,25 +251,21 @@ fn timing_of(letters: [Letter], letter: Letter) -> Timing? {
   Timing { written, days: end - written, is_exact: false }
 }
 
-fn estimate_cautiously(found: [Timing?]) -> Delay {
-  proved require count_exact(found) < 3
+fn estimate_cautiously(timings: [Timing]) -> Delay {
+  proved require timings.count(it => it.is_exact) < 3
   claim result.basis != :learned
   claim follows_from_timings(result)
-  claim every timing in result.timings { found.has(timing) }
-  claim every entry in found {
-    if entry is some(timing) and timing.is_exact {
-      result.timings.has(timing) or timings_since(found, timing.written) > 12
+  claim every timing in result.timings { timings.has(timing) }
+  claim every timing in timings {
+    if timing.is_exact {
+      result.timings.has(timing) or count_since(timings, timing.written) > 12
     }
   }
 
-  timings = found.filter_map(timing => timing)
   if timings.is_empty() {
     return Delay { usual: guessed_usual, slow: guessed_slow, basis: :guess, timings: [] }
   }
 
-  prove every day: Int { timings_since(found, day) == count_since(timings, day) }
-
-  prove timings.count(it => it.is_exact) == count_exact(found)
   recent = latest(timings)
   rough = summarize(recent, :rough)
 
@@ -352,8 +357,21 @@ pub proof fn directions_are_separate(letters: [Letter], other: [Letter], directi
     first_acknowledged(other, letter) == first_acknowledged(letters, letter)
   }
 
+  prove every letter in going(letters, direction) {
+    timing_of(other, letter) == timing_of(letters, letter)
+  }
+
+  times_same(letters, other, going(letters, direction))
   prove identical(timings_of(other, direction), timings_of(letters, direction))
   prove identical(exact_timings(other, direction), exact_timings(letters, direction))
+}
+
+// By induction, letters that each have the same timing in two logs give the same list of them.
+proof fn times_same(letters: [Letter], other: [Letter], part: [Letter]) {
+  require every letter in part { timing_of(other, letter) == timing_of(letters, letter) }
+  claim identical(timed(other, part), timed(letters, part))
+
+  if part.size > 0 { times_same(letters, other, part[..part.size - 1]) }
 }
 
 // So however quick or slow the letters going the other way were, and whether or not they arrived at
@@ -410,17 +428,13 @@ pub proof fn returns_are_ignored(letters: [Letter]) {
     timing_of(cleared, letter.without_return()) == timing_of(letters, letter)
   }
 
-  times_alike(letters, cleared, letters, :outward)
-  times_alike(letters, cleared, letters, :homeward)
   prove every direction: Direction {
     identical(timings_of(cleared, direction), timings_of(letters, direction))
-  }
-
-  prove every direction: Direction {
-    identical(exact_timings(cleared, direction), exact_timings(letters, direction))
+      and identical(exact_timings(cleared, direction), exact_timings(letters, direction))
   } by {
-    times_each_dated(cleared, direction)
-    times_each_dated(letters, direction)
+    times_alike(letters, cleared, letters, direction)
+    times_each(cleared, direction)
+    times_each(letters, direction)
   }
 
   prove every direction: Direction { estimate(cleared, direction) == estimate(letters, direction) }
@@ -433,10 +447,7 @@ proof fn times_alike(letters: [Letter], cleared: [Letter], part: [Letter], direc
   }
 
   spec bare = part.map(letter => letter.without_return())
-  claim identical(
-    going(bare, direction).map(letter => timing_of(cleared, letter)),
-    going(part, direction).map(letter => timing_of(letters, letter)),
-  )
+  claim identical(timed(cleared, going(bare, direction)), timed(letters, going(part, direction)))
   claim identical(
     dated(bare, direction).map(letter => exact_timing(letter)),
     dated(part, direction).map(letter => exact_timing(letter)),
@@ -447,7 +458,9 @@ proof fn times_alike(letters: [Letter], cleared: [Letter], part: [Letter], direc
   }
 }
 
-proof fn times_each_dated(letters: [Letter], direction: Direction) {
+// Both lists of timings, in the form that `times_alike` compares.
+proof fn times_each(letters: [Letter], direction: Direction) {
+  claim identical(timings_of(letters, direction), timed(letters, going(letters, direction)))
   claim identical(
     exact_timings(letters, direction),
     dated(letters, direction).map(letter => exact_timing(letter)).filter_map(timing => timing),

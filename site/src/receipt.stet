@@ -54,3 +54,26 @@ pub fn had_by(letters: [Letter], letter: Letter) -> Day? {
     :unknown | :given_up => acknowledged
   }
 }
+
+// Whether all that the log says allows the letter to have arrived on this day. If nobody has said
+// that it arrived, that's any day from its writing on. A mention from before then is misdated.
+pub spec fn may_have_arrived_on(letters: [Letter], letter: Letter, day: Int) -> Bool {
+  spec is_before_replies = every reply in letters {
+    if is_acknowledgment_of(reply, letter) and reply.written >= letter.written {
+      day <= reply.written
+    }
+  }
+
+  day >= letter.written and match letter.arrival {
+    :dated(known) => day == known
+    :confirmed(by) => day <= by and is_before_replies
+    :unknown | :given_up => is_before_replies
+  }
+}
+
+// However the log's dates contradict each other, they allow some day, so `is_fair_to_blame` always
+// has something to judge by.
+pub proof fn some_day_is_allowed(letters: [Letter], letter: Letter) {
+  spec first = if letter.arrival is :dated(day) { day } else { letter.written }
+  claim may_have_arrived_on(letters, letter, first)
+}

@@ -1,7 +1,7 @@
 // What has become of each question.
 import ./crossing { Crossing }
 import ./letter { Letter, Question, QuestionId, is_read, is_acknowledgment_of }
-import ./receipt { had_by }
+import ./receipt { had_by, may_have_arrived_on }
 import ./talk { Talk, is_denied_after, last_denial }
 import ./trip { Trip }
 
@@ -16,29 +16,6 @@ pub type Standing =
 pub data Thread { key id: QuestionId, text: Text, asked_in: Letter, standing: Standing }
 
 pub fn Thread.is_open(self) -> Bool { @standing is not :settled | :answered(_) }
-
-// Whether all that the log says allows the letter to have arrived on this day. If nobody has said
-// that it arrived, that's any day from its writing on. A mention from before then is misdated.
-pub spec fn may_have_arrived_on(letters: [Letter], letter: Letter, day: Int) -> Bool {
-  spec is_before_replies = every reply in letters {
-    if is_acknowledgment_of(reply, letter) and reply.written >= letter.written {
-      day <= reply.written
-    }
-  }
-
-  day >= letter.written and match letter.arrival {
-    :dated(known) => day == known
-    :confirmed(by) => day <= by and is_before_replies
-    :unknown | :given_up => is_before_replies
-  }
-}
-
-// However the log's dates contradict each other, they allow some day, so the rule below always has
-// something to judge by.
-pub proof fn some_day_is_allowed(letters: [Letter], letter: Letter) {
-  spec first = if letter.arrival is :dated(day) { day } else { letter.written }
-  claim may_have_arrived_on(letters, letter, first)
-}
 
 // It would be unfair to blame a reply for missing a question, unless the question had arrived by
 // then, whichever of the possible days it really came on. On the day itself the mail may have come
