@@ -4,7 +4,7 @@ import ./calendar { to_date }
 import ./cards { Plan }
 import ./clock
 import ./layout { Point, Span, home_y, outside, prison_y, share_traveled }
-import ./legend { ReturnSeal, TalkSeal }
+import ./pieces/seals { ReturnSeal, TalkSeal }
 import ./selection
 import ./state
 import ./talk { Talk, is_visit_recorded }

@@ -3,9 +3,12 @@ import icons { Icon }
 import ./draft { Draft }
 import ./editor
 import ./letter { Letter }
+import ./pieces/answer { Answer }
+import ./pieces/arrived_button { ArrivedButton }
+import ./pieces/badges { StandingBadge }
+import ./pieces/letter_link { LetterLink }
 import ./selection
 import ./state
-import ./talk_details { Answer }
 import ./thread { Thread }
 import ./trip { Trip }
 import ./words
@@ -76,16 +79,6 @@ view Actions(trip: Trip) {
   </div>
 }
 
-// One of theirs has to be read before it can count as a reply, so it goes by way of the form. If
-// one that came back got there after all, the family clears its return.
-pub view ArrivedButton(letter: Letter) {
-  if letter.direction == :homeward {
-    <button class="small" on.click={editor.receive(letter)}>"It has come"</button>
-  } else if letter.came_back is none {
-    <button class="small" on.click={state.confirm(letter.id)}>"It got there"</button>
-  }
-}
-
 view QuestionRow(thread: Thread) {
   <div class="question">
     <p class="quote">{thread.text}</p>
@@ -95,17 +88,6 @@ view QuestionRow(thread: Thread) {
       <button class="link" on.click={state.set_settled(thread.id, false)}>"Reopen"</button>
     }
   </div>
-}
-
-pub view StandingBadge(thread: Thread) {
-  match thread.standing {
-    :answered(_) => <span class="badge success">"Answered"</span>
-    :settled => <span class="badge success">"Settled"</span>
-    :overlooked(_) => <span class="badge warning">"Overlooked"</span>
-    :undelivered => <span class="badge danger">"May be lost"</span>
-    :crossed(_) => <span class="badge primary">"Crossed"</span>
-    :waiting => <span class="badge">"Waiting"</span>
-  }
 }
 
 view Connections(letter: Letter) {
@@ -118,7 +100,7 @@ view Connections(letter: Letter) {
     for i, link in @links key i {
       <p class="connection">
         "{link.0} "
-        <button class="link" on.click={selection.show(link.1.id)}>{words.name(link.1)}</button>
+        <LetterLink letter={link.1}/>
       </p>
     }
     if not @talks.is_empty() { <h3>"Visits and calls"</h3> }

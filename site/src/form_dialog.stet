@@ -1,8 +1,8 @@
 // The frame of a long form, which doesn't let go of what's been typed without asking.
 import router
 import widgets/dialog
+import ./pieces/unsaved_warning { UnsavedWarning }
 import ./state
-import ./welcome { UnsavedWarning }
 
 pub view FormDialog(
   heading: Str,

@@ -1,6 +1,5 @@
 // The key to the drawing. Its marks are styled with the drawing's own, in marks.css.
-import icons { Icon }
-import ./talk { Kind }
+import ./pieces/seals { ReturnSeal, TalkSeal }
 
 pub view Legend() {
   <ul class="legend outward" aria-label="Key">
@@ -28,24 +27,4 @@ view Entry(label: Str, children: view()) {
     </svg>
     {label}
   </li>
-}
-
-// The mark of a letter that the mailroom sent back.
-pub view ReturnSeal() {
-  <g class="returned">
-    <circle r="10"/>
-    <svg x="-6.5" y="-6.5" width="13" height="13" viewBox="0 0 24 24">
-      <Icon name={icons.undo_2}/>
-    </svg>
-  </g>
-}
-
-// The mark of a visit or a call that has a record.
-pub view TalkSeal(kind: Kind) {
-  <g class="talk-seal" class.in-person={kind == :visit}>
-    <circle r="10"/>
-    <svg x="-6" y="-6" width="12" height="12" viewBox="0 0 24 24">
-      <Icon name={if kind == :visit { icons.users } else { icons.phone }}/>
-    </svg>
-  </g>
 }

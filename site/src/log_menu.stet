@@ -8,9 +8,9 @@ import widgets/toasts
 import ./calendar { to_date }
 import ./clock
 import ./log { Log }
+import ./pieces/name_dialog { NameDialog }
 import ./selection
 import ./state
-import ./welcome { NameDialog }
 
 pub view LogMenu() {
   var is_naming = false

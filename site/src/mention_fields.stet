@@ -6,6 +6,7 @@ import ./calendar { to_date }
 import ./clock
 import ./draft { Draft }
 import ./letter { Letter }
+import ./pieces/badges { ReturnBadge }
 import ./state
 import ./thread { Thread }
 import ./words
@@ -74,13 +75,6 @@ pub view AnswerFields(edit draft: Draft) {
         </label>
       }
     </fieldset>
-  }
-}
-
-pub view ReturnBadge(letter: Letter) {
-  if words.return_note(letter) is some(note) {
-    " "
-    <span class="badge danger">{note}</span>
   }
 }
 

@@ -1,7 +1,7 @@
 // The letters that may have gone missing.
 import icons { Icon }
-import ./details { ArrivedButton }
-import ./selection
+import ./pieces/arrived_button { ArrivedButton }
+import ./pieces/letter_link { LetterLink }
 import ./state
 import ./trip { Trip }
 import ./words
@@ -14,9 +14,7 @@ pub view MissingPanel() {
       for trip in state.report.missing key trip.letter.id {
         letter = trip.letter
         <li class={letter.direction.name}>
-          <h3>
-            <button class="link" on.click={selection.show(letter.id)}>{words.title(letter)}</button>
-          </h3>
+          <h3><LetterLink letter={letter}>{words.title(letter)}</LetterLink></h3>
           if not letter.about.is_empty() { <p class="quote">{letter.about}</p> }
           <p class="why">{why_listed(trip)}</p>
           <div class="row">

@@ -1,6 +1,7 @@
 // All that was said at the chosen visit or call.
 import icons { Icon }
-import ./letter { Letter, QuestionId }
+import ./pieces/answer { Answer }
+import ./pieces/letter_link { LetterLink }
 import ./selection
 import ./state
 import ./talk { Talk }
@@ -50,14 +51,4 @@ pub view TalkDetails(talk: Talk) {
       <Icon name={icons.x}/>
     </button>
   </article>
-}
-
-pub view Answer(talk: Talk, question: QuestionId) {
-  if talk.tick_for(question) is some(tick) and not tick.answer.is_empty() {
-    <p class="answer">{tick.answer}</p>
-  }
-}
-
-view LetterLink(letter: Letter) {
-  <button class="link" on.click={selection.show(letter.id)}>{words.name(letter)}</button>
 }

@@ -1,7 +1,7 @@
 // The parts of a record's form that speak of letters.
 import icons { Icon }
 import ./letter { Letter }
-import ./mention_fields { ReturnBadge }
+import ./pieces/badges { ReturnBadge }
 import ./state
 import ./talk_draft { TalkDraft, questions_listed }
 import ./thread { Thread }

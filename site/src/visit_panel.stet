@@ -4,9 +4,9 @@ import locale
 import time { Date }
 import ./calendar { from_date, to_date }
 import ./clock
-import ./details { StandingBadge }
 import ./letter { Letter }
-import ./selection
+import ./pieces/badges { StandingBadge }
+import ./pieces/letter_link { LetterLink }
 import ./state
 import ./talk { is_visit_recorded }
 import ./talk_draft { TalkDraft }
@@ -149,7 +149,9 @@ view Topic(thread: Thread) {
         " "
         <span class="asked">
           "Asked "
-          <LetterLink letter={thread.asked_in}>{words.date(thread.asked_in.written)}</LetterLink>
+          <LetterLink letter={thread.asked_in} aria-label="Show {words.name(thread.asked_in)}">
+            {words.date(thread.asked_in.written)}
+          </LetterLink>
           "."
         </span>
         " {words.standing(thread)}"
@@ -167,13 +169,7 @@ view Topic(thread: Thread) {
 
 view Errand(letter: Letter, lead: Str, tail: Str) {
   <li class={letter.direction.name}>
-    <p>{lead}<LetterLink letter={letter}>{words.name(letter)}</LetterLink>{tail}</p>
+    <p>{lead}<LetterLink letter={letter} aria-label="Show {words.name(letter)}"/>{tail}</p>
     if not letter.about.is_empty() { <p class="why">{letter.about}</p> }
   </li>
-}
-
-view LetterLink(letter: Letter, children: view()) {
-  <button class="link" aria-label="Show {words.name(letter)}" on.click={selection.show(letter.id)}>
-    children()
-  </button>
 }

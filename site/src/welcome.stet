@@ -1,7 +1,6 @@
 // Getting from the example to a log of one's own.
-import unicode
-import widgets/dialog
-import ./selection
+import ./pieces/name_dialog { NameDialog }
+import ./pieces/unsaved_warning { UnsavedWarning }
 import ./state
 
 pub view Notices() {
@@ -23,35 +22,4 @@ pub view Notices() {
     </aside>
   }
   if @is_naming { <NameDialog on.close={@is_naming = false}/> }
-}
-
-pub view UnsavedWarning() {
-  if state.has_save_failed {
-    <p class="alert danger" role="alert">
-      "This browser couldn’t save your last change. Save a backup before you close the page."
-    </p>
-  }
-}
-
-pub view NameDialog(on.close) {
-  var name = if state.is_example { "" } else { copy state.log.name }
-  live trimmed = unicode.trim(@name)
-
-  fn save() {
-    if @trimmed.is_empty() { return }
-    state.set_name(@trimmed)
-    selection.clear()
-    on.close()
-  }
-
-  <dialog.Dialog aria-label="Who are you writing to?" on.close={on.close()}>
-    <form on.submit={save()}>
-      <h2>"Who are you writing to?"</h2>
-      <label>"Their first name" <input autofocus maxlength="30" value={edit @name}/></label>
-      <footer>
-        <button type="button" on.click={on.close()}>"Cancel"</button>
-        <button class="primary" disabled={@trimmed.is_empty()}>"Save"</button>
-      </footer>
-    </form>
-  </dialog.Dialog>
 }
