@@ -6,7 +6,7 @@ import ./calendar { to_date }
 import ./clock
 import ./draft { Draft }
 import ./letter { Letter }
-import ./pieces/badges { ReturnBadge }
+import ./pieces/question_tick { QuestionTick }
 import ./state
 import ./thread { Thread }
 import ./words
@@ -55,24 +55,12 @@ pub view AnswerFields(edit draft: Draft) {
     <fieldset class="answers">
       <legend>"Questions it answers"</legend>
       for thread in @threads {
-        <label>
-          <input
-            type="checkbox"
-            aria-label={thread.text}
-            aria-description={words.return_note(thread.asked_in)}
-            checked={@draft.answers.has(thread.id)}
-            on.change={@draft.set_answered(
-              state.as_logged(thread.asked_in),
-              thread.id.number,
-              checked,
-            )}
-          />
-          <span>
-            "{thread.text} "
-            <small>"Asked {words.date(thread.asked_in.written)}"</small>
-            <ReturnBadge letter={thread.asked_in}/>
-          </span>
-        </label>
+        <QuestionTick
+          thread={thread}
+          lead="Asked"
+          is_ticked={@draft.answers.has(thread.id)}
+          on.tick={@draft.set_answered(state.as_logged(thread.asked_in), thread.id.number, value)}
+        />
       }
     </fieldset>
   }

@@ -2,6 +2,7 @@
 import icons { Icon }
 import ./letter { Letter }
 import ./pieces/badges { ReturnBadge }
+import ./pieces/question_tick { QuestionTick }
 import ./state
 import ./talk_draft { TalkDraft, questions_listed }
 import ./thread { Thread }
@@ -97,20 +98,13 @@ pub view TickFields(edit draft: TalkDraft) {
 view TickRow(edit draft: TalkDraft, thread: Thread) {
   live asker = if thread.asked_in.direction == :outward { "You" } else { copy state.log.name }
 
-  <label class="tick">
-    <input
-      type="checkbox"
-      aria-label={thread.text}
-      aria-description={words.return_note(thread.asked_in)}
-      checked={@draft.find_tick(thread.id) is not none}
-      on.change={@draft.set_ticked(state.as_logged(thread.asked_in), thread.id.number, checked)}
-    />
-    <span>
-      "{thread.text} "
-      <small>"{@asker} asked {words.date(thread.asked_in.written)}"</small>
-      <ReturnBadge letter={thread.asked_in}/>
-    </span>
-  </label>
+  <QuestionTick
+    class="tick"
+    thread={thread}
+    lead="{@asker} asked"
+    is_ticked={@draft.find_tick(thread.id) is not none}
+    on.tick={@draft.set_ticked(state.as_logged(thread.asked_in), thread.id.number, value)}
+  />
   if @draft.find_tick(thread.id) is some(at) {
     <input
       class="answer"
