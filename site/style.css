@@ -1,7 +1,7 @@
 @import "stet/look";
 @import "./marks.css";
 @import "./details.css";
-@import "./letter_form.css";
+@import "./form_dialog.css";
 
 @palette { color: #27549b; gray: warm }
 
@@ -39,7 +39,7 @@ body::before {
 button.log { border-color: transparent; background: var(--ink); color: var(--sheet); }
 button.log:hover { background: color-mix(in srgb, var(--ink) 85%, var(--foreground)); }
 
-:where(.sheet, .welcome, .letter-form) :where(p, h2, h3) { margin: 0; }
+:where(.sheet, .welcome, .form-dialog) :where(p, h2, h3) { margin: 0; }
 h2 { font-family: var(--font-heading); }
 
 .welcome {

@@ -37,7 +37,7 @@ pub view FormDialog(
   }
 
   <dialog.AlertDialog
-    class="letter-form {ink}"
+    class="form-dialog {ink}"
     role="dialog"
     aria-label={heading}
     on.close={leave()}

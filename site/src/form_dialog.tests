@@ -61,7 +61,7 @@ test "however a form is opened, no change can be undone from it, and one that's 
   expect tab.is_visible("Undo")
   if is_by_key { tab.press_in(opener.label, "enter") } else { tab.click(opener.label) }
   expect tab.count(css(".toast")) == 0
-  expect tab.has_text(css(".letter-form"), "couldn’t save your last change") == is_full
+  expect tab.has_text(css(".form-dialog"), "couldn’t save your last change") == is_full
 
   tab.click("Cancel")
   expect not tab.is_visible("Undo") and tab.count(css("#ask li")) == 0

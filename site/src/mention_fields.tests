@@ -119,7 +119,7 @@ test "on a phone, refusing a mention that wasn't chosen brings its box into sigh
   tab.type(box, "1/4")
   tab.press_in("What it’s about", "enter")
   field = tab.bounding_box(box)
-  expect 0.0 <= field.y and field.y + field.height <= tab.bounding_box(css(".letter-form footer")).y
+  expect 0.0 <= field.y and field.y + field.height <= tab.bounding_box(css(".form-dialog footer")).y
 }
 
 const months = [

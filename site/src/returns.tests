@@ -82,7 +82,7 @@ test "on a phone the fields fit, and a date that's half retyped neither saves no
   tab = start_with_return()
   tab.resize(360, 740)
   begin_edit(tab, feb_24)
-  expect not tab.overflows_horizontally(css(".letter-form"))
+  expect not tab.overflows_horizontally(css(".form-dialog"))
   tab.press_in("Came back on", "backspace")
   tab.click("Save letter")
   expect tab.value("Came back on") == "" and missing(tab) == [feb_24]
