@@ -103,6 +103,13 @@ pub fn follow(
   claim (result.status is :given_up)
     == (is_given_up(letter) and letter.came_back is none and not is_acknowledged(letters, letter))
 
+  // The buttons go by these. An acknowledgment overrules giving up, unless the letter came back.
+  spec is_back = letter.came_back is not none
+  claim result.is_given_up()
+    == (is_given_up(letter) and (is_back or not is_acknowledged(letters, letter)))
+  claim (result.is_looked_for() and not result.is_on_missing_list())
+    == (is_back and not is_given_up(letter) and is_acknowledged(letters, letter))
+
   // Nobody is made to worry about a letter that's no later than a slow one would be.
   claim if result.is_on_missing_list() and letter.came_back is none {
     today > letter.written + delays.of(letter.direction).slow

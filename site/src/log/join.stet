@@ -264,7 +264,7 @@ spec fn Joining.is_made_by(self, join: Join) -> Bool {
     }
 }
 
-proof fn carrying_loses_nothing(joining: Joining, join: Join) {
+pub proof fn carrying_loses_nothing(joining: Joining, join: Join) {
   require joining.is_made_by(join)
   claim joining.loses_nothing()
 }
