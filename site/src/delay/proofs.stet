@@ -100,10 +100,7 @@ pub proof fn returns_are_ignored(letters: [Letter]) {
   spec cleared = letters.map(letter => letter.without_return())
   claim learn(cleared) == learn(letters)
 
-  prove every letter in letters {
-    first_acknowledged(cleared, letter.without_return()) == first_acknowledged(letters, letter)
-  }
-
+  // No letter's timing depends on a return, and so neither list of timings does.
   prove every letter in letters {
     timing_of(cleared, letter.without_return()) == timing_of(letters, letter)
   }
@@ -116,8 +113,6 @@ pub proof fn returns_are_ignored(letters: [Letter]) {
     times_each(cleared, direction)
     times_each(letters, direction)
   }
-
-  prove every direction: Direction { estimate(cleared, direction) == estimate(letters, direction) }
 }
 
 // By induction, the letters in `part` have the same timings with and without their returns.

@@ -156,6 +156,8 @@ fn Draft.put(self, edit log: Log, letter: Letter) -> Int {
 
   awaited = copy @letter_to_fill_in(log) else return log.add(letter)
   filled_in = fill_in(awaited, letter)
+
+  // Filling in loses nothing that the awaited letter showed of the others.
   prove every known in log.letters {
     if known.id == filled_in.id { shows_as_much(known, filled_in) }
   }
