@@ -8,7 +8,7 @@ import ./evidence {
   evidence_is_enough, keeps_evidence, keeps_what_others_say, shows_as_much, spares_others,
 }
 import ./letter { Arrival, CardFor, Direction, Letter, Question, QuestionId, Return, number_after }
-import ./log { Joining, Log, NoSuchLetter, is_joining_of }
+import ./log { Joining, Log, NoSuchLetter, follows_revision, is_joining_of }
 import ./order { check_order }
 import ./receipt { is_acknowledged }
 import ./refusal { Refusal, check_chosen, to_day }

@@ -77,6 +77,13 @@ pub fn Report.new(letters: [Letter], talks: [Talk], today: Day) -> Report {
     trip.is_on_missing_list() == may_be_missing(letters, talks, trip.letter, delays, today)
   }
 
+  // This step only makes the proof quicker.
+  prove every letter in letters {
+    every question in letter.questions {
+      any thread in threads { is_true_account(in_order, talks, letter, question, thread) }
+    }
+  }
+
   Report { delays, trips, missing, crossings, threads }
 }
 

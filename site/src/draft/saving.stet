@@ -39,6 +39,9 @@ pub fn Draft.save(self, edit log: Log, today: Day) -> Int {
   var next = copy log
   var id = @enter(edit next, today)
   if @letter_to_join(log) is some(twin) {
+    // These steps only make the proof quicker.
+    prove next.letter(id) is some(edited) and edited.direction == :homeward
+    prove next.letter(twin.id) is some(other) and other.direction == :homeward
     id = next.join(id, twin.id)
     check_order(next.letters, [id])
   }
@@ -151,6 +154,7 @@ fn Draft.put(self, edit log: Log, letter: Letter) -> Int {
   if @original is some(opened) {
     // allow(slow-guard): It checks the numbers of one letter's few questions.
     log.revise(Letter { ..letter, id: opened.id })
+    proof revising_keeps_others(old log.letters, log.letters, Letter { ..letter, id: opened.id })
     return opened.id
   }
 
@@ -163,7 +167,21 @@ fn Draft.put(self, edit log: Log, letter: Letter) -> Int {
   }
 
   log.revise(filled_in)
+  proof revising_keeps_others(old log.letters, log.letters, filled_in)
   filled_in.id
+}
+
+// This only makes the proof of `put` quicker.
+proof fn revising_keeps_others(before: [Letter], after: [Letter], revised: Letter) {
+  require after.size == before.size and every i, letter in before {
+    if letter.id == revised.id {
+      identical(after[i], revised)
+    } else {
+      follows_revision(letter, after[i], revised)
+    }
+  }
+
+  claim keeps_what_others_say(before, after, revised.id)
 }
 
 spec fn only_dates_arrivals(before: [Letter], after: [Letter]) -> Bool {
